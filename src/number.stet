@@ -1,0 +1,178 @@
+// Exact decimal numbers. Nothing in this program goes through binary floating point, so 0.1 is one
+// tenth, and a sum or a loss has no rounding error of its own.
+//
+// A "place" is a power of ten: the tenths are place -1, and the hundreds are place 2.
+import big
+import system
+
+// The largest exponent that's read or written. A double only reaches 308.
+pub const max_exponent = 999
+
+// The value is ±0.DIGITS × 10^magnitude, so a nonzero one has `magnitude` digits before its point.
+// There are no zeros at either end of the digits, and zero has none, so `==` compares values.
+pub type Number { is_minus: Bool, digits: Text, pub readonly magnitude: Int }
+
+pub table Unreadable | message: Str {
+  not_a_number       | "isn't a number"
+  out_of_range       | "has an exponent beyond 999"
+}
+
+pub fn zero() -> Number {
+  claim result.sign() == 0
+
+  Number { is_minus: false, digits: "", magnitude: 0 }
+}
+
+// Returns 10^place.
+pub fn unit(place: Int) -> Number {
+  Number { is_minus: false, digits: "1", magnitude: place + 1 }
+}
+
+// Returns ±DIGITS × 10^place.
+pub fn from_digits(is_minus: Bool, digits: Str, place: Int) -> Number {
+  require digits.bytes.all(byte => byte.is_digit())
+
+  first = digits.bytes.find_where(byte => byte != '0') else return zero()
+  Number { is_minus, digits: digits.trim_chars("0"), magnitude: digits.size - first + place }
+}
+
+// Returns count × 10^place.
+pub fn from_units(count: big.Integer, place: Int) -> Number {
+  from_digits(count.negative, count.magnitude.decimal(), place)
+}
+
+// Reads a number as a modern program writes it, such as -12.5 or 1.25e-07.
+pub fn parse(text: Str) -> Number {
+  lowered = text.lower_ascii()
+  (mantissa, suffix) = lowered.cut('e')
+  (is_minus, unsigned) = split_sign(mantissa)
+  (whole, after_point) = unsigned.cut('.')
+  fraction = after_point else ""
+  digits = "{whole}{fraction}"
+  if not is_digits(digits) { fail Unreadable.not_a_number }
+
+  var exponent = 0
+  if suffix is some(written) {
+    if not is_digits(split_sign(written).1) { fail Unreadable.not_a_number }
+    exponent = Int(
+      i32.of(written.to_int() else fail Unreadable.out_of_range) else fail Unreadable.out_of_range
+    )
+  }
+
+  value = from_digits(is_minus, digits, exponent - fraction.size)
+  if (value.magnitude - 1).abs() > max_exponent { fail Unreadable.out_of_range }
+  value
+}
+
+// Returns whether the text begins with a minus sign, and what follows either sign.
+pub fn split_sign(text: Str) -> (Bool, Str) {
+  if text.strip_prefix("-") is some(rest) { (true, rest) } else { (false, text.trim_prefix("+")) }
+}
+
+pub fn is_digits(text: Str) -> Bool {
+  not text.is_empty() and text.bytes.all(byte => byte.is_digit())
+}
+
+pub fn Number.is_zero(self) -> Bool { @digits.is_empty() }
+
+pub fn Number.sign(self) -> Int {
+  if @is_zero() { 0 } else if @is_minus { -1 } else { 1 }
+}
+
+// The place of the last digit that isn't zero.
+pub fn Number.last_place(self) -> Int { @magnitude - @digits.size }
+
+pub fn Number.neg(self) -> Number {
+  claim result.sign() == -@sign()
+
+  Number { ..self, is_minus: @sign() > 0 }
+}
+
+pub fn Number.abs(self) -> Number { Number { ..self, is_minus: false } }
+
+// Returns this number × 10^places.
+pub fn Number.shifted(self, places: Int) -> Number {
+  if @is_zero() { self } else { Number { ..self, magnitude: @magnitude + places } }
+}
+
+pub fn Number.is_below(self, other: Number) -> Bool {
+  if @sign() != other.sign() { return @sign() < other.sign() }
+  if @sign() < 0 { other.is_smaller(self) } else { @sign() > 0 and @is_smaller(other) }
+}
+
+pub fn Number.is_at_most(self, other: Number) -> Bool { not other.is_below(self) }
+
+// Compares the sizes of two nonzero numbers.
+fn Number.is_smaller(self, other: Number) -> Bool {
+  if @magnitude != other.magnitude { @magnitude < other.magnitude } else { @digits < other.digits }
+}
+
+// Drops the digits below `place`, which rounds toward zero.
+pub fn Number.truncated(self, place: Int) -> Number {
+  if place <= @last_place() { return self }
+  if place >= @magnitude { return zero() }
+  from_digits(@is_minus, @digits[..@magnitude - place], place)
+}
+
+// Returns how many times 10^place goes into this number, which has to be a multiple of it.
+pub fn Number.units(self, place: Int) -> big.Integer {
+  if @is_zero() { return big.Integer.from_int(0) }
+  count = big.Nat.parse_decimal(@digits + "0".repeat(@last_place() - place), system.no_limit)
+    else panic("a Number holds only digits")
+  big.Integer.from_sign_and_magnitude(@is_minus, count)
+}
+
+// Rounds to a multiple of 10^place.
+pub fn Number.rounded(self, place: Int, rounding: Round) -> Number {
+  if place <= @last_place() { return self }
+  from_units(@divided_in_units(unit(0), place, rounding), place)
+}
+
+// Divides, and keeps at least `digits` significant digits.
+pub fn Number.divided(self, divisor: Number, digits: Size) -> Number {
+  require not divisor.is_zero()
+
+  place = @magnitude - divisor.magnitude - digits
+  from_units(@divided_in_units(divisor, place, :half_up), place)
+}
+
+fn Number.divided_in_units(self, divisor: Number, place: Int, rounding: Round) -> big.Integer {
+  step = divisor.shifted(place)
+  common = min(@last_place(), step.last_place())
+  @units(common).div_rounded(step.units(common), rounding) else panic("the divisor isn't zero")
+}
+
+pub fn Number.add(self, other: Number) -> Number {
+  place = min(@last_place(), other.last_place())
+  from_units(@units(place).add(other.units(place)), place)
+}
+
+pub fn Number.sub(self, other: Number) -> Number { @add(other.neg()) }
+
+pub fn Number.distance(self, other: Number) -> Number { @sub(other).abs() }
+
+pub fn sum(numbers: [Number]) -> Number {
+  var total = zero()
+  for number in numbers { total = total.add(number) }
+  total
+}
+
+// Returns the digits before and after the point. Neither has a spare zero, so either may be empty.
+pub fn Number.parts(self) -> (Text, Text) {
+  if @magnitude <= 0 { return ("", "0".repeat(-@magnitude) + @digits) }
+  if @last_place() >= 0 { return (@digits + "0".repeat(@last_place()), "") }
+  (copy @digits[..@magnitude], copy @digits[@magnitude..])
+}
+
+// Every digit is shown, with an exponent only where there would be a long run of zeros.
+pub Number is Shown {
+  fn text(self) -> Text {
+    exponent = if -6 < @magnitude <= 15 { 0 } else { @magnitude - 1 }
+    (whole, fraction) = @shifted(-exponent).parts()
+    var text = if @is_minus { "-" } else { "" }
+    text.add(whole.pad_start(1, '0'))
+    if not fraction.is_empty() { text.add(".{fraction}") }
+    if exponent != 0 { text.add("e{exponent}") }
+    text
+  }
+}
