@@ -11,6 +11,8 @@ pub const max_exponent = 999
 // The value is ±0.DIGITS × 10^magnitude, so a nonzero one has `magnitude` digits before its point.
 // There are no zeros at either end of the digits, and zero has none, so `==` compares values.
 pub type Number { is_minus: Bool, digits: Text, pub readonly magnitude: Int }
+  claim every byte in @digits.bytes { '0' <= byte <= '9' }
+  claim if @digits.is_empty() { not @is_minus } else { @digits[0] != '0' }
 
 pub table Unreadable | message: Str {
   not_a_number       | "isn't a number"
@@ -33,7 +35,8 @@ pub fn from_digits(is_minus: Bool, digits: Str, place: Int) -> Number {
   require digits.bytes.all(byte => byte.is_digit())
 
   first = digits.bytes.find_where(byte => byte != '0') else return zero()
-  Number { is_minus, digits: digits.trim_chars("0"), magnitude: digits.size - first + place }
+  last = digits.bytes.find_last_where(byte => byte != '0') else panic("there's a first")
+  Number { is_minus, digits: digits[first..last + 1], magnitude: digits.size - first + place }
 }
 
 // Returns count × 10^place.
@@ -112,6 +115,19 @@ pub fn Number.truncated(self, place: Int) -> Number {
   if place <= @last_place() { return self }
   if place >= @magnitude { return zero() }
   from_digits(@is_minus, @digits[..@magnitude - place], place)
+}
+
+// Rounds away from zero, to a multiple of 10^place.
+pub fn Number.raised(self, place: Int) -> Number {
+  claim result.sign() == @sign()
+
+  if @is_zero() or place <= @last_place() { return self }
+  kept = @digits[..max(@magnitude - place, 0)]
+  at = kept.bytes.find_last_where(byte => byte != '9')
+    else return Number { ..self, digits: "1", magnitude: max(@magnitude, place) + 1 }
+  var digits = copy kept[..at]
+  digits.push(kept[at] + 1)
+  Number { ..self, digits }
 }
 
 // Returns how many times 10^place goes into this number, which has to be a multiple of it.

@@ -39,6 +39,7 @@ test "arithmetic and order agree with whole numbers of thousandths" (a: i32, b: 
 test "rounding agrees with whole numbers of thousandths" (a: i32) {
   x = thousandths(a)
   expect x.truncated(-1) == thousandths(Int(a) / 100 * 100)
+  expect x.raised(-1) == thousandths(Int(a).sign() * Int(a).abs().round_up(100))
   expect x.rounded(-1, :floor) == thousandths(Int(a).floor_div(100) * 100)
   expect x.rounded(1, :ceiling) == thousandths(Int(a).ceil_div(10_000) * 10_000)
 }

@@ -97,14 +97,10 @@ pub fn Speller.at_most(self, size: Number) -> Number {
 
 // Returns the smallest value with a spelling that's at least `size`, which is above zero.
 pub fn Speller.at_least(self, size: Number) -> Number? {
-  above = size.rounded(try @place_at(size), :ceiling)
+  above = size.raised(try @place_at(size))
 
   // A carry adds a digit, as from 99.96 to 100.0, which that shape may have no room for.
-  if above.magnitude == size.magnitude {
-    above
-  } else {
-    above.rounded(try @place_at(above), :ceiling)
-  }
+  if above.magnitude == size.magnitude { above } else { above.raised(try @place_at(above)) }
 }
 
 // The smallest value above zero that has a spelling.
