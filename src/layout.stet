@@ -1,0 +1,32 @@
+// What the old program expects: its kinds of record, and the fields of each.
+import ./card { Card }
+import ./choices { Column }
+
+// The CSV column that says which kind of record a row is.
+pub const kind_column = "record"
+
+pub type Content =
+  | literal(Text)  // The same characters in every record.
+  | text(Side)
+  | integer(Column)  // A bus number or a code, which is never rounded.
+  | number(Column)
+
+pub type Side = left | right
+
+// `name` is the CSV column that fills it. A literal has none.
+pub data Field { name: Text, content: Content }
+
+// The card has a span for each field, in the same order.
+pub data Kind { name: Text, card: Card, fields: List<Field> } where fields.size == card.spans.size
+
+pub data Layout { kinds: List<Kind> }
+
+pub fn Field.column(self) -> read Column? {
+  match @content {
+    :integer(column) | :number(column) => column
+    :literal(_) | :text(_) => none
+  }
+}
+
+// Only these characters take exactly one byte and one column.
+pub fn is_printable_ascii(text: Str) -> Bool { text.bytes.all(byte => byte is ' '..='~') }

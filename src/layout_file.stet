@@ -1,0 +1,142 @@
+// Reads a layout from its text. README.md describes the statements.
+import ./card { Card, Span }
+import ./choices { Column }
+import ./layout { Content, Field, Kind, Layout }
+import ./notation { ExponentForm, Notation, Point }
+import ./number
+import ./problem { Problem }
+import ./statement { Statement }
+
+data Placed { line: Int, span: Span, field: Field }
+
+pub fn parse(text: Str) -> Layout {
+  statements = statement.split(text)
+  var kinds = List<Kind>(), start = 0
+  while start < statements.size {
+    rest = statements[start + 1..]
+    body = rest[..rest.find_where(next => next.keyword == "record") else rest.size]
+    kind = parse_kind(statements[start], body)
+    if kinds.any(earlier => earlier.name == kind.name) {
+      fail statements[start].problem("there's already a record called `{kind.name}`")
+    }
+
+    kinds.push(kind)
+    start += 1 + body.size
+  }
+
+  if kinds.is_empty() {
+    fail Problem { line: 1, message: "the layout has no `record`" }
+  }
+
+  Layout { kinds }
+}
+
+fn parse_kind(take heading: Statement, body: [Statement]) -> Kind {
+  if heading.keyword != "record" { fail heading.problem("a layout begins with `record`") }
+  name = heading.word("a name")
+  width = parse_within(heading.option("width") else "", 1, notation.max_width)
+    else fail heading.problem("`record` needs a name and width=N, from 1 to {notation.max_width}")
+  heading.finish()
+
+  var placed = List<Placed>()
+  for line in body {
+    next = parse_field(line)
+    if next.field.name != "" and placed.any(earlier => earlier.field.name == next.field.name) {
+      fail line.problem("there's already a field called `{next.field.name}`")
+    }
+
+    placed.push(next)
+  }
+
+  placed.sort_by(each => each.span.start)
+  Kind { name, card: place(width, placed), fields: placed.map(each => each.field) }
+}
+
+fn place(width: notation.Width, placed: [Placed]) -> Card {
+  Card(width, placed.map(each => each.span)) catch misplaced {
+    (at, message) = match misplaced {
+      :past_the_end(at) => (at, "the field ends past the record's {width} columns")
+      :overlaps_previous(at) => (at, "the field overlaps the one on line {placed[at - 1].line}")
+    }
+
+    fail Problem { line: placed[at].line, message }
+  }
+}
+
+fn parse_field(take line: Statement) -> Placed {
+  if not ["literal", "text", "integer", "number"].has(line.keyword) {
+    fail line.problem("there's no statement called `{line.keyword}`")
+  }
+
+  name = if line.keyword == "literal" { "" } else { parse_name(edit line) }
+  span = parse_span(line.word("its columns"))
+    else fail line.problem("columns are written as 7 or 7-12, from 1 to {notation.max_width}")
+  content: Content = match line.keyword {
+    "literal" => :literal(parse_literal(edit line, span))
+    "text" => :text(if line.flag("right") { :right } else { :left })
+    "integer" => :integer(Column(Notation { width: span.width(), point: :never_written }))
+    else => :number(parse_column(edit line, span))
+  }
+
+  line.finish()
+  Placed { line: line.line, span, field: Field { name, content } }
+}
+
+fn parse_name(edit line: Statement) -> Text {
+  name = line.word("a name")
+  if name.is_empty() or name == layout.kind_column {
+    fail line.problem("a field can't be called `{name}`")
+  }
+
+  name
+}
+
+fn parse_span(text: Str) -> Span? {
+  (from, to) = text.cut('-')
+  first = try parse_within(from, 1, notation.max_width)
+  Span { start: first - 1, end: try parse_within(to else from, first, notation.max_width) }
+}
+
+fn parse_within(text: Str, low: Int, high: Int) -> Int? {
+  if text.to_int() is some(count) and low <= count <= high { count } else { none }
+}
+
+fn parse_literal(edit line: Statement, span: Span) -> Text {
+  text = line.word("its text")
+  if not layout.is_printable_ascii(text) or text.size > span.width() {
+    fail line.problem("the text has to be printable ASCII that fits its columns")
+  }
+
+  text.pad_end(span.width())
+}
+
+fn parse_column(edit line: Statement, span: Span) -> Column {
+  spellings = Notation {
+    width: span.width(),
+    implied: parse_within(line.option("implied") else "0", 0, number.max_exponent)
+      else fail line.problem("`implied` is a count of decimals, from 0 to {number.max_exponent}"),
+    point: parse_point(line.option("point") else "optional")
+      else fail line.problem("`point` is optional, required or never"),
+    needs_leading_zero: line.flag("leading-zero"),
+    exponents: parse_exponents(edit line),
+  }
+
+  column = Column(spellings, line.flag("allow-zero"), line.flag("allow-clamp"))
+  if column.spell(number.zero()) is none { fail line.problem("there's no room for a digit") }
+  column
+}
+
+table parse_point(word: Str) -> Point? {
+  "optional" => :optional
+  "required" => :required
+  "never"    => :never_written
+  else       => none
+}
+
+fn parse_exponents(edit line: Statement) -> List<ExponentForm> {
+  patterns = line.option("exponent") else return []
+  patterns.split(',').map(pattern => {
+    notation.exponent_form(pattern)
+      else fail line.problem("`{pattern}` isn't an exponent form, such as En, D+nn or +n")
+  })
+}

@@ -1,0 +1,66 @@
+import ./samples { forms }
+
+test "fields are put in the order of their columns, with their options" {
+  text = """
+    # Branches, and the card that ends them.
+    record line width=30
+      number x 21-26 implied=5 point=never leading-zero exponent=En,+n allow-zero  # reactance
+      literal 1-2 L
+      text "bus name" 7-14 right
+      integer circuit 16
+
+    record end width=4
+      literal 1-4 " -99"
+    """
+  [line, end] = parse(text).kinds else panic("expected two kinds")
+  expect line.fields.map(field => field.name) == ["", "bus name", "circuit", "x"]
+  expect line.card.spans.map(span => (span.start, span.end))
+    == [(0, 2), (6, 14), (15, 16), (20, 26)]
+  expect line.fields[0].content is :literal("L ") and line.fields[1].content is :text(:right)
+  expect end.card.width == 4 and end.fields[0].content is :literal(" -99")
+
+  x = try line.fields[3].column()
+  expect x.allows_zero and not x.allows_clamp
+  expect x.notation == Notation {
+    width: 6,
+    implied: 5,
+    point: :never_written,
+    needs_leading_zero: true,
+    exponents: forms("En +n"),
+  }
+}
+
+fn refusal(text: Str) -> Text {
+  _ = parse(text) catch problem { return "{problem.line}: {problem.message}" }
+  "accepted"
+}
+
+test refusal {
+  "# nothing"                          => "1: the layout has no `record`"
+  "text a 1"                           => "1: a layout begins with `record`"
+  "record"                             => "1: `record` needs a name"
+  "record a width=0"                   => "1: `record` needs a name and width=N, from 1 to 32760"
+  "record a width=1\nrecord a width=2" => "2: there's already a record called `a`"
+}
+
+// The body of a record of 20 columns begins on line 2.
+fn field_refusal(body: Str) -> Text { refusal("record r width=20\n{body}") }
+
+test field_refusal {
+  "real a 1-5"                => "2: there's no statement called `real`"
+  "text a"                    => "2: `text` needs its columns"
+  "text 'a 1-5"               => "2: a quote isn't closed"
+  "text record 1-5"           => "2: a field can't be called `record`"
+  "text a 5-1"                => "2: columns are written as 7 or 7-12, from 1 to 32760"
+  "text a 0-1"                => "2: columns are written as 7 or 7-12, from 1 to 32760"
+  "text a 16-21"              => "2: the field ends past the record's 20 columns"
+  "text a 5-9\ntext b 1-5"    => "2: the field overlaps the one on line 3"
+  "text a 1\ntext a 2"        => "3: there's already a field called `a`"
+  "literal 1-2 abc"           => "2: the text has to be printable ASCII that fits its columns"
+  "number a 1-5 implied=-1"   => "2: `implied` is a count of decimals, from 0 to 999"
+  "number a 1-5 implied=two"  => "2: `implied` is a count of decimals, from 0 to 999"
+  "number a 1-5 point=yes"    => "2: `point` is optional, required or never"
+  "number a 1-5 exponent=E"   => "2: `E` isn't an exponent form, such as En, D+nn or +n"
+  "number a 1-5 allow-zeros"  => "2: `number` has an unknown or repeated `allow-zeros`"
+  "number a 1 point=required" => "2: there's no room for a digit"
+}
