@@ -30,3 +30,8 @@ pub fn Field.column(self) -> read Column? {
 
 // Only these characters take exactly one byte and one column.
 pub fn is_printable_ascii(text: Str) -> Bool { text.bytes.all(byte => byte is ' '..='~') }
+
+// The CSV columns that a record of this kind needs.
+pub fn Kind.sources(self) -> List<Text> {
+  @fields.filter(field => field.content is not :literal(_)).map(field => field.name)
+}

@@ -1,0 +1,118 @@
+// Reads the modern model's records from CSV, with every digit that it gives.
+import csv
+import ./layout { Field, Kind, Layout }
+import ./number { Number }
+import ./problem { Problem, Refusal }
+
+pub type Cell = text(Text) | value(Number) | empty
+
+// `kind` is an index in the layout, and there's a cell for each of that kind's fields.
+pub data Record { line: Int, kind: Size, cells: List<Cell> }
+
+pub data Model { records: List<Record>, unused_columns: List<Text> }
+
+// The old program reads an empty numeric field as zero.
+pub fn Cell.number(self) -> Number {
+  match self {
+    :value(value) => value
+    :empty => number.zero()
+    :text(_) => panic("only a numeric field is asked for its number")
+  }
+}
+
+pub fn parse(plan: Layout, text: Str) -> Model {
+  read_rows(plan, text) catch csv.ParseError(e) {
+    fail Refusal { problems: [Problem { line: e.line, message: e.kind.message().text() }] }
+  }
+}
+
+fn read_rows(plan: Layout, text: Str) -> Model {
+  var reader = csv.named_reader(text, ',')
+  reader.rename_columns(name => copy name.trim())
+  if plan.kinds.size > 1 and not reader.names.has(layout.kind_column) {
+    refuse_header("there's no column called `{layout.kind_column}` to say what each row is")
+  }
+
+  var records = List<Record>(), problems = List<Problem>(), used_kinds = Set<Size>()
+  while reader.next() {
+    kind_name = (reader.get(layout.kind_column) else plan.kinds[0].name).trim()
+    at = plan.kinds.find_where(kind => kind.name == kind_name) else {
+      problems.push(Problem {
+        line: reader.line,
+        message: "the layout has no record `{kind_name}`",
+      })
+
+      continue
+    }
+
+    if not used_kinds.has(at) { check_header(plan.kinds[at], reader.names) }
+    used_kinds.add(at)
+    cells = read_cells(plan.kinds[at], reader, edit problems)
+    records.push(Record { line: reader.line, kind: at, cells })
+  }
+
+  problem.refuse_if_any(problems)
+  if records.is_empty() { refuse_header("there are no records") }
+  unused_columns = reader.names.filter(name => {
+    name != layout.kind_column and not used_kinds.any(at => plan.kinds[at].sources().has(name))
+  })
+
+  Model { records, unused_columns }
+}
+
+fn refuse_header(message: Str) { fail Refusal { problems: [Problem { line: 1, message }] } }
+
+fn check_header(kind: Kind, names: [Text]) {
+  missing = kind.sources().filter(name => not names.has(name))
+  if not missing.is_empty() {
+    refuse_header("a `{kind.name}` record needs these columns: {missing.join(", ")}")
+  }
+}
+
+// A cell that can't be used is added to the problems, and left out.
+fn read_cells(kind: Kind, row: csv.Reader, edit problems: List<Problem>) -> List<Cell> {
+  var cells = List<Cell>()
+  for at, field in kind.fields {
+    if field.content is :literal(text) {
+      cells.push(:text(text))
+      continue
+    }
+
+    given = row.get(field.name) else panic("the header was checked")
+    cell = read_cell(field, kind.card.spans[at].width(), given) catch unusable {
+      problems.push(Problem {
+        line: row.line,
+        message: "{field.name}: `{given}` {unusable.reason}",
+      })
+
+      continue
+    }
+
+    cells.push(cell)
+  }
+
+  cells
+}
+
+data Unusable { reason: Text }
+
+fn read_cell(field: Field, width: Int, given: Str) -> Cell {
+  if field.content is :text(side) {
+    // A name is never shortened, since two buses could end up with the same one.
+    text = given.trim_end()
+    if not layout.is_printable_ascii(text) { fail Unusable { reason: "isn't printable ASCII" } }
+    if text.size > width {
+      fail Unusable { reason: "is longer than its {width} columns" }
+    }
+
+    return :text(if side is :left { text.pad_end(width) } else { text.pad_start(width) })
+  }
+
+  if given.is_blank() { return :empty }
+  value = number.parse(given.trim()) catch e { fail Unusable { reason: e.message } }
+  if field.content is :integer(column) and column.spell(value) is none {
+    fail Unusable { reason: "isn't a whole number that fits its {width} columns" }
+  }
+
+  :value(value)
+}
