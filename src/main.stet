@@ -4,11 +4,16 @@
 import cli
 import io
 import system
-import ./deck
+import ./audit
+import ./deck { LineEnding }
 import ./fit
 import ./layout_file
 import ./model
 import ./problem { Problem, Refusal }
+
+// No file is written until its bytes have passed the audit.
+claim before io.save(_, saved, _) { audit.read_back(bytes: saved) returned _ }
+claim never uses files except [files.read, io.save]
 
 // Fits a power network model's numbers into an old program's fixed-width fields.
 data Options {
@@ -61,8 +66,25 @@ fn run(options: Options) {
 
   written = fit.fit(plan, given.records) catch refusal { fail refused(options.model, refusal) }
 
-  bytes = deck.write(plan, written, if options.crlf { :crlf } else { :lf })
-  io.save(options.out.path(), bytes) catch e { fail stop(:output_failed, "{e.unquoted()}") }
+  ending: LineEnding = if options.crlf { :crlf } else { :lf }
+  bytes = deck.write(plan, written, ending)
+  _ = audit.read_back(plan, given.records, bytes, ending) catch broken {
+    panic("the deck wasn't saved, as {broken.message}")
+  }
+
+  save(options.out, bytes)
+}
+
+// What the audit found is only true of the file if that holds the same bytes.
+fn save(out: cli.File, bytes: [u8]) {
+  io.save(out.path(), bytes) catch e { fail stop(:output_failed, "{e.unquoted()}") }
+  saved = io.read(out.path()) catch e {
+    fail stop(:output_failed, "the deck was written, but can't be read back: {e.unquoted()}")
+  }
+
+  if saved != bytes {
+    fail stop(:output_failed, "{out} doesn't read back as it was written")
+  }
 }
 
 fn tell(message: Str) { _ = io.report(0, "narrow: {system.unquoted_line(message)}") }

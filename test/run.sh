@@ -33,3 +33,7 @@ expect_text err 'no such file or folder'
 
 expect_exit 0 "$PROGRAM" --help
 expect_text out usage
+
+# This takes any bytes, but doesn't give them back.
+expect_exit 3 "$PROGRAM" layout model --out /dev/null
+expect_text err "doesn't read back"

@@ -1,0 +1,61 @@
+// Reads a deck as the old program will, and checks it against the model and the layout. It takes
+// nothing on trust from the code that chose and wrote the values.
+import ./deck { LineEnding }
+import ./layout { Field, Kind, Layout }
+import ./model { Cell, Record }
+
+pub table Rule     | message: Str {
+  record_count     | "there isn't one line for each record"
+  width            | "a line doesn't have its declared width"
+  stray_character  | "a column between the fields isn't blank"
+  illegal_spelling | "a number isn't spelled as the layout allows"
+  changed          | "a name, an integer or an empty field has changed"
+  sign             | "a value has become zero, or changed its sign"
+}
+
+// Returns the records that the deck holds, or fails with a rule that it breaks.
+pub fn read_back(plan: Layout, given: [Record], bytes: [u8], ending: LineEnding) -> List<Record> {
+  text = bytes.utf8() else fail Rule.illegal_spelling
+  lines =
+    (text.strip_suffix(ending.text) else fail Rule.record_count).split_text(ending.text).list()
+  if lines.size != given.size { fail Rule.record_count }
+
+  var found = List<Record>()
+  for at, record in given {
+    kind = plan.kinds[record.kind]
+    cells = read_line(kind, lines[at])
+    for index, field in kind.fields { check_cell(field, record.cells[index], cells[index]) }
+    found.push(Record { line: record.line, kind: record.kind, cells })
+  }
+
+  found
+}
+
+fn read_line(kind: Kind, line: Str) -> List<Cell> {
+  if line.size != kind.card.width or not layout.is_printable_ascii(line) { fail Rule.width }
+
+  var cells = List<Cell>(), end = 0
+  for at, span in kind.card.spans {
+    if not line[end..span.start].is_blank() { fail Rule.stray_character }
+    cells.push(read_cell(kind.fields[at], line[span.start..span.end]))
+    end = span.end
+  }
+
+  if not line[end..].is_blank() { fail Rule.stray_character }
+  cells
+}
+
+fn read_cell(field: Field, characters: Str) -> Cell {
+  column = field.column() else return :text(characters)
+  if characters.is_blank() { return :empty }
+  :value(column.notation.read(characters) else fail Rule.illegal_spelling)
+}
+
+fn check_cell(field: Field, given: Cell, found: Cell) {
+  if field.content is :number(column) and given is :value(before) and found is :value(after) {
+    may_vanish = column.allows_zero and after.is_zero()
+    if after.sign() != before.sign() and not may_vanish { fail Rule.sign }
+  } else if found != given {
+    fail Rule.changed
+  }
+}

@@ -1,0 +1,40 @@
+import ./layout_file
+import ./samples { exact }
+
+const small_layout = """
+  record r width=14
+    text name 1-2
+    integer id 3-4
+    number x 6-9 implied=3
+    number noise 10-13 allow-zero
+  """
+
+fn audited(plan_text: Str, rows: Str, text: Str) -> List<Record> {
+  plan = layout_file.parse(plan_text)
+  read_back(plan, model.parse(plan, rows).records, text, :lf)
+}
+
+fn small(text: Str) -> List<Record> {
+  audited(small_layout, "name,id,x,noise\nA,7,1.2341,1e-9", text)
+}
+
+test "a good deck gives the values that the old program will see" {
+  expect small("A  7 1234  0. \n")[0].cells
+    == [:text("A "), :value(exact("7")), :value(exact("1.234")), :value(exact("0"))]
+}
+
+test "each way to spoil a deck is noticed" {
+  expect small("A  7 1234  0. ") fails Rule.record_count
+  expect small("A  7 1234  0. \nA  7 1234  0. \n") fails Rule.record_count
+  expect small("A  7 1234  0.\n") fails Rule.width
+  expect small("A  7 1234  0.  \n") fails Rule.width
+  expect small("A  712341  0. \n") fails Rule.stray_character
+  expect small("A  7 1234  0.0\n") fails Rule.stray_character
+  expect small("A  7 12E2  0. \n") fails Rule.illegal_spelling
+  expect small("B  7 1234  0. \n") fails Rule.changed
+  expect small("A  8 1234  0. \n") fails Rule.changed
+  expect small("A  7       0. \n") fails Rule.changed
+  expect small("A  7    0  0. \n") fails Rule.sign
+  expect small("A  7 -1.2  0. \n") fails Rule.sign
+  expect small("A  7 1234-.01 \n") fails Rule.sign
+}
