@@ -13,19 +13,22 @@ pub table Rule     | message: Str {
   sign             | "a value has become zero, or changed its sign"
 }
 
-// Returns the records that the deck holds, or fails with a rule that it breaks.
-pub fn read_back(plan: Layout, given: [Record], bytes: [u8], ending: LineEnding) -> List<Record> {
+// A line of the deck, and what the old program reads in each of its fields.
+pub data Line { text: Text, cells: List<Cell> }
+
+// Returns the lines that the deck holds, or fails with a rule that it breaks.
+pub fn read_back(plan: Layout, given: [Record], bytes: [u8], ending: LineEnding) -> List<Line> {
   text = bytes.utf8() else fail Rule.illegal_spelling
   lines =
     (text.strip_suffix(ending.text) else fail Rule.record_count).split_text(ending.text).list()
   if lines.size != given.size { fail Rule.record_count }
 
-  var found = List<Record>()
+  var found = List<Line>()
   for at, record in given {
     kind = plan.kinds[record.kind]
     cells = read_line(kind, lines[at])
     for index, field in kind.fields { check_cell(field, record.cells[index], cells[index]) }
-    found.push(Record { line: record.line, kind: record.kind, cells })
+    found.push(Line { text: lines[at], cells })
   }
 
   found

@@ -9,12 +9,12 @@ const small_layout = """
     number noise 10-13 allow-zero
   """
 
-fn audited(plan_text: Str, rows: Str, text: Str) -> List<Record> {
+fn audited(plan_text: Str, rows: Str, text: Str) -> List<Line> {
   plan = layout_file.parse(plan_text)
   read_back(plan, model.parse(plan, rows).records, text, :lf)
 }
 
-fn small(text: Str) -> List<Record> {
+fn small(text: Str) -> List<Line> {
   audited(small_layout, "name,id,x,noise\nA,7,1.2341,1e-9", text)
 }
 

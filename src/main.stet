@@ -10,6 +10,7 @@ import ./fit
 import ./layout_file
 import ./model
 import ./problem { Problem, Refusal }
+import ./report { Report }
 
 // No file is written until its bytes have passed the audit.
 claim before io.save(_, saved, _) { audit.read_back(bytes: saved) returned _ }
@@ -21,9 +22,12 @@ data Options {
   model: cli.File,   // a CSV file, with a row for each record
   out: cli.File,     // the fixed-width file to write
   crlf: Bool,        // end its lines with CR LF
+  top: Size?,        // only list the N records that lose the most
 }
 
-Options is cli.Cli { layout as "LAYOUT", model as "MODEL", out as "-o --out DECK" }
+Options is cli.Cli {
+  layout as "LAYOUT", model as "MODEL", out as "-o --out DECK", top as "--top N"
+}
 
 table Exit      | code: u8 {
   model_refused | 1
@@ -68,11 +72,18 @@ fn run(options: Options) {
 
   ending: LineEnding = if options.crlf { :crlf } else { :lf }
   bytes = deck.write(plan, written, ending)
-  _ = audit.read_back(plan, given.records, bytes, ending) catch broken {
+  lines = audit.read_back(plan, given.records, bytes, ending) catch broken {
     panic("the deck wasn't saved, as {broken.message}")
   }
 
+  losses = Report(plan, given, lines)
+
+  // The warnings come first, so that no deck is saved without them.
+  for warning in losses.warnings() { tell("warning: {located(options.model, warning)}") }
   save(options.out, bytes)
+  io.with_stdout(add => add(losses.text(options.top))) catch e {
+    fail stop(:output_failed, "the deck was written, but the report was lost: {e.unquoted()}")
+  }
 }
 
 // What the audit found is only true of the file if that holds the same bytes.

@@ -16,6 +16,9 @@ const lines_model = """
   BC,0.00000002,-1.23456,
   """
 
+const lines_warning =
+  "warning: model:3: r: 2e-8 is written as 0.00001 (raised so as not to be zero)"
+
 const command = "layout model --out deck"
 
 // The machine starts with an earlier run's deck.
@@ -58,7 +61,7 @@ test "a wrong layout or file name is reported" with scenarios {
     expect run_command("layout model -o ./model")
       == failure(2, "model is an input, so it can't be the output")
     expect run_command("layout model -o lost/deck")
-      == failure(3, "lost/deck: no such file or folder")
+      == failure(3, "{lines_warning}\nnarrow: lost/deck: no such file or folder")
     expect run_command("layout model").exit_code == 2
     expect read_file("deck") == "earlier" and read_file("model") == lines_model
   })
@@ -66,4 +69,47 @@ test "a wrong layout or file name is reported" with scenarios {
 
 test "whatever fails, the deck is the old one or the new one" with scenarios {
   with_files(lines_layout, lines_model, () => check_all_or_nothing(command))
+}
+
+test "records are ranked by their worst loss" with scenarios {
+  with_files(lines_layout, lines_model, () => {
+    stdout = """
+      Wrote and read back 2 records. 4 numbers changed, in 2 records.
+
+      rank  line  record   field        model  spelled   reads as        error  relative  note
+         1     2  line BC  r             2e-8        1    0.00001  +0.00000998    49900%  raised so as not to be zero
+                           x         -1.23456    -1.23      -1.23     +0.00456    0.369%
+         2     1  line AB  x      0.000012345    123-7  0.0000123      -4.5e-8    0.365%
+                           r        0.0123456     1235    0.01235   +0.0000044   0.0356%
+
+      """
+    expect run_command(command) == CommandResult { stdout, stderr: "narrow: {lines_warning}\n" }
+  })
+}
+
+test "a value that becomes zero or is clamped is reported, even with no ranking" with scenarios {
+  plan = "record r width=6\nnumber a 1-3 allow-zero\nnumber b 4-6 allow-clamp"
+  with_files(plan, "a,b,owner\n1e-17,1,x\n1,1e10,y\n1,1,z", () => {
+    stdout = """
+      Wrote and read back 3 records. 2 numbers changed, in 2 records.
+      Columns not used: owner
+
+      Not shown: 2 records with losses.
+
+      """
+    stderr = """
+      narrow: warning: model:2: a: 1e-17 is written as 0 (became zero)
+      narrow: warning: model:3: b: 10000000000 is written as 999 (clamped)
+
+      """
+    expect run_command("{command} --top 0") == CommandResult { stdout, stderr }
+    expect read_file("deck") == " 0. 1.\n 1.999\n 1. 1.\n"
+  })
+}
+
+test "a model that loses nothing has no ranking" with scenarios {
+  with_files(lines_layout, "name,r,x,rating\nAB,0.5,1e-9,0", () => {
+    expect run_command(command)
+      == CommandResult { stdout: "Wrote and read back 1 record. Every number is exact.\n" }
+  })
 }
