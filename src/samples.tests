@@ -22,7 +22,7 @@ table Forms   | patterns: Str {
 // A notation that's narrow enough for a test to list all of its values.
 pub data Narrow { width: NarrowWidth, implied: FewPlaces, point: Point, zero: Bool, forms: Forms }
 type NarrowWidth = Int where 1 <= it <= 4
-type FewPlaces = Int where 0 <= it <= 7
+pub type FewPlaces = Int where 0 <= it <= 7
 
 pub fn Narrow.notation(self) -> Notation {
   Notation {

@@ -1,0 +1,92 @@
+// Keeps a chain of limits in order, such as a lower limit, a set point and an upper limit. Fields
+// with different spellings round differently, so the closest values of an ordered pair can cross.
+import ./choices { Column }
+import ./number { Number }
+
+// One value of a chain. `written` is its closest choice, unless it's settled, and can't move.
+pub data Link { column: read Column, given: Number, written: Number, is_settled: Bool }
+
+fn Link.at_least(self, bound: Number) -> Number? {
+  if not @is_settled { return @column.at_least(@given, bound) }
+  if bound.is_at_most(@written) { @written } else { none }
+}
+
+fn Link.at_most(self, bound: Number) -> Number? {
+  if not @is_settled { return @column.at_most(@given, bound) }
+  if @written.is_at_most(bound) { @written } else { none }
+}
+
+spec fn in_order(values: [Number]) -> Bool {
+  every i in 1..values.size { values[i - 1].is_at_most(values[i]) }
+}
+
+// Values for the first few links, and their total error.
+type Attempt { values: List<Number>, error: Number }
+  claim in_order(@values)
+
+// Returns the values in order with the least total error, or none if there are none in order.
+pub fn arrange(links: [Link]) -> List<Number>? {
+  claim if result is some(values) { values.size == links.size and in_order(values) }
+
+  choices = candidates(links)
+  var attempts: List<Attempt> = [Attempt { values: [], error: number.zero() }]
+  for at, link in links {
+    invariant every attempt in attempts { attempt.values.size == at }
+
+    attempts =
+      choices[at].filter_map(value => extended(attempts, value, value.distance(link.given)))
+  }
+
+  cheapest(attempts, none)?.values
+}
+
+// Adds a value to the best of the attempts that it can follow.
+fn extended(attempts: [Attempt], value: Number, error: Number) -> Attempt? {
+  best = try cheapest(attempts, value)
+  Attempt { values: best.values + [value], error: best.error.add(error) }
+}
+
+// Returns the first attempt with the least error, among those that don't end above `ceiling`.
+fn cheapest(attempts: [Attempt], ceiling: Number?) -> Attempt? {
+  claim if result is some(best) { attempts.has(best) and best.stays_under(ceiling) }
+
+  var best: Attempt? = none
+  for attempt in attempts {
+    if not attempt.stays_under(ceiling) { continue }
+    if best is some(earlier) and earlier.error.is_at_most(attempt.error) { continue }
+    best = attempt
+  }
+
+  best
+}
+
+fn Attempt.stays_under(self, ceiling: Number?) -> Bool {
+  if ceiling is some(top) and @values.last() is some(last) { last.is_at_most(top) } else { true }
+}
+
+// In a best arrangement, each value is next to the one that was given, or has been pushed just far
+// enough by its neighbor in the chain. So there are only a few to try.
+fn candidates(links: [Link]) -> List<List<Number>> {
+  var rising = links.map(link => nearby(link))
+  var falling = copy rising
+  for at in 1..links.size {
+    link = links[at]
+    pushed = rising[at - 1].filter(value => link.given.is_below(value))
+    rising[at].append(pushed.filter_map(value => link.at_least(value)))
+  }
+
+  for at in reverse 1..links.size {
+    link = links[at - 1]
+    pushed = falling[at].filter(value => value.is_below(link.given))
+    falling[at - 1].append(pushed.filter_map(value => link.at_most(value)))
+  }
+
+  List.filled_by(links.size, at => Set.of(rising[at] + falling[at]).keys())
+}
+
+fn nearby(link: Link) -> List<Number> {
+  var values: List<Number> = [link.written]
+  if link.at_most(link.given) is some(below) { values.push_unique(below) }
+  if link.at_least(link.given) is some(above) { values.push_unique(above) }
+  values
+}
