@@ -3,6 +3,7 @@
 import ./deck { LineEnding }
 import ./layout { Field, Kind, Layout }
 import ./model { Cell, Record }
+import ./number { Number }
 
 pub table Rule     | message: Str {
   record_count     | "there isn't one line for each record"
@@ -11,6 +12,7 @@ pub table Rule     | message: Str {
   illegal_spelling | "a number isn't spelled as the layout allows"
   changed          | "a name, an integer or an empty field has changed"
   sign             | "a value has become zero, or changed its sign"
+  limits           | "a lower limit is above its upper limit"
 }
 
 // A line of the deck, and what the old program reads in each of its fields.
@@ -28,6 +30,10 @@ pub fn read_back(plan: Layout, given: [Record], bytes: [u8], ending: LineEnding)
     kind = plan.kinds[record.kind]
     cells = read_line(kind, lines[at])
     for index, field in kind.fields { check_cell(field, record.cells[index], cells[index]) }
+    for chain in kind.chains {
+      check_order(chain.fields.map(field => cells[field].number()))
+    }
+
     found.push(Line { text: lines[at], cells })
   }
 
@@ -60,5 +66,11 @@ fn check_cell(field: Field, given: Cell, found: Cell) {
     if after.sign() != before.sign() and not may_vanish { fail Rule.sign }
   } else if found != given {
     fail Rule.changed
+  }
+}
+
+fn check_order(limits: [Number]) {
+  for at in 1..limits.size {
+    if limits[at].is_below(limits[at - 1]) { fail Rule.limits }
   }
 }

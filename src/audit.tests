@@ -38,3 +38,9 @@ test "each way to spoil a deck is noticed" {
   expect small("A  7 -1.2  0. \n") fails Rule.sign
   expect small("A  7 1234-.01 \n") fails Rule.sign
 }
+
+test "limits that cross are noticed" {
+  plan = "record r width=7\nnumber low 1-4\nnumber high 5-7\nlimits low high"
+  expect audited(plan, "low,high\n1.04,1.04", " 1.01.0\n") succeeds
+  expect audited(plan, "low,high\n1.04,1.04", "1.041.0\n") fails Rule.limits
+}

@@ -16,8 +16,12 @@ pub type Side = left | right
 // `name` is the CSV column that fills it. A literal has none.
 pub data Field { name: Text, content: Content }
 
-// The card has a span for each field, in the same order.
-pub data Kind { name: Text, card: Card, fields: List<Field> } where fields.size == card.spans.size
+// The indexes of numeric fields whose values have to be in this order.
+pub data Chain { fields: List<Size> }
+
+// The card has a span for each field, in the same order. No field is in two chains.
+pub data Kind { name: Text, card: Card, fields: List<Field>, chains: List<Chain> = [] }
+  where fields.size == card.spans.size
 
 pub data Layout { kinds: List<Kind> }
 
@@ -26,6 +30,10 @@ pub fn Field.column(self) -> read Column? {
     :integer(column) | :number(column) => column
     :literal(_) | :text(_) => none
   }
+}
+
+pub fn Kind.chain_of(self, field: Size) -> read Chain? {
+  @chains.first_where(chain => chain.fields.has(field))
 }
 
 // Only these characters take exactly one byte and one column.

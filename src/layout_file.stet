@@ -1,7 +1,7 @@
 // Reads a layout from its text. README.md describes the statements.
 import ./card { Card, Span }
 import ./choices { Column }
-import ./layout { Content, Field, Kind, Layout }
+import ./layout { Chain, Content, Field, Kind, Layout }
 import ./notation { ExponentForm, Notation, Point }
 import ./number
 import ./problem { Problem }
@@ -40,6 +40,7 @@ fn parse_kind(take heading: Statement, body: [Statement]) -> Kind {
 
   var placed = List<Placed>()
   for line in body {
+    if line.keyword == "limits" { continue }
     next = parse_field(line)
     if next.field.name != "" and placed.any(earlier => earlier.field.name == next.field.name) {
       fail line.problem("there's already a field called `{next.field.name}`")
@@ -49,7 +50,39 @@ fn parse_kind(take heading: Statement, body: [Statement]) -> Kind {
   }
 
   placed.sort_by(each => each.span.start)
-  Kind { name, card: place(width, placed), fields: placed.map(each => each.field) }
+  var kind = Kind { name, card: place(width, placed), fields: placed.map(each => each.field) }
+  for line in body {
+    if line.keyword == "limits" { kind.chains.push(parse_chain(line, kind)) }
+  }
+
+  kind
+}
+
+fn parse_chain(take line: Statement, kind: Kind) -> Chain {
+  fields = parse_numeric_fields(edit line, kind)
+  if fields.size < 2 {
+    fail line.problem("`limits` needs two or more fields, with the lowest first")
+  }
+
+  if fields.first_where(at => kind.chain_of(at) is not none) is some(at) {
+    name = kind.fields[at].name
+    fail line.problem("`{name}` is already in a `limits` line, so list the whole chain there")
+  }
+
+  Chain { fields }
+}
+
+// Takes the rest of the line as the names of different numeric fields.
+fn parse_numeric_fields(edit line: Statement, kind: Kind) -> List<Size> {
+  var fields = List<Size>()
+  for name in line.rest() {
+    at = kind.fields.find_where(field => field.name == name and field.column() is not none)
+      else fail line.problem("`{kind.name}` has no numeric field called `{name}`")
+    if fields.has(at) { fail line.problem("`{name}` is listed twice") }
+    fields.push(at)
+  }
+
+  fields
 }
 
 fn place(width: notation.Width, placed: [Placed]) -> Card {

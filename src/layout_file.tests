@@ -64,3 +64,18 @@ test field_refusal {
   "number a 1-5 allow-zeros"  => "2: `number` has an unknown or repeated `allow-zeros`"
   "number a 1 point=required" => "2: there's no room for a digit"
 }
+
+// The rules of a record with these fields begin on line 7.
+fn rule_refusal(rules: Str) -> Text {
+  field_refusal(
+    "number a 1-4\nnumber b 5-8\nnumber c 9-12 allow-clamp\ninteger i 13\ntext t 14\n{rules}"
+  )
+}
+
+test rule_refusal {
+  "limits i c a"           => "accepted"
+  "limits a"               => "7: `limits` needs two or more fields, with the lowest first"
+  "limits a t"             => "7: `r` has no numeric field called `t`"
+  "limits a b a"           => "7: `a` is listed twice"
+  "limits a b\nlimits b c" => "8: `b` is already in a `limits` line, so list the whole chain there"
+}

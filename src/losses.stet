@@ -6,11 +6,12 @@ import ./model { Record }
 import ./number { Number }
 
 // Why a value changed. A warning is a change in what the value means, and not just in its digits.
-pub table Cause | note: Str                     | is_warning: Bool {
-  rounded       | ""                            | false
-  kept_nonzero  | "raised so as not to be zero" | true
-  became_zero   | "became zero"                 | true
-  clamped       | "clamped"                     | true
+pub table Cause    | note: Str                           | is_warning: Bool {
+  rounded          | ""                                  | false
+  moved_for_limits | "moved to keep its limits in order" | false
+  kept_nonzero     | "raised so as not to be zero"       | true
+  became_zero      | "became zero"                       | true
+  clamped          | "clamped"                           | true
 }
 
 // `field` is an index in the record's kind. `error` is `found` less `given`, and `relative` is its
@@ -59,7 +60,7 @@ fn of_record(kind: Kind, record: Record, line: Line) -> List<Loss> {
       found,
       error,
       relative,
-      cause: cause(column, given, found),
+      cause: cause(kind, at, column, given, found),
     })
   }
 
@@ -67,9 +68,13 @@ fn of_record(kind: Kind, record: Record, line: Line) -> List<Loss> {
   losses
 }
 
-fn cause(column: Column, given: Number, found: Number) -> Cause {
+fn cause(kind: Kind, field: Size, column: Column, given: Number, found: Number) -> Cause {
   if found.is_zero() { return :became_zero }
   if column.is_too_large(given) { return :clamped }
+  if kind.chain_of(field) is not none and column.closest(given) != found {
+    return :moved_for_limits
+  }
+
   is_zero_closer = given.add(given).abs().is_below(found.abs())
   if is_zero_closer { :kept_nonzero } else { :rounded }
 }

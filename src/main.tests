@@ -113,3 +113,47 @@ test "a model that loses nothing has no ranking" with scenarios {
       == CommandResult { stdout: "Wrote and read back 1 record. Every number is exact.\n" }
   })
 }
+
+const voltage_layout = """
+  record bus width=9
+    limits vmin vmax
+    number vmax 1-4
+    number vmin 5-9
+  """
+
+test "a limit gives way when the closest spellings would cross" with scenarios {
+  with_files(voltage_layout, "vmin,vmax\n1.042,1.0421\n0.95,1.05\n,1", () => {
+    stdout = """
+      Wrote and read back 3 records. 2 numbers changed, in 1 record.
+
+      rank  line  record  field   model  spelled  reads as    error  relative  note
+         1     1  bus     vmax   1.0421     1.04      1.04  -0.0021    0.202%
+                          vmin    1.042     1.04      1.04   -0.002    0.192%  moved to keep its limits in order
+
+      """
+    expect run_command(command) == CommandResult { stdout }
+    expect read_file("deck") == "1.04 1.04\n1.05 0.95\n  1.     \n"
+  })
+}
+
+fn refusal(messages: [Str]) -> CommandResult {
+  failure(1, "{messages.join("\nnarrow: ")}\nnarrow: nothing was written")
+}
+
+test "limits that the model has crossed are refused, even if rounding would hide it"
+    with scenarios {
+  with_files(voltage_layout, "vmin,vmax\n1.00002,1.00001\n0.9,", () => {
+    expect run_command(command) == refusal([
+      "model:2: vmin (1.00002) is above vmax (1.00001)",
+      "model:3: vmin (0.9) is above vmax (empty, which reads as 0)",
+    ])
+  })
+}
+
+test "limits whose fields can't be in order are refused" with scenarios {
+  plan = "record r width=3\nnumber low 1\nnumber high 2-3 implied=2 point=never\nlimits low high"
+  with_files(plan, "low,high\n0.1,0.2", () => {
+    expect run_command(command)
+      == refusal(["model:2: no spellings keep low (0.1), high (0.2) in order"])
+  })
+}

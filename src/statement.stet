@@ -39,6 +39,9 @@ pub fn Statement.option(edit self, name: Str) -> Text? {
   copy word[name.size + 1..]
 }
 
+// Takes all the words that are left.
+pub fn Statement.rest(edit self) -> List<Text> { replace(edit @words, []) }
+
 pub fn Statement.finish(self) {
   if @words.first() is some(word) {
     fail @problem("`{@keyword}` has an unknown or repeated `{word}`")
