@@ -105,6 +105,10 @@ pub fn Number.is_below(self, other: Number) -> Bool {
 
 pub fn Number.is_at_most(self, other: Number) -> Bool { not other.is_below(self) }
 
+pub fn Number.clamp(self, low: Number, high: Number) -> Number {
+  if @is_below(low) { low } else if high.is_below(self) { high } else { self }
+}
+
 // Compares the sizes of two nonzero numbers.
 fn Number.is_smaller(self, other: Number) -> Bool {
   if @magnitude != other.magnitude { @magnitude < other.magnitude } else { @digits < other.digits }
@@ -130,6 +134,23 @@ pub fn Number.raised(self, place: Int) -> Number {
   Number { ..self, digits }
 }
 
+pub fn Number.floor(self, place: Int) -> Number {
+  if @is_minus { @raised(place) } else { @truncated(place) }
+}
+
+pub fn Number.ceiling(self, place: Int) -> Number {
+  if @is_minus { @truncated(place) } else { @raised(place) }
+}
+
+// Rounds to the nearest multiple of 10^place. A tie goes away from zero.
+pub fn Number.nearest(self, place: Int) -> Number {
+  if @digits.get(@magnitude - place) is some('5'..='9') {
+    @raised(place)
+  } else {
+    @truncated(place)
+  }
+}
+
 // Returns how many times 10^place goes into this number, which has to be a multiple of it.
 pub fn Number.units(self, place: Int) -> big.Integer {
   if @is_zero() { return big.Integer.from_int(0) }
@@ -138,24 +159,19 @@ pub fn Number.units(self, place: Int) -> big.Integer {
   big.Integer.from_sign_and_magnitude(@is_minus, count)
 }
 
-// Rounds to a multiple of 10^place.
-pub fn Number.rounded(self, place: Int, rounding: Round) -> Number {
-  if place <= @last_place() { return self }
-  from_units(@divided_in_units(unit(0), place, rounding), place)
-}
-
 // Divides, and keeps at least `digits` significant digits.
 pub fn Number.divided(self, divisor: Number, digits: Size) -> Number {
   require not divisor.is_zero()
 
   place = @magnitude - divisor.magnitude - digits
-  from_units(@divided_in_units(divisor, place, :half_up), place)
-}
-
-fn Number.divided_in_units(self, divisor: Number, place: Int, rounding: Round) -> big.Integer {
   step = divisor.shifted(place)
   common = min(@last_place(), step.last_place())
-  @units(common).div_rounded(step.units(common), rounding) else panic("the divisor isn't zero")
+  count = @units(common).div_rounded(step.units(common), :half_up) else panic("it isn't zero")
+  from_units(count, place)
+}
+
+pub fn Number.times(self, factor: Int) -> Number {
+  from_units(@units(@last_place()).mul_int(factor), @last_place())
 }
 
 pub fn Number.add(self, other: Number) -> Number {

@@ -29,6 +29,7 @@ test "arithmetic and order agree with whole numbers of thousandths" (a: i32, b: 
   y = thousandths(b)
   expect x.add(y) == thousandths(Int(a) + b)
   expect x.sub(y) == thousandths(Int(a) - b)
+  expect x.times(b) == thousandths(Int(a) * b)
   expect x.is_below(y) == (a < b)
   expect x.is_at_most(y) == (a <= b)
   expect (x == y) == (a == b)
@@ -40,8 +41,9 @@ test "rounding agrees with whole numbers of thousandths" (a: i32) {
   x = thousandths(a)
   expect x.truncated(-1) == thousandths(Int(a) / 100 * 100)
   expect x.raised(-1) == thousandths(Int(a).sign() * Int(a).abs().round_up(100))
-  expect x.rounded(-1, :floor) == thousandths(Int(a).floor_div(100) * 100)
-  expect x.rounded(1, :ceiling) == thousandths(Int(a).ceil_div(10_000) * 10_000)
+  expect x.floor(-1) == thousandths(Int(a).floor_div(100) * 100)
+  expect x.nearest(-1) == thousandths(Int(a).sign() * ((Int(a).abs() + 50) / 100 * 100))
+  expect x.ceiling(1) == thousandths(Int(a).ceil_div(10_000) * 10_000)
 }
 
 test "numbers of very different sizes add up exactly" {

@@ -123,4 +123,4 @@ fn loss_cells(kind: Kind, line: Line, loss: Loss) -> List<Text> {
   ]
 }
 
-fn three_digits(value: Number) -> Number { value.rounded(value.magnitude - 3, :half_up) }
+fn three_digits(value: Number) -> Number { value.nearest(value.magnitude - 3) }
