@@ -39,6 +39,11 @@ pub fn Column.spell(self, value: Number) -> Text? {
 // The finest place that the field shows in a number of this size and sign, unless it's too large.
 pub fn Column.place_at(self, value: Number) -> Int? { @speller(value).place_at(value.abs()) }
 
+// How large a value with this sign can get in steps of 10^place.
+pub fn Column.top_of_steps(self, value: Number, place: Int) -> Number {
+  @speller(value).top_of_steps(place)
+}
+
 pub fn Column.is_too_large(self, value: Number) -> Bool {
   not value.is_zero() and @place_at(value) is none
 }

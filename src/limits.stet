@@ -1,6 +1,7 @@
 // Keeps a chain of limits in order, such as a lower limit, a set point and an upper limit. Fields
 // with different spellings round differently, so the closest values of an ordered pair can cross.
 import ./choices { Column }
+import ./notation
 import ./number { Number }
 
 // One value of a chain. `written` is its closest choice, unless it's settled, and can't move.
@@ -14,6 +15,16 @@ fn Link.at_least(self, bound: Number) -> Number? {
 fn Link.at_most(self, bound: Number) -> Number? {
   if not @is_settled { return @column.at_most(@given, bound) }
   if @written.is_at_most(bound) { @written } else { none }
+}
+
+// Returns the lowest and highest values that the link at this index can have, while the others can
+// still be put in order around it.
+pub fn room(links: [Link], index: Size) -> (Number, Number)? {
+  beyond_any_field = number.unit(notation.max_width + number.max_exponent)
+  var low = beyond_any_field.neg(), high = beyond_any_field
+  for link in links[..index + 1] { low = try link.at_least(low) }
+  for link in reverse links[index..] { high = try link.at_most(high) }
+  if high.is_below(low) { none } else { (low, high) }
 }
 
 spec fn in_order(values: [Number]) -> Bool {

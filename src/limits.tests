@@ -35,6 +35,16 @@ test "there may be no arrangement" {
   expect arrange([try link(units, exact("0.1")), try link(fractions, exact("0.2"))]) is none
 }
 
+test "a link's room leaves space for the others" {
+  narrow = Column(Notation { width: 2 })
+  wide = Column(Notation { width: 5 })
+  chain = [try link(narrow, exact("1")), try link(wide, exact("2")), try link(narrow, exact("3"))]
+  expect room(chain, 1) == (exact("0.1"), exact("99"))
+  expect room([chain[1]], 0) == (exact("0.0001"), exact("99999"))
+  expect room([chain[1], try link(narrow, exact("2.6"), true)], 0) == (exact("0.0001"), exact("3"))
+  expect room([try link(narrow, exact("0")), try link(wide, exact("-1"))], 1) is none
+}
+
 // Values that are close together cross most often.
 type Gap = Int where 0 <= it <= 60
 type Start = Int where -1100 <= it <= 1100

@@ -108,6 +108,14 @@ pub fn Speller.smallest(self) -> Number? {
   number.unit(try @shapes.map(shape => shape.finest).min())
 }
 
+// Returns the largest multiple of 10^place up to which every such multiple has a spelling.
+pub fn Speller.top_of_steps(self, place: Int) -> Number {
+  usable = @shapes.filter(shape => shape.finest <= place)
+  reach =
+    usable.map(shape => shape.digits + min(place, shape.coarsest)).max() else return number.zero()
+  @at_most(number.unit(reach)).truncated(place)
+}
+
 // Returns the preferred spelling of exactly this size, if it has one.
 pub fn Speller.spell(self, size: Number) -> Text? {
   claim if result is some(text) { text.size <= @room }
