@@ -1,6 +1,7 @@
 // Reads a deck as the old program will, and checks it against the model and the layout. It takes
 // nothing on trust from the code that chose and wrote the values.
 import ./deck { LineEnding }
+import ./groups { Group }
 import ./layout { Field, Kind, Layout }
 import ./model { Cell, Record }
 import ./number { Number }
@@ -13,6 +14,7 @@ pub table Rule     | message: Str {
   changed          | "a name, an integer or an empty field has changed"
   sign             | "a value has become zero, or changed its sign"
   limits           | "a lower limit is above its upper limit"
+  total            | "a group doesn't add up to its total"
 }
 
 // A line of the deck, and what the old program reads in each of its fields.
@@ -37,6 +39,7 @@ pub fn read_back(plan: Layout, given: [Record], bytes: [u8], ending: LineEnding)
     found.push(Line { text: lines[at], cells })
   }
 
+  for group in groups.gather(given) { check_total(plan, group, given, found) }
   found
 }
 
@@ -73,4 +76,30 @@ fn check_order(limits: [Number]) {
   for at in 1..limits.size {
     if limits[at].is_below(limits[at - 1]) { fail Rule.limits }
   }
+}
+
+pub fn total_in_deck(plan: Layout, group: Group, lines: [Line]) -> Number {
+  number.sum(group.cells(plan).map(((record, field)) => lines[record].cells[field].number()))
+}
+
+// A declared total is met exactly. The model's own is met to within half of the coarsest step that
+// any member has.
+fn check_total(plan: Layout, group: Group, given: [Record], lines: [Line]) {
+  total = total_in_deck(plan, group, lines)
+  if group.rule(plan).total is some(declared) {
+    if total != declared.value { fail Rule.total }
+    return
+  }
+
+  places = group.cells(plan).filter_map(((record, field)) => {
+    value = given[record].cells[field].number()
+    if value.is_zero() {
+      none
+    } else {
+      (try plan.kinds[group.kind].fields[field].column()).place_at(value)
+    }
+  })
+
+  step = if places.max() is some(place) { number.unit(place) } else { number.zero() }
+  if step.is_below(total.distance(group.total(plan, given)).times(2)) { fail Rule.total }
 }

@@ -44,3 +44,12 @@ test "limits that cross are noticed" {
   expect audited(plan, "low,high\n1.04,1.04", " 1.01.0\n") succeeds
   expect audited(plan, "low,high\n1.04,1.04", "1.041.0\n") fails Rule.limits
 }
+
+test "a total that's missed is noticed" {
+  fields = "record r width=4\nnumber a 1-2\nnumber b 3-4"
+  rows = "a,b\n10.4,10.4"
+  expect audited("{fields}\nsum a b", rows, "1110\n") succeeds
+  expect audited("{fields}\nsum a b", rows, "1010\n") fails Rule.total
+  expect audited("{fields}\nsum a b total=20", rows, "1010\n") succeeds
+  expect audited("{fields}\nsum a b total=20", rows, "1110\n") fails Rule.total
+}

@@ -1,14 +1,26 @@
 // Decides the value that each number of the model is written as.
+import ./groups { Group }
 import ./layout { Chain, Kind, Layout }
 import ./limits { Link }
 import ./model { Cell, Record }
+import ./number
 import ./problem { Problem }
+import ./sums { Member }
 
-// Returns the records with a value in each numeric cell that its field can spell.
+// Returns the records with a value in each numeric cell that its field can spell. Each starts
+// at its closest choice. Then the groups are settled, and last the limits give way to them.
 pub fn fit(plan: Layout, given: [Record]) -> List<Record> {
   var problems = List<Problem>()
   var written = given.map(record => closest(plan.kinds[record.kind], record, edit problems))
   for record in given { check_limits(plan.kinds[record.kind], record, edit problems) }
+  all_groups = groups.gather(given)
+  for group in all_groups { check_total(plan, group, given, edit problems) }
+  problem.refuse_if_any(problems)
+
+  for group in all_groups {
+    if not settle(plan, group, given, edit written) { problems.push(unsettled(plan, group, given)) }
+  }
+
   problem.refuse_if_any(problems)
 
   for at, record in given {
@@ -52,7 +64,7 @@ fn describe(kind: Kind, record: Record, field: Size) -> Text {
 fn order_limits(kind: Kind, given: Record, edit written: Record, edit problems: List<Problem>) {
   for chain in kind.chains {
     if crossing(chain, written.cells) is none { continue }
-    values = limits.arrange(links(kind, chain, given, written)) else {
+    values = limits.arrange(links(kind, chain.fields, given, written, kind.sums.size)) else {
       names = chain.fields.map(at => describe(kind, given, at)).join(", ")
       problems.push(Problem { line: given.line, message: "no spellings keep {names} in order" })
       continue
@@ -64,14 +76,22 @@ fn order_limits(kind: Kind, given: Record, edit written: Record, edit problems: 
   }
 }
 
-fn links(kind: Kind, chain: Chain, given: Record, written: Record) -> List<Link> {
+// The values in the first `settled_sums` sums can no longer move, and an integer never could.
+fn links(
+  kind: Kind,
+  fields: [Size],
+  given: Record,
+  written: Record,
+  settled_sums: Size,
+) -> List<Link> {
   from kind
 
-  chain.fields.map(at => Link {
+  fields.map(at => Link {
     column: kind.fields[at].column() else panic("a chain has only numeric fields"),
     given: given.cells[at].number(),
     written: written.cells[at].number(),
-    is_settled: kind.fields[at].content is :integer(_),
+    is_settled: kind.fields[at].content is :integer(_)
+      or (kind.sum_of(at) is some(sum) and sum < settled_sums),
   })
 }
 
@@ -83,4 +103,52 @@ fn crossing(chain: Chain, cells: [Cell]) -> (Size, Size)? {
   }
 
   none
+}
+
+// A model that's far from its declared total has a mistake, which rounding mustn't hide.
+fn check_total(plan: Layout, group: Group, given: [Record], edit problems: List<Problem>) {
+  declared = group.rule(plan).total else return
+  total = group.total(plan, given)
+  if total.distance(declared.value).is_at_most(declared.tolerance) { return }
+  wanted = "within {declared.tolerance} of {declared.value}"
+  message = "{group.label(plan, given)} adds up to {total}, which isn't {wanted}"
+  problems.push(Problem { line: given[group.records[0]].line, message })
+}
+
+// Returns false if no values were found that make the group's total.
+fn settle(plan: Layout, group: Group, given: [Record], edit written: [Record]) -> Bool {
+  declared = group.rule(plan).total?.value
+  cells =
+    group.cells(plan).filter(((record, field)) => not given[record].cells[field].number().is_zero())
+  if cells.is_empty() { return declared is none or declared == number.zero() }
+
+  var members = List<Member>()
+  for (record, field) in cells {
+    members.push(
+      member(plan.kinds[group.kind], group.sum, field, given[record], written[record])
+        else return false
+    )
+  }
+
+  values = sums.settle(members, declared) else return false
+  for at, (record, field) in cells { written[record].cells[field] = :value(values[at]) }
+  true
+}
+
+// A member may only have values that its record's limits can still be put in order around.
+fn member(kind: Kind, sum: Size, field: Size, given: Record, written: Record) -> Member? {
+  from kind
+
+  fields: List<Size> = if kind.chain_of(field) is some(chain) { copy chain.fields } else { [field] }
+  index = fields.find(field) else panic("a field is in its own chain")
+  (low, high) = try limits.room(links(kind, fields, given, written, sum), index)
+  column = kind.fields[field].column() else panic("a sum has only numeric fields")
+  Member { column, given: given.cells[field].number(), low, high }
+}
+
+fn unsettled(plan: Layout, group: Group, given: [Record]) -> Problem {
+  total = group.rule(plan).total?.value else group.total(plan, given)
+  goal = "{group.label(plan, given)} add up to {total}"
+  message = "found no spellings that make {goal}, with no value turned to zero or past a limit"
+  Problem { line: given[group.records[0]].line, message }
 }

@@ -1,6 +1,7 @@
 // What the old program expects: its kinds of record, and the fields of each.
 import ./card { Card }
 import ./choices { Column }
+import ./number { Number }
 
 // The CSV column that says which kind of record a row is.
 pub const kind_column = "record"
@@ -19,9 +20,21 @@ pub data Field { name: Text, content: Content }
 // The indexes of numeric fields whose values have to be in this order.
 pub data Chain { fields: List<Size> }
 
-// The card has a span for each field, in the same order. No field is in two chains.
-pub data Kind { name: Text, card: Card, fields: List<Field>, chains: List<Chain> = [] }
-  where fields.size == card.spans.size
+// What a group has to add up to, and how far from that the model's own values may be.
+pub data Total { value: Number, tolerance: Number }
+
+// These number fields are added up over the records that agree in the CSV columns `by`, or within
+// each record if that's none. With no declared total, a group keeps the one that it has.
+pub data Sum { fields: List<Size>, by: List<Text>?, total: Total? }
+
+// The card has a span for each field, in the same order. No field is in two chains or two sums.
+pub data Kind {
+  name: Text,
+  card: Card,
+  fields: List<Field>,
+  chains: List<Chain> = [],
+  sums: List<Sum> = [],
+} where fields.size == card.spans.size
 
 pub data Layout { kinds: List<Kind> }
 
@@ -36,10 +49,18 @@ pub fn Kind.chain_of(self, field: Size) -> read Chain? {
   @chains.first_where(chain => chain.fields.has(field))
 }
 
+// Returns the index of the sum that the field is in.
+pub fn Kind.sum_of(self, field: Size) -> Size? { @sums.find_where(sum => sum.fields.has(field)) }
+
 // Only these characters take exactly one byte and one column.
 pub fn is_printable_ascii(text: Str) -> Bool { text.bytes.all(byte => byte is ' '..='~') }
 
 // The CSV columns that a record of this kind needs.
 pub fn Kind.sources(self) -> List<Text> {
-  @fields.filter(field => field.content is not :literal(_)).map(field => field.name)
+  var names = @fields.filter(field => field.content is not :literal(_)).map(field => field.name)
+  for sum in @sums {
+    for name in sum.by else [] { names.push_unique(name) }
+  }
+
+  names
 }

@@ -1,9 +1,9 @@
 // Reads a layout from its text. README.md describes the statements.
 import ./card { Card, Span }
 import ./choices { Column }
-import ./layout { Chain, Content, Field, Kind, Layout }
+import ./layout { Chain, Content, Field, Kind, Layout, Sum, Total }
 import ./notation { ExponentForm, Notation, Point }
-import ./number
+import ./number { Number }
 import ./problem { Problem }
 import ./statement { Statement }
 
@@ -40,7 +40,7 @@ fn parse_kind(take heading: Statement, body: [Statement]) -> Kind {
 
   var placed = List<Placed>()
   for line in body {
-    if line.keyword == "limits" { continue }
+    if line.keyword == "limits" or line.keyword == "sum" { continue }
     next = parse_field(line)
     if next.field.name != "" and placed.any(earlier => earlier.field.name == next.field.name) {
       fail line.problem("there's already a field called `{next.field.name}`")
@@ -53,6 +53,10 @@ fn parse_kind(take heading: Statement, body: [Statement]) -> Kind {
   var kind = Kind { name, card: place(width, placed), fields: placed.map(each => each.field) }
   for line in body {
     if line.keyword == "limits" { kind.chains.push(parse_chain(line, kind)) }
+  }
+
+  for line in body {
+    if line.keyword == "sum" { kind.sums.push(parse_sum(line, kind)) }
   }
 
   kind
@@ -70,6 +74,55 @@ fn parse_chain(take line: Statement, kind: Kind) -> Chain {
   }
 
   Chain { fields }
+}
+
+fn parse_sum(take line: Statement, kind: Kind) -> Sum {
+  by = line.option("by")
+    .map(names => if names == "*" { [] } else { names.split(',').map(name => copy name) })
+  total = parse_total(edit line)
+  fields = parse_numeric_fields(edit line, kind)
+  if fields.size < (if by is none { 2 } else { 1 }) {
+    fail line.problem("`sum` needs two or more fields, or one and by=COLUMN or by=*")
+  }
+
+  for at in fields {
+    if reason_not_to_sum(kind, fields, at) is some(reason) {
+      fail line.problem("`{kind.fields[at].name}` can't be in this sum, as {reason}")
+    }
+  }
+
+  Sum { fields, by, total }
+}
+
+fn reason_not_to_sum(kind: Kind, fields: [Size], at: Size) -> Text? {
+  :number(column) = kind.fields[at].content else return "an integer is never adjusted"
+  if column.allows_clamp {
+    return "the others would have to make up what it loses by clamping"
+  }
+
+  if kind.sum_of(at) is not none { return "it's already in another" }
+  if kind.chain_of(at) is some(chain) and chain.fields.count(other => fields.has(other)) > 1 {
+    return "it's a limit of another of its fields"
+  }
+
+  none
+}
+
+// By default, the model's values may be off by one part in 10,000, as three of 0.3333 are.
+fn parse_total(edit line: Statement) -> Total? {
+  value = parse_number_option(edit line, "total")
+  within = parse_number_option(edit line, "within")
+  if within is some(tolerance) and (value is none or tolerance.sign() < 0) {
+    fail line.problem("`within` needs a `total`, and can't be negative")
+  }
+
+  total = try value
+  Total { value: total, tolerance: within else total.abs().shifted(-4) }
+}
+
+fn parse_number_option(edit line: Statement, name: Str) -> Number? {
+  text = try line.option(name)
+  number.parse(text) catch e { fail line.problem("{name}: `{text}` {e.message}") }
 }
 
 // Takes the rest of the line as the names of different numeric fields.

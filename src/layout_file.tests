@@ -73,9 +73,17 @@ fn rule_refusal(rules: Str) -> Text {
 }
 
 test rule_refusal {
-  "limits i c a"           => "accepted"
-  "limits a"               => "7: `limits` needs two or more fields, with the lowest first"
-  "limits a t"             => "7: `r` has no numeric field called `t`"
-  "limits a b a"           => "7: `a` is listed twice"
-  "limits a b\nlimits b c" => "8: `b` is already in a `limits` line, so list the whole chain there"
+  "limits i c a"                            => "accepted"
+  "sum a b total=0 within=1e-9\nlimits a c" => "accepted"
+  "sum a"                                   => "7: `sum` needs two or more fields, or one and by=COLUMN or by=*"
+  "sum a b total=one"                       => "7: total: `one` isn't a number"
+  "sum a b within=1"                        => "7: `within` needs a `total`, and can't be negative"
+  "sum a i"                                 => "7: `i` can't be in this sum, as an integer is never adjusted"
+  "sum a b\nsum a by=*"                     => "8: `a` can't be in this sum, as it's already in another"
+  "sum a b\nlimits a b"                     => "7: `a` can't be in this sum, as it's a limit of another of its fields"
+  "sum a c"                                 => "7: `c` can't be in this sum, as the others would have to make up what it loses by clamping"
+  "limits a"                                => "7: `limits` needs two or more fields, with the lowest first"
+  "limits a t"                              => "7: `r` has no numeric field called `t`"
+  "limits a b a"                            => "7: `a` is listed twice"
+  "limits a b\nlimits b c"                  => "8: `b` is already in a `limits` line, so list the whole chain there"
 }

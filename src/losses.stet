@@ -9,6 +9,7 @@ import ./number { Number }
 pub table Cause    | note: Str                           | is_warning: Bool {
   rounded          | ""                                  | false
   moved_for_limits | "moved to keep its limits in order" | false
+  moved_for_sum    | "moved to keep its group's total"   | false
   kept_nonzero     | "raised so as not to be zero"       | true
   became_zero      | "became zero"                       | true
   clamped          | "clamped"                           | true
@@ -24,6 +25,9 @@ pub data Loss {
   relative: Number,
   cause: Cause,
 }
+
+// A value that's off by as much as its own size has lost its meaning, whatever the cause.
+pub fn Loss.is_warning(self) -> Bool { @cause.is_warning or number.unit(0).is_below(@relative) }
 
 // The losses of the record at this index, with the worst first.
 pub data Lossy { record: Size, losses: List<Loss> } where losses.size > 0
@@ -71,8 +75,9 @@ fn of_record(kind: Kind, record: Record, line: Line) -> List<Loss> {
 fn cause(kind: Kind, field: Size, column: Column, given: Number, found: Number) -> Cause {
   if found.is_zero() { return :became_zero }
   if column.is_too_large(given) { return :clamped }
-  if kind.chain_of(field) is not none and column.closest(given) != found {
-    return :moved_for_limits
+  is_in_sum = kind.sum_of(field) is not none
+  if (is_in_sum or kind.chain_of(field) is not none) and column.closest(given) != found {
+    return if is_in_sum { :moved_for_sum } else { :moved_for_limits }
   }
 
   is_zero_closer = given.add(given).abs().is_below(found.abs())

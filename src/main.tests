@@ -157,3 +157,69 @@ test "limits whose fields can't be in order are refused" with scenarios {
       == refusal(["model:2: no spellings keep low (0.1), high (0.2) in order"])
   })
 }
+
+// Expects the run to succeed and write this deck.
+fn expect_deck(plan: Str, rows: Str, lines: Str) {
+  with_files(plan, rows, () => {
+    expect run_command(command).exit_code == 0
+    expect read_file("deck") == lines
+  })
+}
+
+const shares_layout = "record gen width=4\nnumber share 1-4\nsum share by=plant total=1"
+
+test "each plant's shares add up, wherever its records are" with scenarios {
+  rows = "plant,share\nA,0.33333\nB,0.5\nA,0.33333\nB,0\n A ,0.33333\nB,0.5\nB,"
+  expect_deck(shares_layout, rows, ".334\n 0.5\n.333\n  0.\n.333\n 0.5\n    \n")
+}
+
+test "a sum can be within each record, over all of them, or by a number's value" with scenarios {
+  fields = "record r width=5\nnumber a 1-2\nnumber b 3-4\ninteger bus 5"
+  rows = "a,b,bus\n10.4,10.3,7\n10.2,10.2,7.0\n10.3,10.1,8"
+  expect_deck("{fields}\nsum a b", rows, "11107\n10107\n10108\n")
+  expect_deck("{fields}\nsum b by=*", rows, "10117\n10107\n10108\n")
+  expect_deck("{fields}\nsum a by=bus", rows, "11107\n10107\n10108\n")
+}
+
+test "a limit gives way to a sum, unless it's an integer or already summed" with scenarios {
+  fields = "record gen width=4\nnumber p 1-2\nlimits p pmax"
+  rows = "p,pmax\n10.4,10.4\n10.3,20.4"
+  expect_deck("{fields}\nnumber pmax 3-4\nsum p by=*", rows, "1111\n1020\n")
+  expect_deck("{fields}\nnumber pmax 3-4\nsum pmax by=*\nsum p by=*", rows, "1010\n1121\n")
+
+  tight =
+    "record gen width=6\nnumber p 1-2\nnumber pmax 3-6\nlimits p pmax\nsum pmax by=*\nsum p by=*"
+  expect_deck(tight, rows, "1010.4\n1120.4\n")
+  capped = "{fields}\ninteger pmax 3-4\nsum p by=* total=32 within=2"
+  expect_deck(capped, "p,pmax\n20,20\n10,99", "2020\n1299\n")
+}
+
+test "shares that don't add up in the model are refused, unless the layout allows that"
+    with scenarios {
+  rows = "plant,share\nA,1\nB,0.5\nB,0.49"
+  with_files(shares_layout, rows, () => {
+    expect run_command(command)
+      == refusal(["model:3: share for plant `B` adds up to 0.99, which isn't within 0.0001 of 1"])
+  })
+
+  expect_deck("{shares_layout} within=0.01", rows, "  1.\n0.51\n0.49\n")
+}
+
+test "a total that would need a zero is refused, unless zero is allowed" with scenarios {
+  rows = "a,b\n0.7,0.3"
+  with_files("record r width=2\nnumber a 1\nnumber b 2\nsum a b total=1", rows, () => {
+    expect run_command(command) == refusal([
+      "model:2: found no spellings that make a + b add up to 1, with no value turned to zero or past a limit",
+    ])
+  })
+
+  expect_deck("record r width=2\nnumber a 1\nnumber b 2 allow-zero\nsum a b total=1", rows, "10\n")
+}
+
+test "a tiny value that grows for its group's sake gets a warning" with scenarios {
+  plan = "record r width=8\nnumber a 1-4\nnumber b 5-8 exponent=+n\nsum a b total=1"
+  with_files(plan, "a,b\n0.9999999,1e-7", () => {
+    expect run_command(command).stderr
+      == "narrow: warning: model:2: b: 1e-7 is written as 0.001 (moved to keep its group's total)\n"
+  })
+}

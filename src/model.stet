@@ -1,13 +1,14 @@
 // Reads the modern model's records from CSV, with every digit that it gives.
 import csv
-import ./layout { Field, Kind, Layout }
+import ./layout { Field, Kind, Layout, Sum }
 import ./number { Number }
 import ./problem { Problem, Refusal }
 
 pub type Cell = text(Text) | value(Number) | empty
 
-// `kind` is an index in the layout, and there's a cell for each of that kind's fields.
-pub data Record { line: Int, kind: Size, cells: List<Cell> }
+// `kind` is an index in the layout, and there's a cell for each of that kind's fields. There's a
+// key for each of its sums, which the records of one group share.
+pub data Record { line: Int, kind: Size, cells: List<Cell>, keys: List<List<Text>> }
 
 pub data Model { records: List<Record>, unused_columns: List<Text> }
 
@@ -48,7 +49,8 @@ fn read_rows(plan: Layout, text: Str) -> Model {
     if not used_kinds.has(at) { check_header(plan.kinds[at], reader.names) }
     used_kinds.add(at)
     cells = read_cells(plan.kinds[at], reader, edit problems)
-    records.push(Record { line: reader.line, kind: at, cells })
+    keys = plan.kinds[at].sums.map(sum => read_key(plan.kinds[at], sum, reader))
+    records.push(Record { line: reader.line, kind: at, cells, keys })
   }
 
   problem.refuse_if_any(problems)
@@ -92,6 +94,19 @@ fn read_cells(kind: Kind, row: csv.Reader, edit problems: List<Problem>) -> List
   }
 
   cells
+}
+
+// A numeric field counts by its value, so that bus 7 and bus 7.0 are in one group.
+fn read_key(kind: Kind, sum: Sum, row: csv.Reader) -> List<Text> {
+  columns = sum.by else return ["{row.line}"]
+  columns.map(name => {
+    given = (row.get(name) else panic("the header was checked")).trim()
+    is_numeric = kind.fields.any(field => field.name == name and field.column() is not none)
+    if not is_numeric { return copy given }
+
+    // The cell may be empty. If it's anything else but a number, `read_cells` has reported that.
+    "{number.parse(given) catch _ { return copy given }}"
+  })
 }
 
 data Unusable { reason: Text }

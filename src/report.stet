@@ -19,7 +19,7 @@ pub fn Report.warnings(self) -> List<Problem> {
   for lossy in @ranked {
     record = @given.records[lossy.record]
     for loss in lossy.losses {
-      if not loss.cause.is_warning { continue }
+      if not loss.is_warning() { continue }
       name = @plan.kinds[record.kind].fields[loss.field].name
       message = "{name}: {loss.given} is written as {loss.found} ({loss.cause.note})"
       warnings.push(Problem { line: record.line, message })

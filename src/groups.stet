@@ -1,0 +1,44 @@
+// Gathers the records whose values have to add up together.
+import ./layout { Layout, Sum }
+import ./model { Cell, Record }
+import ./number { Number }
+
+// `sum` is an index in the kind's sums, and `records` are indexes in the model.
+pub data Group { kind: Size, sum: Size, records: List<Size> } where records.size > 0
+
+// The groups of a kind's first sum come before those of its second, and so on.
+pub fn gather(records: [Record]) -> List<Group> {
+  var members = Map<(Size, Size, List<Text>), List<Size>>()
+  for at, record in records {
+    for sum, key in record.keys { members.get_or_insert((record.kind, sum, key), []).push(at) }
+  }
+
+  members
+    .map(((kind, sum, _), found) => Group { kind, sum, records: found })
+    .sorted_by(group => group.sum)
+}
+
+pub fn Group.rule(self, plan: Layout) -> read Sum {
+  from plan
+
+  plan.kinds[@kind].sums[@sum]
+}
+
+// The record and the field of each value in the group.
+pub fn Group.cells(self, plan: Layout) -> List<(Size, Size)> {
+  @records.flat_map(record => @rule(plan).fields.map(field => (record, field)))
+}
+
+pub fn Group.total(self, plan: Layout, records: [Record]) -> Number {
+  number.sum(@cells(plan).map(((record, field)) => records[record].cells[field].number()))
+}
+
+// Names the group, as in "share for plant North".
+pub fn Group.label(self, plan: Layout, records: [Record]) -> Text {
+  kind = plan.kinds[@kind]
+  names = @rule(plan).fields.map(field => kind.fields[field].name).join(" + ")
+  columns = @rule(plan).by else return names
+  if columns.is_empty() { return "{names} for every {kind.name}" }
+  key = records[@records[0]].keys[@sum]
+  "{names} for {List.filled_by(key.size, at => "{columns[at]} `{key[at]}`").join(", ")}"
+}
