@@ -223,3 +223,24 @@ test "a tiny value that grows for its group's sake gets a warning" with scenario
       == "narrow: warning: model:2: b: 1e-7 is written as 0.001 (moved to keep its group's total)\n"
   })
 }
+
+test "totals that had to be rounded are listed" with scenarios {
+  plan = "record load width=2\nnumber p 1-2\nsum p by=area"
+  with_files(plan, "area,p\nN,10.4\nN,10.3\nS,20\nW,30.4", () => {
+    stdout = """
+      Wrote and read back 4 records. 3 numbers changed, in 3 records.
+      Groups that make their total exactly: 1 of 3.
+
+      rank  line  record  field  model  spelled  reads as  error  relative  note
+         1     1  load    p       10.4       11        11   +0.6     5.77%  moved to keep its group's total
+         2     2  load    p       10.3       10        10   -0.3     2.91%
+         3     4  load    p       30.4       30        30   -0.4     1.32%
+
+      rounded total   model  reads as  error
+      p for area `W`   30.4        30   -0.4
+      p for area `N`   20.7        21   +0.3
+
+      """
+    expect run_command(command) == CommandResult { stdout }
+  })
+}

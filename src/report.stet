@@ -1,16 +1,32 @@
 // Words the losses for the analyst.
+import printf
 import unicode { Align }
 import ./audit { Line }
+import ./groups { Group }
 import ./layout { Kind, Layout }
 import ./losses { Loss, Lossy }
 import ./model { Model, Record }
 import ./number { Number }
 import ./problem { Problem }
 
-pub type Report { plan: read Layout, given: read Model, lines: [Line], ranked: List<Lossy> }
+pub type Report {
+  plan: read Layout,
+  given: read Model,
+  lines: [Line],
+  ranked: List<Lossy>,
+  groups: List<Group>,
+}
+
+data RoundedTotal { label: Text, given: Number, found: Number, error: Number }
 
 pub fn Report.new(plan: Layout, given: Model, lines: [Line]) -> Report {
-  Report { plan, given, lines, ranked: losses.rank(plan, given.records, lines) }
+  Report {
+    plan,
+    given,
+    lines,
+    ranked: losses.rank(plan, given.records, lines),
+    groups: groups.gather(given.records),
+  }
 }
 
 // These are given in full, however much of the ranking is shown.
@@ -29,56 +45,90 @@ pub fn Report.warnings(self) -> List<Problem> {
   warnings.sorted_by(warning => warning.line)
 }
 
-// Shows the `top` records that lost the most, or all of them.
+// Shows the `top` records and totals that lost the most, or all of them.
 pub fn Report.text(self, top: Size?) -> Text {
   shown = @ranked.first_items(top else @ranked.size)
-  var text = @summary()
+  rounded = @rounded_totals()
+  var text = @summary(rounded.size)
   if not shown.is_empty() { text.add("\n{@ranking(shown)}") }
   if shown.size < @ranked.size {
-    text.add(
-      "\nNot shown: {(@ranked.size - shown.size).with_noun("record", "records")} with losses.\n"
+    text.add("\nNot shown: {records(@ranked.size - shown.size)} with losses.\n")
+  }
+
+  totals = rounded.first_items(top else rounded.size)
+  if not totals.is_empty() { text.add("\n{totals_table(totals)}") }
+  text
+}
+
+fn records(count: Int) -> Text { count.with_noun("record", "records") }
+
+fn Report.summary(self, rounded: Size) -> Text {
+  changed = @ranked.sum(lossy => lossy.losses.size).with_noun("number", "numbers")
+  outcome = if @ranked.is_empty() {
+    "Every number is exact"
+  } else {
+    "{changed} changed, in {records(@ranked.size)}"
+  }
+
+  var sentences: List<Text> = ["Wrote and read back {records(@lines.size)}. {outcome}."]
+  if not @given.unused_columns.is_empty() {
+    sentences.push("Columns not used: {@given.unused_columns.join(", ")}")
+  }
+
+  if not @groups.is_empty() {
+    sentences.push(
+      "Groups that make their total exactly: {@groups.size - rounded} of {@groups.size}."
     )
   }
 
-  text
+  sentences.map(sentence => printf.replace_control_chars(sentence) + "\n").join("")
 }
 
-fn Report.summary(self) -> Text {
-  changed = @ranked.sum(lossy => lossy.losses.size)
-  var text = "Wrote and read back {@lines.size.with_noun("record", "records")}. "
-  text.add(
-    if changed == 0 {
-      "Every number is exact.\n"
-    } else {
-      "{changed.with_noun("number", "numbers")} changed, in {@ranked.size.with_noun("record", "records")}.\n"
-    }
-  )
-
-  if not @given.unused_columns.is_empty() {
-    text.add(unicode.format_table([["Columns not used: {@given.unused_columns.join(", ")}"]], []))
+// A group with no declared total may have one with more digits than its fields can show. Those that
+// moved the most come first.
+fn Report.rounded_totals(self) -> List<RoundedTotal> {
+  var rounded = List<RoundedTotal>()
+  for group in @groups {
+    if group.rule(@plan).total is not none { continue }
+    given = group.total(@plan, @given.records)
+    found = audit.total_in_deck(@plan, group, @lines)
+    if found == given { continue }
+    rounded.push(RoundedTotal {
+      label: group.label(@plan, @given.records),
+      given,
+      found,
+      error: found.sub(given),
+    })
   }
 
-  text
+  rounded.sort_with((a, b) => b.error.abs().is_below(a.error.abs()))
+  rounded
 }
 
-const headings: List<Text> = [
-  "rank", "line", "record", "field", "model", "spelled", "reads as", "error", "relative", "note",
-]
+fn totals_table(totals: [RoundedTotal]) -> Text {
+  var rows: List<List<Text>> = [["rounded total", "model", "reads as", "error"]]
+  for total in totals {
+    rows.push([total.label, "{total.given}", "{total.found}", signed(total.error)])
+  }
 
-const alignments: List<Align> = [
-  :right,
-  :right,
-  :left,
-  :left,
-  :right,
-  :right,
-  :right,
-  :right,
-  :right,
-]
+  unicode.format_table(rows, [:left, :right, :right, :right])
+}
+
+table Heading | title: Str | alignment: Align {
+  rank        | "rank"     | :right
+  line        | "line"     | :right
+  record      | "record"   | :left
+  field       | "field"    | :left
+  given       | "model"    | :right
+  spelled     | "spelled"  | :right
+  found       | "reads as" | :right
+  error       | "error"    | :right
+  relative    | "relative" | :right
+  note        | "note"     | :left
+}
 
 fn Report.ranking(self, shown: [Lossy]) -> Text {
-  var rows: List<List<Text>> = [headings]
+  var rows: List<List<Text>> = [Heading.all.map(heading => copy heading.title)]
   for rank, lossy in shown {
     record = @given.records[lossy.record]
     kind = @plan.kinds[record.kind]
@@ -93,7 +143,7 @@ fn Report.ranking(self, shown: [Lossy]) -> Text {
     }
   }
 
-  unicode.format_table(rows, alignments)
+  unicode.format_table(rows, Heading.all.map(heading => heading.alignment))
 }
 
 // A record is known by its kind, and its names and integers.
@@ -117,10 +167,14 @@ fn loss_cells(kind: Kind, line: Line, loss: Loss) -> List<Text> {
     "{loss.given}",
     line.text[span.start..span.end].trim(),
     "{loss.found}",
-    "{if loss.error.sign() > 0 { "+" } else { "" }}{three_digits(loss.error)}",
+    signed(loss.error),
     "{three_digits(loss.relative.shifted(2))}%",
     loss.cause.note,
   ]
+}
+
+fn signed(error: Number) -> Text {
+  "{if error.sign() > 0 { "+" } else { "" }}{three_digits(error)}"
 }
 
 fn three_digits(value: Number) -> Number { value.nearest(value.magnitude - 3) }
