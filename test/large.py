@@ -1,0 +1,53 @@
+#!/usr/bin/env python3
+# Runs the built program on a continent's worth of records, all in one group, and on the widest field
+# and the most extreme values that it accepts.
+import os, random, subprocess
+from decimal import Decimal, getcontext
+
+getcontext().prec = 50_000
+
+
+def fit(layout, rows):
+    with open("layout", "w") as out:
+        out.write(layout)
+    with open("model", "w") as out:
+        out.write("\n".join(rows))
+    run = subprocess.run([os.environ["PROGRAM"], "layout", "model", "-o", "deck"], capture_output=True, text=True)
+    assert run.returncode == 0, run.stderr
+    return open("deck").read().splitlines()
+
+
+rng = random.Random(1)
+rows = ["id,pmin,p,pmax,x"]
+for number in range(100_000):
+    p = 10 ** rng.uniform(-2, 3)
+    rows.append(f"{number},{p * rng.random()},{p},{p * (1 + rng.random() ** 9)},{10 ** rng.uniform(-9, 1)}")
+
+layout = """
+record gen width=80
+  integer id 1-5
+  number pmin 6-9
+  number p 10-15 point=required
+  number pmax 16-19
+  number x 20-25 implied=5 exponent=En,+n
+  limits pmin p pmax
+  sum p by=*
+"""
+lines = fit(layout, rows)
+assert len(lines) == 100_000 and all(len(line) == 80 for line in lines)
+assert all(0 < Decimal(line[5:9]) <= Decimal(line[9:15]) <= Decimal(line[15:19]) for line in lines)
+drift = sum(Decimal(line[9:15]) for line in lines) - sum(Decimal(row.split(",")[2]) for row in rows[1:])
+assert abs(drift) <= Decimal("0.000005")
+
+layout = "record r width=32760\nnumber x 1-32760 exponent=En\nsum x by=*"
+values = ["9.9e999", "1e-999", "0." + "3" * 40_000]
+lines = fit(layout, ["x"] + values)
+assert [len(line) for line in lines] == [32760] * 3
+assert Decimal(lines[0]) == Decimal("9.9e999") and lines[2] == "." + "3" * 32759
+# The smallest value has columns to spare, so it takes up what the third one loses.
+assert abs(sum(map(Decimal, lines)) - sum(map(Decimal, values))) < Decimal("1e-33000")
+
+# The tiny values have to give up a thousand places before they can make up the total.
+layout = "record r width=7\nnumber x 1-7 point=required exponent=En\nsum x by=* total=1000"
+lines = fit(layout, ["x", "1e-999"] + ["0.9999994", "1.0000006"] * 500)
+assert sum(map(Decimal, lines)) == 1000 and all(Decimal(line) > 0 for line in lines)
