@@ -59,7 +59,16 @@ fn read_input(file: cli.File, out: cli.File) -> Text {
   text
 }
 
+// Reading a pipe or a terminal back would wait forever.
+fn check_output(out: cli.File) {
+  existing = io.stat(out.path()) catch e { fail stop(:output_failed, "{e.unquoted()}") }
+  if existing is some(found) and found.kind is not :file {
+    fail stop(:bad_input, "{out} isn't a regular file, so it can't be read back")
+  }
+}
+
 fn run(options: Options) {
+  check_output(options.out)
   plan = layout_file.parse(read_input(options.layout, options.out)) catch Problem(found) {
     fail stop(:bad_input, located(options.layout, found))
   }

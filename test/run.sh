@@ -34,6 +34,9 @@ expect_text err 'no such file or folder'
 expect_exit 0 "$PROGRAM" --help
 expect_text out usage
 
-# This takes any bytes, but doesn't give them back.
-expect_exit 3 "$PROGRAM" layout model --out /dev/null
-expect_text err "doesn't read back"
+# These take any bytes, but don't give them back.
+mkfifo pipe
+for output in /dev/null pipe; do
+  expect_exit 2 "$PROGRAM" layout model --out "$output"
+  expect_text err "can't be read back"
+done
