@@ -13,6 +13,15 @@ import ./number { Number }
 // A member can have any multiple of 10^place from `low` to `high`, which are such multiples too.
 pub data Ladder { given: Number, place: Int, low: Number, high: Number }
 
+// Keeps just the values on either side of the given one, or the end that's nearest to it.
+pub fn Ladder.next_steps(self) -> Ladder {
+  Ladder {
+    ..self,
+    low: @given.floor(@place).clamp(@low, @high),
+    high: @given.ceiling(@place).clamp(@low, @high),
+  }
+}
+
 // Some coins of one size and cost. They're the steps of the ladder at this index, or else bundles
 // of ten smaller coins. `weight` is the size of that ladder's member.
 data Coins { cost: Number, count: Integer, ladder: Size?, weight: Number }
@@ -35,12 +44,36 @@ pub fn apportion(ladders: [Ladder], total: Number) -> List<Number>? {
   pay(try levels(steps, owed), lows)
 }
 
+// Returns the total nearest to `wanted` that the ladders can make. A tie goes away from zero.
+pub fn nearest_total(ladders: [Ladder], wanted: Number) -> Number {
+  lowest = number.sum(ladders.map(ladder => ladder.low))
+  highest = number.sum(ladders.map(ladder => ladder.high))
+  target = wanted.clamp(lowest, highest)
+  short = shortfall(ladders, target.sub(lowest))
+  over = shortfall(ladders, highest.sub(target))
+  if short.is_below(over) or (short == over and target.sign() < 0) {
+    target.sub(short)
+  } else {
+    target.add(over)
+  }
+}
+
+// How much of a distance is left after as many steps as fit in it. Each size of step divides the
+// larger ones, so it's best to take the largest first.
+fn shortfall(ladders: [Ladder], distance: Number) -> Number {
+  var left = copy distance
+  for ladder in ladders.sorted_by(each => -each.place) {
+    left = left.sub(left.truncated(ladder.place).clamp(number.zero(), ladder.high.sub(ladder.low)))
+  }
+
+  left
+}
+
 // A step toward the given value lowers the error by its whole size, and one away from it raises it
 // by as much. The step that crosses the value is in between.
 fn steps_up(ladder: Ladder, at: Size) -> List<Coins> {
   Ladder { given, place, low, high } = ladder
-  below = given.floor(place).clamp(low, high)
-  above = given.ceiling(place).clamp(low, high)
+  Ladder { low: below, high: above, .. } = ladder.next_steps()
   stretches = [
     (number.unit(place).neg(), below.sub(low)),
     (above.distance(given).sub(below.distance(given)), above.sub(below)),

@@ -66,6 +66,10 @@ test "no values with that total have less error" (group: Group, picks: [u16; 4])
   for pick in picks {
     for miss in [0, 10, -100, 5] {
       total = sums[Int(pick) % sums.size] + miss
+      nearest = nearest_total(ladders, thousandths(total))
+      expect nearest
+        == thousandths(try sums.min_by(sum => ((sum - total).abs(), -sum * (2 * total + 1).sign())))
+
       values = apportion(ladders, thousandths(total)) else {
         expect not least.has(total)
         continue

@@ -7,11 +7,12 @@ import ./number { Number }
 pub data Member { column: read Column, given: Number, low: Number, high: Number }
 
 // Returns a value for each member, or none if none are found. They add up to the declared total, or
-// else to the members' own, rounded to a place that at least one of them shows.
+// else to within half of their coarsest step of their own total.
 pub fn settle(members: [Member], declared: Number?) -> List<Number>? {
   require members.size > 0
 
   usual = members.map(member => member.place())
+  if declared is none and round_each(members, usual) is some(values) { return values }
   best = search(members, usual, declared)
 
   // 1.000 can only go down to 0.999 in its own steps, but the same columns hold .9999.
@@ -25,14 +26,31 @@ pub fn settle(members: [Member], declared: Number?) -> List<Number>? {
   }
 }
 
+// A total that nobody declared isn't worth distorting a small member for. So each member only goes
+// up or down to its next step, in the combination that comes nearest. That's near enough unless
+// limits, or values that can't be zero, are in the way.
+fn round_each(members: [Member], places: [Int]) -> List<Number>? {
+  ladders = (try ladders_from(members, places, try places.min())).map(ladder => ladder.next_steps())
+  wanted = own_total(members)
+  total = apportion.nearest_total(ladders, wanted)
+  if number.unit(coarsest_place(members)).is_below(total.distance(wanted).times(2)) { return none }
+  apportion.apportion(ladders, total)
+}
+
+fn own_total(members: [Member]) -> Number { number.sum(members.map(member => member.given)) }
+
+fn coarsest_place(members: [Member]) -> Int {
+  members.map(member => member.place_at(member.given)).max() else panic("a group has members")
+}
+
 // A tiny member's own steps may not take it far enough to make up the total. So the finest members
 // give up one place at a time, which lets them reach ten times as far, until they can.
 fn search(members: [Member], places: [Int], declared: Number?) -> List<Number>? {
-  own_total = number.sum(members.map(member => member.given))
-  coarsest = try members.map(member => member.place_at(member.given)).max()
+  wanted = own_total(members)
+  coarsest = coarsest_place(members)
   for finest in min(try places.min(), coarsest)..=coarsest {
     ladders = ladders_from(members, places, finest) else continue
-    total = declared else own_total.nearest(finest)
+    total = declared else wanted.nearest(finest)
     if apportion.apportion(ladders, total) is some(values) { return values }
   }
 

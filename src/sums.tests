@@ -23,16 +23,18 @@ fn settled(width: Int, patterns: Str, values: Str, total: Str) -> Text {
 }
 
 test settled {
-  4, "", "0.333333 0.333333 0.333334", "1" => "[0.333, 0.333, 0.334]"
-  4, "", "95.123 4.877", "100"             => "[95.1, 4.9]"
-  4, "", "-1.26 0.634 0.626", "0"          => "[-1.3, 0.674, 0.626]"
-  5, "", "1 1e-17", "1"                    => "[0.9999, 0.0001]"
-  5, "+n", "0.60004 0.39996 1e-17", "1"    => "[0.6, 0.3999, 0.0001]"
-  4, "", "10.04 0.123 89.837", "100"       => "[10.1, 0.1, 89.8]"
-  2, "", "10.4 10.4 10.4", "own"           => "[11, 10, 10]"
-  4, "", "120.4 1.234", "own"              => "[120, 1.63]"
-  1, "", "0.5 0.5", "1"                    => "none"
-  3, "", "50.25 50.25", "100.5"            => "none"
+  4, "", "0.333333 0.333333 0.333334", "1"              => "[0.333, 0.333, 0.334]"
+  4, "", "95.123 4.877", "100"                          => "[95.1, 4.9]"
+  4, "", "-1.26 0.634 0.626", "0"                       => "[-1.3, 0.674, 0.626]"
+  5, "", "1 1e-17", "1"                                 => "[0.9999, 0.0001]"
+  5, "+n", "0.60004 0.39996 1e-17", "1"                 => "[0.6, 0.3999, 0.0001]"
+  4, "", "10.04 0.123 89.837", "100"                    => "[10.1, 0.1, 89.8]"
+  2, "", "10.4 10.4 10.4", "own"                        => "[11, 10, 10]"
+  4, "", "120.4 1.234", "own"                           => "[120, 1.24]"
+  5, "", "912.34 0.01866", "own"                        => "[912.3, 0.0187]"
+  2, "", "30 0.01 0.01 0.01 0.01 0.01 0.01 0.01", "own" => "[29, 0.5, 0.1, 0.1, 0.1, 0.1, 0.1, 0.1]"
+  1, "", "0.5 0.5", "1"                                 => "none"
+  3, "", "50.25 50.25", "100.5"                         => "none"
 }
 
 test "a member stays within its room" {
@@ -57,9 +59,9 @@ test "whatever is found can be spelled, keeps its signs and makes the total" (gr
   }
 
   if members.is_empty() { return }
-  own_total = number.sum(members.map(each => each.given))
+  given_total = number.sum(members.map(each => each.given))
   coarsest = try members.filter_map(each => each.column.place_at(each.given)).max()
-  declared: Number? = each(none, own_total.nearest(coarsest))
+  declared: Number? = each(none, given_total.nearest(coarsest))
   values = settle(members, declared) else return
 
   for at, value in values {
@@ -70,7 +72,7 @@ test "whatever is found can be spelled, keeps its signs and makes the total" (gr
 
   total = number.sum(values)
   expect declared is none or declared == total
-  expect total.distance(own_total).times(2).is_at_most(number.unit(coarsest))
+  expect total.distance(given_total).times(2).is_at_most(number.unit(coarsest))
 }
 
 type Weights = List<u16> where 1 <= it.size <= 12
