@@ -4,8 +4,9 @@
 - **What does a value that's too large for its field become?** The closest spelling of 123456 in
   five columns is 99999, which is a different network. The run is refused, unless the layout says
   that the field may be clamped.
-- **What does "summing correctly" mean when no total is declared?** The model's own total, as
-  nearly as the group's fields can show it.
+- **What does "summing correctly" mean when no total is declared?** The model's own total, to
+  within half of the coarsest step that any member's field has, without distorting small members.
+  A declared total is met exactly, even if that does distort them.
 - **What is an empty number?** It's written as blanks, and counts as zero in limits and sums, since
   that's how Fortran reads it. Some study programs read blanks as "no limit".
 
@@ -18,3 +19,24 @@
    closer, unless one of the rules above needs it.
 6. The losses that I'm shown are those of the file that was written.
 7. If these rules can't be kept, I'm told why, and my previous file is left as it was.
+
+## Other rules
+- A value is too large when it needs more digits before the point than any spelling has. So 99999.7
+  in five columns is written as 99999, and 100000 is refused.
+- A value halfway between two spellings goes away from zero.
+- Of the spellings of one value, the first choice has no exponent, and then a written point. Numbers
+  are aligned right, so it doesn't matter whether the old program reads blanks as zeros.
+- Zero stays zero, and an empty field stays empty, even in a group.
+- Limits may be written as equal when the model's weren't. Limits that cross in the model are refused.
+- Sums are settled first, in the layout's order, and then limits move to make room for them. An
+  integer never moves, and nor does a member of an earlier sum.
+- Where it costs the same, the largest member of a group takes up the difference, and then the first.
+- A field can be in one `limits` line and one `sum`. A sum can't have an integer, a field with
+  `allow-clamp`, or two fields of one `limits` line.
+- Groups don't span kinds of record. Their keys are compared as trimmed text, or by value if the
+  column is a numeric field, and an empty key is a key like any other.
+- A value that changes by more than its own size gets a warning, whatever the cause.
+- CSV columns that no record uses are named in the report. A model with no records is refused.
+- Exponents go from -999 to 999, in the model and in spellings. NaN and infinity are refused.
+- A record has at most 32,760 columns, and a field at most 999 implied decimals.
+- The output has to be a regular file, so that it can be read back, and can't be an input.
