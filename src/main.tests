@@ -1,5 +1,7 @@
 // These tests run the real main on a simulated machine.
-import server/scenarios { CommandResult, check_all_or_nothing, read_file, run_command }
+import server/scenarios {
+  CommandResult, check_all_or_nothing, check_concurrent, read_file, run_command,
+}
 
 const lines_layout = """
   record line width=20
@@ -259,4 +261,10 @@ test "the example in README.md" with scenarios {
     "-999",
   ]
   expect_deck(try example_layout.utf8(), try example_model.utf8(), "{lines.join("\n")}\n")
+}
+
+test "a run never reports on a deck that another run has replaced" with scenarios {
+  with_files(lines_layout, lines_model, () => {
+    check_concurrent(command, "{command} --crlf", busy: ["doesn't read back as it was written"])
+  })
 }
