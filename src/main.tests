@@ -268,3 +268,8 @@ test "a run never reports on a deck that another run has replaced" with scenario
     check_concurrent(command, "{command} --crlf", busy: ["doesn't read back as it was written"])
   })
 }
+
+test "a group of zeros is left alone, and an empty key is a key" with scenarios {
+  plan = "record r width=3\ninteger bus 1\nnumber p 2-3\nsum p by=bus"
+  expect_deck(plan, "bus,p\n1,0\n1,\n,10.4\n,10.4", "10.\n1  \n 11\n 10\n")
+}

@@ -10,13 +10,13 @@ pub fn forms(patterns: Str) -> List<ExponentForm> {
   patterns.words().map(pattern => notation.exponent_form(pattern) else panic("not a form"))
 }
 
-table Forms   | patterns: Str {
-  no_exponent | ""
-  short       | "En"
-  bare        | "+n"
-  signed      | "D+n"
-  padded      | "Enn"
-  mixed       | "E+nn +n"
+pub table Forms | patterns: Str {
+  no_exponent   | ""
+  short         | "En"
+  bare          | "+n"
+  signed        | "D+n"
+  padded        | "Enn"
+  mixed         | "E+nn +n"
 }
 
 // A notation that's narrow enough for a test to list all of its values.
