@@ -88,7 +88,7 @@ fn run(options: Options) {
   losses = Report(plan, given, lines)
 
   // The warnings come first, so that no deck is saved without them.
-  for warning in losses.warnings() { tell("warning: {located(options.model, warning)}") }
+  for warning in losses.warnings() { warn(options.model, warning) }
   save(options.out, bytes)
   io.with_stdout(add => add(losses.text(options.top))) catch e {
     fail stop(:output_failed, "the deck was written, but the report was lost: {e.unquoted()}")
@@ -104,6 +104,14 @@ fn save(out: cli.File, bytes: [u8]) {
 
   if saved != bytes {
     fail stop(:output_failed, "{out} doesn't read back as it was written")
+  }
+}
+
+// Unlike `tell`, this stops the run if the line can't be written.
+fn warn(file: cli.File, warning: Problem) {
+  line = system.unquoted_line("narrow: warning: {located(file, warning)}").text()
+  if Stderr.write("{line}\n") is not :done {
+    fail stop(:output_failed, "a warning was lost, so nothing was written")
   }
 }
 

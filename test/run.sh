@@ -40,3 +40,11 @@ for output in /dev/null pipe; do
   expect_exit 2 "$PROGRAM" layout model --out "$output"
   expect_text err "can't be read back"
 done
+
+# A value doesn't become zero unless the warning about it gets out.
+printf 'record r width=3\nnumber x 1-3 allow-zero\n' > layout
+printf 'x\n1e-9\n' > model
+if [ -c /dev/full ]; then
+  expect_exit 3 sh -c '"$PROGRAM" layout model --out deck --top 0 2> /dev/full'
+  diff expected deck
+fi
