@@ -28,7 +28,7 @@ pub fn room(links: [Link], index: Size) -> (Number, Number)? {
 }
 
 spec fn in_order(values: [Number]) -> Bool {
-  every i in 1..values.size { values[i - 1].is_at_most(values[i]) }
+  every i in 1..values.size { values[i - 1].exact() <= values[i].exact() }
 }
 
 // Values for the first few links, and their total error.

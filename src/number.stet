@@ -2,6 +2,8 @@
 // tenth, and a sum or a loss has no rounding error of its own.
 //
 // A "place" is a power of ten: the tenths are place -1, and the hundreds are place 2.
+part proofs/number
+
 import big
 import system
 
@@ -12,7 +14,42 @@ pub const max_exponent = 999
 // There are no zeros at either end of the digits, and zero has none, so `==` compares values.
 pub type Number { is_minus: Bool, digits: Text, pub readonly magnitude: Int }
   claim every byte in @digits.bytes { '0' <= byte <= '9' }
-  claim if @digits.is_empty() { not @is_minus } else { @digits[0] != '0' }
+  claim if @digits.is_empty() {
+    not @is_minus and @magnitude == 0
+  } else {
+    @digits[0] != '0' and @digits[@digits.size - 1] != '0'
+  }
+
+// Claims only have whole numbers, so they count in a place that's below any Number's last digit.
+// This is 10^place, counted in that way.
+pub spec fn ten_to(place: Int) -> Int {
+  opaque
+
+  claim result > 0
+
+  pow10(place + (1 << 65))
+}
+
+// What the number means, counted in the same way. Claims compare and add these, and so don't depend
+// on the code below.
+pub spec fn Number.exact(self) -> Int {
+  opaque
+
+  claim result.sign() == @sign() by { digit_bounds(@digits) }
+
+  size = value_of_digits(@digits, 10) * ten_to(@magnitude - @digits.size)
+  if @is_minus { -size } else { size }
+}
+
+// Two numbers are equal just when they mean the same.
+pub proof fn equal_by_value(a: Number, b: Number) {
+  claim (a == b) == (a.exact() == b.exact())
+
+  if not a.is_zero() and not b.is_zero() {
+    sizes_in_order(a, b)
+    sizes_in_order(b, a)
+  }
+}
 
 pub table Unreadable | message: Str {
   not_a_number       | "isn't a number"
@@ -99,11 +136,17 @@ pub fn Number.shifted(self, places: Int) -> Number {
 }
 
 pub fn Number.is_below(self, other: Number) -> Bool {
+  claim result == (@exact() < other.exact())
+
   if @sign() != other.sign() { return @sign() < other.sign() }
   if @sign() < 0 { other.is_smaller(self) } else { @sign() > 0 and @is_smaller(other) }
 }
 
-pub fn Number.is_at_most(self, other: Number) -> Bool { not other.is_below(self) }
+pub fn Number.is_at_most(self, other: Number) -> Bool {
+  claim result == (@exact() <= other.exact())
+
+  not other.is_below(self)
+}
 
 pub fn Number.clamp(self, low: Number, high: Number) -> Number {
   if @is_below(low) { low } else if high.is_below(self) { high } else { self }
@@ -111,6 +154,13 @@ pub fn Number.clamp(self, low: Number, high: Number) -> Number {
 
 // Compares the sizes of two nonzero numbers.
 fn Number.is_smaller(self, other: Number) -> Bool {
+  claim if not @is_zero() and not other.is_zero() {
+    result == (@exact().abs() < other.exact().abs())
+  } by {
+    sizes_in_order(self, other)
+    sizes_in_order(other, self)
+  }
+
   if @magnitude != other.magnitude { @magnitude < other.magnitude } else { @digits < other.digits }
 }
 

@@ -1,0 +1,139 @@
+// Lemmas that relate a Number's digits to what it means.
+part of number
+
+spec fn all_digits(digits: [u8]) -> Bool {
+  every byte in digits { '0' <= byte <= '9' }
+}
+
+proof fn ten_to_shifted(place: Int, by_places: Int) {
+  require place >= -(1 << 65), by_places >= 0
+  claim ten_to(place + by_places) == ten_to(place) * pow10(by_places)
+
+  unfold ten_to(place)
+  unfold ten_to(place + by_places)
+  pow10_of_sum(place + (1 << 65), by_places)
+}
+
+proof fn digits_joined(front: [u8], back: [u8]) {
+  decreases back.size
+  claim value_of_digits(front + back, 10)
+    == value_of_digits(front, 10) * pow10(back.size) + value_of_digits(back, 10)
+
+  if back.size > 0 {
+    digits_joined(front, back[..back.size - 1])
+    prove (front + back)[..front.size + back.size - 1] == front + back[..back.size - 1]
+  }
+}
+
+proof fn digit_bounds(digits: [u8]) {
+  require all_digits(digits)
+  decreases digits.size
+  claim value_of_digits(digits, 10) < pow10(digits.size)
+  claim if digits.size > 0 and digits[0] != '0' {
+    pow10(digits.size - 1) <= value_of_digits(digits, 10)
+  }
+
+  claim if digits.size > 0 and digits[digits.size - 1] != '0' { value_of_digits(digits, 10) > 0 }
+
+  if digits.size > 0 { digit_bounds(digits[..digits.size - 1]) }
+}
+
+// What 0.DIGITS × 10^magnitude means.
+spec fn fraction(digits: [u8], magnitude: Int) -> Int {
+  opaque
+  value_of_digits(digits, 10) * ten_to(magnitude - digits.size)
+}
+
+proof fn fraction_split(digits: [u8], magnitude: Int, at: Int) {
+  require 0 <= at <= digits.size, magnitude - digits.size >= -(1 << 65)
+  claim fraction(digits, magnitude)
+    == fraction(digits[..at], magnitude) + fraction(digits[at..], magnitude - at)
+
+  unfold fraction(digits, magnitude)
+  unfold fraction(digits[..at], magnitude)
+  unfold fraction(digits[at..], magnitude - at)
+  prove digits[..at] + digits[at..] == digits
+  digits_joined(digits[..at], digits[at..])
+  ten_to_shifted(magnitude - digits.size, digits.size - at)
+}
+
+proof fn fraction_bounds(digits: [u8], magnitude: Int) {
+  require all_digits(digits), magnitude - digits.size >= -(1 << 65)
+  claim 0 <= fraction(digits, magnitude) < ten_to(magnitude)
+  claim if digits.size > 0 and digits[0] != '0' {
+    ten_to(magnitude - 1) <= fraction(digits, magnitude)
+  }
+
+  claim if digits.size > 0 and digits[digits.size - 1] != '0' { fraction(digits, magnitude) > 0 }
+
+  unfold fraction(digits, magnitude)
+  digit_bounds(digits)
+  ten_to_shifted(magnitude - digits.size, digits.size)
+  if digits.size > 0 { ten_to_shifted(magnitude - digits.size, digits.size - 1) }
+}
+
+proof fn first_digit(digits: [u8], magnitude: Int) {
+  require all_digits(digits), digits.size > 0, magnitude - digits.size >= -(1 << 65)
+  claim fraction(digits, magnitude)
+    == (digits[0] - '0') * ten_to(magnitude - 1) + fraction(digits[1..], magnitude - 1)
+
+  fraction_split(digits, magnitude, 1)
+  unfold fraction(digits[..1], magnitude)
+  prove value_of_digits(digits[..1], 10) == digits[0] - '0'
+}
+
+// Digits that come first in a dictionary are the smaller fraction, unless the others only add
+// zeros.
+proof fn fractions_in_order(a: [u8], b: [u8], magnitude: Int) {
+  require all_digits(a), all_digits(b), a.less(b), b.size > 0, b[b.size - 1] != '0'
+  require magnitude - max(a.size, b.size) >= -(1 << 65)
+  decreases a.size
+  claim fraction(a, magnitude) < fraction(b, magnitude)
+
+  if a.size == 0 {
+    unfold fraction(a, magnitude)
+    fraction_bounds(b, magnitude)
+  } else {
+    first_digit(a, magnitude)
+    first_digit(b, magnitude)
+    if a[0] == b[0] {
+      less_past(a, b, 1)
+      fractions_in_order(a[1..], b[1..], magnitude - 1)
+    } else {
+      less_past(a, b, 0)
+      fraction_bounds(a[1..], magnitude - 1)
+      fraction_bounds(b[1..], magnitude - 1)
+      prove (a[0] - '0' + 1) * ten_to(magnitude - 1) <= (b[0] - '0') * ten_to(magnitude - 1)
+    }
+  }
+}
+
+proof fn is_its_fraction(a: Number) {
+  claim a.exact().abs() == fraction(a.digits, a.magnitude)
+
+  unfold a.exact()
+  unfold fraction(a.digits, a.magnitude)
+}
+
+proof fn sizes_in_order(a: Number, b: Number) {
+  require not a.is_zero(), not b.is_zero()
+  claim if a.magnitude < b.magnitude or (a.magnitude == b.magnitude and a.digits < b.digits) {
+    a.exact().abs() < b.exact().abs()
+  }
+
+  claim if a.magnitude == b.magnitude and a.digits == b.digits {
+    a.exact().abs() == b.exact().abs()
+  }
+
+  is_its_fraction(a)
+  is_its_fraction(b)
+  if a.magnitude < b.magnitude {
+    fraction_bounds(a.digits, a.magnitude)
+    fraction_bounds(b.digits, b.magnitude)
+    ten_to_shifted(a.magnitude, b.magnitude - 1 - a.magnitude)
+  }
+
+  if a.magnitude == b.magnitude and a.digits < b.digits {
+    fractions_in_order(a.digits, b.digits, a.magnitude)
+  }
+}
