@@ -64,20 +64,29 @@ pub fn zero() -> Number {
 
 // Returns 10^place.
 pub fn unit(place: Int) -> Number {
+  claim result.exact() == ten_to(place)
+
   Number { is_minus: false, digits: "1", magnitude: place + 1 }
 }
 
 // Returns ±DIGITS × 10^place.
 pub fn from_digits(is_minus: Bool, digits: Str, place: Int) -> Number {
   require digits.bytes.all(byte => byte.is_digit())
+  claim result.exact()
+    == (if is_minus { -1 } else { 1 }) * value_of_digits(digits, 10) * ten_to(place)
 
+  proof if digits.bytes.all(byte => byte == '0') { only_zeros(digits) }
   first = digits.bytes.find_where(byte => byte != '0') else return zero()
   last = digits.bytes.find_last_where(byte => byte != '0') else panic("there's a first")
+  proof zeros_dropped(digits, first, last + 1, place)
   Number { is_minus, digits: digits[first..last + 1], magnitude: digits.size - first + place }
 }
 
 // Returns count × 10^place.
 pub fn from_units(count: big.Integer, place: Int) -> Number {
+  claim result.exact() == count.value() * ten_to(place)
+
+  proof decimal_back(count.magnitude.value())
   from_digits(count.negative, count.magnitude.decimal(), place)
 }
 
@@ -123,12 +132,17 @@ pub fn Number.sign(self) -> Int {
 pub fn Number.last_place(self) -> Int { @magnitude - @digits.size }
 
 pub fn Number.neg(self) -> Number {
+  claim result.exact() == -@exact()
   claim result.sign() == -@sign()
 
   Number { ..self, is_minus: @sign() > 0 }
 }
 
-pub fn Number.abs(self) -> Number { Number { ..self, is_minus: false } }
+pub fn Number.abs(self) -> Number {
+  claim result.exact() == @exact().abs()
+
+  Number { ..self, is_minus: false }
+}
 
 // Returns this number × 10^places.
 pub fn Number.shifted(self, places: Int) -> Number {
@@ -166,13 +180,20 @@ fn Number.is_smaller(self, other: Number) -> Bool {
 
 // Drops the digits below `place`, which rounds toward zero.
 pub fn Number.truncated(self, place: Int) -> Number {
+  claim 0 <= result.exact() <= @exact() or @exact() <= result.exact() <= 0
+
   if place <= @last_place() { return self }
   if place >= @magnitude { return zero() }
+  proof front_is_smaller(self, @magnitude - place)
   from_digits(@is_minus, @digits[..@magnitude - place], place)
 }
 
 // Rounds away from zero, to a multiple of 10^place.
 pub fn Number.raised(self, place: Int) -> Number {
+  claim result.exact().abs() >= @exact().abs() by {
+    if not @is_zero() { sizes_in_order(self, result) }
+  }
+
   claim result.sign() == @sign()
 
   if @is_zero() or place <= @last_place() { return self }
@@ -181,14 +202,19 @@ pub fn Number.raised(self, place: Int) -> Number {
     else return Number { ..self, digits: "1", magnitude: max(@magnitude, place) + 1 }
   var digits = copy kept[..at]
   digits.push(kept[at] + 1)
+  proof less_past(@digits, digits, at)
   Number { ..self, digits }
 }
 
 pub fn Number.floor(self, place: Int) -> Number {
+  claim result.exact() <= @exact()
+
   if @is_minus { @raised(place) } else { @truncated(place) }
 }
 
 pub fn Number.ceiling(self, place: Int) -> Number {
+  claim result.exact() >= @exact()
+
   if @is_minus { @truncated(place) } else { @raised(place) }
 }
 
@@ -203,7 +229,11 @@ pub fn Number.nearest(self, place: Int) -> Number {
 
 // Returns how many times 10^place goes into this number, which has to be a multiple of it.
 pub fn Number.units(self, place: Int) -> big.Integer {
+  require @is_zero() or place <= @last_place()
+  claim result.value() * ten_to(place) == @exact()
+
   if @is_zero() { return big.Integer.from_int(0) }
+  proof zeros_added(self, "0".repeat(@last_place() - place), place)
   count = big.Nat.parse_decimal(@digits + "0".repeat(@last_place() - place), system.no_limit)
     else panic("a Number holds only digits")
   big.Integer.from_sign_and_magnitude(@is_minus, count)
@@ -221,19 +251,33 @@ pub fn Number.divided(self, divisor: Number, digits: Size) -> Number {
 }
 
 pub fn Number.times(self, factor: Int) -> Number {
+  claim result.exact() == @exact() * factor
+
   from_units(@units(@last_place()).mul_int(factor), @last_place())
 }
 
 pub fn Number.add(self, other: Number) -> Number {
+  claim result.exact() == @exact() + other.exact()
+
   place = min(@last_place(), other.last_place())
   from_units(@units(place).add(other.units(place)), place)
 }
 
-pub fn Number.sub(self, other: Number) -> Number { @add(other.neg()) }
+pub fn Number.sub(self, other: Number) -> Number {
+  claim result.exact() == @exact() - other.exact()
 
-pub fn Number.distance(self, other: Number) -> Number { @sub(other).abs() }
+  @add(other.neg())
+}
+
+pub fn Number.distance(self, other: Number) -> Number {
+  claim result.exact() == (@exact() - other.exact()).abs()
+
+  @sub(other).abs()
+}
 
 pub fn sum(numbers: [Number]) -> Number {
+  claim result.exact() == numbers.sum(each => each.exact())
+
   var total = zero()
   for number in numbers { total = total.add(number) }
   total

@@ -137,3 +137,47 @@ proof fn sizes_in_order(a: Number, b: Number) {
     fractions_in_order(a.digits, b.digits, a.magnitude)
   }
 }
+
+proof fn only_zeros(digits: [u8]) {
+  require every byte in digits { byte == '0' }
+  decreases digits.size
+  claim value_of_digits(digits, 10) == 0
+
+  if digits.size > 0 { only_zeros(digits[..digits.size - 1]) }
+}
+
+proof fn zeros_dropped(digits: [u8], start: Int, end: Int, place: Int) {
+  require 0 <= start <= end <= digits.size, place >= -(1 << 65)
+  require every i in 0..digits.size { start <= i < end or digits[i] == '0' }
+  claim value_of_digits(digits, 10) * ten_to(place)
+    == value_of_digits(digits[start..end], 10) * ten_to(place + digits.size - end)
+
+  only_zeros(digits[..start])
+  only_zeros(digits[end..])
+  prove digits[..start] + digits[start..end] == digits[..end]
+  digits_joined(digits[..start], digits[start..end])
+  prove digits[..end] + digits[end..] == digits
+  digits_joined(digits[..end], digits[end..])
+  ten_to_shifted(place, digits.size - end)
+}
+
+proof fn zeros_added(a: Number, zeros: [u8], place: Int) {
+  require every byte in zeros { byte == '0' }
+  require zeros.size == a.magnitude - a.digits.size - place, place >= -(1 << 65)
+  claim value_of_digits(a.digits + zeros, 10) * ten_to(place) == a.exact().abs()
+
+  unfold a.exact()
+  only_zeros(zeros)
+  digits_joined(a.digits, zeros)
+  ten_to_shifted(place, zeros.size)
+}
+
+proof fn front_is_smaller(a: Number, kept: Int) {
+  require 0 <= kept <= a.digits.size
+  claim 0 <= value_of_digits(a.digits[..kept], 10) * ten_to(a.magnitude - kept) <= a.exact().abs()
+
+  is_its_fraction(a)
+  fraction_split(a.digits, a.magnitude, kept)
+  fraction_bounds(a.digits[kept..], a.magnitude - kept)
+  unfold fraction(a.digits[..kept], a.magnitude)
+}
