@@ -15,17 +15,24 @@ pub table Rule     | message: Str {
   sign             | "a value has become zero, or changed its sign"
   limits           | "a lower limit is above its upper limit"
   total            | "a group doesn't add up to its total"
+  not_as_chosen    | "a number doesn't read back as the value that was chosen"
 }
 
 // A line of the deck, and what the old program reads in each of its fields.
 pub data Line { text: Text, cells: List<Cell> }
 
 // Returns the lines that the deck holds, or fails with a rule that it breaks.
-pub fn read_back(plan: Layout, given: [Record], bytes: [u8], ending: LineEnding) -> List<Line> {
+pub fn read_back(
+  plan: Layout,
+  given: [Record],
+  chosen: [Record],
+  bytes: [u8],
+  ending: LineEnding,
+) -> List<Line> {
   text = bytes.utf8() else fail Rule.illegal_spelling
   lines =
     (text.strip_suffix(ending.text) else fail Rule.record_count).split_text(ending.text).list()
-  if lines.size != given.size { fail Rule.record_count }
+  if lines.size != given.size or lines.size != chosen.size { fail Rule.record_count }
 
   var found = List<Line>()
   for at, record in given {
@@ -36,6 +43,7 @@ pub fn read_back(plan: Layout, given: [Record], bytes: [u8], ending: LineEnding)
       check_order(chain.fields.map(field => cells[field].number()))
     }
 
+    if cells != chosen[at].cells { fail Rule.not_as_chosen }
     found.push(Line { text: lines[at], cells })
   }
 

@@ -9,13 +9,15 @@ const small_layout = """
     number noise 10-13 allow-zero
   """
 
-fn audited(plan_text: Str, rows: Str, text: Str) -> List<Line> {
+// `chosen` has the values that the deck is meant to hold, as rows under the model's header.
+fn audited(plan_text: Str, rows: Str, chosen: Str, text: Str) -> List<Line> {
   plan = layout_file.parse(plan_text)
-  read_back(plan, model.parse(plan, rows).records, text, :lf)
+  meant = model.parse(plan, "{rows.lines()[0]}\n{chosen}")
+  read_back(plan, model.parse(plan, rows).records, meant.records, text, :lf)
 }
 
 fn small(text: Str) -> List<Line> {
-  audited(small_layout, "name,id,x,noise\nA,7,1.2341,1e-9", text)
+  audited(small_layout, "name,id,x,noise\nA,7,1.2341,1e-9", "A,7,1.234,0", text)
 }
 
 test "a good deck gives the values that the old program will see" {
@@ -39,17 +41,22 @@ test "each way to spoil a deck is noticed" {
   expect small("A  7 1234-.01 \n") fails Rule.sign
 }
 
+test "a legal spelling of another value is noticed" {
+  expect small("A  7 {each("1235", " 123", "1.23")}  0. \n") fails Rule.not_as_chosen
+  expect small("A  7 1234.001 \n") fails Rule.not_as_chosen
+}
+
 test "limits that cross are noticed" {
   plan = "record r width=7\nnumber low 1-4\nnumber high 5-7\nlimits low high"
-  expect audited(plan, "low,high\n1.04,1.04", " 1.01.0\n") succeeds
-  expect audited(plan, "low,high\n1.04,1.04", "1.041.0\n") fails Rule.limits
+  expect audited(plan, "low,high\n1.04,1.04", "1,1", " 1.01.0\n") succeeds
+  expect audited(plan, "low,high\n1.04,1.04", "1.04,1", "1.041.0\n") fails Rule.limits
 }
 
 test "a total that's missed is noticed" {
   fields = "record r width=4\nnumber a 1-2\nnumber b 3-4"
   rows = "a,b\n10.4,10.4"
-  expect audited("{fields}\nsum a b", rows, "1110\n") succeeds
-  expect audited("{fields}\nsum a b", rows, "1010\n") fails Rule.total
-  expect audited("{fields}\nsum a b total=20", rows, "1010\n") succeeds
-  expect audited("{fields}\nsum a b total=20", rows, "1110\n") fails Rule.total
+  expect audited("{fields}\nsum a b", rows, "11,10", "1110\n") succeeds
+  expect audited("{fields}\nsum a b", rows, "10,10", "1010\n") fails Rule.total
+  expect audited("{fields}\nsum a b total=20", rows, "10,10", "1010\n") succeeds
+  expect audited("{fields}\nsum a b total=20", rows, "11,10", "1110\n") fails Rule.total
 }

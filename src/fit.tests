@@ -47,5 +47,5 @@ test "a model is either refused, or written as a deck that passes the audit" (
 
   given = model.parse(plan, text).records
   written = fit(plan, given) catch Refusal(_) { return }
-  expect audit.read_back(plan, given, deck.write(plan, written, :lf), :lf) succeeds
+  expect audit.read_back(plan, given, written, deck.write(plan, written, :lf), :lf) succeeds
 }

@@ -81,7 +81,7 @@ fn run(options: Options) {
 
   ending: LineEnding = if options.crlf { :crlf } else { :lf }
   bytes = deck.write(plan, written, ending)
-  lines = audit.read_back(plan, given.records, bytes, ending) catch broken {
+  lines = audit.read_back(plan, given.records, written, bytes, ending) catch broken {
     panic("the deck wasn't saved, as {broken.message}")
   }
 
