@@ -5,6 +5,7 @@ import ./groups { Group }
 import ./layout { Field, Kind, Layout }
 import ./model { Cell, Record }
 import ./number { Number }
+import ./steps { Steps }
 
 pub table Rule     | message: Str {
   record_count     | "there isn't one line for each record"
@@ -47,7 +48,8 @@ pub fn read_back(
     found.push(Line { text: lines[at], cells })
   }
 
-  for group in groups.gather(given) { check_total(plan, group, given, found) }
+  var known = Steps()
+  for group in groups.gather(given) { check_total(plan, group, given, found, edit known) }
   found
 }
 
@@ -92,7 +94,7 @@ pub fn total_in_deck(plan: Layout, group: Group, lines: [Line]) -> Number {
 
 // A declared total is met exactly. The model's own is met to within half of the coarsest step that
 // any member has.
-fn check_total(plan: Layout, group: Group, given: [Record], lines: [Line]) {
+fn check_total(plan: Layout, group: Group, given: [Record], lines: [Line], edit known: Steps) {
   total = total_in_deck(plan, group, lines)
   if group.rule(plan).total is some(declared) {
     if total != declared.value { fail Rule.total }
@@ -104,7 +106,8 @@ fn check_total(plan: Layout, group: Group, given: [Record], lines: [Line]) {
     if value.is_zero() {
       none
     } else {
-      (try plan.kinds[group.kind].fields[field].column()).place_at(value)
+      column = try plan.kinds[group.kind].fields[field].column()
+      known.place(column.notation, value.sign() < 0, value.magnitude)
     }
   })
 

@@ -60,3 +60,15 @@ test "a total that's missed is noticed" {
   expect audited("{fields}\nsum a b total=20", rows, "10,10", "1010\n") succeeds
   expect audited("{fields}\nsum a b total=20", rows, "11,10", "1110\n") fails Rule.total
 }
+
+test "a total may be off by half of its coarsest member's step, and no more" {
+  plan = "record r width=7\nnumber a 1-2\nnumber b 3-7\nsum a b"
+  expect audited(plan, "a,b\n10.5,1", "10,1", "10   1.\n") succeeds
+  expect audited(plan, "a,b\n10.5,1", "10,0.9999", "10.9999\n") fails Rule.total
+
+  // A zero has no step, and a minus sign makes a step coarser.
+  expect audited(plan, "a,b\n0,1.2345", "0,1.235", "0.1.235\n") succeeds
+  expect audited(plan, "a,b\n0,1.2344", "0,1.235", "0.1.235\n") fails Rule.total
+  expect audited(plan, "a,b\n0,-1.235", "0,-1.24", "0.-1.24\n") succeeds
+  expect audited(plan, "a,b\n0,-1.234", "0,-1.24", "0.-1.24\n") fails Rule.total
+}
