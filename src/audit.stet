@@ -1,10 +1,13 @@
-// Reads a deck as the old program will, and checks it against the model and the layout. It takes
-// nothing on trust from the code that chose and wrote the values.
+// Reads a deck as the old program will, and checks it against the model and the layout. It has its
+// own groups and steps. What it shares with the code that chose the values is the layout and the
+// model as they were read, and the arithmetic in number.stet.
+import ./choices
 import ./deck { LineEnding }
-import ./groups { Group }
-import ./layout { Field, Kind, Layout }
+import ./groups
+import ./layout { Field, Kind, Layout, Sum }
 import ./model { Cell, Record }
 import ./number { Number }
+import ./spelling
 import ./steps { Steps }
 
 pub table Rule     | message: Str {
@@ -30,6 +33,11 @@ pub fn read_back(
   bytes: [u8],
   ending: LineEnding,
 ) -> List<Line> {
+  claim never uses groups.gather
+  claim never uses groups.Group.cells
+  claim never uses choices.Column.speller
+  claim never uses spelling.Speller.new
+
   text = bytes.utf8() else fail Rule.illegal_spelling
   lines =
     (text.strip_suffix(ending.text) else fail Rule.record_count).split_text(ending.text).list()
@@ -48,8 +56,7 @@ pub fn read_back(
     found.push(Line { text: lines[at], cells })
   }
 
-  var known = Steps()
-  for group in groups.gather(given) { check_total(plan, group, given, found, edit known) }
+  check_totals(plan, given, found)
   found
 }
 
@@ -88,29 +95,72 @@ fn check_order(limits: [Number]) {
   }
 }
 
-pub fn total_in_deck(plan: Layout, group: Group, lines: [Line]) -> Number {
-  number.sum(group.cells(plan).map(((record, field)) => lines[record].cells[field].number()))
+fn check_totals(plan: Layout, given: [Record], lines: [Line]) {
+  var known = Steps()
+  for kind_at, kind in plan.kinds {
+    for sum_at, sum in kind.sums {
+      if sum.by is none {
+        for at, record in given {
+          if record.kind == kind_at { check_total(kind, sum, [at], given, lines, edit known) }
+        }
+      } else {
+        for _, group in by_key(given, kind_at, sum_at) {
+          check_total(kind, sum, group, given, lines, edit known)
+        }
+      }
+    }
+  }
+}
+
+// The indexes of the records of one kind, by their key for one of its sums.
+fn by_key(given: [Record], kind: Size, sum: Size) -> Map<List<Text>, List<Size>> {
+  var found = Map<List<Text>, List<Size>>()
+  for at, record in given {
+    if record.kind == kind { found.get_or_insert(record.keys[sum], []).push(at) }
+  }
+
+  found
 }
 
 // A declared total is met exactly. The model's own is met to within half of the coarsest step that
 // any member has.
-fn check_total(plan: Layout, group: Group, given: [Record], lines: [Line], edit known: Steps) {
-  total = total_in_deck(plan, group, lines)
-  if group.rule(plan).total is some(declared) {
-    if total != declared.value { fail Rule.total }
+fn check_total(
+  kind: Kind,
+  sum: Sum,
+  group: [Size],
+  given: [Record],
+  lines: [Line],
+  edit known: Steps,
+) {
+  var found = number.zero()
+  for at in group { found = found.add(subtotal(sum, lines[at].cells)) }
+  if sum.total is some(declared) {
+    if found != declared.value { fail Rule.total }
     return
   }
 
-  places = group.cells(plan).filter_map(((record, field)) => {
-    value = given[record].cells[field].number()
-    if value.is_zero() {
-      none
-    } else {
-      column = try plan.kinds[group.kind].fields[field].column()
-      known.place(column.notation, value.sign() < 0, value.magnitude)
-    }
-  })
+  var wanted = number.zero()
+  for at in group { wanted = wanted.add(subtotal(sum, given[at].cells)) }
+  if found == wanted { return }
 
-  step = if places.max() is some(place) { number.unit(place) } else { number.zero() }
-  if step.is_below(total.distance(group.total(plan, given)).times(2)) { fail Rule.total }
+  twice_the_miss = found.distance(wanted).times(2)
+  for at in group {
+    for field in sum.fields {
+      place = step_place(kind.fields[field], given[at].cells[field], edit known) else continue
+      if twice_the_miss.is_at_most(number.unit(place)) { return }
+    }
+  }
+
+  fail Rule.total
+}
+
+fn subtotal(sum: Sum, cells: [Cell]) -> Number {
+  number.sum(sum.fields.map(field => cells[field].number()))
+}
+
+// Zero stays zero, so it has no step.
+fn step_place(field: Field, given: Cell, edit known: Steps) -> Int? {
+  value = given.number()
+  if value.is_zero() { return none }
+  known.place((try field.column()).notation, value.sign() < 0, value.magnitude)
 }

@@ -72,3 +72,27 @@ test "a total may be off by half of its coarsest member's step, and no more" {
   expect audited(plan, "a,b\n0,-1.235", "0,-1.24", "0.-1.24\n") succeeds
   expect audited(plan, "a,b\n0,-1.234", "0,-1.24", "0.-1.24\n") fails Rule.total
 }
+
+test "each group is judged by itself, so that two misses can't cancel" {
+  fields = "record r width=4\nnumber a 1-2\nnumber b 3-4"
+  rows = "key,a,b\nx,10,10\ny,10,10\nx,10,10"
+  (chosen, text) = ("x,11,10\ny,9,10\nx,10,10", "1110\n 910\n1010\n")
+  expect audited("{fields}\nsum a by=*", rows, chosen, text) succeeds
+  expect audited("{fields}\nsum b by=key", rows, chosen, text) succeeds
+  expect audited("{fields}\nsum a b", rows, chosen, text) fails Rule.total
+  expect audited("{fields}\nsum b by=*\nsum a by=key", rows, chosen, text) fails Rule.total
+  expect audited(
+    "{fields}\nsum a by=key",
+    rows,
+    "x,11,10\ny,10,10\nx,9,10",
+    "1110\n1010\n 910\n",
+  ) succeeds
+}
+
+test "a group doesn't span kinds of record" {
+  plan = "record p width=2\nnumber a 1-2\nsum a by=*\nrecord q width=2\nnumber a 1-2\nsum a by=*"
+  rows = "record,a\np,10\nq,10\nq,10"
+  expect audited(plan, rows, "p,10\nq,11\nq,9", "10\n11\n 9\n") succeeds
+  expect audited(plan, rows, "p,11\nq,10\nq,9", "11\n10\n 9\n") fails Rule.total
+  expect audited(plan, rows, "p,10\nq,10\nq,9", "10\n10\n 9\n") fails Rule.total
+}

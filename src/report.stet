@@ -91,7 +91,8 @@ fn Report.rounded_totals(self) -> List<RoundedTotal> {
   for group in @groups {
     if group.rule(@plan).total is not none { continue }
     given = group.total(@plan, @given.records)
-    found = audit.total_in_deck(@plan, group, @lines)
+    found =
+      number.sum(group.cells(@plan).map(((record, field)) => @lines[record].cells[field].number()))
     if found == given { continue }
     rounded.push(RoundedTotal {
       label: group.label(@plan, @given.records),
