@@ -4,9 +4,10 @@
 import ./choices
 import ./deck { LineEnding }
 import ./groups
-import ./layout { Field, Kind, Layout, Sum }
+import ./layout { Chain, Field, Kind, Layout, Sum }
 import ./model { Cell, Record }
 import ./number { Number }
+import ./rules
 import ./spelling
 import ./steps { Steps }
 
@@ -33,54 +34,122 @@ pub fn read_back(
   bytes: [u8],
   ending: LineEnding,
 ) -> List<Line> {
+  claim if succeeds { rules.are_kept(plan, given, bytes, ending, result) } by {
+    unfold rules.are_kept(plan, given, bytes, ending, result)
+  }
+
+  claim if succeeds {
+    result.size == chosen.size and every at, line in result { line.cells == chosen[at].cells }
+  }
+
   claim never uses groups.gather
   claim never uses groups.Group.cells
   claim never uses choices.Column.speller
   claim never uses spelling.Speller.new
 
-  text = bytes.utf8() else fail Rule.illegal_spelling
-  lines =
-    (text.strip_suffix(ending.text) else fail Rule.record_count).split_text(ending.text).list()
+  lines = split_lines(bytes, ending.text)
   if lines.size != given.size or lines.size != chosen.size { fail Rule.record_count }
 
   var found = List<Line>()
   for at, record in given {
-    kind = plan.kinds[record.kind]
-    cells = read_line(kind, lines[at])
-    for index, field in kind.fields { check_cell(field, record.cells[index], cells[index]) }
-    for chain in kind.chains {
-      check_order(chain.fields.map(field => cells[field].number()))
+    invariant found.size == at
+    invariant every i in 0..at {
+      found[i].text == lines[i]
+        and found[i].cells == chosen[i].cells
+        and plan.kinds.get(given[i].kind) is some(kind)
+        and rules.is_sound(kind, given[i], found[i])
     }
 
-    if cells != chosen[at].cells { fail Rule.not_as_chosen }
-    found.push(Line { text: lines[at], cells })
+    line = check_line(plan.kinds[record.kind], record, lines[at])
+    if line.cells != chosen[at].cells { fail Rule.not_as_chosen }
+    found.push(line)
   }
 
   check_totals(plan, given, found)
+  proof same_texts(found, lines, ending.text)
   found
 }
 
-fn read_line(kind: Kind, line: Str) -> List<Cell> {
+fn split_lines(bytes: [u8], ending: Str) -> List<Str> {
+  from bytes
+  claim if succeeds { bytes == result.flat_map(line => line.bytes + ending.bytes) }
+
+  text = bytes.utf8() else fail Rule.illegal_spelling
+  body = text.strip_suffix(ending) else fail Rule.record_count
+  proof lines_rejoin(body, ending)
+  body.split_text(ending)
+}
+
+proof fn lines_rejoin(text: [u8], ending: [u8]) {
+  decreases text.size
+  claim text.text_parts(ending).flat_map(line => line + ending) == text + ending
+
+  at = first_split_index(text, ending, 0)
+  if ending.size > 0 and at >= 0 { lines_rejoin(text[at + ending.size..], ending) }
+}
+
+proof fn same_texts(found: [Line], texts: [[u8]], ending: [u8]) {
+  require found.size == texts.size, every at, line in found { line.text.bytes == texts[at] }
+  decreases found.size
+  claim found.flat_map(line => line.text.bytes + ending) == texts.flat_map(text => text + ending)
+
+  if found.size > 0 {
+    same_texts(found[..found.size - 1], texts[..texts.size - 1], ending)
+  }
+}
+
+fn check_line(kind: Kind, given: Record, text: Str) -> Line {
+  claim if succeeds { result.text == text and rules.is_sound(kind, given, result) }
+
+  check_width(kind, text)
+  cells = read_cells(kind, text)
+  for at, field in kind.fields { check_cell(field, given.cells[at], cells[at]) }
+  for chain in kind.chains { check_order(chain, cells) }
+  Line { text, cells }
+}
+
+fn check_width(kind: Kind, line: Str) {
+  claim if succeeds { rules.has_its_width(kind, line) }
+
   if line.size != kind.card.width or not layout.is_printable_ascii(line) { fail Rule.width }
 
-  var cells = List<Cell>(), end = 0
-  for at, span in kind.card.spans {
-    if not line[end..span.start].is_blank() { fail Rule.stray_character }
-    cells.push(read_cell(kind.fields[at], line[span.start..span.end]))
+  var end = 0
+  for span in kind.card.spans {
+    invariant end <= line.size and every at in 0..end {
+      line[at] == ' ' or any each in kind.card.spans { each.start <= at < each.end }
+    }
+
+    if not is_spaces(line[end..span.start]) { fail Rule.stray_character }
     end = span.end
   }
 
-  if not line[end..].is_blank() { fail Rule.stray_character }
+  if not is_spaces(line[end..]) { fail Rule.stray_character }
+}
+
+fn is_spaces(text: Str) -> Bool { text.bytes.all(byte => byte == ' ') }
+
+fn read_cells(kind: Kind, line: Str) -> List<Cell> {
+  claim if succeeds { rules.reads_as(kind, line, result) }
+
+  var cells = List<Cell>()
+  for at, span in kind.card.spans {
+    cells.push(read_cell(kind.fields[at], line[span.start..span.end]))
+  }
+
   cells
 }
 
 fn read_cell(field: Field, characters: Str) -> Cell {
+  claim if succeeds { rules.is_spelled(field, characters, result) }
+
   column = field.column() else return :text(characters)
-  if characters.is_blank() { return :empty }
+  if is_spaces(characters) { return :empty }
   :value(column.notation.read(characters) else fail Rule.illegal_spelling)
 }
 
 fn check_cell(field: Field, given: Cell, found: Cell) {
+  claim succeeds == rules.keeps_meaning(field, given, found)
+
   if field.content is :number(column) and given is :value(before) and found is :value(after) {
     may_vanish = column.allows_zero and after.is_zero()
     if after.sign() != before.sign() and not may_vanish { fail Rule.sign }
@@ -89,33 +158,91 @@ fn check_cell(field: Field, given: Cell, found: Cell) {
   }
 }
 
-fn check_order(limits: [Number]) {
-  for at in 1..limits.size {
-    if limits[at].is_below(limits[at - 1]) { fail Rule.limits }
+fn check_order(chain: Chain, cells: [Cell]) {
+  claim succeeds == rules.is_in_order(chain, cells)
+
+  for at in 1..chain.fields.size {
+    invariant every upper in 0..min(at, chain.fields.size) {
+      every lower in 0..upper {
+        rules.amount(cells, chain.fields[lower]) <= rules.amount(cells, chain.fields[upper])
+      }
+    }
+
+    if cells[chain.fields[at]].number().is_below(cells[chain.fields[at - 1]].number()) {
+      fail Rule.limits
+    }
   }
 }
 
 fn check_totals(plan: Layout, given: [Record], lines: [Line]) {
+  claim if succeeds {
+    every kind_at, kind in plan.kinds {
+      every sum_at in 0..kind.sums.size {
+        rules.totals_are_kept(kind, kind_at, sum_at, given, lines)
+      }
+    }
+  }
+
   var known = Steps()
   for kind_at, kind in plan.kinds {
-    for sum_at, sum in kind.sums {
-      if sum.by is none {
-        for at, record in given {
-          if record.kind == kind_at { check_total(kind, sum, [at], given, lines, edit known) }
-        }
-      } else {
-        for _, group in by_key(given, kind_at, sum_at) {
-          check_total(kind, sum, group, given, lines, edit known)
-        }
+    for sum_at in 0..kind.sums.size { check_sum(kind, kind_at, sum_at, given, lines, edit known) }
+  }
+}
+
+fn check_sum(
+  kind: Kind,
+  kind_at: Size,
+  sum_at: Size,
+  given: [Record],
+  lines: [Line],
+  edit known: Steps,
+) {
+  claim if succeeds { rules.totals_are_kept(kind, kind_at, sum_at, given, lines) } by {
+    unfold rules.totals_are_kept(kind, kind_at, sum_at, given, lines)
+  }
+
+  sum = kind.sums[sum_at]
+  if sum.by is none {
+    for at, record in given {
+      invariant every i in 0..at {
+        if given[i].kind == kind_at { rules.makes_total(kind, sum, [i], given, lines) }
       }
+
+      if record.kind == kind_at { check_total(kind, sum, [at], given, lines, edit known) }
+    }
+  } else {
+    all = by_key(given, kind_at, sum_at)
+    for _, group in all {
+      invariant every key, _ in all {
+        _rest.has(key)
+          or rules.makes_total(
+            kind,
+            sum,
+            rules.sharing_key(given, kind_at, sum_at, key),
+            given,
+            lines,
+          )
+      }
+
+      check_total(kind, sum, group, given, lines, edit known)
     }
   }
 }
 
 // The indexes of the records of one kind, by their key for one of its sums.
 fn by_key(given: [Record], kind: Size, sum: Size) -> Map<List<Text>, List<Size>> {
+  claim every key, group in result { group == rules.sharing_key(given, kind, sum, key) }
+  claim every record in given {
+    if record.kind == kind { record.keys.get(sum) is some(key) and result.has(key) }
+  }
+
   var found = Map<List<Text>, List<Size>>()
   for at, record in given {
+    invariant every key: List<Text> {
+      (found.get(key) else [])
+        == range_list(0, at).filter(i => rules.has_key(given, i, kind, sum, key))
+    }
+
     if record.kind == kind { found.get_or_insert(record.keys[sum], []).push(at) }
   }
 
@@ -132,21 +259,35 @@ fn check_total(
   lines: [Line],
   edit known: Steps,
 ) {
+  claim if succeeds { rules.makes_total(kind, sum, group, given, lines) } by {
+    unfold rules.makes_total(kind, sum, group, given, lines)
+  }
+
   var found = number.zero()
-  for at in group { found = found.add(subtotal(sum, lines[at].cells)) }
+  for done, at in group {
+    invariant found.exact() == rules.total_in_deck(sum, group[..done], lines)
+
+    found = found.add(subtotal(sum, lines[at].cells))
+  }
+
   if sum.total is some(declared) {
     if found != declared.value { fail Rule.total }
     return
   }
 
   var wanted = number.zero()
-  for at in group { wanted = wanted.add(subtotal(sum, given[at].cells)) }
+  for done, at in group {
+    invariant wanted.exact() == rules.total_in_model(sum, group[..done], given)
+
+    wanted = wanted.add(subtotal(sum, given[at].cells))
+  }
+
   if found == wanted { return }
 
   twice_the_miss = found.distance(wanted).times(2)
   for at in group {
     for field in sum.fields {
-      place = step_place(kind.fields[field], given[at].cells[field], edit known) else continue
+      place = step_place(kind, given[at].cells, field, edit known) else continue
       if twice_the_miss.is_at_most(number.unit(place)) { return }
     }
   }
@@ -155,12 +296,17 @@ fn check_total(
 }
 
 fn subtotal(sum: Sum, cells: [Cell]) -> Number {
+  claim result.exact() == rules.subtotal(sum, cells)
+
   number.sum(sum.fields.map(field => cells[field].number()))
 }
 
 // Zero stays zero, so it has no step.
-fn step_place(field: Field, given: Cell, edit known: Steps) -> Int? {
-  value = given.number()
+fn step_place(kind: Kind, cells: [Cell], field: Size, edit known: Steps) -> Int? {
+  claim rules.step(kind, cells, field)
+    == if result is some(place) { number.ten_to(place) } else { 0 }
+
+  value = cells[field].number()
   if value.is_zero() { return none }
-  known.place((try field.column()).notation, value.sign() < 0, value.magnitude)
+  known.place((try kind.fields[field].column()).notation, value.sign() < 0, value.magnitude)
 }

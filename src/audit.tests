@@ -30,6 +30,8 @@ test "each way to spoil a deck is noticed" {
   expect small("A  7 1234  0. \nA  7 1234  0. \n") fails Rule.record_count
   expect small("A  7 1234  0.\n") fails Rule.width
   expect small("A  7 1234  0.  \n") fails Rule.width
+  expect small("A\t 7 1234  0. \n") fails Rule.width
+  expect small("é 7 1234  0. \n") fails Rule.width
   expect small("A  712341  0. \n") fails Rule.stray_character
   expect small("A  7 1234  0.0\n") fails Rule.stray_character
   expect small("A  7 12E2  0. \n") fails Rule.illegal_spelling

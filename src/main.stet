@@ -11,10 +11,20 @@ import ./layout_file
 import ./model
 import ./problem { Problem, Refusal }
 import ./report { Report }
+import ./rules
 
 // No file is written until its bytes have passed the audit.
 claim before io.save(_, saved, _) { audit.read_back(bytes: saved) returned _ }
 claim never uses files except [files.read, io.save]
+
+// Whatever is saved keeps the rules, for the layout and the model that were read.
+claim before io.save(_, saved, _) {
+  last layout_file.parse returned plan
+    and last model.parse returned given
+    and any audit.read_back(ending: ending) returned lines {
+      rules.are_kept(plan, given.records, saved, ending, lines)
+    }
+}
 
 // Fits a power network model's numbers into an old program's fixed-width fields.
 data Options {

@@ -1,0 +1,172 @@
+// The rules in NOTES.md, said of a deck's bytes. These are only for claims, and are kept apart from
+// the audit that checks them, so that one slip can't change both.
+import ./audit { Line }
+import ./deck { LineEnding }
+import ./layout { Chain, Field, Kind, Layout, Sum }
+import ./model { Cell, Record }
+import ./number
+import ./steps
+
+// The deck is these lines, one for each record of the model, and they keep every rule.
+pub spec fn are_kept(
+  plan: Layout,
+  given: [Record],
+  bytes: [u8],
+  ending: LineEnding,
+  lines: [Line],
+) -> Bool {
+  opaque
+
+  bytes == lines.flat_map(line => line.text.bytes + ending.text.bytes)
+    and lines.size == given.size
+    and (every at, record in given {
+      plan.kinds.get(record.kind) is some(kind) and is_sound(kind, record, lines[at])
+    })
+    and every kind_at, kind in plan.kinds {
+      every sum_at in 0..kind.sums.size { totals_are_kept(kind, kind_at, sum_at, given, lines) }
+    }
+}
+
+// The rules about one record.
+pub spec fn is_sound(kind: Kind, given: Record, line: Line) -> Bool {
+  has_its_width(kind, line.text)
+    and reads_as(kind, line.text, line.cells)
+    and keeps_meanings(kind, given.cells, line.cells)
+    and every chain in kind.chains { is_in_order(chain, line.cells) }
+}
+
+// Each byte takes one column, and nothing is written outside the fields.
+pub spec fn has_its_width(kind: Kind, text: [u8]) -> Bool {
+  text.size == kind.card.width and every at, byte in text {
+    ' ' <= byte <= '~'
+      and (byte == ' ' or any span in kind.card.spans { span.start <= at < span.end })
+  }
+}
+
+// Each cell is what the old program reads in its field's columns.
+pub spec fn reads_as(kind: Kind, text: [u8], cells: [Cell]) -> Bool {
+  cells.size == kind.fields.size and every at, span in kind.card.spans {
+    span.end <= text.size and is_spelled(kind.fields[at], text[span.start..span.end], cells[at])
+  }
+}
+
+pub spec fn is_spelled(field: Field, characters: [u8], cell: Cell) -> Bool {
+  match (field.content, cell) {
+    (:literal(_) | :text(_), :text(text)) => text.bytes == characters
+    (:integer(_) | :number(_), :empty) => every byte in characters { byte == ' ' }
+    (:integer(column) | :number(column), :value(value)) => {
+      characters.utf8() is some(spelling) and column.notation.read(spelling) == value
+    }
+    else => false
+  }
+}
+
+pub spec fn keeps_meanings(kind: Kind, given: [Cell], found: [Cell]) -> Bool {
+  every at, field in kind.fields {
+    at < given.size and at < found.size and keeps_meaning(field, given[at], found[at])
+  }
+}
+
+// Only a `number` may change. It keeps its sign, unless it becomes zero where that's allowed.
+pub spec fn keeps_meaning(field: Field, given: Cell, found: Cell) -> Bool {
+  if field.content is :number(column) and given is :value(before) and found is :value(after) {
+    after.exact().sign() == before.exact().sign() or (after.exact() == 0 and column.allows_zero)
+  } else {
+    found == given
+  }
+}
+
+// The value of a numeric field. The old program reads an empty one as zero.
+pub spec fn amount(cells: [Cell], field: Int) -> Int {
+  if cells.get(field) is some(:value(value)) { value.exact() } else { 0 }
+}
+
+// No limit is above any that's listed after it.
+pub spec fn is_in_order(chain: Chain, cells: [Cell]) -> Bool {
+  every upper in 0..chain.fields.size {
+    every lower in 0..upper {
+      amount(cells, chain.fields[lower]) <= amount(cells, chain.fields[upper])
+    }
+  }
+}
+
+// Each record of this kind is in a group that makes the total of this sum.
+pub spec fn totals_are_kept(
+  kind: Kind,
+  kind_at: Int,
+  sum_at: Int,
+  given: [Record],
+  lines: [Line],
+) -> Bool {
+  opaque
+
+  kind.sums.get(sum_at) is some(sum) and every at, record in given {
+    if record.kind == kind_at {
+      if sum.by is none {
+        makes_total(kind, sum, [at], given, lines)
+      } else {
+        record.keys.get(sum_at) is some(key)
+          and makes_total(kind, sum, sharing_key(given, kind_at, sum_at, key), given, lines)
+      }
+    }
+  }
+}
+
+// The indexes of the records of one kind that have this key for one of its sums.
+pub spec fn sharing_key(given: [Record], kind: Int, sum: Int, key: [Text]) -> [Int] {
+  range_list(0, given.size).filter(at => has_key(given, at, kind, sum, key))
+}
+
+pub spec fn has_key(given: [Record], at: Int, kind: Int, sum: Int, key: [Text]) -> Bool {
+  given.get(at) is some(record)
+    and record.kind == kind
+    and record.keys.get(sum) is some(own)
+    and own == key
+}
+
+// A declared total is met exactly. The model's own is met to within half a step of some member.
+pub spec fn makes_total(
+  kind: Kind,
+  sum: Sum,
+  group: [Int],
+  given: [Record],
+  lines: [Line],
+) -> Bool {
+  opaque
+
+  if sum.total is some(declared) {
+    return total_in_deck(sum, group, lines) == declared.value.exact()
+  }
+
+  miss = (total_in_deck(sum, group, lines) - total_in_model(sum, group, given)).abs()
+  miss == 0 or any at in group {
+    given.get(at) is some(record)
+      and any field in sum.fields { 2 * miss <= step(kind, record.cells, field) }
+  }
+}
+
+pub spec fn total_in_deck(sum: Sum, group: [Int], lines: [Line]) -> Int {
+  group.sum(at => if lines.get(at) is some(line) { subtotal(sum, line.cells) } else { 0 })
+}
+
+pub spec fn total_in_model(sum: Sum, group: [Int], given: [Record]) -> Int {
+  group.sum(at => if given.get(at) is some(record) { subtotal(sum, record.cells) } else { 0 })
+}
+
+pub spec fn subtotal(sum: Sum, cells: [Cell]) -> Int {
+  sum.fields.sum(field => amount(cells, field))
+}
+
+// The size of a field's steps at the value that it has. Zero has none.
+pub spec fn step(kind: Kind, cells: [Cell], field: Int) -> Int {
+  opaque
+
+  if kind.fields.get(field)?.content is some(:integer(column) | :number(column))
+      and cells.get(field) is some(:value(value))
+      and value.exact() != 0
+      and steps.finest_place(column.notation, value.exact() < 0, value.magnitude) is some(place) {
+    number.ten_to(place)
+  } else {
+    0
+  }
+}
