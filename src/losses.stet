@@ -26,8 +26,8 @@ pub data Loss {
   cause: Cause,
 }
 
-// A value that's off by as much as its own size has lost its meaning, whatever the cause.
-pub fn Loss.is_warning(self) -> Bool { @cause.is_warning or number.unit(0).is_below(@relative) }
+// A value that's off by more than its own size has lost its meaning, whatever the cause.
+pub fn Loss.is_warning(self) -> Bool { @cause.is_warning or @given.abs().is_below(@error.abs()) }
 
 // The losses of the record at this index, with the worst first.
 pub data Lossy { record: Size, losses: List<Loss> } where losses.size > 0

@@ -226,6 +226,14 @@ test "a tiny value that grows for its group's sake gets a warning" with scenario
   })
 }
 
+test "a value that changes by barely more than its own size gets a warning" with scenarios {
+  plan = "record r width=9\nnumber a 1-4\nnumber b 5-9\nsum a b total=1"
+  with_files(plan, "a,b\n0.99950000000000001,0.00049999999999999", () => {
+    expect run_command(command).stderr
+      == "narrow: warning: model:2: b: 0.00049999999999999 is written as 0.001 (moved to keep its group's total)\n"
+  })
+}
+
 test "totals that had to be rounded are listed" with scenarios {
   plan = "record load width=2\nnumber p 1-2\nsum p by=area"
   with_files(plan, "area,p\nN,10.4\nN,10.3\nS,20\nW,30.4", () => {
