@@ -4,6 +4,7 @@ import ./choices { Column }
 import ./layout { Kind, Layout }
 import ./model { Record }
 import ./number { Number }
+import ./rules
 
 // Why a value changed. A warning is a change in what the value means, and not just in its digits.
 pub table Cause    | note: Str                           | is_warning: Bool {
@@ -35,10 +36,64 @@ pub data Lossy { record: Size, losses: List<Loss> } where losses.size > 0
 // Losses that agree to this many digits are ranked in the deck's order.
 const ranking_digits = 12
 
+// The loss has the value that the model gave, the one that was read back, and their difference.
+pub spec fn Loss.is_true_of(self, record: Record, line: Line) -> Bool {
+  @given.exact() == rules.amount(record.cells, @field)
+    and @found.exact() == rules.amount(line.cells, @field)
+    and @error.exact() == @found.exact() - @given.exact()
+    and @error.exact() != 0
+    and (@cause is :became_zero) == (@found.exact() == 0)
+}
+
+// Each of the losses is true, and no `number` that changed is left out.
+pub spec fn are_all_of(losses: [Loss], kind: Kind, record: Record, line: Line) -> Bool {
+  (every loss in losses { loss.is_true_of(record, line) }) and every at, field in kind.fields {
+    if field.content is :number(_)
+        and rules.amount(record.cells, at) != rules.amount(line.cells, at) {
+      any loss in losses { loss.field == at }
+    }
+  }
+}
+
+// Each record is listed with all of its losses, unless it has none.
+pub spec fn is_ranking(ranked: [Lossy], plan: Layout, given: [Record], lines: [Line]) -> Bool {
+  (every lossy in ranked {
+    are_of_record(lossy.losses, lossy.record, plan, given, lines)
+  })
+    and every at in 0..given.size {
+      are_of_record([], at, plan, given, lines) or any lossy in ranked { lossy.record == at }
+    }
+}
+
+pub spec fn are_of_record(
+  losses: [Loss],
+  at: Int,
+  plan: Layout,
+  given: [Record],
+  lines: [Line],
+) -> Bool {
+  opaque
+
+  given.get(at) is some(record)
+    and lines.get(at) is some(line)
+    and plan.kinds.get(record.kind) is some(kind)
+    and are_all_of(losses, kind, record, line)
+}
+
 // Lists each record that lost anything, in order of its worst relative error.
 pub fn rank(plan: Layout, given: [Record], lines: [Line]) -> List<Lossy> {
+  claim is_ranking(result, plan, given, lines)
+
   var ranked = List<Lossy>()
   for at, record in given {
+    invariant every lossy in ranked {
+      are_of_record(lossy.losses, lossy.record, plan, given, lines)
+    }
+
+    invariant every i in 0..at {
+      are_of_record([], i, plan, given, lines) or any lossy in ranked { lossy.record == i }
+    }
+
     losses = of_record(plan.kinds[record.kind], record, lines[at])
     if losses.size > 0 { ranked.push(Lossy { record: at, losses }) }
   }
@@ -50,11 +105,22 @@ pub fn rank(plan: Layout, given: [Record], lines: [Line]) -> List<Lossy> {
 fn is_worse(a: Loss, b: Loss) -> Bool { b.relative.is_below(a.relative) }
 
 fn of_record(kind: Kind, record: Record, line: Line) -> List<Loss> {
+  claim are_all_of(result, kind, record, line)
+
   var losses = List<Loss>()
   for at, field in kind.fields {
+    invariant every loss in losses { loss.is_true_of(record, line) }
+    invariant every i in 0..at {
+      if kind.fields[i].content is :number(_)
+          and rules.amount(record.cells, i) != rules.amount(line.cells, i) {
+        any loss in losses { loss.field == i }
+      }
+    }
+
     :number(column) = field.content else continue
     given = record.cells[at].number()
     found = line.cells[at].number()
+    proof number.equal_by_value(found, given)
     if found == given { continue }
     error = found.sub(given)
     relative = error.divided(given, ranking_digits).abs()
@@ -73,6 +139,8 @@ fn of_record(kind: Kind, record: Record, line: Line) -> List<Loss> {
 }
 
 fn cause(kind: Kind, field: Size, column: Column, given: Number, found: Number) -> Cause {
+  claim (result is :became_zero) == found.is_zero()
+
   if found.is_zero() { return :became_zero }
   if column.is_too_large(given) { return :clamped }
   is_in_sum = kind.sum_of(field) is not none

@@ -10,19 +10,23 @@ import ./fit
 import ./layout_file
 import ./model
 import ./problem { Problem, Refusal }
-import ./report { Report }
+import ./report { Report, Warning }
 import ./rules
 
 // No file is written until its bytes have passed the audit.
 claim before io.save(_, saved, _) { audit.read_back(bytes: saved) returned _ }
 claim never uses files except [files.read, io.save]
 
-// Whatever is saved keeps the rules, for the layout and the model that were read.
+// Whatever is saved keeps the rules, for the layout and the model that were read, and the
+// warnings that it needs have already been written.
 claim before io.save(_, saved, _) {
   last layout_file.parse returned plan
     and last model.parse returned given
     and any audit.read_back(ending: ending) returned lines {
       rules.are_kept(plan, given.records, saved, ending, lines)
+        and any warn_of_all(_, warnings) returned _ {
+          report.are_enough(warnings, plan, given.records, lines)
+        }
     }
 }
 
@@ -98,7 +102,7 @@ fn run(options: Options) {
   losses = Report(plan, given, lines)
 
   // The warnings come first, so that no deck is saved without them.
-  for warning in losses.warnings() { warn(options.model, warning) }
+  warn_of_all(options.model, losses.warnings())
   save(options.out, bytes)
   io.with_stdout(add => add(losses.text(options.top))) catch e {
     fail stop(:output_failed, "the deck was written, but the report was lost: {e.unquoted()}")
@@ -117,9 +121,19 @@ fn save(out: cli.File, bytes: [u8]) {
   }
 }
 
+fn warn_of_all(file: cli.File, warnings: [Warning]) {
+  claim if succeeds {
+    every warning in warnings { warn(file, warning) returned _ }
+  }
+
+  for warning in warnings { warn(file, warning) }
+}
+
 // Unlike `tell`, this stops the run if the line can't be written.
-fn warn(file: cli.File, warning: Problem) {
-  line = system.unquoted_line("narrow: warning: {located(file, warning)}").text()
+fn warn(file: cli.File, warning: Warning) {
+  claim if succeeds { Stderr.write returned :done }
+
+  line = system.unquoted_line("narrow: warning: {located(file, warning.problem())}").text()
   if Stderr.write("{line}\n") is not :done {
     fail stop(:output_failed, "a warning was lost, so nothing was written")
   }

@@ -1,4 +1,6 @@
 // Words the losses for the analyst.
+part proofs/report
+
 import printf
 import unicode { Align }
 import ./audit { Line }
@@ -8,6 +10,7 @@ import ./losses { Loss, Lossy }
 import ./model { Model, Record }
 import ./number { Number }
 import ./problem { Problem }
+import ./rules
 
 pub type Report {
   plan: read Layout,
@@ -15,6 +18,44 @@ pub type Report {
   lines: [Line],
   ranked: List<Lossy>,
   groups: List<Group>,
+}
+  claim losses.is_ranking(@ranked, @plan, @given.records, @lines)
+
+// A loss that changes what a value means, in the field `name` on this line of the model.
+pub data Warning { line: Int, name: Text, loss: Loss }
+
+pub fn Warning.problem(self) -> Problem {
+  message = "{@name}: {@loss.given} is written as {@loss.found} ({@loss.cause.note})"
+  Problem { line: @line, message }
+}
+
+// For each `number` that needs a warning, there's one with its line, its name and both values.
+pub spec fn are_enough(warnings: [Warning], plan: Layout, given: [Record], lines: [Line]) -> Bool {
+  every at in 0..given.size { are_enough_for(warnings, at, plan, given, lines) }
+}
+
+pub spec fn are_enough_for(
+  warnings: [Warning],
+  at: Int,
+  plan: Layout,
+  given: [Record],
+  lines: [Line],
+) -> Bool {
+  opaque
+
+  given.get(at) is some(record)
+    and lines.get(at) is some(line)
+    and plan.kinds.get(record.kind) is some(kind)
+    and every index, field in kind.fields {
+      if field.content is :number(_) and rules.needs_warning(record.cells, line.cells, index) {
+        any warning in warnings {
+          warning.line == record.line
+            and warning.name == field.name
+            and warning.loss.field == index
+            and warning.loss.is_true_of(record, line)
+        }
+      }
+    }
 }
 
 data RoundedTotal { label: Text, given: Number, found: Number, error: Number }
@@ -30,19 +71,53 @@ pub fn Report.new(plan: Layout, given: Model, lines: [Line]) -> Report {
 }
 
 // These are given in full, however much of the ranking is shown.
-pub fn Report.warnings(self) -> List<Problem> {
-  var warnings = List<Problem>()
-  for lossy in @ranked {
-    record = @given.records[lossy.record]
-    for loss in lossy.losses {
-      if not loss.is_warning() { continue }
-      name = @plan.kinds[record.kind].fields[loss.field].name
-      message = "{name}: {loss.given} is written as {loss.found} ({loss.cause.note})"
-      warnings.push(Problem { line: record.line, message })
+pub fn Report.warnings(self) -> List<Warning> {
+  claim are_enough(result, @plan, @given.records, @lines)
+
+  var warnings = List<Warning>()
+  for done, lossy in @ranked {
+    invariant every i in 0..done {
+      are_enough_for(warnings, @ranked[i].record, @plan, @given.records, @lines)
     }
+
+    spec before = warnings
+    record = @given.records[lossy.record]
+    add_warnings(edit warnings, @plan.kinds[record.kind], record, lossy.losses)
+    prove every i in 0..done {
+      are_enough_for(warnings, @ranked[i].record, @plan, @given.records, @lines)
+    } by {
+      still_enough(before, warnings, @ranked[i].record, @plan, @given.records, @lines)
+    }
+
+    proof losses_are_told(warnings, lossy.losses, lossy.record, @plan, @given.records, @lines)
   }
 
-  warnings.sorted_by(warning => warning.line)
+  spec unsorted = warnings
+  warnings.sort_by(warning => warning.line)
+  prove every at in 0..@given.records.size {
+    are_enough_for(warnings, at, @plan, @given.records, @lines)
+  } by {
+    if losses.are_of_record([], at, @plan, @given.records, @lines) {
+      losses_are_told(unsorted, [], at, @plan, @given.records, @lines)
+    }
+
+    still_enough(unsorted, warnings, at, @plan, @given.records, @lines)
+  }
+
+  warnings
+}
+
+fn add_warnings(edit warnings: List<Warning>, kind: Kind, record: Record, found: [Loss]) {
+  claim every warning in old warnings { warnings.has(warning) }
+  claim every loss in found { is_told(warnings, kind, record, loss) }
+
+  for at, loss in found {
+    invariant every warning in old warnings { warnings.has(warning) }
+    invariant every i in 0..at { is_told(warnings, kind, record, found[i]) }
+
+    if not loss.is_warning() { continue }
+    warnings.push(Warning { line: record.line, name: kind.fields[loss.field].name, loss })
+  }
 }
 
 // Shows the `top` records and totals that lost the most, or all of them.

@@ -170,3 +170,9 @@ pub spec fn step(kind: Kind, cells: [Cell], field: Int) -> Int {
     0
   }
 }
+
+// The analyst has to be warned if a value becomes zero, or changes by more than its own size.
+pub spec fn needs_warning(given: [Cell], found: [Cell], field: Int) -> Bool {
+  (before, after) = (amount(given, field), amount(found, field))
+  before != after and (after == 0 or (after - before).abs() > before.abs())
+}
