@@ -7,14 +7,25 @@
 // what's owed, so the cheapest of them do. The others are only of use in tens, so they're bundled,
 // cheapest first, and compete with the coins of the next size. A member's steps never get cheaper
 // as it goes up, so the cheapest coins are always ones that it can really take.
+part proofs/apportion
+
 import big { Integer }
 import ./number { Number }
 
 // A member can have any multiple of 10^place from `low` to `high`, which are such multiples too.
-pub data Ladder { given: Number, place: Int, low: Number, high: Number }
+pub data Ladder { given: Number, place: Int, low: Number, high: Number } where low.is_at_most(high)
+
+// There's a value on each ladder, between its ends.
+pub spec fn are_on(values: [Number], ladders: [Ladder]) -> Bool {
+  values.size == ladders.size and every at, ladder in ladders {
+    ladder.low.exact() <= values[at].exact() <= ladder.high.exact()
+  }
+}
 
 // Keeps just the values on either side of the given one, or the end that's nearest to it.
 pub fn Ladder.next_steps(self) -> Ladder {
+  claim @low.exact() <= result.low.exact() <= result.high.exact() <= @high.exact()
+
   Ladder {
     ..self,
     low: @given.floor(@place).clamp(@low, @high),
@@ -24,24 +35,22 @@ pub fn Ladder.next_steps(self) -> Ladder {
 
 // Some coins of one size and cost. They're the steps of the ladder at this index, or else bundles
 // of ten smaller coins. `weight` is the size of that ladder's member.
-data Coins { cost: Number, count: Integer, ladder: Size?, weight: Number }
+type Coins { cost: Number, count: Integer, ladder: Size?, weight: Number }
+  claim @count.value() >= 0
 
 // The coins of one size, cheapest first, and how many are owed apart from those in bundles.
-data Level { place: Int, coins: List<Coins>, owed: Integer }
+type Level { place: Int, coins: List<Coins>, owed: Integer }
+  claim @owed.value() >= 0
 
 // Returns none if no values make the total.
 pub fn apportion(ladders: [Ladder], total: Number) -> List<Number>? {
   require ladders.size > 0
+  claim if result is some(values) { values.sum(value => value.exact()) == total.exact() }
+  claim if result is some(values) { are_on(values, ladders) }
 
-  var steps = Map<Int, List<Coins>>()
-  for at, ladder in ladders {
-    steps.get_or_insert(ladder.place, []).append(steps_up(ladder, at))
-  }
-
-  lows = ladders.map(ladder => ladder.low)
-  owed = total.sub(number.sum(lows))
+  owed = total.sub(number.sum(ladders.map(ladder => ladder.low)))
   if owed.sign() < 0 { return none }
-  pay(try levels(steps, owed), lows)
+  pay(try levels(ladders, owed), ladders)
 }
 
 // Returns the total nearest to `wanted` that the ladders can make. A tie goes away from zero.
@@ -69,9 +78,31 @@ fn shortfall(ladders: [Ladder], distance: Number) -> Number {
   left
 }
 
+fn steps_by_place(ladders: [Ladder]) -> Map<Int, List<Coins>> {
+  claim every place, coins in result { has_no_bundle(coins) and stay_on(coins, place, ladders) }
+
+  var steps = Map<Int, List<Coins>>()
+  for at, ladder in ladders {
+    invariant every _, coins in steps { has_no_bundle(coins) }
+    invariant every place, coins in steps {
+      every i in 0..ladders.size {
+        rise(coins, place, i) <= if i < at { headroom(ladders[i], place) } else { 0 }
+      }
+    }
+
+    steps.get_or_insert(ladder.place, []).append(steps_up(ladder, at))
+  }
+
+  steps
+}
+
 // A step toward the given value lowers the error by its whole size, and one away from it raises it
 // by as much. The step that crosses the value is in between.
 fn steps_up(ladder: Ladder, at: Size) -> List<Coins> {
+  claim every run in result { run.ladder == at }
+  claim rise(result, ladder.place, at) == headroom(ladder, ladder.place)
+  claim every other: Size { other == at or rise(result, ladder.place, other) == 0 }
+
   Ladder { given, place, low, high } = ladder
   Ladder { low: below, high: above, .. } = ladder.next_steps()
   stretches = [
@@ -80,12 +111,17 @@ fn steps_up(ladder: Ladder, at: Size) -> List<Coins> {
     (number.unit(place), high.sub(above)),
   ]
 
-  stretches.filter(((_, length)) => not length.is_zero()).map(((cost, length)) => Coins {
-    cost,
-    count: length.units(place),
-    ladder: at,
-    weight: given.abs(),
-  })
+  var coins = List<Coins>()
+  for done, (cost, length) in stretches {
+    invariant every run in coins { run.ladder == at }
+    invariant rise(coins, place, at) == stretches[..done].sum(stretch => stretch.1.exact())
+    invariant every other: Size { other == at or rise(coins, place, other) == 0 }
+
+    if length.is_zero() { continue }
+    coins.push(Coins { cost, count: length.units(place), ladder: at, weight: given.abs() })
+  }
+
+  coins
 }
 
 // Where it costs the same, the largest member is the one that's left farthest from its value, since
@@ -96,30 +132,51 @@ fn is_cheaper(a: Coins, b: Coins) -> Bool {
 }
 
 // Lists the levels from the smallest coins up.
-fn levels(steps: Map<Int, List<Coins>>, owed: Number) -> List<Level>? {
+fn levels(ladders: [Ladder], owed: Number) -> List<Level>? {
+  proved require owed.exact() >= 0
+  claim if result is some(all) { are_levels_of(all, ladders) and owing(all) == owed.exact() }
+
+  steps = steps_by_place(ladders)
   finest = try steps.keys().min()
   coarsest = try steps.keys().max()
   if owed.truncated(finest) != owed { return none }
 
   var all = List<Level>(), bundles = List<Coins>(), left = owed.units(finest)
-  for place in finest..=coarsest {
-    var coins = replace(edit bundles, [])
-    if steps.get(place) is some(own) { coins.extend(own) }
-    coins.sort_with(is_cheaper)
-    if place == coarsest {
-      all.push(Level { place, coins, owed: left })
-    } else {
-      (tens, digit) = split_last_digit(left)
-      bundles = try bundled(coins, digit)
-      all.push(Level { place, coins, owed: Integer.from_int(digit) })
-      left = tens
-    }
+  for place in finest..coarsest {
+    invariant all.size == place - finest and every at, level in all { level.place == finest + at }
+    invariant are_levels_of(all, ladders)
+    invariant left.value() >= 0 and owing(all) + left.value() * number.ten_to(place) == owed.exact()
+    invariant every run in bundles { run.ladder is none and place > finest }
+
+    coins = cheapest_first(replace(edit bundles, []), steps.get(place) else [])
+    (tens, digit) = split_last_digit(left)
+    bundles = try bundled(coins, digit)
+    all.push(Level { place, coins, owed: Integer.from_int(digit) })
+    proof number.next_place(place)
+    left = tens
   }
 
+  coins = cheapest_first(bundles, steps.get(coarsest) else [])
+  all.push(Level { place: coarsest, coins, owed: left })
   all
 }
 
+fn cheapest_first(take bundles: List<Coins>, steps: [Coins]) -> List<Coins> {
+  claim if bundles.is_empty() and has_no_bundle(steps) { has_no_bundle(result) }
+  claim if every run in bundles { run.ladder is none } {
+    every place: Int {
+      every at: Size { rise(result, place, at) == rise(steps, place, at) }
+    }
+  }
+
+  bundles.extend(steps)
+  bundles.sort_with(is_cheaper)
+  bundles
+}
+
 fn split_last_digit(count: Integer) -> (Integer, Int) {
+  claim count.value() == 10 * result.0.value() + result.1 and 0 <= result.1 < 10
+
   division = count.div_rem_floor(Integer.from_int(10)) else panic("ten isn't zero")
   (division.quotient, division.remainder.to_int() else panic("a digit is small"))
 }
@@ -130,8 +187,16 @@ fn fewer(a: Integer, b: Integer) -> Integer {
 
 // Sets the cheapest `spent` coins aside, and bundles the rest. It's none if there aren't that many.
 fn bundled(coins: [Coins], spent: Int) -> List<Coins>? {
+  proved require spent >= 0
+  claim if result is some(bundles) {
+    every run in bundles { run.ladder is none }
+  }
+
   var bundles = List<Coins>(), to_skip = spent, open_count = 0, open_cost = number.zero()
   for run in coins {
+    invariant to_skip >= 0 and 0 <= open_count < 10
+    invariant every each in bundles { each.ladder is none }
+
     var left = copy run.count
     to_skip -= take_up_to(edit left, to_skip)
 
@@ -154,10 +219,14 @@ fn bundled(coins: [Coins], spent: Int) -> List<Coins>? {
 }
 
 fn bundle(cost: Number, count: Integer) -> Coins {
+  proved require count.value() >= 0
+
   Coins { cost, count, ladder: none, weight: number.zero() }
 }
 
 fn take_up_to(edit count: Integer, most: Int) -> Int {
+  claim result == min(old count.value(), most) and count.value() == old count.value() - result
+
   taken = fewer(count, Integer.from_int(most)).to_int() else panic("it's at most an Int")
   count = count.sub_int(taken)
   taken
@@ -165,23 +234,64 @@ fn take_up_to(edit count: Integer, most: Int) -> Int {
 
 // Spends the cheapest coins of each level, from the largest down. Each bundle that's spent adds ten
 // to what's owed on the level below.
-fn pay(all: [Level], take values: List<Number>) -> List<Number>? {
-  var bundles = Integer.from_int(0)
-  for level in reverse all {
-    var owed = level.owed.add(bundles.mul_int(10))
-    bundles = Integer.from_int(0)
-    for run in level.coins {
-      if owed.is_zero() { break }
-      spent = fewer(owed, run.count)
-      owed = owed.sub(spent)
-      match run.ladder {
-        some(at) => values[at] = values[at].add(number.from_units(spent, level.place))
-        none => bundles = bundles.add(spent)
-      }
+fn pay(all: [Level], ladders: [Ladder]) -> List<Number>? {
+  spec start = ladders.sum(ladder => ladder.low.exact())
+  proved require are_levels_of(all, ladders)
+  claim if result is some(paid) { are_on(paid, ladders) }
+  claim if result is some(paid) { paid.sum(value => value.exact()) == start + owing(all) }
+
+  var values = ladders.map(ladder => ladder.low), bundles = Integer.from_int(0)
+  for at, level in reverse all {
+    invariant bundles.value() >= 0 and (0 < at < all.size or bundles.value() == 0)
+    invariant values.sum(value => value.exact())
+        + (if at < all.size { bundles.value() * number.ten_to(all[at].place) } else { 0 })
+      == start + owing(all[at..])
+    invariant are_on(values, ladders)
+    invariant every i, ladder in ladders {
+      values[i].exact() == ladder.low.exact() or (at < all.size and all[at].place <= ladder.place)
     }
 
-    if not owed.is_zero() { return none }
+    proof number.next_place(level.place)
+    bundles = try spend(level, level.owed.add(bundles.mul_int(10)), edit values)
   }
 
   values
+}
+
+// Spends this many of a level's cheapest coins, and returns how many of those were bundles.
+fn spend(level: Level, count: Integer, edit values: [Number]) -> Integer? {
+  spec step = number.ten_to(level.place)
+  proved require count.value() >= 0
+  claim if result is some(bundles) {
+    bundles.value() >= 0
+      and (bundles.value() == 0 or not has_no_bundle(level.coins))
+      and values.sum(value => value.exact()) + bundles.value() * step
+        == (old values).sum(value => value.exact()) + count.value() * step
+  }
+
+  claim every at, value in values {
+    0 <= value.exact() - (old values)[at].exact() <= rise(level.coins, level.place, at)
+  }
+
+  var owed = copy count, bundles = Integer.from_int(0)
+  for done, run in level.coins {
+    invariant owed.value() >= 0 and bundles.value() >= 0
+    invariant bundles.value() == 0 or not has_no_bundle(level.coins)
+    invariant values.sum(value => value.exact()) + bundles.value() * step + owed.value() * step
+      == (old values).sum(value => value.exact()) + count.value() * step
+    invariant every at, value in values {
+      0 <= value.exact() - (old values)[at].exact() <= rise(level.coins[..done], level.place, at)
+    }
+
+    if owed.is_zero() { break }
+    spent = fewer(owed, run.count)
+    prove 0 <= spent.value() * step <= run.count.value() * step
+    owed = owed.sub(spent)
+    match run.ladder {
+      some(at) => values[at] = values[at].add(number.from_units(spent, level.place))
+      none => bundles = bundles.add(spent)
+    }
+  }
+
+  if owed.is_zero() { bundles } else { none }
 }

@@ -49,7 +49,7 @@ pub fn Column.is_too_large(self, value: Number) -> Bool {
 }
 
 // Zero stays zero. Any other value keeps its sign, unless the layout lets it become zero.
-spec fn Column.keeps_sign(self, given: Number, written: Number) -> Bool {
+pub spec fn Column.keeps_sign(self, given: Number, written: Number) -> Bool {
   written.sign() == given.sign() or (written.sign() == 0 and @allows_zero)
 }
 

@@ -41,6 +41,13 @@ pub spec fn Number.exact(self) -> Int {
   if @is_minus { -size } else { size }
 }
 
+pub proof fn next_place(place: Int) {
+  require place >= Int.min_value()
+  claim ten_to(place + 1) == 10 * ten_to(place)
+
+  ten_to_shifted(place, 1)
+}
+
 // Two numbers are equal just when they mean the same.
 pub proof fn equal_by_value(a: Number, b: Number) {
   claim (a == b) == (a.exact() == b.exact())

@@ -6,10 +6,33 @@ import ./number { Number }
 // A value that fits its field and isn't zero, and the lowest and highest choices that it may have.
 pub data Member { column: read Column, given: Number, low: Number, high: Number }
 
+// There's a value for each member, within its room.
+pub spec fn are_in_room(values: [Number], members: [Member]) -> Bool {
+  values.size == members.size and every at, member in members {
+    member.low.exact() <= values[at].exact() <= member.high.exact()
+  }
+}
+
 // Returns a value for each member, or none if none are found. They add up to the declared total, or
 // else to within half of their coarsest step of their own total.
 pub fn settle(members: [Member], declared: Number?) -> List<Number>? {
   require members.size > 0
+  claim if result is some(values) and declared is some(total) {
+    values.sum(value => value.exact()) == total.exact()
+  }
+
+  claim if result is some(values) { are_in_room(values, members) }
+
+  // A member keeps its sign, and only becomes zero where that's allowed, if both ends of its room
+  // do.
+  claim if result is some(values) {
+    every at, member in members {
+      if member.column.keeps_sign(member.given, member.low)
+          and member.column.keeps_sign(member.given, member.high) {
+        member.column.keeps_sign(member.given, values[at])
+      }
+    }
+  }
 
   usual = members.map(member => member.place())
   if declared is none and round_each(members, usual) is some(values) { return values }
@@ -30,6 +53,8 @@ pub fn settle(members: [Member], declared: Number?) -> List<Number>? {
 // up or down to its next step, in the combination that comes nearest. That's near enough unless
 // limits, or values that can't be zero, are in the way.
 fn round_each(members: [Member], places: [Int]) -> List<Number>? {
+  claim if result is some(values) { are_in_room(values, members) }
+
   ladders = (try ladders_from(members, places, try places.min())).map(ladder => ladder.next_steps())
   wanted = own_total(members)
   total = apportion.nearest_total(ladders, wanted)
@@ -46,6 +71,12 @@ fn coarsest_place(members: [Member]) -> Int {
 // A tiny member's own steps may not take it far enough to make up the total. So the finest members
 // give up one place at a time, which lets them reach ten times as far, until they can.
 fn search(members: [Member], places: [Int], declared: Number?) -> List<Number>? {
+  claim if result is some(values) and declared is some(total) {
+    values.sum(value => value.exact()) == total.exact()
+  }
+
+  claim if result is some(values) { are_in_room(values, members) }
+
   wanted = own_total(members)
   coarsest = coarsest_place(members)
   for finest in min(try places.min(), coarsest)..=coarsest {
@@ -58,12 +89,23 @@ fn search(members: [Member], places: [Int], declared: Number?) -> List<Number>? 
 }
 
 fn ladders_from(members: [Member], places: [Int], finest: Int) -> List<Ladder>? {
+  claim if result is some(ladders) {
+    ladders.size == members.size
+      and every at, member in members { member.has_room_for(ladders[at]) }
+  }
+
   var ladders = List<Ladder>()
   for at, member in members { ladders.push(try member.ladder(max(places[at], finest))) }
   ladders
 }
 
+spec fn Member.has_room_for(self, ladder: Ladder) -> Bool {
+  @low.exact() <= ladder.low.exact() and ladder.high.exact() <= @high.exact()
+}
+
 fn Member.ladder(self, place: Int) -> Ladder? {
+  claim if result is some(ladder) { @has_room_for(ladder) }
+
   top = @column.top_of_steps(@given, place)
   low = (if @low.is_below(top.neg()) { top.neg() } else { @low }).ceiling(place)
   high = (if top.is_below(@high) { top } else { @high }).floor(place)
