@@ -26,6 +26,10 @@ pub table Rule     | message: Str {
 // A line of the deck, and what the old program reads in each of its fields.
 pub data Line { text: Text, cells: List<Cell> }
 
+pub spec fn are_as_chosen(lines: [Line], chosen: [Record]) -> Bool {
+  lines.size == chosen.size and every at, line in lines { line.cells == chosen[at].cells }
+}
+
 // Returns the lines that the deck holds, or fails with a rule that it breaks.
 pub fn read_back(
   plan: Layout,
@@ -38,10 +42,7 @@ pub fn read_back(
     unfold rules.are_kept(plan, given, bytes, ending, result)
   }
 
-  claim if succeeds {
-    result.size == chosen.size and every at, line in result { line.cells == chosen[at].cells }
-  }
-
+  claim if succeeds { are_as_chosen(result, chosen) }
   claim never uses groups.gather
   claim never uses groups.Group.cells
   claim never uses choices.Column.speller

@@ -1,29 +1,78 @@
 // Decides the value that each number of the model is written as.
+part proofs/fit
+
 import ./groups { Group }
-import ./layout { Chain, Kind, Layout }
+import ./layout { Chain, Field, Kind, Layout }
 import ./limits { Link }
 import ./model { Cell, Record }
-import ./number
+import ./number { Number }
 import ./problem { Problem }
+import ./rules
 import ./sums { Member }
+
+// Each record has a value that it may be written as in each of its cells.
+pub spec fn are_fair(plan: Layout, given: [Record], written: [Record]) -> Bool {
+  written.size == given.size and every at, record in given {
+    plan.kinds.get(record.kind) is some(kind) and is_fair(kind, record.cells, written[at].cells)
+  }
+}
+
+pub spec fn is_fair(kind: Kind, given: [Cell], written: [Cell]) -> Bool {
+  written.size == given.size and every at, cell in given { is_choice(kind, at, cell, written[at]) }
+}
+
+// A cell keeps its meaning. If no limit or sum could have moved it, it has its closest value.
+pub spec fn is_choice(kind: Kind, at: Size, given: Cell, written: Cell) -> Bool {
+  field = kind.fields.get(at) else return written == given
+  rules.keeps_meaning(field, given, written)
+    and (is_tied(kind, at) or is_closest(field, given, written))
+}
+
+pub spec fn is_tied(kind: Kind, field: Size) -> Bool {
+  kind.chains.any(chain => chain.fields.has(field)) or kind.sums.any(sum => sum.fields.has(field))
+}
+
+pub spec fn is_closest(field: Field, given: Cell, written: Cell) -> Bool {
+  if field.content is :number(column) and given is :value(before) {
+    written is :value(after) and column.closest(before) == after
+  } else {
+    true
+  }
+}
 
 // Returns the records with a value in each numeric cell that its field can spell. Each starts
 // at its closest choice. Then the groups are settled, and last the limits give way to them.
 pub fn fit(plan: Layout, given: [Record]) -> List<Record> {
+  claim if succeeds { are_fair(plan, given, result) }
+
   var problems = List<Problem>()
-  var written = given.map(record => closest(plan.kinds[record.kind], record, edit problems))
-  for record in given { check_limits(plan.kinds[record.kind], record, edit problems) }
+  var written = all_closest(plan, given, edit problems)
+  for record in given {
+    invariant problems.size > 0 or are_fair(plan, given, written)
+
+    check_limits(plan.kinds[record.kind], record, edit problems)
+  }
+
   all_groups = groups.gather(given)
-  for group in all_groups { check_total(plan, group, given, edit problems) }
+  for group in all_groups {
+    invariant problems.size > 0 or are_fair(plan, given, written)
+
+    check_total(plan, group, given, edit problems)
+  }
+
   problem.refuse_if_any(problems)
 
   for group in all_groups {
+    invariant are_fair(plan, given, written)
+
     if not settle(plan, group, given, edit written) { problems.push(unsettled(plan, group, given)) }
   }
 
   problem.refuse_if_any(problems)
 
   for at, record in given {
+    invariant are_fair(plan, given, written)
+
     order_limits(plan.kinds[record.kind], record, edit written[at], edit problems)
   }
 
@@ -31,8 +80,33 @@ pub fn fit(plan: Layout, given: [Record]) -> List<Record> {
   written
 }
 
+fn all_closest(plan: Layout, given: [Record], edit problems: List<Problem>) -> List<Record> {
+  claim problems.size > 0 or are_fair(plan, given, result)
+
+  var written = List<Record>()
+  for at, record in given {
+    invariant problems.size > 0 or are_fair(plan, given[..at], written)
+
+    written.push(closest(plan.kinds[record.kind], record, edit problems))
+  }
+
+  written
+}
+
 fn closest(kind: Kind, take record: Record, edit problems: List<Problem>) -> Record {
+  claim problems.size >= old problems.size
+  claim problems.size > 0 or is_fair(kind, record.cells, result.cells)
+
   for at, field in kind.fields {
+    invariant problems.size >= old problems.size and record.cells.size == (old record).cells.size
+    invariant every i, cell in (old record).cells {
+      if i < at {
+        problems.size > 0 or is_choice(kind, i, cell, record.cells[i])
+      } else {
+        record.cells[i] == cell
+      }
+    }
+
     :number(column) = field.content else continue
     :value(given) = record.cells[at] else continue
     nearest = column.closest(given) else {
@@ -49,6 +123,8 @@ fn closest(kind: Kind, take record: Record, edit problems: List<Problem>) -> Rec
 
 // Limits that the model itself has the wrong way round are a mistake that rounding mustn't hide.
 fn check_limits(kind: Kind, given: Record, edit problems: List<Problem>) {
+  claim problems.size >= old problems.size
+
   for chain in kind.chains {
     (lower, upper) = crossing(chain, given.cells) else continue
     message = "{describe(kind, given, lower)} is above {describe(kind, given, upper)}"
@@ -62,7 +138,12 @@ fn describe(kind: Kind, record: Record, field: Size) -> Text {
 }
 
 fn order_limits(kind: Kind, given: Record, edit written: Record, edit problems: List<Problem>) {
+  proved require is_fair(kind, given.cells, written.cells)
+  claim is_fair(kind, given.cells, written.cells)
+
   for chain in kind.chains {
+    invariant is_fair(kind, given.cells, written.cells)
+
     if crossing(chain, written.cells) is none { continue }
     values = limits.arrange(links(kind, chain.fields, given, written, kind.sums.size)) else {
       names = chain.fields.map(at => describe(kind, given, at)).join(", ")
@@ -70,7 +151,10 @@ fn order_limits(kind: Kind, given: Record, edit written: Record, edit problems: 
       continue
     }
 
+    prove every index, at in chain.fields { may_become(kind, at, given.cells, values[index]) }
     for index, at in chain.fields {
+      invariant is_fair(kind, given.cells, written.cells)
+
       if written.cells[at] is :value(_) { written.cells[at] = :value(values[index]) }
     }
   }
@@ -85,6 +169,13 @@ fn links(
   settled_sums: Size,
 ) -> List<Link> {
   from kind
+  proved require is_fair(kind, given.cells, written.cells)
+  claim result.size == fields.size
+  claim every index, at in fields {
+    every value: Number {
+      if result[index].allows(value) { may_become(kind, at, given.cells, value) }
+    }
+  }
 
   fields.map(at => Link {
     column: kind.fields[at].column() else panic("a chain has only numeric fields"),
@@ -107,6 +198,8 @@ fn crossing(chain: Chain, cells: [Cell]) -> (Size, Size)? {
 
 // A model that's far from its declared total has a mistake, which rounding mustn't hide.
 fn check_total(plan: Layout, group: Group, given: [Record], edit problems: List<Problem>) {
+  claim problems.size >= old problems.size
+
   declared = group.rule(plan).total else return
   total = group.total(plan, given)
   if total.distance(declared.value).is_at_most(declared.tolerance) { return }
@@ -117,27 +210,48 @@ fn check_total(plan: Layout, group: Group, given: [Record], edit problems: List<
 
 // Returns false if no values were found that make the group's total.
 fn settle(plan: Layout, group: Group, given: [Record], edit written: [Record]) -> Bool {
+  proved require are_fair(plan, given, written)
+    and groups.are_of_kind(group.records, group.kind, given)
+  claim are_fair(plan, given, written)
+
   declared = group.rule(plan).total?.value
   cells =
     group.cells(plan).filter(((record, field)) => not given[record].cells[field].number().is_zero())
   if cells.is_empty() { return declared is none or declared == number.zero() }
 
+  kind = plan.kinds[group.kind]
+  prove every (record, field) in cells {
+    record < given.size
+      and given[record].kind == group.kind
+      and is_tied(kind, field)
+      and given[record].cells.get(field) is some(:value(_))
+  }
+
   var members = List<Member>()
-  for (record, field) in cells {
-    members.push(
-      member(plan.kinds[group.kind], group.sum, field, given[record], written[record])
-        else return false
-    )
+  for at, (record, field) in cells {
+    invariant members.size == at and every i in 0..at {
+      has_fair_room(kind, cells[i].1, given[cells[i].0].cells, members[i])
+    }
+
+    members.push(member(kind, group.sum, field, given[record], written[record]) else return false)
   }
 
   values = sums.settle(members, declared) else return false
-  for at, (record, field) in cells { written[record].cells[field] = :value(values[at]) }
+  for at, (record, field) in cells {
+    invariant are_fair(plan, given, written)
+
+    proof room_is_fair(kind, field, given[record].cells, members[at], values[at])
+    written[record].cells[field] = :value(values[at])
+  }
+
   true
 }
 
 // A member may only have values that its record's limits can still be put in order around.
 fn member(kind: Kind, sum: Size, field: Size, given: Record, written: Record) -> Member? {
   from kind
+  proved require is_fair(kind, given.cells, written.cells)
+  claim if result is some(found) { has_fair_room(kind, field, given.cells, found) }
 
   fields: List<Size> = if kind.chain_of(field) is some(chain) { copy chain.fields } else { [field] }
   index = fields.find(field) else panic("a field is in its own chain")

@@ -6,11 +6,23 @@ import ./number { Number }
 // `sum` is an index in the kind's sums, and `records` are indexes in the model.
 pub data Group { kind: Size, sum: Size, records: List<Size> } where records.size > 0
 
+pub spec fn are_of_kind(indexes: [Int], kind: Int, records: [Record]) -> Bool {
+  every at in indexes { records.get(at) is some(record) and record.kind == kind }
+}
+
 // The groups of a kind's first sum come before those of its second, and so on.
 pub fn gather(records: [Record]) -> List<Group> {
+  claim every group in result { are_of_kind(group.records, group.kind, records) }
+
   var members = Map<(Size, Size, List<Text>), List<Size>>()
   for at, record in records {
-    for sum, key in record.keys { members.get_or_insert((record.kind, sum, key), []).push(at) }
+    invariant every id, found in members { are_of_kind(found, id.0, records) }
+
+    for sum, key in record.keys {
+      invariant every id, found in members { are_of_kind(found, id.0, records) }
+
+      members.get_or_insert((record.kind, sum, key), []).push(at)
+    }
   }
 
   members
@@ -26,6 +38,8 @@ pub fn Group.rule(self, plan: Layout) -> read Sum {
 
 // The record and the field of each value in the group.
 pub fn Group.cells(self, plan: Layout) -> List<(Size, Size)> {
+  claim every (record, field) in result { @records.has(record) and @rule(plan).fields.has(field) }
+
   @records.flat_map(record => @rule(plan).fields.map(field => (record, field)))
 }
 

@@ -7,12 +7,21 @@ import ./number { Number }
 // One value of a chain. `written` is its closest choice, unless it's settled, and can't move.
 pub data Link { column: read Column, given: Number, written: Number, is_settled: Bool }
 
+// A link may stay where it is. If it isn't settled, it may also move, as long as it keeps its sign.
+pub spec fn Link.allows(self, value: Number) -> Bool {
+  value == @written or (not @is_settled and @column.keeps_sign(@given, value))
+}
+
 fn Link.at_least(self, bound: Number) -> Number? {
+  claim if result is some(value) { @allows(value) }
+
   if not @is_settled { return @column.at_least(@given, bound) }
   if bound.is_at_most(@written) { @written } else { none }
 }
 
 fn Link.at_most(self, bound: Number) -> Number? {
+  claim if result is some(value) { @allows(value) }
+
   if not @is_settled { return @column.at_most(@given, bound) }
   if @written.is_at_most(bound) { @written } else { none }
 }
@@ -20,6 +29,10 @@ fn Link.at_most(self, bound: Number) -> Number? {
 // Returns the lowest and highest values that the link at this index can have, while the others can
 // still be put in order around it.
 pub fn room(links: [Link], index: Size) -> (Number, Number)? {
+  claim if result is some((low, high)) {
+    links.get(index) is some(link) and link.allows(low) and link.allows(high)
+  }
+
   beyond_any_field = number.unit(notation.max_width + number.max_exponent)
   var low = beyond_any_field.neg(), high = beyond_any_field
   for link in links[..index + 1] { low = try link.at_least(low) }
@@ -38,11 +51,17 @@ type Attempt { values: List<Number>, error: Number }
 // Returns the values in order with the least total error, or none if there are none in order.
 pub fn arrange(links: [Link]) -> List<Number>? {
   claim if result is some(values) { values.size == links.size and in_order(values) }
+  claim if result is some(values) {
+    every at, link in links { link.allows(values[at]) }
+  }
 
   choices = candidates(links)
   var attempts: List<Attempt> = [Attempt { values: [], error: number.zero() }]
   for at, link in links {
     invariant every attempt in attempts { attempt.values.size == at }
+    invariant every attempt in attempts {
+      every i in 0..at { links[i].allows(attempt.values[i]) }
+    }
 
     attempts =
       choices[at].filter_map(value => extended(attempts, value, value.distance(link.given)))
@@ -53,6 +72,10 @@ pub fn arrange(links: [Link]) -> List<Number>? {
 
 // Adds a value to the best of the attempts that it can follow.
 fn extended(attempts: [Attempt], value: Number, error: Number) -> Attempt? {
+  claim if result is some(longer) {
+    any attempt in attempts { longer.values == attempt.values + [value] }
+  }
+
   best = try cheapest(attempts, value)
   Attempt { values: best.values + [value], error: best.error.add(error) }
 }
@@ -78,15 +101,21 @@ fn Attempt.stays_under(self, ceiling: Number?) -> Bool {
 // In a best arrangement, each value is next to the one that was given, or has been pushed just far
 // enough by its neighbor in the chain. So there are only a few to try.
 fn candidates(links: [Link]) -> List<List<Number>> {
+  claim are_allowed(result, links)
+
   var rising = links.map(link => nearby(link))
   var falling = copy rising
   for at in 1..links.size {
+    invariant are_allowed(rising, links)
+
     link = links[at]
     pushed = rising[at - 1].filter(value => link.given.is_below(value))
     rising[at].append(pushed.filter_map(value => link.at_least(value)))
   }
 
   for at in reverse 1..links.size {
+    invariant are_allowed(falling, links)
+
     link = links[at - 1]
     pushed = falling[at].filter(value => value.is_below(link.given))
     falling[at - 1].append(pushed.filter_map(value => link.at_most(value)))
@@ -95,7 +124,15 @@ fn candidates(links: [Link]) -> List<List<Number>> {
   List.filled_by(links.size, at => Set.of(rising[at] + falling[at]).keys())
 }
 
+spec fn are_allowed(choices: [[Number]], links: [Link]) -> Bool {
+  choices.size == links.size and every at, link in links {
+    every value in choices[at] { link.allows(value) }
+  }
+}
+
 fn nearby(link: Link) -> List<Number> {
+  claim every value in result { link.allows(value) }
+
   var values: List<Number> = [link.written]
   if link.at_most(link.given) is some(below) { values.push_unique(below) }
   if link.at_least(link.given) is some(above) { values.push_unique(above) }

@@ -30,6 +30,17 @@ claim before io.save(_, saved, _) {
     }
 }
 
+// What's saved reads back as the values that were chosen for that layout and model.
+claim before io.save(_, saved, _) {
+  last layout_file.parse returned plan
+    and last model.parse returned given
+    and any audit.read_back(chosen: chosen, bytes: bytes) returned lines {
+      bytes == saved
+        and fit.are_fair(plan, given.records, chosen)
+        and audit.are_as_chosen(lines, chosen)
+    }
+}
+
 // Fits a power network model's numbers into an old program's fixed-width fields.
 data Options {
   layout: cli.File,  // describes the old program's records and columns
