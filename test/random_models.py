@@ -98,9 +98,14 @@ def check(seed):
     assert all(worst[a] >= worst[b] * (1 - Fraction(1, 10**10)) for a, b in zip(ranked, ranked[1:]))
 
 
-for seed in range(int(os.environ.get("SEEDS", 120))):
-    try:
-        check(seed)
-    except Exception:
-        print(f"seed {seed} failed")
-        raise
+def try_seeds(judge, count):
+    for seed in range(int(os.environ.get("SEEDS", count))):
+        try:
+            yield judge(seed)
+        except Exception:
+            print(f"seed {seed} failed")
+            raise
+
+
+if __name__ == "__main__":
+    list(try_seeds(check, 120))

@@ -1,0 +1,134 @@
+#!/usr/bin/env python3
+# Runs the built program on what random_models.py leaves out: two kinds of record, negative, zero and
+# empty members, allow-zero, allow-clamp and refusals. It judges each warning, and takes a field's
+# steps from a list of all its spellings.
+import collections, functools, os, random, re, subprocess
+from fractions import Fraction
+from random_models import every_value, read, try_seeds
+
+# Each is a width, implied decimals, the point, whether it needs a leading zero, and exponent forms.
+FIELDS = [
+    (3, 0, "optional", False, ()),
+    (3, 1, "never", False, ()),
+    (4, 0, "required", True, ()),
+    (4, 2, "optional", False, ("En",)),
+    (4, 0, "optional", False, ("+n",)),
+    (4, 3, "optional", True, ("D+n", "Enn")),
+]
+
+# Each is a chain of limits, and sums with their fields, their keys and their declared total.
+RULES = [
+    ("abc", [("b", "key", None)]),
+    ("ab", [("ac", None, None), ("b", "*", None)]),
+    ("bc", [("ab", "key", 0)]),
+    ("abc", [("c", "key", None), ("a", "key", 5)]),
+]
+NAMES = "abcd"
+
+
+def last_place(value):
+    place = 0
+    while value.denominator != 1:
+        value, place = value * 10, place - 1
+    while value % 10 == 0:
+        value, place = value / 10, place + 1
+    return place
+
+
+@functools.lru_cache(None)
+def step_from(field, power):
+    """Returns the finest step among the values at or beyond a signed power of ten, if there are any."""
+    places = [last_place(value) for value in every_value(field) if value / power >= 1]
+    return Fraction(10) ** min(places) if places else None
+
+
+def step(field, value):
+    power = Fraction(10) ** 9
+    while power > abs(value):
+        power /= 10
+    return step_from(field, power if value > 0 else -power)
+
+
+def kind_text(name, fields, may_vanish, rules):
+    lines, start = [f"record {name} width={sum(field[0] for field in fields.values())}"], 1
+    for each, (width, implied, point, leading_zero, forms) in fields.items():
+        options = " leading-zero" * leading_zero + " allow-zero" * (each in may_vanish) + " allow-clamp" * (each == "d")
+        options += f" exponent={','.join(forms)}" if forms else ""
+        lines.append(f"number {each} {start}-{start + width - 1} implied={implied} point={point}{options}")
+        start += width
+    lines.append("limits " + " ".join(rules[0]))
+    for members, by, total in rules[1]:
+        options = (f" by={by}" if by else "") + ("" if total is None else f" total={total} within=1e9")
+        lines.append(f"sum {' '.join(members)}{options}")
+    return "\n".join(lines) + "\n"
+
+
+def random_cell(rng, largest):
+    if rng.random() < 0.1:
+        return rng.choice(["", "0"])
+    return f"{rng.randint(-400, 999)}e{rng.randint(-7, largest)}"
+
+
+def check(seed):
+    """Returns whether a deck was written."""
+    rng = random.Random(seed)
+    kinds = {
+        name: ({each: rng.choice(FIELDS) for each in NAMES}, rng.sample(NAMES, rng.randrange(5)), rng.choice(RULES))
+        for name in ["p", "q"]
+    }
+    rows = []
+    for _ in range(rng.randint(1, 8)):
+        cells = sorted((random_cell(rng, -2) for _ in "abc"), key=lambda cell: Fraction(cell or 0))
+        rows.append([rng.choice("pq"), rng.choice("xy"), *cells, random_cell(rng, 3)])
+    with open("layout", "w") as out:
+        out.write("".join(kind_text(name, *kind) for name, kind in kinds.items()))
+    with open("model", "w") as out:
+        out.write("\n".join(["record,key,a,b,c,d"] + [",".join(row) for row in rows]))
+    with open("deck", "w") as out:
+        out.write("earlier")
+    command = [os.environ["PROGRAM"], "layout", "model", "-o", "deck", "--top", "0"]
+    run = subprocess.run(command, capture_output=True, text=True)
+    deck = open("deck").read()
+    if run.returncode == 1:
+        assert deck == "earlier" and "no spellings" in run.stderr, run.stderr
+        return False
+
+    assert run.returncode == 0, run.stderr
+    assert len(deck.splitlines()) == len(rows)
+    groups, warnings = collections.defaultdict(list), []
+    for number, ((kind, key, *cells), line) in enumerate(zip(rows, deck.splitlines()), 2):
+        fields, may_vanish, (chain, sums) = kinds[kind]
+        assert len(line) == sum(field[0] for field in fields.values())
+        given, found = {}, {}
+        for (name, field), cell in zip(fields.items(), cells):
+            text, line = line[: field[0]], line[field[0] :]
+            assert text.isspace() == (cell == "")
+            before, after = Fraction(cell or 0), read(field, text) if cell else 0
+            assert before * after > 0 or (after == 0 and (before == 0 or name in may_vanish))
+            if before != 0 and (after == 0 or abs(after - before) > abs(before) or not step(field, before)):
+                warnings.append((number, name, before, after))
+            given[name], found[name] = before, after
+
+        assert [found[name] for name in chain] == sorted(found[name] for name in chain)
+        for members, by, total in sums:
+            group = groups[kind, members, total, {None: number, "*": "", "key": key}[by]]
+            group += [(fields[name], given[name], found[name]) for name in members]
+
+    for (_, _, total, _), members in groups.items():
+        written = sum(after for _, _, after in members)
+        if total is None:
+            coarsest = max((step(field, before) for field, before, _ in members if before), default=0)
+            assert abs(written - sum(before for _, before, _ in members)) * 2 <= coarsest
+        else:
+            assert written == total
+
+    told = re.findall(r"^narrow: warning: model:(\d+): (\w): (\S+) is written as (\S+) \(.+\)$", run.stderr, re.M)
+    assert len(told) == len(run.stderr.splitlines())
+    assert sorted((int(at), name, Fraction(a), Fraction(b)) for at, name, a, b in told) == sorted(warnings)
+    return True
+
+
+if __name__ == "__main__":
+    # Most of these totals are out of reach, but a program that refused more shouldn't pass.
+    written = list(try_seeds(check, 1000))
+    assert sum(written) >= 0.37 * len(written), sum(written)
