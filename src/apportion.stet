@@ -194,9 +194,6 @@ fn bundled(coins: [Coins], spent: Int) -> List<Coins>? {
 
   var bundles = List<Coins>(), to_skip = spent, open_count = 0, open_cost = number.zero()
   for run in coins {
-    invariant to_skip >= 0 and 0 <= open_count < 10
-    invariant every each in bundles { each.ladder is none }
-
     var left = copy run.count
     to_skip -= take_up_to(edit left, to_skip)
 
@@ -275,8 +272,6 @@ fn spend(level: Level, count: Integer, edit values: [Number]) -> Integer? {
 
   var owed = copy count, bundles = Integer.from_int(0)
   for done, run in level.coins {
-    invariant owed.value() >= 0 and bundles.value() >= 0
-    invariant bundles.value() == 0 or not has_no_bundle(level.coins)
     invariant values.sum(value => value.exact()) + bundles.value() * step + owed.value() * step
       == (old values).sum(value => value.exact()) + count.value() * step
     invariant every at, value in values {

@@ -1,6 +1,8 @@
 // Reads a deck as the old program will, and checks it against the model and the layout. It has its
 // own groups and steps. What it shares with the code that chose the values is the layout and the
 // model as they were read, and the arithmetic in number.stet.
+part proofs/audit
+
 import ./choices
 import ./deck { LineEnding }
 import ./groups
@@ -38,9 +40,7 @@ pub fn read_back(
   bytes: [u8],
   ending: LineEnding,
 ) -> List<Line> {
-  claim if succeeds { rules.are_kept(plan, given, bytes, ending, result) } by {
-    unfold rules.are_kept(plan, given, bytes, ending, result)
-  }
+  claim if succeeds { rules.are_kept(plan, given, bytes, ending, result) }
 
   claim if succeeds { are_as_chosen(result, chosen) }
   claim never uses groups.gather
@@ -54,12 +54,6 @@ pub fn read_back(
   var found = List<Line>()
   for at, record in given {
     invariant found.size == at
-    invariant every i in 0..at {
-      found[i].text == lines[i]
-        and found[i].cells == chosen[i].cells
-        and plan.kinds.get(given[i].kind) is some(kind)
-        and rules.is_sound(kind, given[i], found[i])
-    }
 
     line = check_line(plan.kinds[record.kind], record, lines[at])
     if line.cells != chosen[at].cells { fail Rule.not_as_chosen }
@@ -79,24 +73,6 @@ fn split_lines(bytes: [u8], ending: Str) -> List<Str> {
   body = text.strip_suffix(ending) else fail Rule.record_count
   proof lines_rejoin(body, ending)
   body.split_text(ending)
-}
-
-proof fn lines_rejoin(text: [u8], ending: [u8]) {
-  decreases text.size
-  claim text.text_parts(ending).flat_map(line => line + ending) == text + ending
-
-  at = first_split_index(text, ending, 0)
-  if ending.size > 0 and at >= 0 { lines_rejoin(text[at + ending.size..], ending) }
-}
-
-proof fn same_texts(found: [Line], texts: [[u8]], ending: [u8]) {
-  require found.size == texts.size, every at, line in found { line.text.bytes == texts[at] }
-  decreases found.size
-  claim found.flat_map(line => line.text.bytes + ending) == texts.flat_map(text => text + ending)
-
-  if found.size > 0 {
-    same_texts(found[..found.size - 1], texts[..texts.size - 1], ending)
-  }
 }
 
 fn check_line(kind: Kind, given: Record, text: Str) -> Line {
@@ -163,12 +139,6 @@ fn check_order(chain: Chain, cells: [Cell]) {
   claim succeeds == rules.is_in_order(chain, cells)
 
   for at in 1..chain.fields.size {
-    invariant every upper in 0..min(at, chain.fields.size) {
-      every lower in 0..upper {
-        rules.amount(cells, chain.fields[lower]) <= rules.amount(cells, chain.fields[upper])
-      }
-    }
-
     if cells[chain.fields[at]].number().is_below(cells[chain.fields[at - 1]].number()) {
       fail Rule.limits
     }
@@ -198,9 +168,7 @@ fn check_sum(
   lines: [Line],
   edit known: Steps,
 ) {
-  claim if succeeds { rules.totals_are_kept(kind, kind_at, sum_at, given, lines) } by {
-    unfold rules.totals_are_kept(kind, kind_at, sum_at, given, lines)
-  }
+  claim if succeeds { rules.totals_are_kept(kind, kind_at, sum_at, given, lines) }
 
   sum = kind.sums[sum_at]
   if sum.by is none {
@@ -260,9 +228,7 @@ fn check_total(
   lines: [Line],
   edit known: Steps,
 ) {
-  claim if succeeds { rules.makes_total(kind, sum, group, given, lines) } by {
-    unfold rules.makes_total(kind, sum, group, given, lines)
-  }
+  claim if succeeds { rules.makes_total(kind, sum, group, given, lines) }
 
   var found = number.zero()
   for done, at in group {

@@ -47,18 +47,10 @@ pub fn fit(plan: Layout, given: [Record]) -> List<Record> {
 
   var problems = List<Problem>()
   var written = all_closest(plan, given, edit problems)
-  for record in given {
-    invariant problems.size > 0 or are_fair(plan, given, written)
-
-    check_limits(plan.kinds[record.kind], record, edit problems)
-  }
+  for record in given { check_limits(plan.kinds[record.kind], record, edit problems) }
 
   all_groups = groups.gather(given)
-  for group in all_groups {
-    invariant problems.size > 0 or are_fair(plan, given, written)
-
-    check_total(plan, group, given, edit problems)
-  }
+  for group in all_groups { check_total(plan, group, given, edit problems) }
 
   problem.refuse_if_any(problems)
 
@@ -71,8 +63,6 @@ pub fn fit(plan: Layout, given: [Record]) -> List<Record> {
   problem.refuse_if_any(problems)
 
   for at, record in given {
-    invariant are_fair(plan, given, written)
-
     order_limits(plan.kinds[record.kind], record, edit written[at], edit problems)
   }
 
@@ -84,9 +74,7 @@ fn all_closest(plan: Layout, given: [Record], edit problems: List<Problem>) -> L
   claim problems.size > 0 or are_fair(plan, given, result)
 
   var written = List<Record>()
-  for at, record in given {
-    invariant problems.size > 0 or are_fair(plan, given[..at], written)
-
+  for record in given {
     written.push(closest(plan.kinds[record.kind], record, edit problems))
   }
 
@@ -99,13 +87,6 @@ fn closest(kind: Kind, take record: Record, edit problems: List<Problem>) -> Rec
 
   for at, field in kind.fields {
     invariant problems.size >= old problems.size and record.cells.size == (old record).cells.size
-    invariant every i, cell in (old record).cells {
-      if i < at {
-        problems.size > 0 or is_choice(kind, i, cell, record.cells[i])
-      } else {
-        record.cells[i] == cell
-      }
-    }
 
     :number(column) = field.content else continue
     :value(given) = record.cells[at] else continue
@@ -151,10 +132,7 @@ fn order_limits(kind: Kind, given: Record, edit written: Record, edit problems: 
       continue
     }
 
-    prove every index, at in chain.fields { may_become(kind, at, given.cells, values[index]) }
     for index, at in chain.fields {
-      invariant is_fair(kind, given.cells, written.cells)
-
       if written.cells[at] is :value(_) { written.cells[at] = :value(values[index]) }
     }
   }

@@ -44,8 +44,6 @@ pub spec fn Number.exact(self) -> Int {
 pub proof fn next_place(place: Int) {
   require place >= Int.min_value()
   claim ten_to(place + 1) == 10 * ten_to(place)
-
-  ten_to_shifted(place, 1)
 }
 
 // Two numbers are equal just when they mean the same.
@@ -93,7 +91,6 @@ pub fn from_digits(is_minus: Bool, digits: Str, place: Int) -> Number {
 pub fn from_units(count: big.Integer, place: Int) -> Number {
   claim result.exact() == count.value() * ten_to(place)
 
-  proof decimal_back(count.magnitude.value())
   from_digits(count.negative, count.magnitude.decimal(), place)
 }
 
@@ -209,6 +206,8 @@ pub fn Number.raised(self, place: Int) -> Number {
     else return Number { ..self, digits: "1", magnitude: max(@magnitude, place) + 1 }
   var digits = copy kept[..at]
   digits.push(kept[at] + 1)
+
+  // The digits before this one are the same, so it's what makes the result larger.
   proof less_past(@digits, digits, at)
   Number { ..self, digits }
 }

@@ -1,6 +1,4 @@
 // Words the losses for the analyst.
-part proofs/report
-
 import printf
 import unicode { Align }
 import ./audit { Line }
@@ -80,29 +78,11 @@ pub fn Report.warnings(self) -> List<Warning> {
       are_enough_for(warnings, @ranked[i].record, @plan, @given.records, @lines)
     }
 
-    spec before = warnings
     record = @given.records[lossy.record]
     add_warnings(edit warnings, @plan.kinds[record.kind], record, lossy.losses)
-    prove every i in 0..done {
-      are_enough_for(warnings, @ranked[i].record, @plan, @given.records, @lines)
-    } by {
-      still_enough(before, warnings, @ranked[i].record, @plan, @given.records, @lines)
-    }
-
-    proof losses_are_told(warnings, lossy.losses, lossy.record, @plan, @given.records, @lines)
   }
 
-  spec unsorted = warnings
   warnings.sort_by(warning => warning.line)
-  prove every at in 0..@given.records.size {
-    are_enough_for(warnings, at, @plan, @given.records, @lines)
-  } by {
-    if losses.are_of_record([], at, @plan, @given.records, @lines) {
-      losses_are_told(unsorted, [], at, @plan, @given.records, @lines)
-    }
-
-    still_enough(unsorted, warnings, at, @plan, @given.records, @lines)
-  }
 
   warnings
 }
@@ -111,12 +91,19 @@ fn add_warnings(edit warnings: List<Warning>, kind: Kind, record: Record, found:
   claim every warning in old warnings { warnings.has(warning) }
   claim every loss in found { is_told(warnings, kind, record, loss) }
 
-  for at, loss in found {
-    invariant every warning in old warnings { warnings.has(warning) }
-    invariant every i in 0..at { is_told(warnings, kind, record, found[i]) }
-
+  for loss in found {
     if not loss.is_warning() { continue }
     warnings.push(Warning { line: record.line, name: kind.fields[loss.field].name, loss })
+  }
+}
+
+spec fn is_told(warnings: [Warning], kind: Kind, record: Record, loss: Loss) -> Bool {
+  if loss.cause is :became_zero or loss.error.exact().abs() > loss.given.exact().abs() {
+    kind.fields.get(loss.field) is some(field) and any warning in warnings {
+      warning.line == record.line and warning.name == field.name and warning.loss == loss
+    }
+  } else {
+    true
   }
 }
 

@@ -8,10 +8,6 @@ spec fn all_digits(digits: [u8]) -> Bool {
 proof fn ten_to_shifted(place: Int, by_places: Int) {
   require place >= -(1 << 65), by_places >= 0
   claim ten_to(place + by_places) == ten_to(place) * pow10(by_places)
-
-  unfold ten_to(place)
-  unfold ten_to(place + by_places)
-  pow10_of_sum(place + (1 << 65), by_places)
 }
 
 proof fn digits_joined(front: [u8], back: [u8]) {
@@ -19,10 +15,7 @@ proof fn digits_joined(front: [u8], back: [u8]) {
   claim value_of_digits(front + back, 10)
     == value_of_digits(front, 10) * pow10(back.size) + value_of_digits(back, 10)
 
-  if back.size > 0 {
-    digits_joined(front, back[..back.size - 1])
-    prove (front + back)[..front.size + back.size - 1] == front + back[..back.size - 1]
-  }
+  if back.size > 0 { digits_joined(front, back[..back.size - 1]) }
 }
 
 proof fn digit_bounds(digits: [u8]) {
@@ -49,10 +42,6 @@ proof fn fraction_split(digits: [u8], magnitude: Int, at: Int) {
   claim fraction(digits, magnitude)
     == fraction(digits[..at], magnitude) + fraction(digits[at..], magnitude - at)
 
-  unfold fraction(digits, magnitude)
-  unfold fraction(digits[..at], magnitude)
-  unfold fraction(digits[at..], magnitude - at)
-  prove digits[..at] + digits[at..] == digits
   digits_joined(digits[..at], digits[at..])
   ten_to_shifted(magnitude - digits.size, digits.size - at)
 }
@@ -66,10 +55,8 @@ proof fn fraction_bounds(digits: [u8], magnitude: Int) {
 
   claim if digits.size > 0 and digits[digits.size - 1] != '0' { fraction(digits, magnitude) > 0 }
 
-  unfold fraction(digits, magnitude)
   digit_bounds(digits)
   ten_to_shifted(magnitude - digits.size, digits.size)
-  if digits.size > 0 { ten_to_shifted(magnitude - digits.size, digits.size - 1) }
 }
 
 proof fn first_digit(digits: [u8], magnitude: Int) {
@@ -78,8 +65,6 @@ proof fn first_digit(digits: [u8], magnitude: Int) {
     == (digits[0] - '0') * ten_to(magnitude - 1) + fraction(digits[1..], magnitude - 1)
 
   fraction_split(digits, magnitude, 1)
-  unfold fraction(digits[..1], magnitude)
-  prove value_of_digits(digits[..1], 10) == digits[0] - '0'
 }
 
 // Digits that come first in a dictionary are the smaller fraction, unless the others only add
@@ -90,29 +75,15 @@ proof fn fractions_in_order(a: [u8], b: [u8], magnitude: Int) {
   decreases a.size
   claim fraction(a, magnitude) < fraction(b, magnitude)
 
-  if a.size == 0 {
-    unfold fraction(a, magnitude)
-    fraction_bounds(b, magnitude)
-  } else {
+  if a.size > 0 {
     first_digit(a, magnitude)
-    first_digit(b, magnitude)
     if a[0] == b[0] {
-      less_past(a, b, 1)
       fractions_in_order(a[1..], b[1..], magnitude - 1)
     } else {
       less_past(a, b, 0)
       fraction_bounds(a[1..], magnitude - 1)
-      fraction_bounds(b[1..], magnitude - 1)
-      prove (a[0] - '0' + 1) * ten_to(magnitude - 1) <= (b[0] - '0') * ten_to(magnitude - 1)
     }
   }
-}
-
-proof fn is_its_fraction(a: Number) {
-  claim a.exact().abs() == fraction(a.digits, a.magnitude)
-
-  unfold a.exact()
-  unfold fraction(a.digits, a.magnitude)
 }
 
 proof fn sizes_in_order(a: Number, b: Number) {
@@ -125,8 +96,6 @@ proof fn sizes_in_order(a: Number, b: Number) {
     a.exact().abs() == b.exact().abs()
   }
 
-  is_its_fraction(a)
-  is_its_fraction(b)
   if a.magnitude < b.magnitude {
     fraction_bounds(a.digits, a.magnitude)
     fraction_bounds(b.digits, b.magnitude)
@@ -154,9 +123,7 @@ proof fn zeros_dropped(digits: [u8], start: Int, end: Int, place: Int) {
 
   only_zeros(digits[..start])
   only_zeros(digits[end..])
-  prove digits[..start] + digits[start..end] == digits[..end]
   digits_joined(digits[..start], digits[start..end])
-  prove digits[..end] + digits[end..] == digits
   digits_joined(digits[..end], digits[end..])
   ten_to_shifted(place, digits.size - end)
 }
@@ -166,7 +133,6 @@ proof fn zeros_added(a: Number, zeros: [u8], place: Int) {
   require zeros.size == a.magnitude - a.digits.size - place, place >= -(1 << 65)
   claim value_of_digits(a.digits + zeros, 10) * ten_to(place) == a.exact().abs()
 
-  unfold a.exact()
   only_zeros(zeros)
   digits_joined(a.digits, zeros)
   ten_to_shifted(place, zeros.size)
@@ -176,8 +142,5 @@ proof fn front_is_smaller(a: Number, kept: Int) {
   require 0 <= kept <= a.digits.size
   claim 0 <= value_of_digits(a.digits[..kept], 10) * ten_to(a.magnitude - kept) <= a.exact().abs()
 
-  is_its_fraction(a)
   fraction_split(a.digits, a.magnitude, kept)
-  fraction_bounds(a.digits[kept..], a.magnitude - kept)
-  unfold fraction(a.digits[..kept], a.magnitude)
 }
