@@ -36,7 +36,7 @@
 - Groups don't span kinds of record. Their keys are compared as trimmed text, or by value if the
   column is a numeric field, and an empty key is a key like any other.
 - A value that changes by more than its own size gets a warning, whatever the cause.
-- Standard error that's closed or sent to /dev/null counts as having been told.
+- A warning that's sent to /dev/null counts as told. One to a closed or full standard error doesn't.
 - CSV columns that no record uses are named in the report. A model with no records is refused.
 - Exponents go from -999 to 999, in the model and in spellings. NaN and infinity are refused.
 - A record has at most 32,760 columns, and a field at most 999 implied decimals.
