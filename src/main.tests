@@ -281,3 +281,16 @@ test "a group of zeros is left alone, and an empty key is a key" with scenarios 
   plan = "record r width=3\ninteger bus 1\nnumber p 2-3\nsum p by=bus"
   expect_deck(plan, "bus,p\n1,0\n1,\n,10.4\n,10.4", "10.\n1  \n 11\n 10\n")
 }
+
+test "when a large member makes room for tiny ones, no tiny one pays it back" with scenarios {
+  plan = "record load width=4\nnumber p 1-4\nsum p by=*"
+  expect_deck(plan, "p\n12.3{"\n1e-9".repeat(60)}", "12.2\n{".001\n".repeat(60)}")
+}
+
+test "a total that nobody declared only has to be met to within half a step" with scenarios {
+  plan = "record r width=10\nnumber a 1-5 exponent=+n\nnumber b 6-10\nsum a b"
+  expect_deck(plan, "a,b\n8e-5,2.4e-6", "324-7.0001\n")
+
+  // This field has no spelling between .0000999 and .01.
+  expect_deck("record r width=3\nnumber a 1-3 implied=7\nsum a by=*", "a\n0.0002", "999\n")
+}
