@@ -1,6 +1,6 @@
 import ./limits { Link }
 import ./notation { Notation }
-import ./samples { Narrow, Sample, exact, forms }
+import ./samples { Narrow, Sample, every_value, exact, forms }
 
 // A member that has no limits.
 fn member(column: Column, given: Number) -> Member? {
@@ -90,4 +90,81 @@ test "shares of a whole are always settled" (weights: Weights, width: Roomy, has
   }
 
   expect number.sum(settle(members, total) else []) == total
+}
+
+// A member of a field with few values. A limit may push it by some percent.
+data Pushed { narrow: Narrow, allows_zero: Bool, count: Count, place: Place, percent: Percent? }
+  where narrow.width <= 3
+
+type Count = Int where -300 <= it <= 999
+type Place = Int where -6 <= it <= 0
+type Percent = Int where -30 <= it <= 30
+type Crowd = List<Pushed> where 1 <= it.size <= 6
+
+fn Pushed.member(self, column: Column) -> Member? {
+  from column
+
+  if @count == 0 or column.spell(number.zero()) is none { return none }
+  free = try member(column, exact("{@count}e{@place}"))
+  percent = @percent else return free
+  limit = free.given.add(free.given.abs().times(percent).shifted(-2))
+  if percent < 0 {
+    Member { ..free, high: try column.at_most(free.given, limit) }
+  } else {
+    Member { ..free, low: try column.at_least(free.given, limit) }
+  }
+}
+
+fn relative_error(members: [Member], values: [Number]) -> Number {
+  number.sum(List.filled_by(members.size, at => {
+    values[at].distance(members[at].given).divided(members[at].given.abs(), 20)
+  }))
+}
+
+// The values that the member's field has at about its size, in the steps that it has there.
+fn in_own_steps(member: Member) -> List<Number> {
+  start = member.given.clamp(member.low, member.high)
+  size = if start.is_zero() { member.given } else { start }
+  place = member.column.place_at(size) else panic("it fits")
+  every_value(member.column.notation).filter(value => {
+    value.clamp(member.low, member.high) == value
+      and value.truncated(place) == value
+      and value.abs().is_at_most(number.unit(size.magnitude))
+  })
+}
+
+// Whether no value of the member's field lies between where it would start and this value.
+fn is_just_rounded(member: Member, value: Number) -> Bool {
+  start = member.given.clamp(member.low, member.high)
+  value == member.column.at_most(member.given, start)
+    or value == member.column.at_least(member.given, start)
+}
+
+test "if one member can keep the model's own total, the group loses no more than that" (
+  crowd: Crowd,
+) {
+  columns = crowd.map(drawn => Column(drawn.narrow.notation(), drawn.allows_zero))
+  var members = List<Member>()
+  for at, drawn in crowd { members.push(drawn.member(columns[at]) else continue) }
+  if members.is_empty() { return }
+
+  wanted = number.sum(members.map(each => each.given))
+  step = number.unit(try members.filter_map(each => each.column.place_at(each.given)).max())
+  closest = members.filter_map(each => each.column.closest(each.given)?.clamp(each.low, each.high))
+  found = settle(members, none)
+  for at, member in members {
+    others = number.sum(closest).sub(closest[at])
+    for value in in_own_steps(member) + [closest[at]] {
+      if step.is_below(others.add(value).distance(wanted).times(2)) { continue }
+      expect found is not none
+      values = try found
+      if every i in 0..members.size { is_just_rounded(members[i], values[i]) } { return }
+
+      var rival = copy closest
+      rival[at] = value
+      rival_error = relative_error(members, rival)
+      margin = rival_error.shifted(-10)
+      expect relative_error(members, values).is_at_most(rival_error.add(margin))
+    }
+  }
 }
