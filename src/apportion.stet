@@ -12,8 +12,28 @@ part proofs/apportion
 import big { Integer }
 import ./number { Number }
 
+// How a member's error counts: as it is, as a fraction of its given value, or not at all.
+pub type Measure = absolute | relative | ignored
+
+// Relative errors that agree to this many digits cost the same.
+const relative_digits = 15
+
+pub fn Measure.cost(self, error: Number, given: Number) -> Number {
+  match self {
+    :absolute => error
+    :relative => error.divided(given.abs(), relative_digits)
+    :ignored => number.zero()
+  }
+}
+
 // A member can have any multiple of 10^place from `low` to `high`, which are such multiples too.
-pub data Ladder { given: Number, place: Int, low: Number, high: Number } where low.is_at_most(high)
+pub data Ladder {
+  given: Number,
+  place: Int,
+  low: Number,
+  high: Number,
+  measure: Measure = :absolute,
+} where low.is_at_most(high)
 
 // There's a value on each ladder, between its ends.
 pub spec fn are_on(values: [Number], ladders: [Ladder]) -> Bool {
@@ -51,6 +71,27 @@ pub fn apportion(ladders: [Ladder], total: Number) -> List<Number>? {
   owed = total.sub(number.sum(ladders.map(ladder => ladder.low)))
   if owed.sign() < 0 { return none }
   pay(try levels(ladders, owed), ladders)
+}
+
+// Like `apportion`, but the values may add up to anything within `tolerance` of the total.
+pub fn apportion_within(ladders: [Ladder], total: Number, tolerance: Number) -> List<Number>? {
+  require ladders.size > 0
+  claim if result is some(values) {
+    (values.sum(value => value.exact()) - total.exact()).abs() <= tolerance.exact()
+  }
+
+  claim if result is some(values) { are_on(values, ladders) }
+
+  place = try ladders.map(ladder => ladder.place).min()
+  least = total.sub(tolerance).ceiling(place)
+  most = total.add(tolerance).floor(place)
+  if most.is_below(least) { return none }
+
+  // One more member takes up whatever the others leave, at no cost.
+  spare = most.sub(least)
+  slack = Ladder { given: number.zero(), place, low: number.zero(), high: spare, measure: :ignored }
+  values = try apportion(ladders + [slack], most)
+  copy values[..ladders.size]
 }
 
 // Returns the total nearest to `wanted` that the ladders can make. A tie goes away from zero.
@@ -103,7 +144,7 @@ fn steps_up(ladder: Ladder, at: Size) -> List<Coins> {
   claim rise(result, ladder.place, at) == headroom(ladder, ladder.place)
   claim every other: Size { other == at or rise(result, ladder.place, other) == 0 }
 
-  Ladder { given, place, low, high } = ladder
+  Ladder { given, place, low, high, .. } = ladder
   Ladder { low: below, high: above, .. } = ladder.next_steps()
   stretches = [
     (number.unit(place).neg(), below.sub(low)),
@@ -112,12 +153,13 @@ fn steps_up(ladder: Ladder, at: Size) -> List<Coins> {
   ]
 
   var coins = List<Coins>()
-  for done, (cost, length) in stretches {
+  for done, (change, length) in stretches {
     invariant every run in coins { run.ladder == at }
     invariant rise(coins, place, at) == stretches[..done].sum(stretch => stretch.1.exact())
     invariant every other: Size { other == at or rise(coins, place, other) == 0 }
 
     if length.is_zero() { continue }
+    cost = ladder.measure.cost(change, given)
     coins.push(Coins { cost, count: length.units(place), ladder: at, weight: given.abs() })
   }
 

@@ -37,6 +37,10 @@ type Group = List<Drawn> where 1 <= it.size <= 5
 
 fn thousandths(count: Int) -> Number { exact("{count}e-3") }
 
+fn total_error(ladders: [Ladder], values: [Number]) -> Number {
+  number.sum(List.filled_by(values.size, at => values[at].distance(ladders[at].given)))
+}
+
 test "no values with that total have less error" (group: Group, picks: [u16; 4]) {
   var ladders = List<Ladder>(), least = Map.of_pairs([(0, 0)])
   for drawn in group {
@@ -70,14 +74,18 @@ test "no values with that total have less error" (group: Group, picks: [u16; 4])
       expect nearest
         == thousandths(try sums.min_by(sum => ((sum - total).abs(), -sum * (2 * total + 1).sign())))
 
+      tolerance = Int(pick) % 7 * 5
+      near = sums.filter(sum => (sum - total).abs() <= tolerance).filter_map(sum => least.get(sum))
+      within = apportion_within(ladders, thousandths(total), thousandths(tolerance))
+      expect within.map(found => total_error(ladders, found)) == near.min().map(thousandths)
+
       values = apportion(ladders, thousandths(total)) else {
         expect not least.has(total)
         continue
       }
 
       expect number.sum(values) == thousandths(total)
-      errors = List.filled_by(values.size, at => values[at].distance(ladders[at].given))
-      expect number.sum(errors) == thousandths(least.get(total) else -1)
+      expect total_error(ladders, values) == thousandths(least.get(total) else -1)
       for at, ladder in ladders {
         expect values[at].truncated(ladder.place).clamp(ladder.low, ladder.high) == values[at]
       }

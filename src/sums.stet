@@ -1,5 +1,5 @@
 // Finds spellings for the members of one group that keep its total.
-import ./apportion { Ladder }
+import ./apportion { Ladder, Measure }
 import ./choices { Column }
 import ./number { Number }
 
@@ -21,6 +21,11 @@ pub fn settle(members: [Member], declared: Number?) -> List<Number>? {
     values.sum(value => value.exact()) == total.exact()
   }
 
+  claim if result is some(values) and declared is none {
+    2 * (values.sum(value => value.exact()) - members.sum(member => member.given.exact())).abs()
+      <= number.ten_to(coarsest_place(members))
+  }
+
   claim if result is some(values) { are_in_room(values, members) }
 
   // A member keeps its sign, and only becomes zero where that's allowed, if both ends of its room
@@ -34,68 +39,99 @@ pub fn settle(members: [Member], declared: Number?) -> List<Number>? {
     }
   }
 
-  usual = members.map(member => member.place())
-  if declared is none and round_each(members, usual) is some(values) { return values }
-  best = search(members, usual, declared)
+  nearest = members.map(member => member.place_of_closest())
+  goal = if declared is some(total) { exactly(total) } else { own_total(members) }
+  if declared is none and round_each(members, nearest, goal) is some(values) { return values }
 
   // 1.000 can only go down to 0.999 in its own steps, but the same columns hold .9999.
-  finer = members.map(member => member.place_below_edge())
-  if finer == usual { return best }
-  other = search(members, finer, declared) else return best
-  if best is some(values) and error(members, values).is_at_most(error(members, other)) {
-    values
-  } else {
-    other
+  var all_places: List<List<Int>> = [members.map(member => member.place())]
+  all_places.push_unique(members.map(member => member.place_below_edge()))
+  all_places.push_unique(nearest)
+
+  var best: List<Number>? = none
+  for places in all_places {
+    invariant if best is some(values) { goal.is_met_by(values) and are_in_room(values, members) }
+
+    found = search(members, places, goal) else continue
+    if best is some(values) and goal.error(members, values).is_at_most(goal.error(members, found)) {
+      continue
+    }
+
+    best = found
+  }
+
+  best
+}
+
+// What a group has to add up to, how far off it may be, and how its members' errors count.
+data Goal { total: Number, tolerance: Number, measure: Measure }
+
+spec fn Goal.is_met_by(self, values: [Number]) -> Bool {
+  (values.sum(value => value.exact()) - @total.exact()).abs() <= @tolerance.exact()
+}
+
+fn Goal.error(self, members: [Member], values: [Number]) -> Number {
+  number.sum(List.filled_by(members.size, at => {
+    @measure.cost(values[at].distance(members[at].given), members[at].given)
+  }))
+}
+
+fn exactly(total: Number) -> Goal { Goal { total, tolerance: number.zero(), measure: :absolute } }
+
+// A total that nobody declared isn't worth distorting a small member for, so it's the relative
+// errors that count.
+fn own_total(members: [Member]) -> Goal {
+  Goal {
+    total: number.sum(members.map(member => member.given)),
+    tolerance: number.unit(coarsest_place(members) - 1).times(5),
+    measure: :relative,
   }
 }
-
-// A total that nobody declared isn't worth distorting a small member for. So each member only goes
-// up or down to its next step, in the combination that comes nearest. That's near enough unless
-// limits, or values that can't be zero, are in the way.
-fn round_each(members: [Member], places: [Int]) -> List<Number>? {
-  claim if result is some(values) { are_in_room(values, members) }
-
-  ladders = (try ladders_from(members, places, try places.min())).map(ladder => ladder.next_steps())
-  wanted = own_total(members)
-  total = apportion.nearest_total(ladders, wanted)
-  if number.unit(coarsest_place(members)).is_below(total.distance(wanted).times(2)) { return none }
-  apportion.apportion(ladders, total)
-}
-
-fn own_total(members: [Member]) -> Number { number.sum(members.map(member => member.given)) }
 
 fn coarsest_place(members: [Member]) -> Int {
   members.map(member => member.place_at(member.given)).max() else panic("a group has members")
 }
 
+// Each member only goes up or down to its next step, in the combination that comes nearest. That's
+// near enough unless limits, or values that can't be zero, are in the way.
+fn round_each(members: [Member], places: [Int], goal: Goal) -> List<Number>? {
+  claim if result is some(values) { goal.is_met_by(values) and are_in_room(values, members) }
+
+  ladders = (try ladders_from(members, places, try places.min(), :absolute)).map(
+    ladder => ladder.next_steps()
+  )
+  total = apportion.nearest_total(ladders, goal.total)
+  if goal.tolerance.is_below(total.distance(goal.total)) { return none }
+  apportion.apportion(ladders, total)
+}
+
 // A tiny member's own steps may not take it far enough to make up the total. So the finest members
 // give up one place at a time, which lets them reach ten times as far, until they can.
-fn search(members: [Member], places: [Int], declared: Number?) -> List<Number>? {
-  claim if result is some(values) and declared is some(total) {
-    values.sum(value => value.exact()) == total.exact()
-  }
+fn search(members: [Member], places: [Int], goal: Goal) -> List<Number>? {
+  claim if result is some(values) { goal.is_met_by(values) and are_in_room(values, members) }
 
-  claim if result is some(values) { are_in_room(values, members) }
-
-  wanted = own_total(members)
   coarsest = coarsest_place(members)
   for finest in min(try places.min(), coarsest)..=coarsest {
-    ladders = ladders_from(members, places, finest) else continue
-    total = declared else wanted.nearest(finest)
-    if apportion.apportion(ladders, total) is some(values) { return values }
+    ladders = ladders_from(members, places, finest, goal.measure) else continue
+    if apportion.apportion_within(ladders, goal.total, goal.tolerance) is some(values) {
+      return values
+    }
   }
 
   none
 }
 
-fn ladders_from(members: [Member], places: [Int], finest: Int) -> List<Ladder>? {
+fn ladders_from(members: [Member], places: [Int], finest: Int, measure: Measure) -> List<Ladder>? {
   claim if result is some(ladders) {
     ladders.size == members.size
       and every at, member in members { member.has_room_for(ladders[at]) }
   }
 
   var ladders = List<Ladder>()
-  for at, member in members { ladders.push(try member.ladder(max(places[at], finest))) }
+  for at, member in members {
+    ladders.push(try member.ladder(max(places[at], finest), measure))
+  }
+
   ladders
 }
 
@@ -103,13 +139,13 @@ spec fn Member.has_room_for(self, ladder: Ladder) -> Bool {
   @low.exact() <= ladder.low.exact() and ladder.high.exact() <= @high.exact()
 }
 
-fn Member.ladder(self, place: Int) -> Ladder? {
+fn Member.ladder(self, place: Int, measure: Measure) -> Ladder? {
   claim if result is some(ladder) { @has_room_for(ladder) }
 
   top = @column.top_of_steps(@given, place)
   low = (if @low.is_below(top.neg()) { top.neg() } else { @low }).ceiling(place)
   high = (if top.is_below(@high) { top } else { @high }).floor(place)
-  if high.is_below(low) { none } else { Ladder { given: @given, place, low, high } }
+  if high.is_below(low) { none } else { Ladder { given: @given, place, low, high, measure } }
 }
 
 fn Member.place_at(self, value: Number) -> Int {
@@ -124,15 +160,17 @@ fn Member.start(self) -> Number {
 
 fn Member.place(self) -> Int { @place_at(@start()) }
 
+// If the member is in a gap between spellings, and nearer to those below, this is their place.
+fn Member.place_of_closest(self) -> Int {
+  (start, place) = (@start(), @place())
+  if start.magnitude > place { return place }
+  closest = @column.closest(start) else panic("a member fits its field")
+  if closest.is_zero() { place } else { min(place, @place_at(closest)) }
+}
+
 // If the member is less than a step above a power of ten, this is the place of the values below it.
 fn Member.place_below_edge(self) -> Int {
   (start, place) = (@start(), @place())
   is_at_edge = start.abs().truncated(place) == number.unit(start.magnitude - 1)
   if is_at_edge { @place_at(start.shifted(-1)) } else { place }
-}
-
-// The members' errors, and that of their total.
-fn error(members: [Member], values: [Number]) -> Number {
-  errors = List.filled_by(members.size, at => values[at].sub(members[at].given))
-  number.sum(errors.map(each => each.abs())).add(number.sum(errors).abs())
 }

@@ -32,7 +32,7 @@ test settled {
   2, "", "10.4 10.4 10.4", "own"                        => "[11, 10, 10]"
   4, "", "120.4 1.234", "own"                           => "[120, 1.24]"
   5, "", "912.34 0.01866", "own"                        => "[912.3, 0.0187]"
-  2, "", "30 0.01 0.01 0.01 0.01 0.01 0.01 0.01", "own" => "[29, 0.5, 0.1, 0.1, 0.1, 0.1, 0.1, 0.1]"
+  2, "", "30 0.01 0.01 0.01 0.01 0.01 0.01 0.01", "own" => "[29, 0.1, 0.1, 0.1, 0.1, 0.1, 0.1, 0.1]"
   1, "", "0.5 0.5", "1"                                 => "none"
   3, "", "50.25 50.25", "100.5"                         => "none"
 }
@@ -121,23 +121,28 @@ fn relative_error(members: [Member], values: [Number]) -> Number {
   }))
 }
 
+// Where the member is before it's rounded. In a gap between spellings, that's the nearer side.
+fn origin(member: Member) -> Number {
+  start = member.given.clamp(member.low, member.high)
+  sizes = [start, member.column.closest(start) else start].filter(size => not size.is_zero())
+  sizes.min_by(size => size.magnitude) else member.given
+}
+
+fn own_place(member: Member) -> Int { member.column.place_at(origin(member)) else panic("it fits") }
+
 // The values that the member's field has at about its size, in the steps that it has there.
 fn in_own_steps(member: Member) -> List<Number> {
-  start = member.given.clamp(member.low, member.high)
-  size = if start.is_zero() { member.given } else { start }
-  place = member.column.place_at(size) else panic("it fits")
+  (place, top) = (own_place(member), number.unit(origin(member).magnitude))
   every_value(member.column.notation).filter(value => {
     value.clamp(member.low, member.high) == value
       and value.truncated(place) == value
-      and value.abs().is_at_most(number.unit(size.magnitude))
+      and value.abs().is_at_most(top)
   })
 }
 
-// Whether no value of the member's field lies between where it would start and this value.
 fn is_just_rounded(member: Member, value: Number) -> Bool {
-  start = member.given.clamp(member.low, member.high)
-  value == member.column.at_most(member.given, start)
-    or value == member.column.at_least(member.given, start)
+  value == member.given.clamp(member.low, member.high)
+    or value.distance(origin(member)).is_below(number.unit(own_place(member)))
 }
 
 test "if one member can keep the model's own total, the group loses no more than that" (
