@@ -294,3 +294,9 @@ test "a total that nobody declared only has to be met to within half a step" wit
   // This field has no spelling between .0000999 and .01.
   expect_deck("record r width=3\nnumber a 1-3 implied=7\nsum a by=*", "a\n0.0002", "999\n")
 }
+
+test "an earlier sum doesn't round a limit out of a later one's way" with scenarios {
+  fields = "record gen width=10\nnumber p 1-5\nnumber pmax 6-10\nlimits p pmax"
+  rows = "p,pmax\n1.804672,1.804672\n0,84.04631"
+  expect_deck("{fields}\nsum pmax by=*\nsum p by=*", rows, "1.8051.805\n   0.84.05\n")
+}
