@@ -49,3 +49,49 @@ test "a model is either refused, or written as a deck that passes the audit" (
   written = fit(plan, given) catch Refusal(_) { return }
   expect audit.read_back(plan, given, written, deck.write(plan, written, :lf), :lf) succeeds
 }
+
+// A generator often runs at one of its limits, or is off.
+table Running | percents: [Int; 3] {
+  off         | [0, 0, 100]
+  at_minimum  | [30, 30, 100]
+  between     | [30, 71, 100]
+  at_maximum  | [0, 100, 100]
+  at_both     | [100, 100, 100]
+}
+
+type Capacity = Int where 10_000 <= it <= 99_999
+type Scale = Int where 4 <= it <= 7
+type Columns = Int where 3 <= it <= 5
+data Unit { plant: Bool, running: Running, capacity: Capacity, scale: Scale }
+type Units = List<Unit> where 2 <= it.size <= 4
+data Summed { by_plant: Bool, order: u8 }
+
+test "a model isn't refused if its closest spellings keep every rule" (
+  widths: [Columns; 3],
+  summed: [Summed; 3],
+  units: Units,
+) {
+  var lines: List<Text> = ["record gen width=15", "limits a b c"], sums = List<(u8, Text)>()
+  for at, name in ["a", "b", "c"] {
+    lines.push("number {name} {at * 5 + 1}-{at * 5 + widths[at]}")
+    sum = summed[at]
+    if sum.order % 8 == 7 { continue }
+    sums.push((sum.order, "sum {name} by={if sum.by_plant { "plant" } else { "*" }}"))
+  }
+
+  plan = layout_file.parse((lines + sums.sorted().map(sum => sum.1)).join("\n"))
+  var text = "plant,a,b,c"
+  for unit in units {
+    values = unit.running.percents.map(percent => "{percent * unit.capacity}e-{unit.scale}")
+    text.add("\n{unit.plant},{values.join(",")}")
+  }
+
+  given = model.parse(plan, text).records
+  var problems = List<Problem>()
+  rounded = all_closest(plan, given, edit problems)
+  expect problems.is_empty()
+  _ = audit.read_back(plan, given, rounded, deck.write(plan, rounded, :lf), :lf) catch _ { return }
+
+  written = fit(plan, given)
+  expect audit.read_back(plan, given, written, deck.write(plan, written, :lf), :lf) succeeds
+}
