@@ -30,6 +30,9 @@
 - Limits may be written as equal when the model's weren't. Limits that cross in the model are refused.
 - Sums are settled first, in the layout's order, and then limits move to make room for them. An
   integer never moves, and nor does a member of an earlier sum.
+- A group that earlier sums leave no room for is settled before them instead, and keeps its closest
+  spellings if those make its total. So a model is never refused for its sums if its closest
+  spellings keep every rule.
 - Where it costs the same, the largest member of a group takes up the difference, and then the first.
 - A field can be in one `limits` line and one `sum`. A sum can't have an integer, a field with
   `allow-clamp`, or two fields of one `limits` line.

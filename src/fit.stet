@@ -54,10 +54,8 @@ pub fn fit(plan: Layout, given: [Record]) -> List<Record> {
 
   problem.refuse_if_any(problems)
 
-  for group in all_groups {
-    invariant are_fair(plan, given, written)
-
-    if not settle(plan, group, given, edit written) { problems.push(unsettled(plan, group, given)) }
+  for at in settle_all(plan, all_groups, given, edit written) {
+    problems.push(unsettled(plan, all_groups[at], given))
   }
 
   problem.refuse_if_any(problems)
@@ -126,7 +124,8 @@ fn order_limits(kind: Kind, given: Record, edit written: Record, edit problems: 
     invariant is_fair(kind, given.cells, written.cells)
 
     if crossing(chain, written.cells) is none { continue }
-    values = limits.arrange(links(kind, chain.fields, given, written, kind.sums.size)) else {
+    every_sum: List<Size> = List.filled_by(kind.sums.size, sum => sum)
+    values = limits.arrange(links(kind, chain.fields, given, written, every_sum)) else {
       names = chain.fields.map(at => describe(kind, given, at)).join(", ")
       problems.push(Problem { line: given.line, message: "no spellings keep {names} in order" })
       continue
@@ -138,13 +137,13 @@ fn order_limits(kind: Kind, given: Record, edit written: Record, edit problems: 
   }
 }
 
-// The values in the first `settled_sums` sums can no longer move, and an integer never could.
+// The values in the settled sums can no longer move, and an integer never could.
 fn links(
   kind: Kind,
   fields: [Size],
   given: Record,
   written: Record,
-  settled_sums: Size,
+  settled_sums: [Size],
 ) -> List<Link> {
   from kind
   proved require is_fair(kind, given.cells, written.cells)
@@ -160,7 +159,7 @@ fn links(
     given: given.cells[at].number(),
     written: written.cells[at].number(),
     is_settled: kind.fields[at].content is :integer(_)
-      or (kind.sum_of(at) is some(sum) and sum < settled_sums),
+      or (kind.sum_of(at) is some(sum) and settled_sums.has(sum)),
   })
 }
 
@@ -186,8 +185,50 @@ fn check_total(plan: Layout, group: Group, given: [Record], edit problems: List<
   problems.push(Problem { line: given[group.records[0]].line, message })
 }
 
-// Returns false if no values were found that make the group's total.
-fn settle(plan: Layout, group: Group, given: [Record], edit written: [Record]) -> Bool {
+// A group's place in the order of settling. `group` is its index.
+data Turn { group: Size, was_stuck: Bool }
+
+// Settles the groups in turn, and returns the indexes of those that can't be. One group's values
+// may leave no room for another's, through the limits between them. So those that are stuck go
+// first in another round, until no more get stuck.
+fn settle_all(plan: Layout, all: [Group], given: [Record], edit written: [Record]) -> List<Size> {
+  proved require are_fair(plan, given, written)
+    and every group in all { groups.are_of_kind(group.records, group.kind, given) }
+  claim are_fair(plan, given, written)
+
+  var turns = List.filled_by(all.size, group => Turn { group, was_stuck: false })
+  loop {
+    invariant are_fair(plan, given, written)
+
+    var stuck = List<Turn>(), done = List<Turn>()
+    var settled_sums = List.filled(given.size, List<Size>())
+    for turn in turns {
+      invariant are_fair(plan, given, written)
+
+      group = all[turn.group]
+      if settle(plan, group, turn.was_stuck, settled_sums, given, edit written) {
+        for record in group.records { settled_sums[record].push(group.sum) }
+        done.push(turn)
+      } else {
+        stuck.push(turn)
+      }
+    }
+
+    if stuck.all(turn => turn.was_stuck) { return stuck.map(turn => turn.group) }
+    turns = stuck.map(turn => Turn { ..turn, was_stuck: true }) + done
+  }
+}
+
+// Returns false if no values were found that make the group's total. `settled_sums` lists each
+// record's sums that have had their turn.
+fn settle(
+  plan: Layout,
+  group: Group,
+  was_stuck: Bool,
+  settled_sums: [List<Size>],
+  given: [Record],
+  edit written: [Record],
+) -> Bool {
   proved require are_fair(plan, given, written)
     and groups.are_of_kind(group.records, group.kind, given)
   claim are_fair(plan, given, written)
@@ -211,10 +252,13 @@ fn settle(plan: Layout, group: Group, given: [Record], edit written: [Record]) -
       has_fair_room(kind, cells[i].1, given[cells[i].0].cells, members[i])
     }
 
-    members.push(member(kind, group.sum, field, given[record], written[record]) else return false)
+    next = member(kind, settled_sums[record], field, given[record], written[record])
+    members.push(next else return false)
   }
 
-  values = sums.settle(members, declared) else return false
+  // A group that has jumped its turn takes no room from the others unless it has to.
+  unmoved = if was_stuck { sums.closest(members, declared) } else { none }
+  values = unmoved else sums.settle(members, declared) else return false
   for at, (record, field) in cells {
     invariant are_fair(plan, given, written)
 
@@ -226,14 +270,20 @@ fn settle(plan: Layout, group: Group, given: [Record], edit written: [Record]) -
 }
 
 // A member may only have values that its record's limits can still be put in order around.
-fn member(kind: Kind, sum: Size, field: Size, given: Record, written: Record) -> Member? {
+fn member(
+  kind: Kind,
+  settled_sums: [Size],
+  field: Size,
+  given: Record,
+  written: Record,
+) -> Member? {
   from kind
   proved require is_fair(kind, given.cells, written.cells)
   claim if result is some(found) { has_fair_room(kind, field, given.cells, found) }
 
   fields: List<Size> = if kind.chain_of(field) is some(chain) { copy chain.fields } else { [field] }
   index = fields.find(field) else panic("a field is in its own chain")
-  (low, high) = try limits.room(links(kind, fields, given, written, sum), index)
+  (low, high) = try limits.room(links(kind, fields, given, written, settled_sums), index)
   column = kind.fields[field].column() else panic("a sum has only numeric fields")
   Member { column, given: given.cells[field].number(), low, high }
 }

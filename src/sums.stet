@@ -13,19 +13,19 @@ pub spec fn are_in_room(values: [Number], members: [Member]) -> Bool {
   }
 }
 
-// Returns a value for each member, or none if none are found. They add up to the declared total, or
-// else to within half of their coarsest step of their own total.
+// The values add up to the declared total, or else to within half of the members' coarsest step of
+// their own total.
+spec fn keep_total(values: [Number], members: [Member], declared: Number?) -> Bool {
+  found = values.sum(value => value.exact())
+  if declared is some(total) { return found == total.exact() }
+  2 * (found - members.sum(member => member.given.exact())).abs()
+    <= number.ten_to(coarsest_place(members))
+}
+
+// Returns a value for each member, or none if none are found.
 pub fn settle(members: [Member], declared: Number?) -> List<Number>? {
   require members.size > 0
-  claim if result is some(values) and declared is some(total) {
-    values.sum(value => value.exact()) == total.exact()
-  }
-
-  claim if result is some(values) and declared is none {
-    2 * (values.sum(value => value.exact()) - members.sum(member => member.given.exact())).abs()
-      <= number.ten_to(coarsest_place(members))
-  }
-
+  claim if result is some(values) { keep_total(values, members, declared) }
   claim if result is some(values) { are_in_room(values, members) }
 
   // A member keeps its sign, and only becomes zero where that's allowed, if both ends of its room
@@ -40,7 +40,7 @@ pub fn settle(members: [Member], declared: Number?) -> List<Number>? {
   }
 
   nearest = members.map(member => member.place_of_closest())
-  goal = if declared is some(total) { exactly(total) } else { own_total(members) }
+  goal = Goal(members, declared)
   if declared is none and round_each(members, nearest, goal) is some(values) { return values }
 
   // 1.000 can only go down to 0.999 in its own steps, but the same columns hold .9999.
@@ -63,6 +63,24 @@ pub fn settle(members: [Member], declared: Number?) -> List<Number>? {
   best
 }
 
+// Returns each member's closest value, if those are in their rooms and already keep the total.
+pub fn closest(members: [Member], declared: Number?) -> List<Number>? {
+  require members.size > 0
+  claim if result is some(values) {
+    are_in_room(values, members) and keep_total(values, members, declared)
+  }
+
+  var values = List<Number>()
+  for member in members {
+    value = try member.column.closest(member.given)
+    if value.is_below(member.low) or member.high.is_below(value) { return none }
+    values.push(value)
+  }
+
+  goal = Goal(members, declared)
+  if number.sum(values).distance(goal.total).is_at_most(goal.tolerance) { values } else { none }
+}
+
 // What a group has to add up to, how far off it may be, and how its members' errors count.
 data Goal { total: Number, tolerance: Number, measure: Measure }
 
@@ -76,11 +94,13 @@ fn Goal.error(self, members: [Member], values: [Number]) -> Number {
   }))
 }
 
-fn exactly(total: Number) -> Goal { Goal { total, tolerance: number.zero(), measure: :absolute } }
+fn Goal.new(members: [Member], declared: Number?) -> Goal {
+  if declared is some(total) {
+    return Goal { total, tolerance: number.zero(), measure: :absolute }
+  }
 
-// A total that nobody declared isn't worth distorting a small member for, so it's the relative
-// errors that count.
-fn own_total(members: [Member]) -> Goal {
+  // A total that nobody declared isn't worth distorting a small member for, so it's the relative
+  // errors that count.
   Goal {
     total: number.sum(members.map(member => member.given)),
     tolerance: number.unit(coarsest_place(members) - 1).times(5),
