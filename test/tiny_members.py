@@ -32,3 +32,21 @@ rng = random.Random(1)
 loads = [(0, rng.randint(10**9, 9 * 10**11), -9) for _ in range(10_000)]
 total = round(sum(count for _, count, _ in loads) / 10**9)
 check("one tiny load", f"sum x by=* total={total}", loads + [(0, 2, -308)])
+
+NOISES = {
+    "of one size": lambda: (rng.randint(1, 9), -300),
+    "of any size": lambda: (rng.randint(1, 9), rng.randint(-320, -17)),
+    "below zero": lambda: (-rng.randint(1, 9), rng.randint(-320, -17)),
+    "of either sign": lambda: (rng.choice([-3, 7]), rng.randint(-320, -17)),
+}
+for name, noise in NOISES.items():
+    some = loads + [(0, *noise()) for _ in range(100)]
+    check(f"one group, with noise {name}", f"sum x by=* total={total}", some)
+    check(f"its own total, with noise {name}", "sum x by=*", some)
+    check(f"a total out of reach, with noise {name}", "sum x by=* total=1e9 within=1e9", some, exit_code=1)
+
+    shares = []
+    for plant in range(2000):
+        share = rng.randint(10**8, 9 * 10**8)
+        shares += [(plant, share, -9), (plant, 10**9 - share, -9), (plant, *noise()), (plant, *noise())]
+    check(f"many groups, with noise {name}", "sum x by=key total=1 within=0.01", shares)
