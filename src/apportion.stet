@@ -94,18 +94,25 @@ pub fn apportion_within(ladders: [Ladder], total: Number, tolerance: Number) -> 
   copy values[..ladders.size]
 }
 
+// Returns the highest total that the ladders can make without going above `wanted`.
+pub fn total_at_most(ladders: [Ladder], wanted: Number) -> Number? {
+  distance = wanted.sub(number.sum(ladders.map(ladder => ladder.low)))
+  if distance.sign() < 0 { none } else { wanted.sub(shortfall(ladders, distance)) }
+}
+
+// Returns the lowest total that the ladders can make without going below `wanted`.
+pub fn total_at_least(ladders: [Ladder], wanted: Number) -> Number? {
+  distance = number.sum(ladders.map(ladder => ladder.high)).sub(wanted)
+  if distance.sign() < 0 { none } else { wanted.add(shortfall(ladders, distance)) }
+}
+
 // Returns the total nearest to `wanted` that the ladders can make. A tie goes away from zero.
 pub fn nearest_total(ladders: [Ladder], wanted: Number) -> Number {
-  lowest = number.sum(ladders.map(ladder => ladder.low))
-  highest = number.sum(ladders.map(ladder => ladder.high))
-  target = wanted.clamp(lowest, highest)
-  short = shortfall(ladders, target.sub(lowest))
-  over = shortfall(ladders, highest.sub(target))
-  if short.is_below(over) or (short == over and target.sign() < 0) {
-    target.sub(short)
-  } else {
-    target.add(over)
-  }
+  at_least = total_at_least(ladders, wanted)
+  below = total_at_most(ladders, wanted) else return at_least else panic("there's some total")
+  above = at_least else return below
+  (short, over) = (wanted.sub(below), above.sub(wanted))
+  if short.is_below(over) or (short == over and wanted.sign() < 0) { below } else { above }
 }
 
 // How much of a distance is left after as many steps as fit in it. Each size of step divides the

@@ -44,6 +44,11 @@ pub fn Column.top_of_steps(self, value: Number, place: Int) -> Number {
   @speller(value).top_of_steps(place)
 }
 
+// This is at least `top_of_steps`, and is no lower for a coarser place.
+pub fn Column.reach_of_steps(self, value: Number, place: Int) -> Number {
+  @speller(value).reach_of_steps(place)
+}
+
 pub fn Column.is_too_large(self, value: Number) -> Bool {
   not value.is_zero() and @place_at(value) is none
 }

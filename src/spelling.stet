@@ -108,12 +108,17 @@ pub fn Speller.smallest(self) -> Number? {
   number.unit(try @shapes.map(shape => shape.finest).min())
 }
 
-// Returns the largest multiple of 10^place up to which every such multiple has a spelling.
-pub fn Speller.top_of_steps(self, place: Int) -> Number {
+// Every multiple of 10^place that's below this has a spelling. It's no lower for a coarser place.
+pub fn Speller.reach_of_steps(self, place: Int) -> Number {
   usable = @shapes.filter(shape => shape.finest <= place)
   reach =
     usable.map(shape => shape.digits + min(place, shape.coarsest)).max() else return number.zero()
-  @at_most(number.unit(reach)).truncated(place)
+  number.unit(reach)
+}
+
+// Returns the largest multiple of 10^place up to which every such multiple has a spelling.
+pub fn Speller.top_of_steps(self, place: Int) -> Number {
+  @at_most(@reach_of_steps(place)).truncated(place)
 }
 
 // Returns the preferred spelling of exactly this size, if it has one.

@@ -131,14 +131,57 @@ fn search(members: [Member], places: [Int], goal: Goal) -> List<Number>? {
   claim if result is some(values) { goal.is_met_by(values) and are_in_room(values, members) }
 
   coarsest = coarsest_place(members)
-  for finest in min(try places.min(), coarsest)..=coarsest {
-    ladders = ladders_from(members, places, finest, goal.measure) else continue
+  var finest = min(try places.min(), coarsest)
+  while finest <= coarsest {
+    ladders = ladders_from(members, places, finest, goal.measure) else {
+      finest += 1
+      continue
+    }
+
     if apportion.apportion_within(ladders, goal.total, goal.tolerance) is some(values) {
       return values
     }
+
+    finest = next_worth_trying(members, ladders, goal, finest, coarsest)
   }
 
   none
+}
+
+// From 1e-300, there are hundreds of places to give up. This skips those where the finer members
+// still couldn't get from what the ladders can make to the goal, whether from below or from above.
+fn next_worth_trying(
+  members: [Member],
+  ladders: [Ladder],
+  goal: Goal,
+  failed: Int,
+  coarsest: Int,
+) -> Int {
+  nearest = [
+    (1, apportion.total_at_most(ladders, goal.total)),
+    (-1, apportion.total_at_least(ladders, goal.total)),
+  ]
+
+  misses = nearest.filter_map(((sign, total)) => {
+    (sign, (try total).distance(goal.total).sub(goal.tolerance))
+  })
+
+  places = List.filled_by(coarsest - failed, above => failed + 1 + above)
+  failed + 1 + places.partition_point(place => {
+    misses.all(((sign, miss)) => reach(members, ladders, sign, place).is_below(miss))
+  })
+}
+
+// The most that the members of one sign could come to, of those that would give up their steps for
+// steps of 10^place.
+fn reach(members: [Member], ladders: [Ladder], sign: Int, place: Int) -> Number {
+  var total = number.zero()
+  for at, member in members {
+    if member.given.sign() != sign or ladders[at].place >= place { continue }
+    total = total.add(member.column.reach_of_steps(member.given, place))
+  }
+
+  total
 }
 
 fn ladders_from(members: [Member], places: [Int], finest: Int, measure: Measure) -> List<Ladder>? {

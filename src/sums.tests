@@ -1,6 +1,6 @@
 import ./limits { Link }
 import ./notation { Notation }
-import ./samples { Narrow, Sample, every_value, exact, forms }
+import ./samples { FewPlaces, Narrow, Sample, every_value, exact, forms }
 
 // A member that has no limits.
 fn member(column: Column, given: Number) -> Member? {
@@ -47,17 +47,22 @@ test "a member stays within its room" {
 data Drawn { narrow: Narrow, allows_zero: Bool, sample: Sample }
 type Group = List<Drawn> where 1 <= it.size <= 6
 
-test "whatever is found can be spelled, keeps its signs and makes the total" (group: Group) {
-  columns = group.map(drawn => Column(drawn.narrow.notation(), drawn.allows_zero))
+fn members_of(group: Group, columns: [Column]) -> List<Member> {
+  from columns
+
   var members = List<Member>()
   for at, drawn in group {
-    given = drawn.sample.value()
-
     // A layout with this field is refused.
     if columns[at].spell(number.zero()) is none { continue }
-    members.push(member(columns[at], given) else continue)
+    members.push(member(columns[at], drawn.sample.value()) else continue)
   }
 
+  members
+}
+
+test "whatever is found can be spelled, keeps its signs and makes the total" (group: Group) {
+  columns = group.map(drawn => Column(drawn.narrow.notation(), drawn.allows_zero))
+  members = members_of(group, columns)
   if members.is_empty() { return }
   given_total = number.sum(members.map(each => each.given))
   coarsest = try members.filter_map(each => each.column.place_at(each.given)).max()
@@ -73,6 +78,23 @@ test "whatever is found can be spelled, keeps its signs and makes the total" (gr
   total = number.sum(values)
   expect declared is none or declared == total
   expect total.distance(given_total).times(2).is_at_most(number.unit(coarsest))
+}
+
+test "the search skips no place that would have made the total" (group: Group, digits: FewPlaces) {
+  columns = group.map(drawn => Column(drawn.narrow.notation(), drawn.allows_zero))
+  members = members_of(group, columns)
+  if members.is_empty() { return }
+
+  own = Goal(members, none)
+  goal = each(own, Goal(members, own.total.nearest(own.total.magnitude - digits)))
+  (places, coarsest) = (members.map(each => each.place()), coarsest_place(members))
+  var first: List<Number>? = none
+  for finest in reverse min(try places.min(), coarsest)..=coarsest {
+    ladders = ladders_from(members, places, finest, goal.measure) else continue
+    first = apportion.apportion_within(ladders, goal.total, goal.tolerance) else continue
+  }
+
+  expect search(members, places, goal) == first
 }
 
 type Weights = List<u16> where 1 <= it.size <= 12
