@@ -300,3 +300,12 @@ test "an earlier sum doesn't round a limit out of a later one's way" with scenar
   rows = "p,pmax\n1.804672,1.804672\n0,84.04631"
   expect_deck("{fields}\nsum pmax by=*\nsum p by=*", rows, "1.8051.805\n   0.84.05\n")
 }
+
+test "a rounded total within a record says which record that is" with scenarios {
+  with_files("record r width=4\nnumber a 1-2\nnumber b 3-4\nsum a b", "a,b\n10,20\n10.3,20", () => {
+    expect run_command(command).stdout.lines().last_items(2) == [
+      "line  rounded total  model  reads as  error",
+      "   2  a + b           30.3        30   -0.3",
+    ]
+  })
+}
