@@ -246,9 +246,9 @@ test "totals that had to be rounded are listed" with scenarios {
          2     2  load    p       10.3       10        10   -0.3     2.91%
          3     4  load    p       30.4       30        30   -0.4     1.32%
 
-      rounded total   model  reads as  error
-      p for area `W`   30.4        30   -0.4
-      p for area `N`   20.7        21   +0.3
+      line  rounded total   model  reads as  error
+         4  p for area `W`   30.4        30   -0.4
+         1  p for area `N`   20.7        21   +0.3
 
       """
     expect run_command(command) == CommandResult { stdout }

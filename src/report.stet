@@ -56,7 +56,8 @@ pub spec fn are_enough_for(
     }
 }
 
-data RoundedTotal { label: Text, given: Number, found: Number, error: Number }
+// `line` is that of the group's first record in the deck.
+data RoundedTotal { line: Int, label: Text, given: Number, found: Number, error: Number }
 
 pub fn Report.new(plan: Layout, given: Model, lines: [Line]) -> Report {
   Report {
@@ -157,6 +158,7 @@ fn Report.rounded_totals(self) -> List<RoundedTotal> {
       number.sum(group.cells(@plan).map(((record, field)) => @lines[record].cells[field].number()))
     if found == given { continue }
     rounded.push(RoundedTotal {
+      line: group.records[0] + 1,
       label: group.label(@plan, @given.records),
       given,
       found,
@@ -169,12 +171,12 @@ fn Report.rounded_totals(self) -> List<RoundedTotal> {
 }
 
 fn totals_table(totals: [RoundedTotal]) -> Text {
-  var rows: List<List<Text>> = [["rounded total", "model", "reads as", "error"]]
+  var rows: List<List<Text>> = [["line", "rounded total", "model", "reads as", "error"]]
   for total in totals {
-    rows.push([total.label, "{total.given}", "{total.found}", signed(total.error)])
+    rows.push(["{total.line}", total.label, "{total.given}", "{total.found}", signed(total.error)])
   }
 
-  unicode.format_table(rows, [:left, :right, :right, :right])
+  unicode.format_table(rows, [:right, :left, :right, :right, :right])
 }
 
 table Heading | title: Str | alignment: Align {
