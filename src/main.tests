@@ -309,3 +309,11 @@ test "a rounded total within a record says which record that is" with scenarios 
     ]
   })
 }
+
+test "a group's member that a limit holds back isn't said to move for its total" with scenarios {
+  fields = "record gen width=10\nnumber p 1-6\nnumber pmax 7-10\nlimits p pmax"
+  with_files("{fields}\nsum pmax by=*\nsum p by=*", "p,pmax\n50.04,50.04\n1234.5,2000", () => {
+    expect run_command(command).stdout.lines()[4]
+      == "   1     1  gen     p      50.04      50.        50  -0.04   0.0799%  moved to keep its limits in order"
+  })
+}
