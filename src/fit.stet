@@ -164,7 +164,7 @@ fn links(
 }
 
 // Returns the first two neighbors in the chain that are out of order.
-fn crossing(chain: Chain, cells: [Cell]) -> (Size, Size)? {
+pub fn crossing(chain: Chain, cells: [Cell]) -> (Size, Size)? {
   for at in 1..chain.fields.size {
     (lower, upper) = (chain.fields[at - 1], chain.fields[at])
     if cells[upper].number().is_below(cells[lower].number()) { return (lower, upper) }

@@ -1,6 +1,7 @@
 // Compares the deck, as it was read back, with the model, and ranks what each record lost.
 import ./audit { Line }
 import ./choices { Column }
+import ./fit
 import ./layout { Kind, Layout }
 import ./model { Record }
 import ./number { Number }
@@ -130,7 +131,7 @@ fn of_record(kind: Kind, record: Record, line: Line) -> List<Loss> {
       found,
       error,
       relative,
-      cause: cause(kind, at, column, given, found),
+      cause: cause(kind, at, column, given, found, line),
     })
   }
 
@@ -138,16 +139,34 @@ fn of_record(kind: Kind, record: Record, line: Line) -> List<Loss> {
   losses
 }
 
-fn cause(kind: Kind, field: Size, column: Column, given: Number, found: Number) -> Cause {
+fn cause(
+  kind: Kind,
+  field: Size,
+  column: Column,
+  given: Number,
+  found: Number,
+  line: Line,
+) -> Cause {
   claim (result is :became_zero) == found.is_zero()
 
   if found.is_zero() { return :became_zero }
   if column.is_too_large(given) { return :clamped }
   is_in_sum = kind.sum_of(field) is not none
-  if (is_in_sum or kind.chain_of(field) is not none) and column.closest(given) != found {
-    return if is_in_sum { :moved_for_sum } else { :moved_for_limits }
+  if (is_in_sum or kind.chain_of(field) is not none)
+      and column.closest(given) is some(closest)
+      and closest != found {
+    is_for_sum = is_in_sum and not would_cross(kind, field, closest, line)
+    return if is_for_sum { :moved_for_sum } else { :moved_for_limits }
   }
 
   is_zero_closer = given.add(given).abs().is_below(found.abs())
   if is_zero_closer { :kept_nonzero } else { :rounded }
+}
+
+// Whether the line's limits would be out of order if the field had this value.
+fn would_cross(kind: Kind, field: Size, value: Number, line: Line) -> Bool {
+  chain = kind.chain_of(field) else return false
+  var cells = copy line.cells
+  cells[field] = :value(value)
+  fit.crossing(chain, cells) is not none
 }

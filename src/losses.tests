@@ -1,6 +1,5 @@
 import ./audit
 import ./deck
-import ./fit
 import ./layout_file
 import ./problem { Refusal }
 
