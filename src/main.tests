@@ -317,3 +317,10 @@ test "a group's member that a limit holds back isn't said to move for its total"
       == "   1     1  gen     p      50.04      50.        50  -0.04   0.0799%  moved to keep its limits in order"
   })
 }
+
+test "a member isn't rounded coarsely just because another has to be" with scenarios {
+  fields = "record gen width=7\nnumber p 1-3\nnumber pmax 4-7\nlimits p pmax"
+  rows = "p,pmax\n34.049,34.049\n9.697,29.091\n2.635,2.635\n76.92,76.92"
+  lines = "34.34.1\n11.29.1\n2.62.63\n76.76.9\n"
+  expect_deck("{fields}\nsum pmax by=*\nsum p by=*", rows, lines)
+}
