@@ -52,7 +52,7 @@ pub fn settle(members: [Member], declared: Number?) -> List<Number>? {
   for places in all_places {
     invariant if best is some(values) { goal.is_met_by(values) and are_in_room(values, members) }
 
-    found = search(members, places, goal) else continue
+    found = put_back(members, search(members, places, goal) else continue, goal)
     if best is some(values) and goal.error(members, values).is_at_most(goal.error(members, found)) {
       continue
     }
@@ -72,7 +72,7 @@ pub fn closest(members: [Member], declared: Number?) -> List<Number>? {
 
   var values = List<Number>()
   for member in members {
-    value = try member.column.closest(member.given)
+    value = member.closest()
     if value.is_below(member.low) or member.high.is_below(value) { return none }
     values.push(value)
   }
@@ -184,6 +184,34 @@ fn reach(members: [Member], ladders: [Ladder], sign: Int, place: Int) -> Number 
   total
 }
 
+// The search makes all of the finer members give up their steps together. This returns each to its
+// closest value if the goal can spare it.
+fn put_back(members: [Member], take values: List<Number>, goal: Goal) -> List<Number> {
+  proved require goal.is_met_by(values) and are_in_room(values, members)
+  claim goal.is_met_by(result) and are_in_room(result, members)
+
+  var total = number.sum(values), has_changed = not goal.tolerance.is_zero()
+  while has_changed {
+    invariant goal.is_met_by(values) and are_in_room(values, members)
+    invariant total.exact() == values.sum(value => value.exact())
+
+    has_changed = false
+    for at, member in members {
+      invariant goal.is_met_by(values) and are_in_room(values, members)
+      invariant total.exact() == values.sum(value => value.exact())
+
+      home = member.closest().clamp(member.low, member.high)
+      new_total = total.sub(values[at]).add(home)
+      if home == values[at] or goal.tolerance.is_below(new_total.distance(goal.total)) { continue }
+      values[at] = home
+      total = new_total
+      has_changed = true
+    }
+  }
+
+  values
+}
+
 fn ladders_from(members: [Member], places: [Int], finest: Int, measure: Measure) -> List<Ladder>? {
   claim if result is some(ladders) {
     ladders.size == members.size
@@ -213,6 +241,10 @@ fn Member.ladder(self, place: Int, measure: Measure) -> Ladder? {
 
 fn Member.place_at(self, value: Number) -> Int {
   @column.place_at(value) else panic("a member fits its field")
+}
+
+fn Member.closest(self) -> Number {
+  @column.closest(@given) else panic("a member fits its field")
 }
 
 // Where the member starts from, which is its value unless its limits rule that out.
