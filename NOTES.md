@@ -7,6 +7,17 @@
 - **What does "summing correctly" mean when no total is declared?** The model's own total, to
   within half of the coarsest step that any member's field has, without distorting small members.
   A declared total is met exactly, even if that does distort them.
+- **Is a nearer total worth a less accurate member?** With no declared total, it is, by up to one
+  step. In four columns, 120.4 + 0.0011 is written as 120 + .002, and a 1e-12 beside them becomes
+  .001 even with `allow-zero`. The alternative is to keep the closest spellings whenever they're
+  within the half step.
+- **May a group with no declared total miss it by more than half a step?** No, so the run is refused
+  if a group's only value is 1e-12 and can't be zero. It's also refused if `p` and `pmax` each have a
+  sum, their fields differ in width, and a lone generator runs at its limit: 9.463177 in six columns
+  and in four. That's common in real models. The alternative is to write the deck and warn.
+- **May a clamped limit take other values with it?** It does. If `pmax` is clamped to 9999, a `p` of
+  12000 becomes 9999 too, and if `p` has a sum, other generators make up the 2001. Only `pmax` gets
+  a warning, and the rest are just in the ranking. The alternative is to refuse the run.
 - **What is an empty number?** It's written as blanks, and counts as zero in limits and sums, since
   that's how Fortran reads it. Some study programs read blanks as "no limit".
 
@@ -23,6 +34,8 @@
 ## Other rules
 - A value is too large when it needs more digits before the point than any spelling has. So 99999.7
   in five columns is written as 99999, and 100000 is refused.
+- A negative value is too large for a field with no room for a sign, however tiny it is, and even
+  with `allow-zero`.
 - A value halfway between two spellings goes away from zero.
 - Of the spellings of one value, the first choice has no exponent, and then a written point. Numbers
   are aligned right, so it doesn't matter whether the old program reads blanks as zeros.
@@ -40,6 +53,7 @@
   column is a numeric field, and an empty key is a key like any other.
 - A value that changes by more than its own size gets a warning, whatever the cause.
 - A warning that's sent to /dev/null counts as told. One to a closed or full standard error doesn't.
+- A blank line in the CSV is skipped, but a row of empty cells is a record.
 - CSV columns that no record uses are named in the report. A model with no records is refused.
 - Exponents go from -999 to 999, in the model and in spellings. NaN and infinity are refused.
 - A record has at most 32,760 columns, and a field at most 999 implied decimals.
