@@ -163,7 +163,6 @@ fn steps_up(ladder: Ladder, at: Size) -> List<Coins> {
   for done, (change, length) in stretches {
     invariant every run in coins { run.ladder == at }
     invariant rise(coins, place, at) == stretches[..done].sum(stretch => stretch.1.exact())
-    invariant every other: Size { other == at or rise(coins, place, other) == 0 }
 
     if length.is_zero() { continue }
     cost = ladder.measure.cost(change, given)

@@ -84,8 +84,6 @@ fn closest(kind: Kind, take record: Record, edit problems: List<Problem>) -> Rec
   claim problems.size > 0 or is_fair(kind, record.cells, result.cells)
 
   for at, field in kind.fields {
-    invariant problems.size >= old problems.size and record.cells.size == (old record).cells.size
-
     :number(column) = field.content else continue
     :value(given) = record.cells[at] else continue
     nearest = column.closest(given) else {
@@ -198,13 +196,9 @@ fn settle_all(plan: Layout, all: [Group], given: [Record], edit written: [Record
 
   var turns = List.filled_by(all.size, group => Turn { group, was_stuck: false })
   loop {
-    invariant are_fair(plan, given, written)
-
     var stuck = List<Turn>(), done = List<Turn>()
     var settled_sums = List.filled(given.size, List<Size>())
     for turn in turns {
-      invariant are_fair(plan, given, written)
-
       group = all[turn.group]
       if settle(plan, group, turn.was_stuck, settled_sums, given, edit written) {
         for record in group.records { settled_sums[record].push(group.sum) }

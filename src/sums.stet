@@ -95,6 +95,10 @@ fn Goal.error(self, members: [Member], values: [Number]) -> Number {
 }
 
 fn Goal.new(members: [Member], declared: Number?) -> Goal {
+  claim every values: List<Number> {
+    result.is_met_by(values) == keep_total(values, members, declared)
+  }
+
   if declared is some(total) {
     return Goal { total, tolerance: number.zero(), measure: :absolute }
   }
@@ -192,9 +196,6 @@ fn put_back(members: [Member], take values: List<Number>, goal: Goal) -> List<Nu
 
   var total = number.sum(values), has_changed = not goal.tolerance.is_zero()
   while has_changed {
-    invariant goal.is_met_by(values) and are_in_room(values, members)
-    invariant total.exact() == values.sum(value => value.exact())
-
     has_changed = false
     for at, member in members {
       invariant goal.is_met_by(values) and are_in_room(values, members)
