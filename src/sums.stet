@@ -5,6 +5,7 @@ import ./number { Number }
 
 // A value that fits its field and isn't zero, and the lowest and highest choices that it may have.
 pub data Member { column: read Column, given: Number, low: Number, high: Number }
+  where not given.is_zero()
 
 // There's a value for each member, within its room.
 pub spec fn are_in_room(values: [Number], members: [Member]) -> Bool {
