@@ -1,51 +1,44 @@
 # Notes
 
-## Open questions about the spec
-- **What does a value that's too large for its field become?** The closest spelling of 123456 in
-  five columns is 99999, which is a different network. The run is refused, unless the layout says
-  that the field may be clamped.
-- **What does "summing correctly" mean when no total is declared?** The model's own total, to
-  within half of the coarsest step that any member's field has, without distorting small members.
-  A declared total is met exactly, even if that does distort them.
-- **Is a nearer total worth a less accurate member?** With no declared total, it is, by up to one
-  step. In four columns, 120.4 + 0.0011 is written as 120 + .002, and a 1e-12 beside them becomes
-  .001 even with `allow-zero`. The alternative is to keep the closest spellings whenever they're
-  within the half step.
-- **May a group with no declared total miss it by more than half a step?** No, so the run is refused
-  if a group's only value is 1e-12 and can't be zero. It's also refused if `p` and `pmax` each have a
-  sum, their fields differ in width, and a lone generator runs at its limit: 9.463177 in six columns
-  and in four. That's common in real models. The alternative is to write the deck and warn.
-- **May a clamped limit take other values with it?** It does. If `pmax` is clamped to 9999, a `p` of
-  12000 becomes 9999 too, and if `p` has a sum, other generators make up the 2001. Only `pmax` gets
-  a warning, and the rest are just in the ranking. The alternative is to refuse the run.
-- **What is an empty number?** It's written as blanks, and counts as zero in limits and sums, since
-  that's how Fortran reads it. Some study programs read blanks as "no limit".
-
 ## Rules that must always hold
 1. Every record is exactly as wide as I declared, and no field spills into its neighbor.
 2. A value that isn't zero never becomes zero unless I allowed it and am told. No value changes sign.
 3. A lower limit never ends up above its upper limit.
-4. The values of a group, as the old program reads them, add up to the group's total.
-5. Every number is spelled in a way that I said the old program accepts, and no such spelling is
+4. A declared total is met exactly by the values that the old program reads. Any other is within
+   half a step of the model's own, or I'm warned before the file is saved.
+5. An undeclared total never refuses a model, and never costs a member more than rounding up or
+   down, or 1%, whichever is more.
+6. Every number is spelled in a way that I said the old program accepts, and no such spelling is
    closer, unless one of the rules above needs it.
-6. The losses that I'm shown are those of the file that was written.
-7. If these rules can't be kept, I'm told why, and my previous file is left as it was.
+7. The losses that I'm shown are those of the file that was written.
+8. If these rules can't be kept, I'm told why, and my previous file is left as it was.
 
 ## Other rules
-- A value is too large when it needs more digits before the point than any spelling has. So 99999.7
-  in five columns is written as 99999, and 100000 is refused.
+- A value that's too large is refused without `allow-clamp`. It's too large when it needs more
+  digits before the point than any spelling has. So 99999.7 in five columns is written as 99999, and
+  100000 is refused.
+- A value that would have to follow a clamped one in its `limits` line, and is itself too large for
+  that field, is refused. If it has `allow-clamp` too, it follows, and is reported as clamped.
 - A negative value is too large for a field with no room for a sign, however tiny it is, and even
   with `allow-zero`.
 - A value halfway between two spellings goes away from zero.
 - Of the spellings of one value, the first choice has no exponent, and then a written point. Numbers
   are aligned right, so it doesn't matter whether the old program reads blanks as zeros.
+- An empty number is written as blanks, and counts as zero in limits and sums.
 - Zero stays zero, and an empty field stays empty, even in a group.
 - Limits may be written as equal when the model's weren't. Limits that cross in the model are refused.
-- Sums are settled first, in the layout's order, and then limits move to make room for them. An
-  integer never moves, and nor does a member of an earlier sum.
+- An undeclared total is the model's own, to half of the coarsest step that any member's field has.
+  A declared total is met even if that distorts small members.
+- With no declared total, the closest spellings stay if they're within the half step and keep the
+  limits in order. Otherwise, no member is left away from its closest if it could go back alone.
+- Sums are settled first, in the layout's order, and then limits move to make room for them, by more
+  than 1% if they have to. An integer never moves, and nor does a member of an earlier sum.
 - A group that earlier sums leave no room for is settled before them instead, and keeps its closest
-  spellings if those make its total. So a model is never refused for its sums if its closest
-  spellings keep every rule.
+  spellings if those make its total. So if a model's closest spellings keep every rule, it isn't
+  refused for its sums, and no group gives way.
+- A group whose undeclared total can't be kept gives way: it's fitted as if it had no `sum`. Where
+  two groups collide, an undeclared total gives way to a declared one, and otherwise the later `sum`
+  line does.
 - Where it costs the same, the largest member of a group takes up the difference, and then the first.
 - A field can be in one `limits` line and one `sum`. A sum can't have an integer, a field with
   `allow-clamp`, or two fields of one `limits` line.
