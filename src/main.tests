@@ -324,3 +324,33 @@ test "a member isn't rounded coarsely just because another has to be" with scena
   lines = "34.34.1\n11.29.1\n2.62.63\n76.76.9\n"
   expect_deck("{fields}\nsum pmax by=*\nsum p by=*", rows, lines)
 }
+
+const plant_layout = """
+  record gen width=14
+    integer bus 1-4
+    number p 5-10
+    number pmax 11-14
+    limits p pmax
+  """
+
+test "a small unit doesn't make up what a large one's limit takes from their total" with scenarios {
+  rows = "bus,plant,p,pmax\n1,A,146.487668,146.487668\n2,A,2.556078,4.117722"
+  with_files("{plant_layout}\nsum pmax by=plant\nsum p by=plant", rows, () => {
+    stdout = """
+      Wrote and read back 2 records. 4 numbers changed, in 2 records.
+      Groups that make their total exactly: 0 of 2.
+
+      rank  line  record  field       model  spelled  reads as      error   relative  note
+         1     2  gen 2   pmax     4.117722      4.1       4.1    -0.0177      0.43%  moved to keep its group's total
+                          p        2.556078   2.5561    2.5561  +0.000022  0.000861%
+         2     1  gen 1   pmax   146.487668     147.       147     +0.512      0.35%  moved to keep its limits in order
+                          p      146.487668   146.49    146.49   +0.00233   0.00159%
+
+      line  rounded total            model  reads as     error
+         1  pmax for plant `A`   150.60539     151.1    +0.495
+         1  p for plant `A`     149.043746  149.0461  +0.00235
+
+      """
+    expect run_command(command) == CommandResult { stdout }
+  })
+}
