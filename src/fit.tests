@@ -66,27 +66,31 @@ data Unit { plant: Bool, running: Running, capacity: Capacity, scale: Scale }
 type Units = List<Unit> where 2 <= it.size <= 4
 data Summed { by_plant: Bool, order: u8 }
 
-test "a model isn't refused if its closest spellings keep every rule" (
-  widths: [Columns; 3],
-  summed: [Summed; 3],
-  units: Units,
-) {
+// Generators with a chain of three limits, most of which have a sum with no declared total.
+data Plants { widths: [Columns; 3], summed: [Summed; 3], units: Units }
+
+fn Plants.parse(self) -> (Layout, List<Record>) {
   var lines: List<Text> = ["record gen width=15", "limits a b c"], sums = List<(u8, Text)>()
   for at, name in ["a", "b", "c"] {
-    lines.push("number {name} {at * 5 + 1}-{at * 5 + widths[at]}")
-    sum = summed[at]
+    lines.push("number {name} {at * 5 + 1}-{at * 5 + @widths[at]}")
+    sum = @summed[at]
     if sum.order % 8 == 7 { continue }
     sums.push((sum.order, "sum {name} by={if sum.by_plant { "plant" } else { "*" }}"))
   }
 
   plan = layout_file.parse((lines + sums.sorted().map(sum => sum.1)).join("\n"))
   var text = "plant,a,b,c"
-  for unit in units {
+  for unit in @units {
     values = unit.running.percents.map(percent => "{percent * unit.capacity}e-{unit.scale}")
     text.add("\n{unit.plant},{values.join(",")}")
   }
 
   given = model.parse(plan, text).records
+  (plan, given)
+}
+
+test "a model isn't refused if its closest spellings keep every rule" (plants: Plants) {
+  (plan, given) = plants.parse()
   var problems = List<Problem>()
   rounded = all_closest(plan, given, edit problems)
   expect problems.is_empty()
@@ -94,4 +98,25 @@ test "a model isn't refused if its closest spellings keep every rule" (
 
   written = fit(plan, given)
   expect audit.read_back(plan, given, written, deck.write(plan, written, :lf), :lf) succeeds
+}
+
+test "only its limits take a member further than rounding or 1%" (plants: Plants) {
+  (plan, given) = plants.parse()
+  written = fit(plan, given) catch Refusal(_) { return }
+  for at, record in given {
+    values = written[at].cells.map(cell => cell.number())
+    for field, found in values {
+      (column, wanted) = (try plan.kinds[0].fields[field].column(), record.cells[field].number())
+      if found.distance(wanted).times(100).is_at_most(wanted) { continue }
+
+      // No spelling lies between it and the model's value, or the limit that's in the way.
+      if wanted.is_below(found) {
+        bound = wanted.clamp(values.get(field - 1) else wanted, found)
+        expect column.at_least(wanted, bound) == found
+      } else {
+        bound = wanted.clamp(found, values.get(field + 1) else wanted)
+        expect column.at_most(wanted, bound) == found
+      }
+    }
+  }
 }

@@ -23,11 +23,25 @@ spec fn keep_total(values: [Number], members: [Member], declared: Number?) -> Bo
     <= number.ten_to(coarsest_place(members))
 }
 
+// The value is the member's own, rounded up or down or moved by at most 1%, or else as near to it as
+// its limits allow.
+spec fn Member.can_afford(self, value: Number) -> Bool {
+  (given, found) = (@given.exact(), value.exact())
+  100 * (found - given).abs() <= given.abs()
+    or (@column.at_most(@given, @given) is some(down) and down.exact() <= found <= given)
+    or (@column.at_least(@given, @given) is some(up) and given <= found <= up.exact())
+    or given <= found == @low.exact()
+    or given >= found == @high.exact()
+}
+
 // Returns a value for each member, or none if none are found.
 pub fn settle(members: [Member], declared: Number?) -> List<Number>? {
   require members.size > 0
   claim if result is some(values) { keep_total(values, members, declared) }
   claim if result is some(values) { are_in_room(values, members) }
+  claim if declared is none and result is some(values) {
+    every at, member in members { member.can_afford(values[at]) }
+  }
 
   // A member keeps its sign, and only becomes zero where that's allowed, if both ends of its room
   // do.
