@@ -289,7 +289,7 @@ test "when a large member makes room for tiny ones, no tiny one pays it back" wi
 
 test "a total that nobody declared only has to be met to within half a step" with scenarios {
   plan = "record r width=10\nnumber a 1-5 exponent=+n\nnumber b 6-10\nsum a b"
-  expect_deck(plan, "a,b\n8e-5,2.4e-6", "324-7.0001\n")
+  expect_deck(plan, "a,b\n0.0083,2.4e-6", "825-5.0001\n")
 
   // This field has no spelling between .0000999 and .01.
   expect_deck("record r width=3\nnumber a 1-3 implied=7\nsum a by=*", "a\n0.0002", "999\n")
@@ -321,7 +321,7 @@ test "a group's member that a limit holds back isn't said to move for its total"
 test "a member isn't rounded coarsely just because another has to be" with scenarios {
   fields = "record gen width=7\nnumber p 1-3\nnumber pmax 4-7\nlimits p pmax"
   rows = "p,pmax\n34.049,34.049\n9.697,29.091\n2.635,2.635\n76.92,76.92"
-  lines = "34.34.1\n11.29.1\n2.62.63\n76.76.9\n"
+  lines = "34. 34.\n9.729.1\n2.62.63\n77. 77.\n"
   expect_deck("{fields}\nsum pmax by=*\nsum p by=*", rows, lines)
 }
 

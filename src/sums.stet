@@ -3,7 +3,7 @@ import ./apportion { Ladder, Measure }
 import ./choices { Column }
 import ./number { Number }
 
-// A value that fits its field and isn't zero, and the lowest and highest choices that it may have.
+// A value that fits its field and isn't zero, and the room that its choices have to lie in.
 pub data Member { column: read Column, given: Number, low: Number, high: Number }
   where not given.is_zero()
 
@@ -23,8 +23,8 @@ spec fn keep_total(values: [Number], members: [Member], declared: Number?) -> Bo
     <= number.ten_to(coarsest_place(members))
 }
 
-// The value is the member's own, rounded up or down or moved by at most 1%, or else as near to it as
-// its limits allow.
+// The value is the member's own, rounded up or down or moved by at most 1%, or else as near to it
+// as its limits allow.
 spec fn Member.can_afford(self, value: Number) -> Bool {
   (given, found) = (@given.exact(), value.exact())
   100 * (found - given).abs() <= given.abs()
@@ -54,14 +54,20 @@ pub fn settle(members: [Member], declared: Number?) -> List<Number>? {
     }
   }
 
-  nearest = members.map(member => member.place_of_closest())
   goal = Goal(members, declared)
-  if declared is none and round_each(members, nearest, goal) is some(values) { return values }
+  if declared is not none { return least_error(members, goal) }
+
+  narrowed = members.map(member => member.narrowed())
+  round_each(narrowed, goal) else least_error(narrowed, goal)
+}
+
+fn least_error(members: [Member], goal: Goal) -> List<Number>? {
+  claim if result is some(values) { goal.is_met_by(values) and are_in_room(values, members) }
 
   // 1.000 can only go down to 0.999 in its own steps, but the same columns hold .9999.
   var all_places: List<List<Int>> = [members.map(member => member.place())]
   all_places.push_unique(members.map(member => member.place_below_edge()))
-  all_places.push_unique(nearest)
+  all_places.push_unique(members.map(member => member.place_of_closest()))
 
   var best: List<Number>? = none
   for places in all_places {
@@ -133,9 +139,10 @@ fn coarsest_place(members: [Member]) -> Int {
 
 // Each member only goes up or down to its next step, in the combination that comes nearest. That's
 // near enough unless limits, or values that can't be zero, are in the way.
-fn round_each(members: [Member], places: [Int], goal: Goal) -> List<Number>? {
+fn round_each(members: [Member], goal: Goal) -> List<Number>? {
   claim if result is some(values) { goal.is_met_by(values) and are_in_room(values, members) }
 
+  places = members.map(member => member.place_of_closest())
   ladders = (try ladders_from(members, places, try places.min(), :absolute)).map(
     ladder => ladder.next_steps()
   )
@@ -240,6 +247,23 @@ fn ladders_from(members: [Member], places: [Int], finest: Int, measure: Measure)
   }
 
   ladders
+}
+
+// Keeps just the room that an undeclared total may use. If the limits leave none of that, the
+// member is held at the nearest value that they allow.
+fn Member.narrowed(self) -> Member {
+  from self
+
+  percent = @given.abs().shifted(-2)
+  (less, more) = (@given.sub(percent), @given.add(percent))
+  low = if @column.at_most(@given, @given) is some(down) and down.is_below(less) {
+    down
+  } else {
+    less
+  }
+
+  high = if @column.at_least(@given, @given) is some(up) and more.is_below(up) { up } else { more }
+  Member { ..self, low: low.clamp(@low, @high), high: high.clamp(@low, @high) }
 }
 
 spec fn Member.has_room_for(self, ladder: Ladder) -> Bool {

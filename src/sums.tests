@@ -32,7 +32,8 @@ test settled {
   2, "", "10.4 10.4 10.4", "own"                        => "[11, 10, 10]"
   4, "", "120.4 1.234", "own"                           => "[120, 1.24]"
   5, "", "912.34 0.01866", "own"                        => "[912.3, 0.0187]"
-  2, "", "30 0.01 0.01 0.01 0.01 0.01 0.01 0.01", "own" => "[29, 0.1, 0.1, 0.1, 0.1, 0.1, 0.1, 0.1]"
+  2, "", "30 0.01 0.01 0.01 0.01 0.01 0.01 0.01", "own" => "none"
+  3, "", "300 0.001 0.001 -0.01 -0.01 -0.01 -0.01 -0.01 -0.01", "own" => "[301, 0.01, 0.01, -0.1, -0.1, -0.1, -0.1, -0.1, -0.1]"
   1, "", "0.5 0.5", "1"                                 => "none"
   3, "", "50.25 50.25", "100.5"                         => "none"
 }
@@ -162,6 +163,14 @@ fn in_own_steps(member: Member) -> List<Number> {
   })
 }
 
+// Rounding up or down always counts as affordable, and so does what the limits force.
+fn is_affordable(member: Member, value: Number) -> Bool {
+  start = member.given.clamp(member.low, member.high)
+  value.distance(member.given).times(100).is_at_most(member.given.abs())
+    or member.column.at_most(member.given, start) == value
+    or member.column.at_least(member.given, start) == value
+}
+
 fn is_just_rounded(member: Member, value: Number) -> Bool {
   value == member.given.clamp(member.low, member.high)
     or value.distance(origin(member)).is_below(number.unit(own_place(member)))
@@ -181,7 +190,7 @@ test "if one member can keep the model's own total, the group loses no more than
   found = settle(members, none)
   for at, member in members {
     others = number.sum(closest).sub(closest[at])
-    for value in in_own_steps(member) + [closest[at]] {
+    for value in in_own_steps(member).filter(own => is_affordable(member, own)) + [closest[at]] {
       if step.is_below(others.add(value).distance(wanted).times(2)) { continue }
       expect found is not none
       values = try found
