@@ -120,3 +120,17 @@ test "only its limits take a member further than rounding or 1%" (plants: Plants
     }
   }
 }
+
+test "no value could go back to its closest spelling alone" (plants: Plants) {
+  (plan, given) = plants.parse()
+  written = fit(plan, given) catch Refusal(_) { return }
+  for at, record in given {
+    for field, cell in record.cells {
+      var undone = copy written
+      undone[at].cells[field] =
+        :value(try plan.kinds[0].fields[field].column()?.closest(cell.number()))
+      if undone == written { continue }
+      expect audit.read_back(plan, given, undone, deck.write(plan, undone, :lf), :lf) fails
+    }
+  }
+}

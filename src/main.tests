@@ -321,7 +321,7 @@ test "a group's member that a limit holds back isn't said to move for its total"
 test "a member isn't rounded coarsely just because another has to be" with scenarios {
   fields = "record gen width=7\nnumber p 1-3\nnumber pmax 4-7\nlimits p pmax"
   rows = "p,pmax\n34.049,34.049\n9.697,29.091\n2.635,2.635\n76.92,76.92"
-  lines = "34. 34.\n9.729.1\n2.62.63\n77. 77.\n"
+  lines = "34. 34.\n9.729.1\n2.62.64\n77. 77.\n"
   expect_deck("{fields}\nsum pmax by=*\nsum p by=*", rows, lines)
 }
 
@@ -353,4 +353,9 @@ test "a small unit doesn't make up what a large one's limit takes from their tot
       """
     expect run_command(command) == CommandResult { stdout }
   })
+}
+
+test "the closest spellings stay if they're within half a step of the total" with scenarios {
+  plan = "record load width=4\nnumber p 1-4 allow-zero\nsum p by=*"
+  expect_deck(plan, "p\n120.4\n0.0011\n1e-12", "120.\n.001\n  0.\n")
 }

@@ -57,8 +57,10 @@ pub fn settle(members: [Member], declared: Number?) -> List<Number>? {
   goal = Goal(members, declared)
   if declared is not none { return least_error(members, goal) }
 
+  if closest(members, declared) is some(values) { return values }
   narrowed = members.map(member => member.narrowed())
-  round_each(narrowed, goal) else least_error(narrowed, goal)
+  if round_each(narrowed, goal) is some(values) { return put_back(narrowed, values, goal) }
+  least_error(narrowed, goal)
 }
 
 fn least_error(members: [Member], goal: Goal) -> List<Number>? {
@@ -210,29 +212,55 @@ fn reach(members: [Member], ladders: [Ladder], sign: Int, place: Int) -> Number 
   total
 }
 
-// The search makes all of the finer members give up their steps together. This returns each to its
-// closest value if the goal can spare it.
+// A search may move more members than it has to. This returns each to its closest value if the goal
+// can spare it.
 fn put_back(members: [Member], take values: List<Number>, goal: Goal) -> List<Number> {
   proved require goal.is_met_by(values) and are_in_room(values, members)
   claim goal.is_met_by(result) and are_in_room(result, members)
 
-  var total = number.sum(values), has_changed = not goal.tolerance.is_zero()
+  if goal.tolerance.is_zero() { return values }
+
+  moves = moves_worst_first(members, values)
+  var total = number.sum(values), has_changed = true
   while has_changed {
     has_changed = false
-    for at, member in members {
+    for move in moves {
       invariant goal.is_met_by(values) and are_in_room(values, members)
       invariant total.exact() == values.sum(value => value.exact())
 
-      home = member.closest().clamp(member.low, member.high)
-      new_total = total.sub(values[at]).add(home)
-      if home == values[at] or goal.tolerance.is_below(new_total.distance(goal.total)) { continue }
-      values[at] = home
+      if values[move.member] == move.home { continue }
+      new_total = total.sub(values[move.member]).add(move.home)
+      if goal.tolerance.is_below(new_total.distance(goal.total)) { continue }
+      values[move.member] = move.home
       total = new_total
       has_changed = true
     }
   }
 
   values
+}
+
+// The member at this index has left `home`, which adds `cost` to its relative error.
+data Move { member: Size, home: Number, cost: Number }
+
+// Of moves that cost the same, the first member's comes last, so that it's the one to stay.
+fn moves_worst_first(members: [Member], values: [Number]) -> List<Move> {
+  claim every move in result {
+    members.get(move.member) is some(member)
+      and (member.high.exact() < member.low.exact()
+        or member.low.exact() <= move.home.exact() <= member.high.exact())
+  }
+
+  var moves = List<Move>()
+  for at, member in reverse members {
+    home = member.home()
+    if values[at] == home { continue }
+    added = values[at].distance(member.given).sub(home.distance(member.given))
+    moves.push(Move { member: at, home, cost: Measure.relative.cost(added, member.given) })
+  }
+
+  moves.sort_with((a, b) => b.cost.is_below(a.cost))
+  moves
 }
 
 fn ladders_from(members: [Member], places: [Int], finest: Int, measure: Measure) -> List<Ladder>? {
@@ -286,6 +314,9 @@ fn Member.place_at(self, value: Number) -> Int {
 fn Member.closest(self) -> Number {
   @column.closest(@given) else panic("a member fits its field")
 }
+
+// The closest value that the member's limits allow.
+fn Member.home(self) -> Number { @closest().clamp(@low, @high) }
 
 // Where the member starts from, which is its value unless its limits rule that out.
 fn Member.start(self) -> Number {

@@ -30,7 +30,10 @@ test settled {
   5, "+n", "0.60004 0.39996 1e-17", "1"                 => "[0.6, 0.3999, 0.0001]"
   4, "", "10.04 0.123 89.837", "100"                    => "[10.1, 0.1, 89.8]"
   2, "", "10.4 10.4 10.4", "own"                        => "[11, 10, 10]"
-  4, "", "120.4 1.234", "own"                           => "[120, 1.24]"
+  4, "", "120.4 1.234", "own"                           => "[120, 1.23]"
+  4, "", "120.4 0.0011", "own"                          => "[120, 0.001]"
+  4, "", "120.49 1.234 1.234 1.234", "own"              => "[120, 1.24, 1.23, 1.23]"
+  4, "", "120.4962 9.994 0.0014", "own"                 => "[120, 10, 0.001]"
   5, "", "912.34 0.01866", "own"                        => "[912.3, 0.0187]"
   2, "", "30 0.01 0.01 0.01 0.01 0.01 0.01 0.01", "own" => "none"
   3, "", "300 0.001 0.001 -0.01 -0.01 -0.01 -0.01 -0.01 -0.01", "own" => "[301, 0.01, 0.01, -0.1, -0.1, -0.1, -0.1, -0.1, -0.1]"
