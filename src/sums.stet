@@ -61,6 +61,8 @@ pub fn settle(members: [Member], declared: Number?) -> List<Number>? {
   narrowed = members.map(member => member.narrowed())
   if round_each(narrowed, goal) is some(values) { return put_back(narrowed, values, goal) }
   least_error(narrowed, goal)
+    else one_by_one(narrowed, goal, rounds_up: false)
+    else one_by_one(narrowed, goal, rounds_up: true)
 }
 
 fn least_error(members: [Member], goal: Goal) -> List<Number>? {
@@ -212,6 +214,31 @@ fn reach(members: [Member], ladders: [Ladder], sign: Int, place: Int) -> Number 
   total
 }
 
+// A ladder has steps of one size, so it leaves out some of the room of a member near a power of
+// ten. Here each member does what it can for the total with any spelling in its room, the largest
+// first. Then each has a second turn, to make up for the others' rounding.
+fn one_by_one(members: [Member], goal: Goal, rounds_up: Bool) -> List<Number>? {
+  claim if result is some(values) { goal.is_met_by(values) and are_in_room(values, members) }
+
+  var order: List<Size> = List.filled_by(members.size, at => at)
+  order.sort_with((a, b) => members[b].given.abs().is_below(members[a].given.abs()))
+  var values = members.map(member => member.home()), total = number.sum(values)
+  for at in order + order {
+    others = total.sub(values[at])
+    least = goal.total.sub(goal.tolerance).sub(others)
+    most = goal.total.add(goal.tolerance).sub(others)
+    choices = members[at].choices_around(values[at].clamp(least, most))
+    enough = choices.first_where(value => least.is_at_most(value) and value.is_at_most(most))
+    values[at] = enough else try (if rounds_up { choices.last() } else { choices.first() })
+    total = others.add(values[at])
+    if total.distance(goal.total).is_at_most(goal.tolerance) {
+      return put_back(members, values, goal)
+    }
+  }
+
+  none
+}
+
 // A search may move more members than it has to. This returns each to its closest value if the goal
 // can spare it.
 fn put_back(members: [Member], take values: List<Number>, goal: Goal) -> List<Number> {
@@ -313,6 +340,16 @@ fn Member.place_at(self, value: Number) -> Int {
 
 fn Member.closest(self) -> Number {
   @column.closest(@given) else panic("a member fits its field")
+}
+
+// The choices in the member's room on either side of `wanted`, with the lower first.
+fn Member.choices_around(self, wanted: Number) -> List<Number> {
+  claim every value in result { @low.exact() <= value.exact() <= @high.exact() }
+
+  start = wanted.clamp(@low, @high)
+  [@column.at_most(@given, start), @column.at_least(@given, start)]
+    .filter_map(value => value)
+    .filter(value => @low.is_at_most(value) and value.is_at_most(@high))
 }
 
 // The closest value that the member's limits allow.

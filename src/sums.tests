@@ -48,6 +48,13 @@ test "a member stays within its room" {
   expect settle([capped, free], none) == [exact("10"), exact("21")]
 }
 
+test "a member can cross a power of ten for its total" {
+  (four, five) = (Column(Notation { width: 4 }), Column(Notation { width: 5 }))
+  held = Member { column: five, given: exact("50.5669"), low: exact("50"), high: exact("50") }
+  members = [try member(four, exact("9.901")), try member(five, exact("99.6221")), held]
+  expect "{settle(members, none) else []}" == "[9.99, 100.1, 50]"
+}
+
 data Drawn { narrow: Narrow, allows_zero: Bool, sample: Sample }
 type Group = List<Drawn> where 1 <= it.size <= 6
 
@@ -206,4 +213,43 @@ test "if one member can keep the model's own total, the group loses no more than
       expect relative_error(members, values).is_at_most(rival_error.add(margin))
     }
   }
+}
+
+// A member close to a power of ten, where its steps change size, and a move that it might make.
+data Edgy {
+  width: Wide,
+  has_exponent: Bool,
+  is_minus: Bool,
+  count: NearEdge,
+  shift: Shift,
+  move: Nudge,
+}
+
+type Wide = Int where 4 <= it <= 6
+type NearEdge = Int where 985_000 <= it <= 1_015_000
+type Shift = Int where 4 <= it <= 7
+type Nudge = Int where -120 <= it <= 120
+type Edges = List<Edgy> where 1 <= it.size <= 4
+
+test "a total is kept if there are moves that its members can afford" (edges: Edges) {
+  columns = edges.map(drawn => {
+    Column(Notation {
+      width: drawn.width,
+      exponents: forms(if drawn.has_exponent { "+n" } else { "" }),
+    })
+  })
+
+  var members = List<Member>(), drift = number.zero()
+  for at, drawn in edges {
+    given = number.from_digits(drawn.is_minus, "{drawn.count}", -drawn.shift)
+    free = try member(columns[at], given)
+    moved = try columns[at].closest(given.times(10_000 + drawn.move).shifted(-4))
+    drift = drift.add((if is_affordable(free, moved) { moved } else { free.closest() }).sub(given))
+    members.push(free)
+  }
+
+  // A limit holds one more member just where those moves would make up for it.
+  (fine, limit) = (Column(Notation { width: 12 }), exact("50"))
+  members.push(Member { column: fine, given: limit.add(drift), low: limit, high: limit })
+  expect settle(members, none) is not none
 }
