@@ -5,7 +5,7 @@ part proofs/audit
 
 import ./choices
 import ./deck { LineEnding }
-import ./groups
+import ./groups { Group }
 import ./layout { Chain, Field, Kind, Layout, Sum }
 import ./model { Cell, Record }
 import ./number { Number }
@@ -21,28 +21,33 @@ pub table Rule     | message: Str {
   changed          | "a name, an integer or an empty field has changed"
   sign             | "a value has become zero, or changed its sign"
   limits           | "a lower limit is above its upper limit"
-  total            | "a group doesn't add up to its total"
+  total            | "a group doesn't add up to its declared total"
   not_as_chosen    | "a number doesn't read back as the value that was chosen"
 }
 
 // A line of the deck, and what the old program reads in each of its fields.
 pub data Line { text: Text, cells: List<Cell> }
 
+// A group whose undeclared total is more than half a step off, in the model and in the deck.
+pub data Miss { group: Group, given: Number, found: Number }
+
+pub data Reading { lines: List<Line>, misses: List<Miss> }
+
 pub spec fn are_as_chosen(lines: [Line], chosen: [Record]) -> Bool {
   lines.size == chosen.size and every at, line in lines { line.cells == chosen[at].cells }
 }
 
-// Returns the lines that the deck holds, or fails with a rule that it breaks.
+// Returns what the deck holds, or fails with a rule that it breaks.
 pub fn read_back(
   plan: Layout,
   given: [Record],
   chosen: [Record],
   bytes: [u8],
   ending: LineEnding,
-) -> List<Line> {
+) -> Reading {
   claim if succeeds { rules.are_kept(plan, given, bytes, ending, result) }
 
-  claim if succeeds { are_as_chosen(result, chosen) }
+  claim if succeeds { are_as_chosen(result.lines, chosen) }
   claim never uses groups.gather
   claim never uses groups.Group.cells
   claim never uses choices.Column.speller
@@ -60,9 +65,9 @@ pub fn read_back(
     found.push(line)
   }
 
-  check_totals(plan, given, found)
+  misses = check_totals(plan, given, found)
   proof same_texts(found, lines, ending.text)
-  found
+  Reading { lines: found, misses }
 }
 
 fn split_lines(bytes: [u8], ending: Str) -> List<Str> {
@@ -145,19 +150,23 @@ fn check_order(chain: Chain, cells: [Cell]) {
   }
 }
 
-fn check_totals(plan: Layout, given: [Record], lines: [Line]) {
+fn check_totals(plan: Layout, given: [Record], lines: [Line]) -> List<Miss> {
   claim if succeeds {
     every kind_at, kind in plan.kinds {
       every sum_at in 0..kind.sums.size {
-        rules.totals_are_kept(kind, kind_at, sum_at, given, lines)
+        rules.totals_are_kept(kind, kind_at, sum_at, given, lines, result)
       }
     }
   }
 
-  var known = Steps()
+  var known = Steps(), misses = List<Miss>()
   for kind_at, kind in plan.kinds {
-    for sum_at in 0..kind.sums.size { check_sum(kind, kind_at, sum_at, given, lines, edit known) }
+    for sum_at in 0..kind.sums.size {
+      misses.append(check_sum(kind, kind_at, sum_at, given, lines, edit known))
+    }
   }
+
+  misses
 }
 
 fn check_sum(
@@ -167,35 +176,45 @@ fn check_sum(
   given: [Record],
   lines: [Line],
   edit known: Steps,
-) {
-  claim if succeeds { rules.totals_are_kept(kind, kind_at, sum_at, given, lines) }
+) -> List<Miss> {
+  claim if succeeds {
+    rules.totals_are_kept(kind, kind_at, sum_at, given, lines, result)
+  }
 
-  sum = kind.sums[sum_at]
-  if sum.by is none {
+  var misses = List<Miss>()
+  if kind.sums[sum_at].by is none {
     for at, record in given {
       invariant every i in 0..at {
-        if given[i].kind == kind_at { rules.makes_total(kind, sum, [i], given, lines) }
+        if given[i].kind == kind_at {
+          rules.is_kept_or_listed(kind, sum_at, [i], given, lines, misses)
+        }
       }
 
-      if record.kind == kind_at { check_total(kind, sum, [at], given, lines, edit known) }
+      if record.kind != kind_at { continue }
+      group = Group { kind: kind_at, sum: sum_at, records: [at] }
+      if check_total(kind, group, given, lines, edit known) is some(miss) { misses.push(miss) }
     }
   } else {
     all = by_key(given, kind_at, sum_at)
-    for _, group in all {
+    for _, records in all {
       invariant every key, _ in all {
         _rest.has(key)
-          or rules.makes_total(
+          or rules.is_kept_or_listed(
             kind,
-            sum,
+            sum_at,
             rules.sharing_key(given, kind_at, sum_at, key),
             given,
             lines,
+            misses,
           )
       }
 
-      check_total(kind, sum, group, given, lines, edit known)
+      group = Group { kind: kind_at, sum: sum_at, records }
+      if check_total(kind, group, given, lines, edit known) is some(miss) { misses.push(miss) }
     }
   }
+
+  misses
 }
 
 // The indexes of the records of one kind, by their key for one of its sums.
@@ -218,48 +237,57 @@ fn by_key(given: [Record], kind: Size, sum: Size) -> Map<List<Text>, List<Size>>
   found
 }
 
-// A declared total is met exactly. The model's own is met to within half of the coarsest step that
-// any member has.
+// A declared total is met exactly. The model's own is a miss, unless it's met to within half of the
+// coarsest step that any member has.
 fn check_total(
   kind: Kind,
-  sum: Sum,
-  group: [Size],
+  group: Group,
   given: [Record],
   lines: [Line],
   edit known: Steps,
-) {
-  claim if succeeds { rules.makes_total(kind, sum, group, given, lines) }
+) -> Miss? {
+  claim if succeeds and result is none {
+    rules.makes_total(kind, kind.sums[group.sum], group.records, given, lines)
+  }
 
+  claim if succeeds and result is some(miss) {
+    kind.sums[group.sum].total is none
+      and miss.group == group
+      and miss.given.exact() == rules.total_in_model(kind.sums[group.sum], group.records, given)
+      and miss.found.exact() == rules.total_in_deck(kind.sums[group.sum], group.records, lines)
+  }
+
+  sum = kind.sums[group.sum]
   var found = number.zero()
-  for done, at in group {
-    invariant found.exact() == rules.total_in_deck(sum, group[..done], lines)
+  for done, at in group.records {
+    invariant found.exact() == rules.total_in_deck(sum, group.records[..done], lines)
 
     found = found.add(subtotal(sum, lines[at].cells))
   }
 
   if sum.total is some(declared) {
     if found != declared.value { fail Rule.total }
-    return
+    return none
   }
 
   var wanted = number.zero()
-  for done, at in group {
-    invariant wanted.exact() == rules.total_in_model(sum, group[..done], given)
+  for done, at in group.records {
+    invariant wanted.exact() == rules.total_in_model(sum, group.records[..done], given)
 
     wanted = wanted.add(subtotal(sum, given[at].cells))
   }
 
-  if found == wanted { return }
+  if found == wanted { return none }
 
   twice_the_miss = found.distance(wanted).times(2)
-  for at in group {
+  for at in group.records {
     for field in sum.fields {
       place = step_place(kind, given[at].cells, field, edit known) else continue
-      if twice_the_miss.is_at_most(number.unit(place)) { return }
+      if twice_the_miss.is_at_most(number.unit(place)) { return none }
     }
   }
 
-  fail Rule.total
+  Miss { group, given: wanted, found }
 }
 
 fn subtotal(sum: Sum, cells: [Cell]) -> Number {

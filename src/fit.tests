@@ -32,6 +32,12 @@ type Places = Int where 2 <= it <= 9
 data Row { key: Bool, start: Count, gaps: [Gap; 2], places: Places }
 type Rows = List<Row> where 1 <= it.size <= 6
 
+// Lists the groups whose own totals are missed, or fails if any other rule is broken.
+fn missed(plan: Layout, given: [Record], written: [Record]) -> List<Group> {
+  reading = audit.read_back(plan, given, written, deck.write(plan, written, :lf), :lf)
+  reading.misses.map(miss => miss.group)
+}
+
 test "a model is either refused, or written as a deck that passes the audit" (
   fields: [DrawnField; 3],
   rules: Rules,
@@ -47,7 +53,7 @@ test "a model is either refused, or written as a deck that passes the audit" (
 
   given = model.parse(plan, text).records
   written = fit(plan, given) catch Refusal(_) { return }
-  expect audit.read_back(plan, given, written, deck.write(plan, written, :lf), :lf) succeeds
+  expect missed(plan, given, written).is_empty()
 }
 
 // A generator often runs at one of its limits, or is off.
@@ -94,10 +100,8 @@ test "a model isn't refused if its closest spellings keep every rule" (plants: P
   var problems = List<Problem>()
   rounded = all_closest(plan, given, edit problems)
   expect problems.is_empty()
-  _ = audit.read_back(plan, given, rounded, deck.write(plan, rounded, :lf), :lf) catch _ { return }
-
-  written = fit(plan, given)
-  expect audit.read_back(plan, given, written, deck.write(plan, written, :lf), :lf) succeeds
+  misses = missed(plan, given, rounded) catch audit.Rule.limits { return }
+  if misses.is_empty() { expect missed(plan, given, fit(plan, given)).is_empty() }
 }
 
 test "only its limits take a member further than rounding or 1%" (plants: Plants) {
@@ -130,7 +134,8 @@ test "no value could go back to its closest spelling alone" (plants: Plants) {
       undone[at].cells[field] =
         :value(try plan.kinds[0].fields[field].column()?.closest(cell.number()))
       if undone == written { continue }
-      expect audit.read_back(plan, given, undone, deck.write(plan, undone, :lf), :lf) fails
+      misses = missed(plan, given, undone) catch audit.Rule.limits { continue }
+      expect misses.size > missed(plan, given, written).size
     }
   }
 }

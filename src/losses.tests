@@ -22,7 +22,7 @@ test "a value only moves for a rule that its closest spelling would harm" (
 
   given = model.parse(plan, "p,pmax\n{rows.join("\n")}").records
   written = fit.fit(plan, given) catch Refusal(_) { return }
-  lines = audit.read_back(plan, given, written, deck.write(plan, written, :lf), :lf)
+  lines = audit.read_back(plan, given, written, deck.write(plan, written, :lf), :lf).lines
   for lossy in rank(plan, given, lines) {
     for loss in lossy.losses {
       closest = try plan.kinds[0].fields[loss.field].column()?.closest(loss.given)

@@ -22,10 +22,11 @@ claim never uses files except [files.read, io.save]
 claim before io.save(_, saved, _) {
   last layout_file.parse returned plan
     and last model.parse returned given
-    and any audit.read_back(ending: ending) returned lines {
-      rules.are_kept(plan, given.records, saved, ending, lines)
+    and any audit.read_back(ending: ending) returned reading {
+      rules.are_kept(plan, given.records, saved, ending, reading)
         and any warn_of_all(_, warnings) returned _ {
-          report.are_enough(warnings, plan, given.records, lines)
+          report.are_enough(warnings, plan, given.records, reading.lines)
+            and report.tell_of_all(warnings, given.records, reading.misses)
         }
     }
 }
@@ -34,10 +35,10 @@ claim before io.save(_, saved, _) {
 claim before io.save(_, saved, _) {
   last layout_file.parse returned plan
     and last model.parse returned given
-    and any audit.read_back(chosen: chosen, bytes: bytes) returned lines {
+    and any audit.read_back(chosen: chosen, bytes: bytes) returned reading {
       bytes == saved
         and fit.are_fair(plan, given.records, chosen)
-        and audit.are_as_chosen(lines, chosen)
+        and audit.are_as_chosen(reading.lines, chosen)
     }
 }
 
@@ -106,14 +107,14 @@ fn run(options: Options) {
 
   ending: LineEnding = if options.crlf { :crlf } else { :lf }
   bytes = deck.write(plan, written, ending)
-  lines = audit.read_back(plan, given.records, written, bytes, ending) catch broken {
+  reading = audit.read_back(plan, given.records, written, bytes, ending) catch broken {
     panic("the deck wasn't saved, as {broken.message}")
   }
 
-  losses = Report(plan, given, lines)
+  losses = Report(plan, given, reading.lines)
 
   // The warnings come first, so that no deck is saved without them.
-  warn_of_all(options.model, losses.warnings())
+  warn_of_all(options.model, losses.warnings(reading.misses))
   save(options.out, bytes)
   io.with_stdout(add => add(losses.text(options.top))) catch e {
     fail stop(:output_failed, "the deck was written, but the report was lost: {e.unquoted()}")

@@ -1,7 +1,7 @@
 // Words the losses for the analyst.
 import printf
 import unicode { Align }
-import ./audit { Line }
+import ./audit { Line, Miss }
 import ./groups { Group }
 import ./layout { Kind, Layout }
 import ./losses { Loss, Lossy }
@@ -19,11 +19,17 @@ pub type Report {
 }
   claim losses.is_ranking(@ranked, @plan, @given.records, @lines)
 
-// A loss that changes what a value means, in the field `name` on this line of the model.
-pub data Warning { line: Int, name: Text, loss: Loss }
+// A change in what the field or the group called `name` means, on this line of the model.
+pub data Warning { line: Int, name: Text, change: Change }
+
+pub type Change = value(Loss) | total(Miss)
 
 pub fn Warning.problem(self) -> Problem {
-  message = "{@name}: {@loss.given} is written as {@loss.found} ({@loss.cause.note})"
+  message = match @change {
+    :value(loss) => "{@name}: {loss.given} is written as {loss.found} ({loss.cause.note})"
+    :total(miss) => "{@name}: total {miss.given} is written as {miss.found}"
+  }
+
   Problem { line: @line, message }
 }
 
@@ -49,11 +55,21 @@ pub spec fn are_enough_for(
         any warning in warnings {
           warning.line == record.line
             and warning.name == field.name
-            and warning.loss.field == index
-            and warning.loss.is_true_of(record, line)
+            and warning.change is :value(loss)
+            and loss.field == index
+            and loss.is_true_of(record, line)
         }
       }
     }
+}
+
+// Each missed total has a warning, on the line of its group's first record.
+pub spec fn tell_of_all(warnings: [Warning], given: [Record], misses: [Miss]) -> Bool {
+  every miss in misses {
+    given.get(miss.group.records[0]) is some(first) and any warning in warnings {
+      warning.line == first.line and warning.change == :total(miss)
+    }
+  }
 }
 
 // `line` is that of the group's first record in the deck.
@@ -70,8 +86,9 @@ pub fn Report.new(plan: Layout, given: Model, lines: [Line]) -> Report {
 }
 
 // These are given in full, however much of the ranking is shown.
-pub fn Report.warnings(self) -> List<Warning> {
+pub fn Report.warnings(self, misses: [Miss]) -> List<Warning> {
   claim are_enough(result, @plan, @given.records, @lines)
+  claim tell_of_all(result, @given.records, misses)
 
   var warnings = List<Warning>()
   for done, lossy in @ranked {
@@ -82,6 +99,12 @@ pub fn Report.warnings(self) -> List<Warning> {
     record = @given.records[lossy.record]
     add_warnings(edit warnings, @plan.kinds[record.kind], record, lossy.losses)
   }
+
+  warnings.append(misses.map(miss => Warning {
+    line: @given.records[miss.group.records[0]].line,
+    name: miss.group.label(@plan, @given.records),
+    change: :total(miss),
+  }))
 
   warnings.sort_by(warning => warning.line)
 
@@ -94,14 +117,18 @@ fn add_warnings(edit warnings: List<Warning>, kind: Kind, record: Record, found:
 
   for loss in found {
     if not loss.is_warning() { continue }
-    warnings.push(Warning { line: record.line, name: kind.fields[loss.field].name, loss })
+    warnings.push(Warning {
+      line: record.line,
+      name: kind.fields[loss.field].name,
+      change: :value(loss),
+    })
   }
 }
 
 spec fn is_told(warnings: [Warning], kind: Kind, record: Record, loss: Loss) -> Bool {
   if loss.cause is :became_zero or loss.error.exact().abs() > loss.given.exact().abs() {
     kind.fields.get(loss.field) is some(field) and any warning in warnings {
-      warning.line == record.line and warning.name == field.name and warning.loss == loss
+      warning.line == record.line and warning.name == field.name and warning.change == :value(loss)
     }
   } else {
     true

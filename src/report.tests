@@ -27,9 +27,23 @@ test "each rounded total leads to its group's first line in the deck" (rows: Row
 
   given = model.parse(plan, text)
   written = fit.fit(plan, given.records)
-  lines = audit.read_back(plan, given.records, written, deck.write(plan, written, :lf), :lf)
+  lines = audit.read_back(plan, given.records, written, deck.write(plan, written, :lf), :lf).lines
   listed = Report(plan, given, lines).text(none).lines().filter(line => line.contains("a + b"))
   rounded = groups.values().filter(((_, tenths)) => tenths % 10 != 0)
   expect listed.filter_map(line => line.words().first()?.to_int()).sorted()
     == rounded.map(((line, _)) => line)
+}
+
+test "a missed total's warning comes in order of line, after those of its first record's values" {
+  plan = layout_file.parse("record r width=4\nnumber a 1-2\nnumber b 3-4\nsum a b\n")
+  given = model.parse(plan, "a,b\n10,20\n\n0.01,0.2\n0.01,20")
+  written = model.parse(plan, "a,b\n10,21\n0.1,0.2\n0.1,20").records
+  reading = audit.read_back(plan, given.records, written, deck.write(plan, written, :lf), :lf)
+  told = Report(plan, given, reading.lines).warnings(reading.misses).map(each => each.problem())
+  expect told.map(each => "{each.line}: {each.message}") == [
+    "2: a + b: total 30 is written as 31",
+    "4: a: 0.01 is written as 0.1 (raised so as not to be zero)",
+    "4: a + b: total 0.21 is written as 0.3",
+    "5: a: 0.01 is written as 0.1 (raised so as not to be zero)",
+  ]
 }

@@ -1,6 +1,6 @@
 // The rules in NOTES.md, said of a deck's bytes. These are only for claims, and are kept apart from
 // the audit that checks them, so that one slip can't change both.
-import ./audit { Line }
+import ./audit { Line, Miss, Reading }
 import ./deck { LineEnding }
 import ./layout { Chain, Field, Kind, Layout, Sum }
 import ./model { Cell, Record }
@@ -13,17 +13,20 @@ pub spec fn are_kept(
   given: [Record],
   bytes: [u8],
   ending: LineEnding,
-  lines: [Line],
+  reading: Reading,
 ) -> Bool {
   opaque
 
+  lines = reading.lines
   bytes == lines.flat_map(line => line.text.bytes + ending.text.bytes)
     and lines.size == given.size
     and (every at, record in given {
       plan.kinds.get(record.kind) is some(kind) and is_sound(kind, record, lines[at])
     })
     and every kind_at, kind in plan.kinds {
-      every sum_at in 0..kind.sums.size { totals_are_kept(kind, kind_at, sum_at, given, lines) }
+      every sum_at in 0..kind.sums.size {
+        totals_are_kept(kind, kind_at, sum_at, given, lines, reading.misses)
+      }
     }
 }
 
@@ -90,23 +93,31 @@ pub spec fn is_in_order(chain: Chain, cells: [Cell]) -> Bool {
   }
 }
 
-// Each record of this kind is in a group that makes the total of this sum.
+// Each record of this kind is in a group that makes the total of this sum, or is among the misses.
 pub spec fn totals_are_kept(
   kind: Kind,
   kind_at: Int,
   sum_at: Int,
   given: [Record],
   lines: [Line],
+  misses: [Miss],
 ) -> Bool {
   opaque
 
   kind.sums.get(sum_at) is some(sum) and every at, record in given {
     if record.kind == kind_at {
       if sum.by is none {
-        makes_total(kind, sum, [at], given, lines)
+        is_kept_or_listed(kind, sum_at, [at], given, lines, misses)
       } else {
         record.keys.get(sum_at) is some(key)
-          and makes_total(kind, sum, sharing_key(given, kind_at, sum_at, key), given, lines)
+          and is_kept_or_listed(
+            kind,
+            sum_at,
+            sharing_key(given, kind_at, sum_at, key),
+            given,
+            lines,
+            misses,
+          )
       }
     }
   }
@@ -122,6 +133,27 @@ pub spec fn has_key(given: [Record], at: Int, kind: Int, sum: Int, key: [Text]) 
     and record.kind == kind
     and record.keys.get(sum) is some(own)
     and own == key
+}
+
+// Only a total that isn't declared may be missed, and then it's listed with both of its values.
+pub spec fn is_kept_or_listed(
+  kind: Kind,
+  sum_at: Int,
+  group: [Int],
+  given: [Record],
+  lines: [Line],
+  misses: [Miss],
+) -> Bool {
+  opaque
+
+  sum = kind.sums.get(sum_at) else return false
+  makes_total(kind, sum, group, given, lines)
+    or (sum.total is none and any miss in misses {
+      miss.group.sum == sum_at
+        and miss.group.records == group
+        and miss.given.exact() == total_in_model(sum, group, given)
+        and miss.found.exact() == total_in_deck(sum, group, lines)
+    })
 }
 
 // A declared total is met exactly. The model's own is met to within half a step of some member.
