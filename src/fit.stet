@@ -1,6 +1,7 @@
 // Decides the value that each number of the model is written as.
 part proofs/fit
 
+import ./collisions
 import ./groups { Group }
 import ./layout { Chain, Field, Kind, Layout }
 import ./limits { Link }
@@ -41,7 +42,7 @@ pub spec fn is_closest(field: Field, given: Cell, written: Cell) -> Bool {
 }
 
 // Returns the records with a value in each numeric cell that its field can spell. Each starts
-// at its closest choice. Then the groups are settled, and last the limits give way to them.
+// at its closest choice. Then the groups are settled, and last the limits make room for them.
 pub fn fit(plan: Layout, given: [Record]) -> List<Record> {
   claim if succeeds { are_fair(plan, given, result) }
 
@@ -54,14 +55,22 @@ pub fn fit(plan: Layout, given: [Record]) -> List<Record> {
 
   problem.refuse_if_any(problems)
 
-  for at in settle_all(plan, all_groups, given, edit written) {
-    problems.push(unsettled(plan, all_groups[at], given))
+  left_out = settle_all(plan, all_groups, given, edit written)
+  var settled_sums = List.filled(given.size, List<Size>())
+  for at, group in all_groups {
+    if not left_out.has(at) {
+      for record in group.records { settled_sums[record].push(group.sum) }
+    } else if group.rule(plan).total is some(declared) {
+      problems.push(unsettled(plan, group, declared.value, given))
+    } else {
+      give_way(plan, group, given, edit written)
+    }
   }
 
   problem.refuse_if_any(problems)
 
   for at, record in given {
-    order_limits(plan.kinds[record.kind], record, edit written[at], edit problems)
+    order_limits(plan.kinds[record.kind], settled_sums[at], record, edit written[at], edit problems)
   }
 
   problem.refuse_if_any(problems)
@@ -114,7 +123,13 @@ fn describe(kind: Kind, record: Record, field: Size) -> Text {
   "{kind.fields[field].name} ({value})"
 }
 
-fn order_limits(kind: Kind, given: Record, edit written: Record, edit problems: List<Problem>) {
+fn order_limits(
+  kind: Kind,
+  settled_sums: [Size],
+  given: Record,
+  edit written: Record,
+  edit problems: List<Problem>,
+) {
   proved require is_fair(kind, given.cells, written.cells)
   claim is_fair(kind, given.cells, written.cells)
 
@@ -122,8 +137,7 @@ fn order_limits(kind: Kind, given: Record, edit written: Record, edit problems: 
     invariant is_fair(kind, given.cells, written.cells)
 
     if crossing(chain, written.cells) is none { continue }
-    every_sum: List<Size> = List.filled_by(kind.sums.size, sum => sum)
-    values = limits.arrange(links(kind, chain.fields, given, written, every_sum)) else {
+    values = limits.arrange(links(kind, chain.fields, given, written, settled_sums)) else {
       names = chain.fields.map(at => describe(kind, given, at)).join(", ")
       problems.push(Problem { line: given.line, message: "no spellings keep {names} in order" })
       continue
@@ -183,25 +197,44 @@ fn check_total(plan: Layout, group: Group, given: [Record], edit problems: List<
   problems.push(Problem { line: given[group.records[0]].line, message })
 }
 
-// A group's place in the order of settling. `group` is its index.
-data Turn { group: Size, was_stuck: Bool }
-
-// Settles the groups in turn, and returns the indexes of those that can't be. One group's values
-// may leave no room for another's, through the limits between them. So those that are stuck go
-// first in another round, until no more get stuck.
-fn settle_all(plan: Layout, all: [Group], given: [Record], edit written: [Record]) -> List<Size> {
+// Settles as many groups as can be, and returns the indexes of the others.
+fn settle_all(plan: Layout, all: [Group], given: [Record], edit written: [Record]) -> Set<Size> {
   proved require are_fair(plan, given, written)
     and every group in all { groups.are_of_kind(group.records, group.kind, given) }
   claim are_fair(plan, given, written)
 
-  var turns = List.filled_by(all.size, group => Turn { group, was_stuck: false })
+  stuck = take_turns(plan, all, List.filled_by(all.size, at => at), given, edit written)
+  Set.of(collisions.resolve(plan, all, Set.of(stuck), chosen => {
+    invariant are_fair(plan, given, written)
+
+    take_turns(plan, all, chosen, given, edit written)
+  }))
+}
+
+// A group's place in the order of settling. `group` is its index.
+data Turn { group: Size, was_stuck: Bool }
+
+// Settles the chosen groups in turn, and returns the indexes of those that can't be. One group's
+// values may leave no room for another's, through the limits between them. So those that are stuck
+// go first in another round, until no more get stuck.
+fn take_turns(
+  plan: Layout,
+  all: [Group],
+  chosen: [Size],
+  given: [Record],
+  edit written: [Record],
+) -> List<Size> {
+  proved require are_fair(plan, given, written)
+    and every group in all { groups.are_of_kind(group.records, group.kind, given) }
+  claim are_fair(plan, given, written)
+
+  var turns = chosen.map(group => Turn { group, was_stuck: false })
   loop {
-    var stuck = List<Turn>(), done = List<Turn>()
-    var settled_sums = List.filled(given.size, List<Size>())
+    var stuck = List<Turn>(), done = List<Turn>(), settled_sums = Map<Size, List<Size>>()
     for turn in turns {
       group = all[turn.group]
       if settle(plan, group, turn.was_stuck, settled_sums, given, edit written) {
-        for record in group.records { settled_sums[record].push(group.sum) }
+        for record in group.records { settled_sums.get_or_insert(record, []).push(group.sum) }
         done.push(turn)
       } else {
         stuck.push(turn)
@@ -219,7 +252,7 @@ fn settle(
   plan: Layout,
   group: Group,
   was_stuck: Bool,
-  settled_sums: [List<Size>],
+  settled_sums: Map<Size, List<Size>>,
   given: [Record],
   edit written: [Record],
 ) -> Bool {
@@ -246,7 +279,7 @@ fn settle(
       has_fair_room(kind, cells[i].1, given[cells[i].0].cells, members[i])
     }
 
-    next = member(kind, settled_sums[record], field, given[record], written[record])
+    next = member(kind, settled_sums.get(record) else [], field, given[record], written[record])
     members.push(next else return false)
   }
 
@@ -282,8 +315,24 @@ fn member(
   Member { column, given: given.cells[field].number(), low, high }
 }
 
-fn unsettled(plan: Layout, group: Group, given: [Record]) -> Problem {
-  total = group.rule(plan).total?.value else group.total(plan, given)
+// Puts the group's members back at their closest values, where those with no sum start from.
+fn give_way(plan: Layout, group: Group, given: [Record], edit written: [Record]) {
+  proved require are_fair(plan, given, written)
+    and groups.are_of_kind(group.records, group.kind, given)
+  claim are_fair(plan, given, written)
+
+  for (record, field) in group.cells(plan) {
+    invariant are_fair(plan, given, written)
+
+    :number(column) =
+      plan.kinds[group.kind].fields[field].content else panic("a sum has only number fields")
+    :value(before) = given[record].cells[field] else continue
+    written[record].cells[field] =
+      :value(column.closest(before) else panic("a member fits its field"))
+  }
+}
+
+fn unsettled(plan: Layout, group: Group, total: Number, given: [Record]) -> Problem {
   goal = "{group.label(plan, given)} add up to {total}"
   message = "found no spellings that make {goal}, with no value turned to zero or past a limit"
   Problem { line: given[group.records[0]].line, message }

@@ -23,6 +23,7 @@ table Rules   | text: Str {
   middle      | "limits a b c\nsum b by=key"
   every_limit | "limits a b c\nsum c by=*\nsum a by=key\nsum b by=key"
   declared    | "limits a b\nsum b c by=key total=10 within=1e9"
+  mixed       | "limits a b c\nsum a by=key\nsum b by=* total=10 within=1e9\nsum c by=key"
   cancels     | "limits b c\nsum a c total=0 within=1e9"
 }
 
@@ -38,7 +39,22 @@ fn missed(plan: Layout, given: [Record], written: [Record]) -> List<Group> {
   reading.misses.map(miss => miss.group)
 }
 
-test "a model is either refused, or written as a deck that passes the audit" (
+// Fits the model as if its layout had only some of its sums.
+fn fit_with_only(
+  take plan: Layout,
+  take given: List<Record>,
+  is_wanted: fn(layout.Sum) -> Bool,
+) -> List<Record> {
+  for at in reverse 0..plan.kinds[0].sums.size {
+    if is_wanted(plan.kinds[0].sums[at]) { continue }
+    _ = plan.kinds[0].sums.remove(at)
+    for edit record in given { _ = record.keys.remove(at) }
+  }
+
+  fit(plan, given)
+}
+
+test "a model is written as a deck that passes the audit, or refused for a declared rule" (
   fields: [DrawnField; 3],
   rules: Rules,
   rows: Rows,
@@ -52,8 +68,12 @@ test "a model is either refused, or written as a deck that passes the audit" (
   }
 
   given = model.parse(plan, text).records
-  written = fit(plan, given) catch Refusal(_) { return }
-  expect missed(plan, given, written).is_empty()
+  written = fit(plan, given) catch Refusal(_) {
+    expect fit_with_only(plan, given, sum => sum.total is not none) fails
+    return
+  }
+
+  expect missed(plan, given, written) succeeds
 }
 
 // A generator often runs at one of its limits, or is off.
@@ -95,7 +115,7 @@ fn Plants.parse(self) -> (Layout, List<Record>) {
   (plan, given)
 }
 
-test "a model isn't refused if its closest spellings keep every rule" (plants: Plants) {
+test "no group gives way if the model's closest spellings keep every rule" (plants: Plants) {
   (plan, given) = plants.parse()
   var problems = List<Problem>()
   rounded = all_closest(plan, given, edit problems)
@@ -106,7 +126,7 @@ test "a model isn't refused if its closest spellings keep every rule" (plants: P
 
 test "only its limits take a member further than rounding or 1%" (plants: Plants) {
   (plan, given) = plants.parse()
-  written = fit(plan, given) catch Refusal(_) { return }
+  written = fit(plan, given)
   for at, record in given {
     values = written[at].cells.map(cell => cell.number())
     for field, found in values {
@@ -127,7 +147,7 @@ test "only its limits take a member further than rounding or 1%" (plants: Plants
 
 test "no value could go back to its closest spelling alone" (plants: Plants) {
   (plan, given) = plants.parse()
-  written = fit(plan, given) catch Refusal(_) { return }
+  written = fit(plan, given)
   for at, record in given {
     for field, cell in record.cells {
       var undone = copy written
@@ -137,5 +157,38 @@ test "no value could go back to its closest spelling alone" (plants: Plants) {
       misses = missed(plan, given, undone) catch audit.Rule.limits { continue }
       expect misses.size > missed(plan, given, written).size
     }
+  }
+}
+
+test "a total is only missed if it can't be kept beside the earlier sums" (plants: Plants) {
+  (plan, given) = plants.parse()
+  all = groups.gather(given)
+  written = fit(plan, given)
+  misses = missed(plan, given, written)
+  var scratch = copy written
+  left_out = settle_all(plan, all, given, edit scratch)
+  for at, group in all {
+    if not misses.has(group) { continue }
+    expect left_out.has(at)
+
+    var rivals = List<Size>()
+    for other in 0..all.size {
+      if other == at or (all[other].sum <= group.sum and not left_out.has(other)) {
+        rivals.push(other)
+      }
+    }
+
+    expect not take_turns(plan, all, rivals, given, edit scratch).is_empty()
+  }
+}
+
+test "a sum whose groups all give way is fitted as if it weren't there" (plants: Plants) {
+  (plan, given) = plants.parse()
+  written = fit(plan, given)
+  misses = missed(plan, given, written)
+  for at, lost in plan.kinds[0].sums {
+    if groups.gather(given).any(group => group.sum == at and not misses.has(group)) { continue }
+    others = fit_with_only(plan, given, sum => sum.fields != lost.fields)
+    expect others.map(record => record.cells) == written.map(record => record.cells)
   }
 }

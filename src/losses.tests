@@ -1,7 +1,6 @@
 import ./audit
 import ./deck
 import ./layout_file
-import ./problem { Refusal }
 
 // A generator runs at its limit, unless it has spare capacity.
 data Unit { output: Output, has_spare: Bool }
@@ -21,7 +20,7 @@ test "a value only moves for a rule that its closest spelling would harm" (
   })
 
   given = model.parse(plan, "p,pmax\n{rows.join("\n")}").records
-  written = fit.fit(plan, given) catch Refusal(_) { return }
+  written = fit.fit(plan, given)
   lines = audit.read_back(plan, given, written, deck.write(plan, written, :lf), :lf).lines
   for lossy in rank(plan, given, lines) {
     for loss in lossy.losses {

@@ -359,3 +359,144 @@ test "the closest spellings stay if they're within half a step of the total" wit
   plan = "record load width=4\nnumber p 1-4 allow-zero\nsum p by=*"
   expect_deck(plan, "p\n120.4\n0.0011\n1e-12", "120.\n.001\n  0.\n")
 }
+
+test "a total gives way if a small member can't afford to keep it" with scenarios {
+  plan = "{plant_layout}\nsum p by=plant\nsum pmax by=plant"
+  with_files(plan, "bus,plant,p,pmax\n1,A,133.42,133.42\n2,A,0.2,0.6", () => {
+    stdout = """
+      Wrote and read back 2 records. 1 number changed, in 1 record.
+      Groups that make their total exactly: 1 of 2.
+
+      rank  line  record  field   model  spelled  reads as  error  relative  note
+         1     1  gen 1   pmax   133.42     134.       134  +0.58    0.435%  moved to keep its limits in order
+
+      line  rounded total        model  reads as  error
+         1  pmax for plant `A`  134.02     134.6  +0.58
+
+      """
+    stderr = "narrow: warning: model:2: pmax for plant `A`: total 134.02 is written as 134.6\n"
+    expect run_command(command) == CommandResult { stdout, stderr }
+    expect read_file("deck") == "   1133.42134.\n   2   0.2 0.6\n"
+  })
+}
+
+test "one group gives way, and the others of its sum keep their totals" with scenarios {
+  plan = "record load width=8\ninteger bus 1-4\nnumber p 5-8\nsum p by=area"
+  with_files(plan, "bus,area,p\n1,A,120.6\n2,A,130.6\n3,A,0.0011\n4,B,1e-12", () => {
+    stdout = """
+      Wrote and read back 4 records. 4 numbers changed, in 4 records.
+      Groups that make their total exactly: 0 of 2.
+
+      rank  line  record  field   model  spelled  reads as    error       relative  note
+         1     4  load 4  p       1e-12     .001     0.001   +0.001  100000000000%  raised so as not to be zero
+         2     3  load 3  p      0.0011     .001     0.001  -0.0001          9.09%
+         3     2  load 2  p       130.6     130.       130     -0.6         0.459%  moved to keep its group's total
+         4     1  load 1  p       120.6     121.       121     +0.4         0.332%
+
+      line  rounded total      model  reads as   error
+         1  p for area `A`  251.2011   251.001    -0.2
+         4  p for area `B`     1e-12     0.001  +0.001
+
+      """
+    stderr = """
+      narrow: warning: model:5: p: 1e-12 is written as 0.001 (raised so as not to be zero)
+      narrow: warning: model:5: p for area `B`: total 1e-12 is written as 0.001
+
+      """
+    expect run_command(command) == CommandResult { stdout, stderr }
+    expect read_file("deck") == "   1121.\n   2130.\n   3.001\n   4.001\n"
+  })
+}
+
+test "where two totals collide, the later sum gives way" with scenarios {
+  plan = "{plant_layout}\nsum p by=plant\nsum pmax by=plant"
+  with_files(plan, "bus,plant,p,pmax\n1,A,9.463177,9.463177", () => {
+    stdout = """
+      Wrote and read back 1 record. 2 numbers changed, in 1 record.
+      Groups that make their total exactly: 0 of 2.
+
+      rank  line  record  field     model  spelled  reads as      error   relative  note
+         1     1  gen 1   pmax   9.463177     9.47      9.47   +0.00682    0.0721%  moved to keep its limits in order
+                          p      9.463177   9.4632    9.4632  +0.000023  0.000243%
+
+      line  rounded total          model  reads as      error
+         1  pmax for plant `A`  9.463177      9.47   +0.00682
+         1  p for plant `A`     9.463177    9.4632  +0.000023
+
+      """
+    stderr = "narrow: warning: model:2: pmax for plant `A`: total 9.463177 is written as 9.47\n"
+    expect run_command(command) == CommandResult { stdout, stderr }
+    expect read_file("deck") == "   19.46329.47\n"
+  })
+}
+
+test "the later sum gives way even if its field is the finer one" with scenarios {
+  plan = "{plant_layout}\nsum pmax by=plant\nsum p by=plant"
+  with_files(plan, "bus,plant,p,pmax\n1,A,9.463177,9.463177", () => {
+    stdout = """
+      Wrote and read back 1 record. 2 numbers changed, in 1 record.
+      Groups that make their total exactly: 0 of 2.
+
+      rank  line  record  field     model  spelled  reads as     error  relative  note
+         1     1  gen 1   p      9.463177     9.46      9.46  -0.00318   0.0336%  moved to keep its limits in order
+                          pmax   9.463177     9.46      9.46  -0.00318   0.0336%
+
+      line  rounded total          model  reads as     error
+         1  pmax for plant `A`  9.463177      9.46  -0.00318
+         1  p for plant `A`     9.463177      9.46  -0.00318
+
+      """
+    stderr = "narrow: warning: model:2: p for plant `A`: total 9.463177 is written as 9.46\n"
+    expect run_command(command) == CommandResult { stdout, stderr }
+    expect read_file("deck") == "   1  9.469.46\n"
+  })
+}
+
+test "an undeclared total gives way to a declared one that comes later" with scenarios {
+  plan = "{plant_layout}\nsum p by=plant\nsum pmax by=plant total=9.46 within=0.01"
+  with_files(plan, "bus,plant,p,pmax\n1,A,9.463177,9.463177", () => {
+    stdout = """
+      Wrote and read back 1 record. 2 numbers changed, in 1 record.
+      Groups that make their total exactly: 1 of 2.
+
+      rank  line  record  field     model  spelled  reads as     error  relative  note
+         1     1  gen 1   p      9.463177     9.46      9.46  -0.00318   0.0336%  moved to keep its limits in order
+                          pmax   9.463177     9.46      9.46  -0.00318   0.0336%
+
+      line  rounded total       model  reads as     error
+         1  p for plant `A`  9.463177      9.46  -0.00318
+
+      """
+    stderr = "narrow: warning: model:2: p for plant `A`: total 9.463177 is written as 9.46\n"
+    expect run_command(command) == CommandResult { stdout, stderr }
+    expect read_file("deck") == "   1  9.469.46\n"
+  })
+}
+
+test "a missed total is told even with no ranking" with scenarios {
+  plan = "record r width=10\nnumber a 1-5 exponent=+n\nnumber b 6-10\nsum a b"
+  with_files(plan, "a,b\n8e-5,2.4e-6", () => {
+    expect run_command("{command} --top 0").stderr.lines().last()
+      == "narrow: warning: model:2: a + b: total 0.0000824 is written as 0.00018"
+    expect read_file("deck") == " 8.-5.0001\n"
+  })
+}
+
+test "a group doesn't give way to one that gives way itself" with scenarios {
+  fields = "record r width=14\nnumber a 1-6\nnumber b 7-10\nnumber c 11-14\nlimits a b c"
+  plan = "{fields}\nsum c by=*\nsum a by=*\nsum b by=*"
+  with_files(plan, "a,b,c\n9.463177,9.463177,9.463177", () => {
+    expect run_command(command).stderr
+      == "narrow: warning: model:2: a for every r: total 9.463177 is written as 9.46\n"
+    expect read_file("deck") == "  9.469.469.46\n"
+  })
+}
+
+test "two declared totals that collide are still refused" with scenarios {
+  sums = "sum p by=* total=9.4632\nsum pmax by=* total=9.46 within=0.01"
+  with_files("{plant_layout}\n{sums}", "bus,p,pmax\n1,9.463177,9.463177", () => {
+    expect run_command(command) == refusal([
+      "model:2: found no spellings that make pmax for every gen add up to 9.46, with no value turned to zero or past a limit",
+    ])
+  })
+}

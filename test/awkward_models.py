@@ -2,7 +2,7 @@
 # Runs the built program on what random_models.py leaves out: two kinds of record, negative, zero and
 # empty members, allow-zero, allow-clamp and refusals. It judges each warning, and takes a field's
 # steps from a list of all its spellings.
-import collections, functools, os, random, re, subprocess
+import bisect, collections, functools, os, random, re, subprocess
 from fractions import Fraction
 from random_models import every_value, read, try_seeds
 
@@ -69,6 +69,18 @@ def random_cell(rng, largest):
     return f"{rng.randint(-400, 999)}e{rng.randint(-7, largest)}"
 
 
+def check_cost(field, name, chain, given, found):
+    """A member that's off by over 1% has no spelling between it and its model value, or a limit."""
+    before, after = given[name], found[name]
+    if abs(after - before) * 100 <= abs(before):
+        return
+    values, (lower, _, upper) = every_value(field), chain.partition(name) if name in chain else ("", "", "")
+    if after > before:
+        assert after == values[bisect.bisect_left(values, max([before] + [found[each] for each in lower]))]
+    else:
+        assert after == values[bisect.bisect_right(values, min([before] + [found[each] for each in upper])) - 1]
+
+
 def check(seed):
     """Returns whether a deck was written."""
     rng = random.Random(seed)
@@ -91,11 +103,12 @@ def check(seed):
     deck = open("deck").read()
     if run.returncode == 1:
         assert deck == "earlier" and "no spellings" in run.stderr, run.stderr
+        assert set(re.findall(r"add up to (\S+),", run.stderr)) <= {"0", "5"}, run.stderr
         return False
 
     assert run.returncode == 0, run.stderr
     assert len(deck.splitlines()) == len(rows)
-    groups, warnings = collections.defaultdict(list), []
+    groups, first_lines, warnings = collections.defaultdict(list), {}, []
     for number, ((kind, key, *cells), line) in enumerate(zip(rows, deck.splitlines()), 2):
         fields, may_vanish, (chain, sums) = kinds[kind]
         assert len(line) == sum(field[0] for field in fields.values())
@@ -111,24 +124,32 @@ def check(seed):
 
         assert [found[name] for name in chain] == sorted(found[name] for name in chain)
         for members, by, total in sums:
-            group = groups[kind, members, total, {None: number, "*": "", "key": key}[by]]
-            group += [(fields[name], given[name], found[name]) for name in members]
+            label = " + ".join(members) + {None: "", "*": f" for every {kind}", "key": f" for key `{key}`"}[by]
+            group = (kind, label, total, None if by else number)
+            first_lines.setdefault(group, number)
+            groups[group] += [(fields[name], given[name], found[name]) for name in members]
+            for name in members if total is None else []:
+                check_cost(fields[name], name, chain, given, found)
 
-    for (_, _, total, _), members in groups.items():
+    for group, members in groups.items():
+        _, label, total, _ = group
         written = sum(after for _, _, after in members)
         if total is None:
             coarsest = max((step(field, before) for field, before, _ in members if before), default=0)
-            assert abs(written - sum(before for _, before, _ in members)) * 2 <= coarsest
+            wanted = sum(before for _, before, _ in members)
+            if abs(written - wanted) * 2 > coarsest:
+                warnings.append((first_lines[group], label, wanted, written))
         else:
             assert written == total
 
-    told = re.findall(r"^narrow: warning: model:(\d+): (\w): (\S+) is written as (\S+) \(.+\)$", run.stderr, re.M)
+    told = re.findall(r"^narrow: warning: model:(\d+): (.+): (?:total )?(\S+) is written as (\S+)(?: \(.+\))?$", run.stderr, re.M)
+    assert [int(at) for at, *_ in told] == sorted(int(at) for at, *_ in told)
     assert len(told) == len(run.stderr.splitlines())
     assert sorted((int(at), name, Fraction(a), Fraction(b)) for at, name, a, b in told) == sorted(warnings)
     return True
 
 
 if __name__ == "__main__":
-    # Most of these totals are out of reach, but a program that refused more shouldn't pass.
+    # Many of the declared totals are out of reach, but a program that refused more shouldn't pass.
     written = list(try_seeds(check, 1000))
-    assert sum(written) >= 0.37 * len(written), sum(written)
+    assert sum(written) >= 0.56 * len(written), sum(written)

@@ -35,7 +35,7 @@ lines = fit(layout, rows)
 assert len(lines) == 100_000 and all(len(line) == 80 for line in lines)
 assert all(0 < Decimal(line[5:9]) <= Decimal(line[9:15]) <= Decimal(line[15:19]) for line in lines)
 drift = sum(Decimal(line[9:15]) for line in lines) - sum(Decimal(row.split(",")[2]) for row in rows[1:])
-assert abs(drift) <= Decimal("0.000005")
+assert abs(drift) <= Decimal("0.005")  # The coarsest step is that of 999.99.
 
 layout = "record r width=32760\nnumber x 1-32760 exponent=En\nsum x by=*"
 values = ["9.9e999", "1e-999", "0." + "3" * 40_000]

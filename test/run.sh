@@ -47,4 +47,10 @@ printf 'x\n1e-9\n' > model
 if [ -c /dev/full ]; then
   expect_exit 3 sh -c '"$PROGRAM" layout model --out deck --top 0 2> /dev/full'
   diff expected deck
+
+  # Nor is a total missed. This one has no other warning.
+  printf 'record r width=4\nnumber a 1-2\nnumber b 3-4\nsum a b\n' > layout
+  printf 'a,b\n0.06,0.06\n' > model
+  expect_exit 3 sh -c '"$PROGRAM" layout model --out deck --top 0 2> /dev/full'
+  diff expected deck
 fi
