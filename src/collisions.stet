@@ -1,53 +1,95 @@
-// Decides which groups give way when their totals can't all be kept.
+// Decides which groups give way when their totals can't all be kept. A group is known here by its
+// index in `all`, which is in the order of the layout's sums.
 import graph { UnionFind }
 import ./groups { Group }
 import ./layout { Layout }
 
+// What came of settling some groups: those that had to go before the others, and those of them that
+// had no room even so. `effort` counts the records of each group, in each round.
+pub data Outcome { jumped: List<Size>, stuck: Set<Size>, effort: Int }
+
+// Many groups can all collide with one large one, which has to be settled again for each that's
+// tried. Once that has taken this much effort, the groups in doubt give way together.
+const search_effort = 4_000_000
+
 // Returns the groups that are left out. One with a declared total refuses the model, and any other
-// gives way. Groups are known by their indexes in `all`, and `stuck` are those that had no room
-// when all of them were settled. `settle` settles just the ones that it's given, afresh, and
-// returns those that are stuck. Its last call for each tangle has the groups that are kept.
-pub fn resolve(
-  plan: Layout,
-  all: [Group],
-  stuck: Set<Size>,
-  settle: fn([Size]) -> List<Size>,
-) -> List<Size> {
-  var left_out = List<Size>()
-  if stuck.is_empty() { return left_out }
-  for tangle in tangles(plan, all) {
-    if not tangle.any(at => stuck.has(at)) { continue }
+// gives way. `settle` settles just the groups that it's given, afresh. Its last call with each
+// group that's kept has all the kept groups that could be in its way.
+pub fn resolve(plan: Layout, all: [Group], settle: fn([Size]) -> Outcome) -> List<Size> {
+  every_group: List<Size> = List.filled_by(all.size, at => at)
+  var left_out = List<Size>(), effort = search_effort
+  for tangle in stuck_tangles(plan, all, every_group, settle(every_group).stuck) {
     var kept = tangle.filter(at => all[at].rule(plan).total is not none)
-    refused = settle(kept)
+    refused = settle(kept).stuck
     if not refused.is_empty() {
-      left_out.append(refused)
+      left_out.append(refused.keys())
       continue
     }
 
-    // A group is kept if it can be settled along with all that outrank it and were kept.
-    for at in tangle.filter(at => all[at].rule(plan).total is none) {
-      together = (kept + [at]).sorted()
-      if settle(together).is_empty() { kept = together } else { left_out.push(at) }
+    // A group is kept if it can be settled along with those that were kept before it. The groups
+    // of one sum are tried together, and only taken apart if that fails.
+    undeclared = tangle.filter(at => all[at].rule(plan).total is none)
+    var waiting = undeclared.chunks_by(at => all[at].sum).map(batch => copy batch).reversed()
+    var is_settled = true
+    while waiting.pop() is some(batch) {
+      if batch.is_empty() { continue }
+      together = (kept + batch).sorted()
+      outcome = settle(together)
+      is_settled = outcome.stuck.is_empty()
+      if is_settled {
+        kept = together
+        continue
+      }
+
+      // Where several are in one collision, half of them are tried at a time.
+      var suspects = Set<Size>(), earlier = List<Size>(), later = List<Size>()
+      for colliding in blame(plan, all, batch, outcome) {
+        suspects.extend(colliding)
+        if colliding.size == 1 or effort <= 0 {
+          left_out.extend(colliding)
+        } else {
+          earlier.extend(colliding[..colliding.size / 2])
+          later.extend(colliding[colliding.size / 2..])
+        }
+      }
+
+      if not earlier.is_empty() { effort -= outcome.effort }
+      waiting.append([later, earlier, batch.filter(at => not suspects.has(at))])
     }
 
-    _ = settle(kept)
+    if not is_settled { _ = settle(kept) }
   }
 
   left_out
 }
 
-// Groups can only get in each other's way through a chain of limits in a record that they share.
-// This lists the sets of groups that are joined like that, each in the order of `all`.
-fn tangles(plan: Layout, all: [Group]) -> List<List<Size>> {
+// Lists the groups of the batch that have a part in each collision. A group that never jumped was
+// settled after those that did, so it isn't blamed unless no other can be.
+fn blame(plan: Layout, all: [Group], batch: [Size], outcome: Outcome) -> List<List<Size>> {
+  tried = Set.of(batch)
+  blamed = stuck_tangles(plan, all, outcome.jumped.sorted(), outcome.stuck)
+    .map(tangle => tangle.filter(at => tried.has(at)))
+    .filter(colliding => not colliding.is_empty())
+  if blamed.is_empty() { [copy batch] } else { blamed }
+}
+
+// Groups can only get in each other's way through a chain of limits in a record that they share. A
+// tangle is the groups that are joined like that. This lists those with a group that's stuck.
+fn stuck_tangles(plan: Layout, all: [Group], among: [Size], stuck: Set<Size>) -> List<List<Size>> {
+  if stuck.is_empty() { return [] }
+
   var joined = UnionFind(), first_in_chain = Map<(Size, Size), Size>()
-  for at, group in all {
-    for (record, field) in group.cells(plan) {
-      chain = plan.kinds[group.kind].chain_of(field) else continue
-      _ = joined.union(at, first_in_chain.get_or_insert((record, chain.fields[0]), at))
+  for index, at in among {
+    for (record, field) in all[at].cells(plan) {
+      chain = plan.kinds[all[at].kind].chain_of(field) else continue
+      _ = joined.union(index, first_in_chain.get_or_insert((record, chain.fields[0]), index))
     }
   }
 
-  var found = Map<Size, List<Size>>()
-  for at, root in joined.labels(all.size) { found.get_or_insert(root, []).push(at) }
-  found.values()
+  var tangles = Map<Size, List<Size>>()
+  for index, root in joined.labels(among.size) {
+    tangles.get_or_insert(root, []).push(among[index])
+  }
+
+  tangles.values().filter(tangle => tangle.any(at => stuck.has(at)))
 }

@@ -1,7 +1,7 @@
 // Decides the value that each number of the model is written as.
 part proofs/fit
 
-import ./collisions
+import ./collisions { Outcome }
 import ./groups { Group }
 import ./layout { Chain, Field, Kind, Layout }
 import ./limits { Link }
@@ -203,8 +203,7 @@ fn settle_all(plan: Layout, all: [Group], given: [Record], edit written: [Record
     and every group in all { groups.are_of_kind(group.records, group.kind, given) }
   claim are_fair(plan, given, written)
 
-  stuck = take_turns(plan, all, List.filled_by(all.size, at => at), given, edit written)
-  Set.of(collisions.resolve(plan, all, Set.of(stuck), chosen => {
+  Set.of(collisions.resolve(plan, all, chosen => {
     invariant are_fair(plan, given, written)
 
     take_turns(plan, all, chosen, given, edit written)
@@ -214,22 +213,23 @@ fn settle_all(plan: Layout, all: [Group], given: [Record], edit written: [Record
 // A group's place in the order of settling. `group` is its index.
 data Turn { group: Size, was_stuck: Bool }
 
-// Settles the chosen groups in turn, and returns the indexes of those that can't be. One group's
-// values may leave no room for another's, through the limits between them. So those that are stuck
-// go first in another round, until no more get stuck.
+// Settles the chosen groups in turn. One group's values may leave no room for another's, through
+// the limits between them. So those that are stuck go first in another round, until no more get
+// stuck.
 fn take_turns(
   plan: Layout,
   all: [Group],
   chosen: [Size],
   given: [Record],
   edit written: [Record],
-) -> List<Size> {
+) -> Outcome {
   proved require are_fair(plan, given, written)
     and every group in all { groups.are_of_kind(group.records, group.kind, given) }
   claim are_fair(plan, given, written)
 
-  var turns = chosen.map(group => Turn { group, was_stuck: false })
+  var turns = chosen.map(group => Turn { group, was_stuck: false }), rounds = 0
   loop {
+    rounds += 1
     var stuck = List<Turn>(), done = List<Turn>(), settled_sums = Map<Size, List<Size>>()
     for turn in turns {
       group = all[turn.group]
@@ -241,7 +241,12 @@ fn take_turns(
       }
     }
 
-    if stuck.all(turn => turn.was_stuck) { return stuck.map(turn => turn.group) }
+    if stuck.all(turn => turn.was_stuck) {
+      jumped = turns.filter(turn => turn.was_stuck).map(turn => turn.group)
+      effort = rounds * chosen.sum(at => all[at].records.size)
+      return Outcome { jumped, stuck: Set.of(stuck.map(turn => turn.group)), effort }
+    }
+
     turns = stuck.map(turn => Turn { ..turn, was_stuck: true }) + done
   }
 }

@@ -178,7 +178,7 @@ test "a total is only missed if it can't be kept beside the earlier sums" (plant
       }
     }
 
-    expect not take_turns(plan, all, rivals, given, edit scratch).is_empty()
+    expect not take_turns(plan, all, rivals, given, edit scratch).stuck.is_empty()
   }
 }
 

@@ -500,3 +500,16 @@ test "two declared totals that collide are still refused" with scenarios {
     ])
   })
 }
+
+test "of the groups that collide with a larger one, only as many give way as have to"
+    with scenarios {
+  // Keeping all three of these pmax totals takes 1.08 from p, and plant A can only make up 0.4.
+  // Once D has given way, its own p has room to make up for B and C.
+  rows = [
+    "bus,plant,p,pmax", "1,A,40,50", "2,B,100.3,100.3", "3,C,200.3,200.3", "4,D,120.48,120.48",
+  ]
+  with_files("{plant_layout}\nsum p by=*\nsum pmax by=plant", rows.join("\n"), () => {
+    expect run_command(command).stderr.lines()
+      == ["narrow: warning: model:5: pmax for plant `D`: total 120.48 is written as 122"]
+  })
+}
