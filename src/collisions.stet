@@ -10,7 +10,7 @@ pub data Outcome { jumped: List<Size>, stuck: Set<Size>, effort: Int }
 
 // Many groups can all collide with one large one, which has to be settled again for each that's
 // tried. Once that has taken this much effort, the groups in doubt give way together.
-const search_effort = 4_000_000
+const search_effort = 1_000_000
 
 // Returns the groups that are left out. One with a declared total refuses the model, and any other
 // gives way. `settle` settles just the groups that it's given, afresh. Its last call with each

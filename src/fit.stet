@@ -210,6 +210,10 @@ fn settle_all(plan: Layout, all: [Group], given: [Record], edit written: [Record
   }))
 }
 
+// Groups that only get in each other's way a few at a time are settled well within these.
+const many_rounds = 8
+const many_records = 32
+
 // A group's place in the order of settling. `group` is its index.
 data Turn { group: Size, was_stuck: Bool }
 
@@ -248,6 +252,12 @@ fn take_turns(
     }
 
     turns = stuck.map(turn => Turn { ..turn, was_stuck: true }) + done
+
+    // A large group takes what it needs from a few members, so it may only get a few small groups
+    // stuck in each round, for thousands of rounds. It has more room than they do, so it goes last.
+    if rounds >= many_rounds and stuck.any(turn => all[turn.group].rule(plan).total is none) {
+      turns.sort_by(turn => all[turn.group].records.size > many_records)
+    }
   }
 }
 

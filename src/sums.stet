@@ -59,6 +59,7 @@ pub fn settle(members: [Member], declared: Number?) -> List<Number>? {
 
   if closest(members, declared) is some(values) { return values }
   narrowed = members.map(member => member.narrowed())
+  if goal.is_out_of_reach(narrowed) { return none }
   if round_each(narrowed, goal) is some(values) { return put_back(narrowed, values, goal) }
   least_error(narrowed, goal)
     else one_by_one(narrowed, goal, rounds_up: false)
@@ -111,6 +112,13 @@ data Goal { total: Number, tolerance: Number, measure: Measure }
 
 spec fn Goal.is_met_by(self, values: [Number]) -> Bool {
   (values.sum(value => value.exact()) - @total.exact()).abs() <= @tolerance.exact()
+}
+
+// This only saves the searches' time.
+fn Goal.is_out_of_reach(self, members: [Member]) -> Bool {
+  least = number.sum(members.map(member => member.low))
+  most = number.sum(members.map(member => member.high))
+  @tolerance.is_below(@total.clamp(least, most).distance(@total))
 }
 
 fn Goal.error(self, members: [Member], values: [Number]) -> Number {
