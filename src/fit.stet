@@ -48,7 +48,10 @@ pub fn fit(plan: Layout, given: [Record]) -> List<Record> {
 
   var problems = List<Problem>()
   var written = all_closest(plan, given, edit problems)
-  for record in given { check_limits(plan.kinds[record.kind], record, edit problems) }
+  for record in given {
+    check_limits(plan.kinds[record.kind], record, edit problems)
+    check_clamps(plan.kinds[record.kind], record, edit problems)
+  }
 
   all_groups = groups.gather(given)
   for group in all_groups { check_total(plan, group, given, edit problems) }
@@ -116,6 +119,40 @@ fn check_limits(kind: Kind, given: Record, edit problems: List<Problem>) {
     message = "{describe(kind, given, lower)} is above {describe(kind, given, upper)}"
     problems.push(Problem { line: given.line, message })
   }
+}
+
+// A clamp changes the network, so it takes no other value with it unless the layout allows that.
+fn check_clamps(kind: Kind, given: Record, edit problems: List<Problem>) {
+  claim problems.size >= old problems.size
+
+  for chain in kind.chains {
+    if crossing(chain, given.cells) is not none { continue }
+    for field in chain.fields {
+      if kind.fields[field].column()?.allows_clamp == true { continue }
+      clamped = clamp_followed(kind, field, given.cells) else continue
+      message = "{describe(kind, given, field)} would have to follow {describe(kind, given, clamped)}, which is clamped"
+      problems.push(Problem { line: given.line, message })
+    }
+  }
+}
+
+// Returns a clamped limit that this field's value would have to follow, and is too large for.
+pub fn clamp_followed(kind: Kind, field: Size, given: [Cell]) -> Size? {
+  chain = try kind.chain_of(field)
+  index = chain.fields.find(field) else panic("a field is in its own chain")
+  value = given[field].number()
+
+  // A clamp goes toward zero, so it only pushes the limits on that side of it.
+  farther_out = if value.sign() > 0 { chain.fields[index + 1..] } else { chain.fields[..index] }
+  for other in farther_out {
+    :number(column) = kind.fields[other].content else continue
+    if not column.allows_clamp or not column.is_too_large(value) { continue }
+    clamped = column.closest(given[other].number()) else continue
+    closest = try kind.fields[field].column()?.closest(value)
+    if clamped.abs().is_below(closest.abs()) { return other }
+  }
+
+  none
 }
 
 fn describe(kind: Kind, record: Record, field: Size) -> Text {

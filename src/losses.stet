@@ -131,7 +131,7 @@ fn of_record(kind: Kind, record: Record, line: Line) -> List<Loss> {
       found,
       error,
       relative,
-      cause: cause(kind, at, column, given, found, line),
+      cause: cause(kind, at, column, record, found, line),
     })
   }
 
@@ -143,14 +143,18 @@ fn cause(
   kind: Kind,
   field: Size,
   column: Column,
-  given: Number,
+  record: Record,
   found: Number,
   line: Line,
 ) -> Cause {
   claim (result is :became_zero) == found.is_zero()
 
   if found.is_zero() { return :became_zero }
-  if column.is_too_large(given) { return :clamped }
+  given = record.cells[field].number()
+  if column.is_too_large(given) or fit.clamp_followed(kind, field, record.cells) is not none {
+    return :clamped
+  }
+
   is_in_sum = kind.sum_of(field) is not none
   if (is_in_sum or kind.chain_of(field) is not none)
       and column.closest(given) is some(closest)

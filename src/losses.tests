@@ -37,3 +37,39 @@ test "a value only moves for a rule that its closest spelling would harm" (
     }
   }
 }
+
+data Limit { width: Columns, may_clamp: Bool, count: Count, place: Place }
+type Count = Int where -999 <= it <= 999
+type Place = Int where 0 <= it <= 3
+
+test "a value that a clamp takes with it is warned of, or else refused" (limits: [Limit; 3]) {
+  var text = "record r width=18\nlimits a b c"
+  for at, limit in limits {
+    option = if limit.may_clamp { "allow-clamp" } else { "" }
+    text.add("\nnumber {"abc"[at..at + 1]} {6 * at + 1}-{6 * at + limit.width} {option}")
+  }
+
+  plan = layout_file.parse(text)
+  values = limits.map(limit => limit.count * 10.pow(limit.place)).sorted()
+  given = model.parse(plan, "a,b,c\n{values.map(value => "{value}").join(",")}").records
+
+  // These are whole numbers, so each is written as it is, unless it or a limit beyond it is too
+  // wide.
+  is_cut = List.filled_by(3, at => {
+    any other in 0..3 {
+      (if values[at] > 0 { other >= at } else { other <= at })
+        and "{values[at]}".size > limits[other].width
+    }
+  })
+
+  if any at in 0..3 { is_cut[at] and not limits[at].may_clamp } {
+    expect fit.fit(plan, given) fails
+    return
+  }
+
+  written = fit.fit(plan, given)
+  lines = audit.read_back(plan, given, written, deck.write(plan, written, :lf), :lf).lines
+  losses = of_record(plan.kinds[0], given[0], lines[0])
+  expect losses.all(loss => loss.cause is :clamped and is_cut[loss.field] and loss.is_warning())
+  expect losses.size == is_cut.count(each => each)
+}

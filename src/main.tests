@@ -513,3 +513,72 @@ test "of the groups that collide with a larger one, only as many give way as hav
       == ["narrow: warning: model:5: pmax for plant `D`: total 120.48 is written as 122"]
   })
 }
+
+const clamp_layout = """
+  record gen width=14
+    number pmin 1-4 allow-clamp
+    number p 5-10
+    number pmax 11-14 allow-clamp
+  """
+
+test "a clamped limit doesn't take a value with it, up or down" with scenarios {
+  rows = "pmin,p,pmax\n0,12000,15000\n0,500,4000\n-2000,-1000,0"
+  with_files("{clamp_layout}\nlimits pmin p pmax\n{each("", "sum p by=*")}", rows, () => {
+    expect run_command(command) == refusal([
+      "model:2: p (12000) would have to follow pmax (15000), which is clamped",
+      "model:4: p (-1000) would have to follow pmin (-2000), which is clamped",
+    ])
+    expect read_file("deck") == "earlier"
+  })
+}
+
+test "a clamp doesn't reach past a value that may follow it" with scenarios {
+  fields = "record r width=16\nnumber a 1-6\nnumber b 7-12 allow-clamp\nnumber c 13-16 allow-clamp"
+  with_files("{fields}\nlimits a b c", "a,b,c\n11000,12000,15000\n20000,20000,15000", () => {
+    expect run_command(command) == refusal([
+      "model:2: a (11000) would have to follow c (15000), which is clamped",
+      "model:3: b (20000) is above c (15000)",
+    ])
+  })
+}
+
+test "a value that isn't too large for a clamped field just moves for its limits" with scenarios {
+  plan = "{clamp_layout}\nlimits pmin p pmax".replace("5-10", each("5-10", "5-10 allow-clamp"))
+  with_files(plan, "pmin,p,pmax\n0,9999.4,15000\n0,9999.4,9999.5", () => {
+    run = run_command(command)
+    expect run.stderr == "narrow: warning: model:2: pmax: 15000 is written as 9999 (clamped)\n"
+    expect run.stdout.count("moved to keep its limits in order") == 2
+    expect read_file("deck") == "  0. 9999.9999\n".repeat(2)
+  })
+}
+
+test "a large value that a clamp doesn't push is left alone" with scenarios {
+  fields =
+    "record r width=16\nnumber a 1-6\nnumber b 7-10 allow-clamp\nnumber c 11-16\nlimits a b c"
+  expect_deck(
+    fields,
+    "a,b,c\n-20000,15000,20000\n-20000,-15000,20000",
+    "-20000999920000.\n-20000-99920000.\n",
+  )
+}
+
+test "a value with allow-clamp follows a clamped limit, and is said to be clamped" with scenarios {
+  plan = "record gen width=14\ninteger bus 1-4\nnumber p 5-10 allow-clamp\nnumber pmax 11-14 allow-clamp\nlimits p pmax"
+  with_files(plan, "bus,p,pmax\n1,12000,15000", () => {
+    stdout = """
+      Wrote and read back 1 record. 2 numbers changed, in 1 record.
+
+      rank  line  record  field  model  spelled  reads as  error  relative  note
+         1     1  gen 1   pmax   15000     9999      9999  -5000     33.3%  clamped
+                          p      12000    9999.      9999  -2000     16.7%  clamped
+
+      """
+    stderr = """
+      narrow: warning: model:2: pmax: 15000 is written as 9999 (clamped)
+      narrow: warning: model:2: p: 12000 is written as 9999 (clamped)
+
+      """
+    expect run_command(command) == CommandResult { stdout, stderr }
+    expect read_file("deck") == "   1 9999.9999\n"
+  })
+}
