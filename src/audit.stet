@@ -161,8 +161,15 @@ fn check_totals(plan: Layout, given: [Record], lines: [Line]) -> List<Miss> {
 
   var known = Steps(), misses = List<Miss>()
   for kind_at, kind in plan.kinds {
+    invariant are_checked(plan, kind_at, 0, given, lines, misses)
+
     for sum_at in 0..kind.sums.size {
-      misses.append(check_sum(kind, kind_at, sum_at, given, lines, edit known))
+      invariant are_checked(plan, kind_at, sum_at, given, lines, misses)
+
+      more = check_sum(kind, kind_at, sum_at, given, lines, edit known)
+      proof still_kept(given, lines, misses, misses + more)
+      proof still_kept(given, lines, more, misses + more)
+      misses.append(more)
     }
   }
 

@@ -42,7 +42,7 @@ pub spec fn Number.exact(self) -> Int {
 }
 
 pub proof fn next_place(place: Int) {
-  require place >= Int.min_value()
+  require place >= -(1 << 65)
   claim ten_to(place + 1) == 10 * ten_to(place)
 }
 
@@ -151,6 +151,15 @@ pub fn Number.abs(self) -> Number {
 // Returns this number × 10^places.
 pub fn Number.shifted(self, places: Int) -> Number {
   if @is_zero() { self } else { Number { ..self, magnitude: @magnitude + places } }
+}
+
+pub fn Number.hundredth(self) -> Number {
+  claim 100 * result.exact() == @exact() by {
+    next_place(@last_place() - 2)
+    next_place(@last_place() - 1)
+  }
+
+  @shifted(-2)
 }
 
 pub fn Number.is_below(self, other: Number) -> Bool {

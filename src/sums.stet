@@ -5,7 +5,7 @@ import ./number { Number }
 
 // A value that fits its field and isn't zero, and the room that its choices have to lie in.
 pub data Member { column: read Column, given: Number, low: Number, high: Number }
-  where not given.is_zero()
+  where not given.is_zero() and low.is_at_most(high)
 
 // There's a value for each member, within its room.
 pub spec fn are_in_room(values: [Number], members: [Member]) -> Bool {
@@ -26,13 +26,17 @@ spec fn keep_total(values: [Number], members: [Member], declared: Number?) -> Bo
 // The value is the member's own, rounded up or down or moved by at most 1%, or else as near to it
 // as its limits allow.
 spec fn Member.can_afford(self, value: Number) -> Bool {
+  opaque
+
   (given, found) = (@given.exact(), value.exact())
   100 * (found - given).abs() <= given.abs()
-    or (@column.at_most(@given, @given) is some(down) and down.exact() <= found <= given)
-    or (@column.at_least(@given, @given) is some(up) and given <= found <= up.exact())
+    or (@column.at_most(@given, @given) is some(down) and is_between(found, given, down.exact()))
+    or (@column.at_least(@given, @given) is some(up) and is_between(found, given, up.exact()))
     or given <= found == @low.exact()
     or given >= found == @high.exact()
 }
+
+spec fn is_between(value: Int, a: Int, b: Int) -> Bool { min(a, b) <= value <= max(a, b) }
 
 // Returns a value for each member, or none if none are found.
 pub fn settle(members: [Member], declared: Number?) -> List<Number>? {
@@ -57,13 +61,17 @@ pub fn settle(members: [Member], declared: Number?) -> List<Number>? {
   goal = Goal(members, declared)
   if declared is not none { return least_error(members, goal) }
 
-  if closest(members, declared) is some(values) { return values }
-  narrowed = members.map(member => member.narrowed())
-  if goal.is_out_of_reach(narrowed) { return none }
-  if round_each(narrowed, goal) is some(values) { return put_back(narrowed, values, goal) }
-  least_error(narrowed, goal)
-    else one_by_one(narrowed, goal, rounds_up: false)
-    else one_by_one(narrowed, goal, rounds_up: true)
+  closest(members, declared) else move_just_enough(members.map(member => member.narrowed()), goal)
+}
+
+fn move_just_enough(members: [Member], goal: Goal) -> List<Number>? {
+  claim if result is some(values) { goal.is_met_by(values) and are_in_room(values, members) }
+
+  if goal.is_out_of_reach(members) { return none }
+  if round_each(members, goal) is some(values) { return put_back(members, values, goal) }
+  least_error(members, goal)
+    else one_by_one(members, goal, rounds_up: false)
+    else one_by_one(members, goal, rounds_up: true)
 }
 
 fn least_error(members: [Member], goal: Goal) -> List<Number>? {
@@ -94,6 +102,10 @@ pub fn closest(members: [Member], declared: Number?) -> List<Number>? {
   require members.size > 0
   claim if result is some(values) {
     are_in_room(values, members) and keep_total(values, members, declared)
+  }
+
+  claim if result is some(values) {
+    every at, member in members { member.can_afford(values[at]) }
   }
 
   var values = List<Number>()
@@ -232,6 +244,8 @@ fn one_by_one(members: [Member], goal: Goal, rounds_up: Bool) -> List<Number>? {
   order.sort_with((a, b) => members[b].given.abs().is_below(members[a].given.abs()))
   var values = members.map(member => member.home()), total = number.sum(values)
   for at in order + order {
+    invariant are_in_room(values, members) and total.exact() == values.sum(value => value.exact())
+
     others = total.sub(values[at])
     least = goal.total.sub(goal.tolerance).sub(others)
     most = goal.total.add(goal.tolerance).sub(others)
@@ -282,8 +296,7 @@ data Move { member: Size, home: Number, cost: Number }
 fn moves_worst_first(members: [Member], values: [Number]) -> List<Move> {
   claim every move in result {
     members.get(move.member) is some(member)
-      and (member.high.exact() < member.low.exact()
-        or member.low.exact() <= move.home.exact() <= member.high.exact())
+      and member.low.exact() <= move.home.exact() <= member.high.exact()
   }
 
   var moves = List<Move>()
@@ -316,8 +329,13 @@ fn ladders_from(members: [Member], places: [Int], finest: Int, measure: Measure)
 // member is held at the nearest value that they allow.
 fn Member.narrowed(self) -> Member {
   from self
+  claim every value: Number {
+    if result.low.exact() <= value.exact() <= result.high.exact() {
+      @low.exact() <= value.exact() <= @high.exact() and @can_afford(value)
+    }
+  }
 
-  percent = @given.abs().shifted(-2)
+  percent = @given.abs().hundredth()
   (less, more) = (@given.sub(percent), @given.add(percent))
   low = if @column.at_most(@given, @given) is some(down) and down.is_below(less) {
     down
@@ -347,6 +365,8 @@ fn Member.place_at(self, value: Number) -> Int {
 }
 
 fn Member.closest(self) -> Number {
+  claim @can_afford(result)
+
   @column.closest(@given) else panic("a member fits its field")
 }
 
