@@ -36,9 +36,11 @@
 - A group that earlier sums leave no room for is settled before them instead, and keeps its closest
   spellings if those make its total. So if a model's closest spellings keep every rule, it isn't
   refused for its sums, and no group gives way.
+- If groups are still getting stuck after eight rounds of that, and one has no declared total, those
+  of more than 32 records are settled last.
 - A group whose undeclared total can't be kept gives way: it's fitted as if it had no `sum`. Where
   two groups collide, an undeclared total gives way to a declared one, and otherwise the later `sum`
-  line does.
+  line does. If only some groups of one line can be kept, the earlier ones are tried first.
 - Where it costs the same, the largest member of a group takes up the difference, and then the first.
 - A field can be in one `limits` line and one `sum`. A sum can't have an integer, a field with
   `allow-clamp`, or two fields of one `limits` line.
