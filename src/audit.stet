@@ -58,8 +58,6 @@ pub fn read_back(
 
   var found = List<Line>()
   for at, record in given {
-    invariant found.size == at
-
     line = check_line(plan.kinds[record.kind], record, lines[at])
     if line.cells != chosen[at].cells { fail Rule.not_as_chosen }
     found.push(line)
@@ -161,8 +159,6 @@ fn check_totals(plan: Layout, given: [Record], lines: [Line]) -> List<Miss> {
 
   var known = Steps(), misses = List<Miss>()
   for kind_at, kind in plan.kinds {
-    invariant are_checked(plan, kind_at, 0, given, lines, misses)
-
     for sum_at in 0..kind.sums.size {
       invariant are_checked(plan, kind_at, sum_at, given, lines, misses)
 

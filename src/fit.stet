@@ -240,11 +240,9 @@ fn settle_all(plan: Layout, all: [Group], given: [Record], edit written: [Record
     and every group in all { groups.are_of_kind(group.records, group.kind, given) }
   claim are_fair(plan, given, written)
 
-  Set.of(collisions.resolve(plan, all, chosen => {
-    invariant are_fair(plan, given, written)
-
-    take_turns(plan, all, chosen, given, edit written)
-  }))
+  Set.of(
+    collisions.resolve(plan, all, chosen => take_turns(plan, all, chosen, given, edit written))
+  )
 }
 
 // Groups that only get in each other's way a few at a time are settled well within these.

@@ -84,8 +84,6 @@ fn least_error(members: [Member], goal: Goal) -> List<Number>? {
 
   var best: List<Number>? = none
   for places in all_places {
-    invariant if best is some(values) { goal.is_met_by(values) and are_in_room(values, members) }
-
     found = put_back(members, search(members, places, goal) else continue, goal)
     if best is some(values) and goal.error(members, values).is_at_most(goal.error(members, found)) {
       continue
@@ -292,15 +290,19 @@ fn put_back(members: [Member], take values: List<Number>, goal: Goal) -> List<Nu
 // The member at this index has left `home`, which adds `cost` to its relative error.
 data Move { member: Size, home: Number, cost: Number }
 
+spec fn Move.has_home_in_room(self, members: [Member]) -> Bool {
+  members.get(@member) is some(member)
+    and member.low.exact() <= @home.exact() <= member.high.exact()
+}
+
 // Of moves that cost the same, the first member's comes last, so that it's the one to stay.
 fn moves_worst_first(members: [Member], values: [Number]) -> List<Move> {
-  claim every move in result {
-    members.get(move.member) is some(member)
-      and member.low.exact() <= move.home.exact() <= member.high.exact()
-  }
+  claim every move in result { move.has_home_in_room(members) }
 
   var moves = List<Move>()
   for at, member in reverse members {
+    invariant every move in moves { move.has_home_in_room(members) }
+
     home = member.home()
     if values[at] == home { continue }
     added = values[at].distance(member.given).sub(home.distance(member.given))
