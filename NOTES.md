@@ -1,5 +1,9 @@
 # Notes
 
+## Open questions
+- Should `sum ... by=to` put -104233 and 104233 in one group, if `to` has `ids`? They're one bus,
+  but they were two keys before, and renaming is to change no other field. So they're still two.
+
 ## Rules that must always hold
 1. Every record is exactly as wide as I declared, and no field spills into its neighbor.
 2. A value that isn't zero never becomes zero unless I allowed it and am told. No value changes sign.
@@ -12,6 +16,11 @@
    closer, unless one of the rules above needs it.
 7. The losses that I'm shown are those of the file that was written.
 8. If these rules can't be kept, I'm told why, and my previous file is left as it was.
+9. The deck is the same network: in a set, two identifiers are never written alike, and one is never
+   written two ways.
+10. No deck is saved unless the saved map leads from each of its identifiers back to the model's,
+    and no row of my map is ever changed or lost.
+11. Renaming changes no other field, and no record's width.
 
 ## Other rules
 - A value that's too large is refused without `allow-clamp`. It's too large when it needs more
@@ -53,3 +62,15 @@
 - Exponents go from -999 to 999, in the model and in spellings. NaN and infinity are refused.
 - A record has at most 32,760 columns, and a field at most 999 implied decimals.
 - The output has to be a regular file, so that it can be read back, and can't be an input.
+- An identifier isn't renamed to make room for its minus sign. So -1234 in four columns is refused,
+  unless the map gives 1234 a shorter number.
+- In a set of names, `0` is a name like any other. Tabs and line breaks around a name count as
+  blanks, and so do those around a set's name.
+- The number that's put after a name may take all of its room, as in AB, A2 and later 10. A blank
+  that comes just before that number stays. The set has run out when the number is too long itself.
+- The map's cells are read as the model's are: blanks around them are dropped, and 7.0 is 7. A row
+  that doesn't have three cells is wrong in any set, and an empty file has a wrong header.
+- New rows go after the map's own bytes, and end as its first line does. A new map's lines end in LF.
+- The map has to be a regular file. If it changes during a run, as when another run adds to it, it
+  isn't saved, the exit is 3 and the deck is left alone.
+- `--map` works the same for a layout with no `ids`, and no rows are added.
