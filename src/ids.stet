@@ -31,6 +31,9 @@ pub fn IdSet.can_write(self, id: Id) -> Bool {
   text.size <= @room and layout.is_printable_ascii(text)
 }
 
+// The room, in words.
+pub fn IdSet.columns(self) -> Text { @room.with_noun("column", "columns") }
+
 // What one set's identifiers are in the model and in the deck. Each has only one partner.
 pub type Pairs {
   pub readonly deck_of: Map<Id, Id> = Map(),

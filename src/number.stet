@@ -135,6 +135,8 @@ pub fn Number.sign(self) -> Int {
 // The place of the last digit that isn't zero.
 pub fn Number.last_place(self) -> Int { @magnitude - @digits.size }
 
+pub fn Number.is_whole(self) -> Bool { @last_place() >= 0 }
+
 pub fn Number.neg(self) -> Number {
   claim result.exact() == -@exact()
   claim result.sign() == -@sign()
