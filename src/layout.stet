@@ -1,6 +1,7 @@
 // What the old program expects: its kinds of record, and the fields of each.
 import ./card { Card }
 import ./choices { Column }
+import ./ids { IdSet }
 import ./number { Number }
 
 // The CSV column that says which kind of record a row is.
@@ -14,8 +15,9 @@ pub type Content =
 
 pub type Side = left | right
 
-// `name` is the CSV column that fills it. A literal has none.
-pub data Field { name: Text, content: Content }
+// `name` is the CSV column that fills it. A literal has none. If it holds identifiers, which only a
+// text or an integer does, `set` is the name of their set.
+pub data Field { name: Text, content: Content, set: Text? = none }
 
 // The indexes of numeric fields whose values have to be in this order.
 pub data Chain { fields: List<Size> }
@@ -37,6 +39,26 @@ pub data Kind {
 } where fields.size == card.spans.size
 
 pub data Layout { kinds: List<Kind> }
+
+pub fn Layout.has_ids(self) -> Bool {
+  @kinds.any(kind => kind.fields.any(field => field.set is not none))
+}
+
+// The sets that the fields name, in order of name.
+pub fn Layout.sets(self) -> List<IdSet> {
+  var found = Map<Text, IdSet>()
+  for kind in @kinds {
+    for at, field in kind.fields {
+      name = field.set else continue
+      room = kind.card.spans[at].width()
+      is_numeric = field.content is :integer(_)
+      edit set = found.get_or_insert(name, IdSet { name, is_numeric, room })
+      set.room = min(set.room, room)
+    }
+  }
+
+  found.values().sorted_by(set => set.name[..])
+}
 
 pub fn Field.column(self) -> read Column? {
   match @content {

@@ -15,7 +15,7 @@ pub fn parse(text: Str) -> Layout {
   while start < statements.size {
     rest = statements[start + 1..]
     body = rest[..rest.find_where(next => next.keyword == "record") else rest.size]
-    kind = parse_kind(statements[start], body)
+    kind = parse_kind(statements[start], body, kinds)
     if kinds.any(earlier => earlier.name == kind.name) {
       fail statements[start].problem("there's already a record called `{kind.name}`")
     }
@@ -31,7 +31,7 @@ pub fn parse(text: Str) -> Layout {
   Layout { kinds }
 }
 
-fn parse_kind(take heading: Statement, body: [Statement]) -> Kind {
+fn parse_kind(take heading: Statement, body: [Statement], earlier_kinds: [Kind]) -> Kind {
   if heading.keyword != "record" { fail heading.problem("a layout begins with `record`") }
   name = heading.word("a name")
   width = parse_within(heading.option("width") else "", 1, notation.max_width)
@@ -44,6 +44,11 @@ fn parse_kind(take heading: Statement, body: [Statement]) -> Kind {
     next = parse_field(line)
     if next.field.name != "" and placed.any(earlier => earlier.field.name == next.field.name) {
       fail line.problem("there's already a field called `{next.field.name}`")
+    }
+
+    if placed.any(earlier => mixes_set(earlier.field, next.field))
+        or earlier_kinds.any(kind => kind.fields.any(earlier => mixes_set(earlier, next.field))) {
+      fail line.problem("`{next.field.name}` would mix integers and text in its set")
     }
 
     placed.push(next)
@@ -62,6 +67,10 @@ fn parse_kind(take heading: Statement, body: [Statement]) -> Kind {
   kind
 }
 
+fn mixes_set(a: Field, b: Field) -> Bool {
+  a.set is not none and a.set == b.set and (a.content is :text(_)) != (b.content is :text(_))
+}
+
 fn parse_chain(take line: Statement, kind: Kind) -> Chain {
   fields = parse_numeric_fields(edit line, kind)
   if fields.size < 2 {
@@ -71,6 +80,10 @@ fn parse_chain(take line: Statement, kind: Kind) -> Chain {
   if fields.first_where(at => kind.chain_of(at) is not none) is some(at) {
     name = kind.fields[at].name
     fail line.problem("`{name}` is already in a `limits` line, so list the whole chain there")
+  }
+
+  if fields.first_where(at => kind.fields[at].set is not none) is some(at) {
+    fail line.problem("`{kind.fields[at].name}` has `ids`, so it can't be in a `limits` line")
   }
 
   Chain { fields }
@@ -164,8 +177,16 @@ fn parse_field(take line: Statement) -> Placed {
     else => :number(parse_column(edit line, span))
   }
 
+  set = if content is :text(_) | :integer(_) { parse_set(edit line) } else { none }
   line.finish()
-  Placed { line: line.line, span, field: Field { name, content } }
+  Placed { line: line.line, span, field: Field { name, content, set } }
+}
+
+// The name is trimmed, as it will be when it's read from the map.
+fn parse_set(edit line: Statement) -> Text? {
+  name = try line.option("ids")
+  if name.trim().is_empty() { fail line.problem("`ids` needs the name of a set") }
+  copy name.trim()
 }
 
 fn parse_name(edit line: Statement) -> Text {

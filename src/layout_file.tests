@@ -87,3 +87,30 @@ test rule_refusal {
   "limits a b a"                            => "7: `a` is listed twice"
   "limits a b\nlimits b c"                  => "8: `b` is already in a `limits` line, so list the whole chain there"
 }
+
+test "a set's room is its narrowest field's, in any kind of record" {
+  plan = parse("""
+    record a width=20
+      text name 1-8 right ids=names
+      integer bus 9-14 ids=bus
+      integer code 15
+    record b width=20
+      integer from 1-4 "ids= bus"
+      integer to 5-9 ids=bus
+    """)
+  expect plan.has_ids() and not parse("record a width=1\ninteger bus 1").has_ids()
+  expect plan.sets().map(set => "{set.name} {set.is_numeric} {set.room}")
+    == ["bus true 4", "names false 8"]
+}
+
+// These lines begin on line 3.
+fn set_refusal(lines: Str) -> Text { field_refusal("integer bus 1-4 ids=s\n{lines}") }
+
+test set_refusal {
+  "text t 5 ids=S"                   => "accepted"
+  "text t 5 ids=s"                   => "3: `t` would mix integers and text in its set"
+  "record q width=1\ntext t 1 ids=s" => "4: `t` would mix integers and text in its set"
+  "number x 5\nlimits x bus"         => "4: `bus` has `ids`, so it can't be in a `limits` line"
+  "number x 5 ids=s"                 => "3: `number` has an unknown or repeated `ids=s`"
+  "text t 5 ids="                    => "3: `ids` needs the name of a set"
+}
