@@ -6,6 +6,7 @@ part proofs/audit
 import ./choices
 import ./deck { LineEnding }
 import ./groups { Group }
+import ./ids { Pairs }
 import ./layout { Chain, Field, Kind, Layout, Sum }
 import ./model { Cell, Record }
 import ./number { Number }
@@ -23,6 +24,7 @@ pub table Rule     | message: Str {
   limits           | "a lower limit is above its upper limit"
   total            | "a group doesn't add up to its declared total"
   not_as_chosen    | "a number doesn't read back as the value that was chosen"
+  untraceable      | "the map doesn't lead from an identifier back to the model's"
 }
 
 // A line of the deck, and what the old program reads in each of its fields.
@@ -68,6 +70,33 @@ pub fn read_back(
   Reading { lines: found, misses }
 }
 
+// Checks the identifiers, which `read_back` leaves out, against the pairs in the map.
+pub fn trace_back(plan: Layout, given: [Record], lines: [Line], known: Map<Text, Pairs>) {
+  for at, record in given {
+    for index, field in plan.kinds[record.kind].fields {
+      set = field.set else continue
+      check_id(known[set], record.cells[index], lines[at].cells[index])
+    }
+  }
+}
+
+fn check_id(pairs: Pairs, given: Cell, found: Cell) {
+  keeps_mark = match (given, found) {
+    (:value(before), :value(after)) => before.sign() == after.sign()
+    (:text(_), :text(_)) | (:empty, :empty) => true
+    else => false
+  }
+
+  if not keeps_mark { fail Rule.sign }
+  leads_back = match (given.id(), found.id()) {
+    (some(model), some(deck)) => pairs.model_of.get(deck) == model
+    (none, none) => true
+    else => false
+  }
+
+  if not leads_back { fail Rule.untraceable }
+}
+
 fn split_lines(bytes: [u8], ending: Str) -> List<Str> {
   from bytes
   claim if succeeds { bytes == result.flat_map(line => line.bytes + ending.bytes) }
@@ -83,7 +112,11 @@ fn check_line(kind: Kind, given: Record, text: Str) -> Line {
 
   check_width(kind, text)
   cells = read_cells(kind, text)
-  for at, field in kind.fields { check_cell(field, given.cells[at], cells[at]) }
+  for at, field in kind.fields {
+    (before, after) = (given.cells[at], cells[at])
+    if field.set is none { check_cell(field, before, after) }
+  }
+
   for chain in kind.chains { check_order(chain, cells) }
   Line { text, cells }
 }

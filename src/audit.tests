@@ -1,4 +1,5 @@
 import ./layout_file
+import ./map_file
 import ./samples { exact }
 
 const small_layout = """
@@ -100,4 +101,31 @@ test "a group doesn't span kinds of record" {
   expect missed(plan, rows, "p,10\nq,11\nq,9", "10\n11\n 9\n") == ""
   expect missed(plan, rows, "p,11\nq,10\nq,9", "11\n10\n 9\n") == "[0]: 10 as 11, [1, 2]: 20 as 19"
   expect missed(plan, rows, "p,10\nq,10\nq,9", "10\n10\n 9\n") == "[1, 2]: 20 as 19"
+}
+
+// Checks a deck's line for the row `-104233,0,ALDER,` against a map.
+fn trace_line(chosen: Str, text: Str) {
+  fields =
+    "record r width=8\ninteger a 1-2 ids=n\ninteger b 3-4 ids=n\ntext c 5-6 ids=t\ntext d 7-8 ids=t"
+  plan = layout_file.parse(fields)
+  lines = audited(
+    fields.replace(" ids=n", "").replace(" ids=t", ""),
+    "a,b,c,d\n{chosen}",
+    chosen,
+    text,
+  ).lines
+  known = map_file.parse(plan.sets(), "set,model,deck\nn,104233,1\nn,2,2\nt,ALDER,AL\nt,B,B")
+  trace_back(plan, model.parse(plan, "a,b,c,d\n-104233,0,ALDER,").records, lines, known)
+}
+
+test "an identifier that the map doesn't lead back from is noticed" {
+  expect trace_line("-1,0,AL,", "-1 0AL  \n") succeeds
+  expect trace_line("-2,0,AL,", "-2 0AL  \n") fails Rule.untraceable
+  expect trace_line("-3,0,AL,", "-3 0AL  \n") fails Rule.untraceable
+  expect trace_line("-1,0,B,", "-1 0B   \n") fails Rule.untraceable
+  expect trace_line("-1,0,,", "-1 0    \n") fails Rule.untraceable
+  expect trace_line("-1,0,AL,B", "-1 0ALB \n") fails Rule.untraceable
+  expect trace_line("1,0,AL,", " 1 0AL  \n") fails Rule.sign
+  expect trace_line("-1,2,AL,", "-1 2AL  \n") fails Rule.sign
+  expect trace_line("-1,,AL,", "-1  AL  \n") fails Rule.sign
 }

@@ -15,6 +15,10 @@ pub type Content =
 
 pub type Side = left | right
 
+pub fn Side.pad(self, text: Str, width: Int) -> Text {
+  if self is :left { text.pad_end(width) } else { text.pad_start(width) }
+}
+
 // `name` is the CSV column that fills it. A literal has none. If it holds identifiers, which only a
 // text or an integer does, `set` is the name of their set.
 pub data Field { name: Text, content: Content, set: Text? = none }

@@ -1,21 +1,26 @@
-// narrow LAYOUT MODEL --out DECK
+// narrow LAYOUT MODEL --out DECK [--map FILE]
 //
 // This is the only module that touches files. The others take text and return values.
 import cli
+import file_changes { Snapshot }
 import io
 import system
 import ./audit
 import ./deck { LineEnding }
 import ./fit
+import ./ids { Pairs }
+import ./layout { Layout }
 import ./layout_file
+import ./map_file
 import ./model
 import ./problem { Problem, Refusal }
+import ./renaming
 import ./report { Report, Warning }
 import ./rules
 
 // No file is written until its bytes have passed the audit.
 claim before io.save(_, saved, _) { audit.read_back(bytes: saved) returned _ }
-claim never uses files except [files.read, io.save]
+claim never uses files except [files.read, io.save, Snapshot.replace_if_unchanged]
 
 // Whatever is saved keeps the rules, for the layout and the model that were read, and the
 // warnings that it needs have already been written.
@@ -47,12 +52,17 @@ data Options {
   layout: cli.File,  // describes the old program's records and columns
   model: cli.File,   // a CSV file, with a row for each record
   out: cli.File,     // the fixed-width file to write
-  crlf: Bool,        // end its lines with CR LF
+  map: cli.File?,    // a CSV file of what each identifier is written as, which is added to
+  crlf: Bool,        // end the deck's lines with CR LF
   top: Size?,        // only list the N records that lose the most
 }
 
 Options is cli.Cli {
-  layout as "LAYOUT", model as "MODEL", out as "-o --out DECK", top as "--top N"
+  layout as "LAYOUT",
+  model as "MODEL",
+  out as "-o --out DECK",
+  map as "--map FILE",
+  top as "--top N"
 }
 
 table Exit      | code: u8 {
@@ -93,17 +103,60 @@ fn check_output(out: cli.File) {
   }
 }
 
+// The map as it was found, and the pairs that it has for each of the layout's sets.
+data FoundMap { snapshot: Snapshot, known: Map<Text, Pairs> }
+
+fn read_map(options: Options, plan: Layout) -> FoundMap {
+  file = options.map else {
+    if plan.has_ids() {
+      fail stop(:bad_input, "{options.layout} has `ids`, so it needs --map FILE")
+    }
+
+    return FoundMap { snapshot: Snapshot { bytes: none }, known: Map() }
+  }
+
+  check_output(file)
+  check_apart(file, options.layout, "layout")
+  check_apart(file, options.model, "model")
+  check_apart(file, options.out, "deck")
+  snapshot = file_changes.snapshot(file.path()) catch e { fail stop(:bad_input, "{e.unquoted()}") }
+  known = map_file.parse(plan.sets(), snapshot.bytes else map_file.blank.bytes) catch found {
+    fail stop(:bad_input, located(file, found))
+  }
+
+  FoundMap { snapshot, known }
+}
+
+// The map and the deck may not exist yet, so their full paths are compared too.
+fn check_apart(map: cli.File, other: cli.File, role: Str) {
+  is_same = (io.is_same_file(map.path(), other.path())
+      or (io.is_within(map.path(), other.path())
+        and io.is_within(other.path(), map.path()))) catch e {
+    fail stop(:output_failed, "{e.unquoted()}")
+  }
+
+  if is_same {
+    fail stop(:bad_input, "{map} is the {role}, so it can't be the map")
+  }
+}
+
 fn run(options: Options) {
   check_output(options.out)
   plan = layout_file.parse(read_input(options.layout, options.out)) catch Problem(found) {
     fail stop(:bad_input, located(options.layout, found))
   }
 
+  earlier = read_map(options, plan)
   given = model.parse(plan, read_input(options.model, options.out)) catch Refusal(refusal) {
     fail refused(options.model, refusal)
   }
 
-  written = fit.fit(plan, given.records) catch refusal { fail refused(options.model, refusal) }
+  var written = fit.fit(plan, given.records) catch refusal { fail refused(options.model, refusal) }
+  rows = renaming.rename(plan, earlier.known, edit written) catch refusal {
+    fail refused(options.model, refusal)
+  }
+
+  map = map_file.extended(earlier.snapshot.bytes else map_file.blank.bytes, rows)
 
   ending: LineEnding = if options.crlf { :crlf } else { :lf }
   bytes = deck.write(plan, written, ending)
@@ -111,13 +164,33 @@ fn run(options: Options) {
     panic("the deck wasn't saved, as {broken.message}")
   }
 
+  known = map_file.parse(plan.sets(), map) catch found {
+    panic("the deck wasn't saved, as its map is wrong on line {found.line}")
+  }
+
+  audit.trace_back(plan, given.records, reading.lines, known) catch broken {
+    panic("the deck wasn't saved, as {broken.message}")
+  }
+
   losses = Report(plan, given, reading.lines)
 
-  // The warnings come first, so that no deck is saved without them.
+  // The warnings and the map come first, so that no deck is saved without them.
   warn_of_all(options.model, losses.warnings(reading.misses))
+  if options.map is some(file) { save_map(file, earlier.snapshot, map) }
   save(options.out, bytes)
   io.with_stdout(add => add(losses.text(options.top))) catch e {
     fail stop(:output_failed, "the deck was written, but the report was lost: {e.unquoted()}")
+  }
+}
+
+// A plain save would lose the rows that the analyst or another run has added since it was read.
+fn save_map(file: cli.File, earlier: Snapshot, bytes: [u8]) {
+  earlier.replace_if_unchanged(file.path(), bytes) catch e {
+    if e.reason is :changed {
+      fail stop(:output_failed, "{file} changed during this run, so nothing was written")
+    }
+
+    fail stop(:output_failed, "{e.unquoted()}")
   }
 }
 

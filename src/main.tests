@@ -1,6 +1,6 @@
 // These tests run the real main on a simulated machine.
 import server/scenarios {
-  CommandResult, check_all_or_nothing, check_concurrent, read_file, run_command,
+  CommandResult, check_all_or_nothing, check_concurrent, read_file, run_command, write_file,
 }
 
 const lines_layout = """
@@ -580,5 +580,139 @@ test "a value with allow-clamp follows a clamped limit, and is said to be clampe
       """
     expect run_command(command) == CommandResult { stdout, stderr }
     expect read_file("deck") == "   1 9999.9999\n"
+  })
+}
+
+const mapped_command = "{command} --map ids.csv"
+const load_layout = "record load width=8\ninteger bus 1-4 ids=bus\nnumber p 5-8"
+
+const network_layout = """
+  record bus width=16
+    integer bus 1-4 ids=bus
+    text name 5-12 ids=name
+    number kv 13-16
+  record line width=13
+    integer bus 1-4 ids=bus
+    integer to 5-9 ids=bus
+    number x 10-13
+  """
+
+const summer_model = """
+  record,bus,name,kv,to,x
+  bus,104233,SPRINGFIELD WEST,13.84,,
+  bus,2,ALDER,13.83,,
+  bus,104230,SPRINGFIELD EAST,13.82,,
+  line,2,,,-104233,0.5004
+  line,104230,,,1,0.5002
+  """
+
+const winter_model = """
+  record,bus,name,kv,to,x
+  bus,104233,SPRINGFIELD WEST,13.84,,
+  bus,3,SPRINGFI,13.83,,
+  bus,100000,ALDER,13.82,,
+  """
+
+const winter_command = "layout winter --out winter.dat --map ids.csv"
+
+test "the map keeps two cases alike, and gains a row for each new identifier" with scenarios {
+  with_files(network_layout, summer_model, () => {
+    summer_map = """
+      set,model,deck
+      bus,1,1
+      bus,2,2
+      bus,104230,3
+      bus,104233,4
+      name,ALDER,ALDER
+      name,SPRINGFIELD EAST,SPRINGFI
+      name,SPRINGFIELD WEST,SPRINGF2
+
+      """
+    summer_deck =
+      "   4SPRINGF213.8\n   2ALDER   13.8\n   3SPRINGFI13.8\n   2   -4 0.5\n   3    1 0.5\n"
+    expect run_command(mapped_command).exit_code == 0
+    expect read_file("deck") == summer_deck and read_file("ids.csv") == summer_map
+
+    write_file("winter", winter_model)
+    expect run_command(winter_command).exit_code == 0
+    expect read_file("winter.dat") == "   4SPRINGF213.8\n   5SPRINGF313.8\n   6ALDER   13.8\n"
+    expect run_command(mapped_command).exit_code == 0
+    expect read_file("deck") == summer_deck
+    expect read_file("ids.csv") == "{summer_map}bus,3,5\nbus,100000,6\nname,SPRINGFI,SPRINGF3\n"
+  })
+}
+
+test "zeros and empty cells stay, and a name keeps its field's side" with scenarios {
+  plan = "record r width=9\ninteger n 1-2 ids=n\ntext a 3-5 ids=t\ntext b 6-9 right ids=t"
+  with_files(plan, "n,a,b\n-0, , ALDER\n,ALDER,0\n-5e2,0,", () => {
+    expect run_command(mapped_command).exit_code == 0
+    expect read_file("deck") == " 0    ALD\n  ALD   0\n-10      \n"
+    expect read_file("ids.csv") == "set,model,deck\nn,500,1\nt,0,0\nt,ALDER,ALD\n"
+  })
+}
+
+// Expects this outcome, with the map and the deck left as they were.
+fn expect_stop(plan: Str, rows: Str, map: Str, outcome: CommandResult) {
+  with_files(plan, rows, () => {
+    write_file("ids.csv", map)
+    expect run_command(mapped_command) == outcome
+    expect read_file("deck") == "earlier" and read_file("ids.csv") == map
+  })
+}
+
+test "a fraction, a sign with no room or a set that runs out is refused" with scenarios {
+  expect_stop(load_layout, "bus,p\n1.5,1", map_file.blank, refusal([
+    "model:2: bus: `1.5` isn't a whole number",
+  ]))
+  expect_stop(
+    load_layout,
+    "bus,p\n-1234,1\n-104233,1\n-7,1",
+    "{map_file.blank}bus,104233,9000",
+    refusal([
+      "model:2: bus: -1234 would be written as -1234, and its field has no room for the sign",
+      "model:3: bus: -104233 would be written as -9000, and its field has no room for the sign",
+    ]),
+  )
+  expect_stop(
+    "record area width=1\ninteger n 1 ids=regions",
+    "n\n1\n2\n3\n4\n5\n6\n7\n8\n10\n11\n",
+    map_file.blank,
+    refusal([
+      "model:11: the set `regions` has run out, as nothing is left in its 1 column for `11`",
+    ]),
+  )
+}
+
+test "a wrong map is reported, even before a wrong model" with scenarios {
+  map = "set,model,deck\nbus,104233,12\nbus,104234,12\n"
+  expect_stop(
+    load_layout,
+    "bus,p\n104233,{each("5", "five")}",
+    map,
+    failure(2, "ids.csv:3: deck: `12` is already in `bus`"),
+  )
+}
+
+test "a layout with ids needs a map of its own, which is saved before the deck" with scenarios {
+  with_files(load_layout, "bus,p\n104233,5", () => {
+    expect run_command(command) == failure(2, "layout has `ids`, so it needs --map FILE")
+    for role in ["layout", "model", "deck"] {
+      expect run_command("{command} --map ./{role}")
+        == failure(2, "./{role} is the {role}, so it can't be the map")
+    }
+
+    expect run_command("layout model --out new --map ./new")
+      == failure(2, "./new is the deck, so it can't be the map")
+    expect run_command("{command} --map missing/ids.csv")
+      == failure(3, "missing/ids.csv: no such file or folder")
+    expect read_file("deck") == "earlier" and read_file("new") is none
+  })
+}
+
+test "a layout with no ids leaves a map's rows alone" with scenarios {
+  with_files(lines_layout, lines_model, () => {
+    write_file("ids.csv", "set,model,deck\nbus,7,70")
+    expect run_command(mapped_command) == run_command(command)
+    expect read_file("ids.csv") == "set,model,deck\nbus,7,70"
   })
 }

@@ -1,9 +1,12 @@
 // Reads the modern model's records from CSV, with every digit that it gives.
 import csv
+import ./ids { Id }
 import ./layout { Field, Kind, Layout, Sum }
 import ./number { Number }
 import ./problem { Problem, Refusal }
 
+// A text is padded to its field's width. In a field with `ids`, it's trimmed instead, and a text or
+// a value doesn't have to fit until it's been renamed.
 pub type Cell = text(Text) | value(Number) | empty
 
 // `kind` is an index in the layout, and there's a cell for each of that kind's fields. There's a
@@ -18,6 +21,15 @@ pub fn Cell.number(self) -> Number {
     :value(value) => value
     :empty => number.zero()
     :text(_) => panic("only a numeric field is asked for its number")
+  }
+}
+
+// What the cell identifies, if its field has `ids`. A minus sign only marks a line's metered end.
+pub fn Cell.id(self) -> Id? {
+  match self {
+    :value(value) if not value.is_zero() => :number(value.abs())
+    :text(text) if not text.trim().is_empty() => :name(text.trim())
+    else => none
   }
 }
 
@@ -113,19 +125,23 @@ data Unusable { reason: Text }
 
 fn read_cell(field: Field, width: Int, given: Str) -> Cell {
   if field.content is :text(side) {
-    // A name is never shortened, since two buses could end up with the same one.
+    if field.set is not none { return :text(given.trim()) }
+
+    // Outside a set, a name is never shortened, since two buses could end up with the same one.
     text = given.trim_end()
     if not layout.is_printable_ascii(text) { fail Unusable { reason: "isn't printable ASCII" } }
     if text.size > width {
       fail Unusable { reason: "is longer than its {width} columns" }
     }
 
-    return :text(if side is :left { text.pad_end(width) } else { text.pad_start(width) })
+    return :text(side.pad(text, width))
   }
 
   if given.is_blank() { return :empty }
   value = number.parse(given.trim()) catch e { fail Unusable { reason: e.message } }
-  if field.content is :integer(column) and column.spell(value) is none {
+  if field.set is not none {
+    if not value.is_whole() { fail Unusable { reason: "isn't a whole number" } }
+  } else if field.content is :integer(column) and column.spell(value) is none {
     fail Unusable { reason: "isn't a whole number that fits its {width} columns" }
   }
 

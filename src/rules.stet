@@ -64,9 +64,12 @@ pub spec fn is_spelled(field: Field, characters: [u8], cell: Cell) -> Bool {
   }
 }
 
+// Identifiers have their own rule.
 pub spec fn keeps_meanings(kind: Kind, given: [Cell], found: [Cell]) -> Bool {
   every at, field in kind.fields {
-    at < given.size and at < found.size and keeps_meaning(field, given[at], found[at])
+    at < given.size
+      and at < found.size
+      and (field.set is not none or keeps_meaning(field, given[at], found[at]))
   }
 }
 
