@@ -3,6 +3,7 @@
 // This is the only module that touches files. The others take text and return values.
 import cli
 import file_changes { Snapshot }
+import file_details
 import io
 import system
 import ./audit
@@ -127,17 +128,21 @@ fn read_map(options: Options, plan: Layout) -> FoundMap {
   FoundMap { snapshot, known }
 }
 
-// The map and the deck may not exist yet, so their full paths are compared too.
-fn check_apart(map: cli.File, other: cli.File, role: Str) {
-  is_same = (io.is_same_file(map.path(), other.path())
-      or (io.is_within(map.path(), other.path())
-        and io.is_within(other.path(), map.path()))) catch e {
+fn check_apart(map: cli.File, other: cli.File, role: Str, exit: Exit = :bad_input) {
+  is_same = is_one_file(map.path(), other.path()) catch e {
     fail stop(:output_failed, "{e.unquoted()}")
   }
 
   if is_same {
-    fail stop(:bad_input, "{map} is the {role}, so it can't be the map")
+    fail stop(exit, "{map} is the {role}, so it can't be the map")
   }
+}
+
+// If neither file exists yet, this compares the places where a save would put them.
+fn is_one_file(a: Path, b: Path) -> Bool {
+  if io.stat(a) is not none or io.stat(b) is not none { return io.is_same_file(a, b) }
+  (first, second) = (file_details.resolve_link(a), file_details.resolve_link(b))
+  io.is_within(first, second) and io.is_within(second, first)
 }
 
 fn run(options: Options) {
@@ -176,7 +181,13 @@ fn run(options: Options) {
 
   // The warnings and the map come first, so that no deck is saved without them.
   warn_of_all(options.model, losses.warnings(reading.misses))
-  if options.map is some(file) { save_map(file, earlier.snapshot, map) }
+  if options.map is some(file) {
+    save_map(file, earlier.snapshot, map)
+
+    // On a disk that ignores case, two new names are only seen to be one file once it exists.
+    check_apart(file, options.out, "deck", :output_failed)
+  }
+
   save(options.out, bytes)
   io.with_stdout(add => add(losses.text(options.top))) catch e {
     fail stop(:output_failed, "the deck was written, but the report was lost: {e.unquoted()}")

@@ -1,4 +1,5 @@
 // These tests run the real main on a simulated machine.
+import sim
 import server/scenarios {
   CommandResult, check_all_or_nothing, check_concurrent, read_file, run_command, write_file,
 }
@@ -714,5 +715,59 @@ test "a layout with no ids leaves a map's rows alone" with scenarios {
     write_file("ids.csv", "set,model,deck\nbus,7,70")
     expect run_command(mapped_command) == run_command(command)
     expect read_file("ids.csv") == "set,model,deck\nbus,7,70"
+  })
+}
+
+test "two runs that share a map lose none of each other's rows" with scenarios {
+  with_files(network_layout, summer_model, () => {
+    write_file("winter", winter_model)
+    if each(false, true) { write_file("ids.csv", "set,model,deck\nbus,7,70\n") }
+    check_concurrent(mapped_command, winter_command, busy: ["changed during this run"])
+  })
+}
+
+test "a map that's edited during a run is kept, until the instant that it's replaced"
+    with scenarios {
+  with_files(load_layout, "bus,p\n104233,5", () => {
+    edited = "{map_file.blank}bus,104233,9000\n"
+    var lost = List<Int>(), replacing = 0, operation = 0
+    loop {
+      operation += 1
+      write_file("ids.csv", map_file.blank)
+      write_file("deck", "earlier")
+      (run, seen) = sim.pause_at_file_operation(
+        operation,
+        1m,
+        () => run_command(mapped_command),
+        _ => {
+          before = read_file("ids.csv")
+          write_file("ids.csv", edited)
+          before == map_file.blank
+        },
+      )
+
+      was_old_map = seen else break
+      if was_old_map { replacing = operation }
+      if read_file("ids.csv") != edited { lost.push(operation) }
+      if run.exit_code != 0 {
+        expect run == failure(3, "ids.csv changed during this run, so nothing was written")
+        expect read_file("deck") == "earlier"
+      }
+    }
+
+    // No file system can compare and rename in one step. From the library's last look at the map,
+    // it takes five operations to replace it.
+    expect lost == List.filled_by(5, at => replacing - 4 + at)
+  })
+}
+
+test "whatever fails, no row is lost and no deck is saved before its map" with scenarios {
+  with_files(load_layout, "bus,p\n104233,5", () => {
+    old_map = "{map_file.blank}bus,7,1\n"
+    write_file("ids.csv", old_map)
+    simulate(() => { _ = run_command(mapped_command) })
+    has_new_row = read_file("ids.csv") == "{old_map}bus,104233,2\n"
+    expect has_new_row or read_file("ids.csv") == old_map
+    expect read_file("deck") == "earlier" or (has_new_row and read_file("deck") == "   2  5.\n")
   })
 }

@@ -54,3 +54,34 @@ if [ -c /dev/full ]; then
   expect_exit 3 sh -c '"$PROGRAM" layout model --out deck --top 0 2> /dev/full'
   diff expected deck
 fi
+
+# The deck can't take the map's place, even through links to a file that isn't there yet.
+printf 'record r width=4\ninteger bus 1-4 ids=bus\n' > layout
+printf 'bus\n104233\n' > model
+mkdir folder
+ln -s ../new folder/first
+ln -s folder/first second
+for names in 'new second' 'second new' 'second folder/first' 'new folder/../new'; do
+  set -- $names
+  expect_exit 2 "$PROGRAM" layout model --out "$1" --map "$2"
+  expect_text err 'is the deck'
+  test ! -e new
+done
+
+expect_exit 2 "$PROGRAM" layout model --out deck --map link
+expect_text err 'is the model'
+expect_exit 2 "$PROGRAM" layout model --out deck --map pipe
+expect_text err "isn't a regular file"
+diff expected deck
+
+# A link to a map of its own is followed.
+expect_exit 0 "$PROGRAM" layout model --out renamed --map second
+expect_text new 'bus,104233,1'
+
+# A lost warning leaves the map alone too.
+if [ -c /dev/full ]; then
+  printf 'record r width=7\ninteger bus 1-4 ids=bus\nnumber x 5-7\n' > layout
+  printf 'bus,x\n104233,1e-9\n' > model
+  expect_exit 3 sh -c '"$PROGRAM" layout model --out deck --map ids.csv 2> /dev/full'
+  test ! -e ids.csv
+fi
