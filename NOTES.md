@@ -1,6 +1,9 @@
 # Notes
 
 ## Open questions
+- Should the report name the columns of a kind of record that the model has none of? It always has,
+  but the ticket's winter case has no lines, and its report leaves out `to` and `x`. So they're left
+  out if the layout has `ids`, and named as before if it doesn't. One rule for both would be simpler.
 - Should `sum ... by=to` put -104233 and 104233 in one group, if `to` has `ids`? They're one bus,
   but they were two keys before, and renaming is to change no other field. So they're still two.
 
@@ -58,7 +61,8 @@
 - A value that changes by more than its own size gets a warning, whatever the cause.
 - A warning that's sent to /dev/null counts as told. One to a closed or full standard error doesn't.
 - A blank line in the CSV is skipped, but a row of empty cells is a record.
-- CSV columns that no record uses are named in the report. A model with no records is refused.
+- CSV columns that no record uses are named in the report. If the layout has `ids`, it's only those
+  that none of its kinds of record would use. A model with no records is refused.
 - Exponents go from -999 to 999, in the model and in spellings. NaN and infinity are refused.
 - A record has at most 32,760 columns, and a field at most 999 implied decimals.
 - The output has to be a regular file, so that it can be read back, and can't be an input.

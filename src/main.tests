@@ -771,3 +771,135 @@ test "whatever fails, no row is lost and no deck is saved before its map" with s
     expect read_file("deck") == "earlier" or (has_new_row and read_file("deck") == "   2  5.\n")
   })
 }
+
+test "the report counts each set's renamings, and labels records with them" with scenarios {
+  with_files(network_layout, summer_model, () => {
+    summer = """
+      Wrote and read back 5 records. 5 numbers changed, in 5 records.
+      Renamed in `bus`: 2 of 4.
+      Renamed in `name`: 2 of 3.
+
+      rank  line  record                                      field   model  spelled  reads as    error  relative  note
+         1     1  bus 104233 (4) SPRINGFIELD WEST (SPRINGF2)  kv      13.84     13.8      13.8    -0.04    0.289%
+         2     2  bus 2 ALDER                                 kv      13.83     13.8      13.8    -0.03    0.217%
+         3     3  bus 104230 (3) SPRINGFIELD EAST (SPRINGFI)  kv      13.82     13.8      13.8    -0.02    0.145%
+         4     4  line 2 -104233 (-4)                         x      0.5004      0.5       0.5  -0.0004   0.0799%
+         5     5  line 104230 (3) 1                           x      0.5002      0.5       0.5  -0.0002     0.04%
+
+      """
+    expect run_command(mapped_command) == CommandResult { stdout: summer }
+
+    write_file("winter", winter_model)
+    winter = """
+      Wrote and read back 3 records. 3 numbers changed, in 3 records.
+      Renamed in `bus`: 3 of 3.
+      Renamed in `name`: 2 of 3.
+
+      rank  line  record                                      field  model  spelled  reads as  error  relative  note
+         1     1  bus 104233 (4) SPRINGFIELD WEST (SPRINGF2)  kv     13.84     13.8      13.8  -0.04    0.289%
+         2     2  bus 3 (5) SPRINGFI (SPRINGF3)               kv     13.83     13.8      13.8  -0.03    0.217%
+         3     3  bus 100000 (6) ALDER                        kv     13.82     13.8      13.8  -0.02    0.145%
+
+      """
+    for _ in 0..2 {
+      expect run_command(winter_command) == CommandResult { stdout: winter }
+    }
+  })
+}
+
+test "names that fit are placed before those that have to be cut" with scenarios {
+  plan = "record bus width=10\ntext name 1-6 ids=name\nnumber kv 7-10"
+  rows = [
+    "name,kv", "Örby,13.84", "Ärby,13.83", "NORTH GATE,13.82", "NORTH FIELD,13.81", " NORTH ,13.8",
+    "NORTH2,13.8", "north,13.8", "NORTH,13.8", ",13.8",
+  ]
+  with_files(plan, rows.join("\n"), () => {
+    stdout = """
+      Wrote and read back 9 records. 4 numbers changed, in 4 records.
+      Renamed in `name`: 4 of 7.
+
+      rank  line  record                    field  model  spelled  reads as  error  relative  note
+         1     1  bus Örby (_rby2)          kv     13.84     13.8      13.8  -0.04    0.289%
+         2     2  bus Ärby (_rby)           kv     13.83     13.8      13.8  -0.03    0.217%
+         3     3  bus NORTH GATE (NORTH4)   kv     13.82     13.8      13.8  -0.02    0.145%
+         4     4  bus NORTH FIELD (NORTH3)  kv     13.81     13.8      13.8  -0.01   0.0724%
+
+      """
+    expect run_command(mapped_command) == CommandResult { stdout }
+  })
+}
+
+test "groups and warnings use the model's identifiers" with scenarios {
+  plan = """
+    record gen width=16
+      integer bus 1-4 ids=bus
+      integer reg 5-6 ids=bus
+      number p 7-12
+      number pmax 13-16
+      limits p pmax
+      sum p by=bus
+      sum pmax by=bus
+    """
+  with_files(plan, "bus,reg,p,pmax\n500,0,9.463177,9.463177\n1,500.0,5,6\n1,,5,6", () => {
+    stdout = """
+      Wrote and read back 3 records. 2 numbers changed, in 1 record.
+      Renamed in `bus`: 1 of 2.
+      Groups that make their total exactly: 2 of 4.
+
+      rank  line  record         field     model  spelled  reads as      error   relative  note
+         1     1  gen 500 (2) 0  pmax   9.463177     9.47      9.47   +0.00682    0.0721%  moved to keep its limits in order
+                                 p      9.463177   9.4632    9.4632  +0.000023  0.000243%
+
+      line  rounded total          model  reads as      error
+         1  pmax for bus `500`  9.463177      9.47   +0.00682
+         1  p for bus `500`     9.463177    9.4632  +0.000023
+
+      """
+    stderr = "narrow: warning: model:2: pmax for bus `500`: total 9.463177 is written as 9.47\n"
+    expect run_command(mapped_command) == CommandResult { stdout, stderr }
+  })
+}
+
+test "an edited map is obeyed, and keeps the rows that this model doesn't use" with scenarios {
+  with_files(load_layout, "bus,p\n7,13.84\n200001,13.83\n104233,13.82\n9000,13.81", () => {
+    map = "set,model,deck\nbus,104233,9000\nzone,8,2\nbus,7,70\nbus,555555,1\n"
+    write_file("ids.csv", map)
+    stdout = """
+      Wrote and read back 4 records. 4 numbers changed, in 4 records.
+      Renamed in `bus`: 4 of 4.
+
+      rank  line  record              field  model  spelled  reads as  error  relative  note
+         1     1  load 7 (70)         p      13.84     13.8      13.8  -0.04    0.289%
+         2     2  load 200001 (3)     p      13.83     13.8      13.8  -0.03    0.217%
+         3     3  load 104233 (9000)  p      13.82     13.8      13.8  -0.02    0.145%
+         4     4  load 9000 (2)       p      13.81     13.8      13.8  -0.01   0.0724%
+
+      """
+    expect run_command(mapped_command) == CommandResult { stdout }
+    expect read_file("ids.csv") == "{map}bus,9000,2\nbus,200001,3\n"
+  })
+}
+
+test "renaming isn't a loss, and a set that the model doesn't use is still counted" with scenarios {
+  with_files(
+    "{load_layout}\nrecord area width=1\ntext a 1 ids=area",
+    "record,bus,p,owner\nload,104233,5,x",
+    () => {
+      stdout = """
+        Wrote and read back 1 record. Every number is exact.
+        Renamed in `area`: 0 of 0.
+        Renamed in `bus`: 1 of 1.
+        Columns not used: owner
+
+        """
+      expect run_command(mapped_command) == CommandResult { stdout }
+    },
+  )
+}
+
+test "a group's key keeps its sign, as it does without ids" with scenarios {
+  with_files("{load_layout}\nsum p by=bus total=1", "bus,p\n104233,1\n-104233,1", () => {
+    expect run_command(mapped_command).exit_code == 0
+    expect read_file("deck") == "   1  1.\n  -1  1.\n"
+  })
+}

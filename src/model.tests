@@ -23,6 +23,13 @@ test "columns are found by name, and rows keep their order" {
   expect model.records[2].cells == [:text("B"), :value(exact("8")), :text("    "), :empty]
 }
 
+test "the columns of a kind with no records are unused, unless the layout has ids" {
+  rows = "record,id,name,kv,owner\nend,,,,"
+  expect parsed(rows).unused_columns == ["id", "name", "kv", "owner"]
+  with_ids = layout_file.parse(two_kinds.replace("2-4", "2-4 ids=bus"))
+  expect parse(with_ids, rows).unused_columns == ["owner"]
+}
+
 test "a layout with one kind of record needs no column to name it" {
   expect parse(layout_file.parse("record a width=3\nnumber x 1-3"), "x\n1\n2").records.size == 2
 }

@@ -3,6 +3,7 @@ import printf
 import unicode { Align }
 import ./audit { Line, Miss }
 import ./groups { Group }
+import ./ids { Id, IdSet }
 import ./layout { Kind, Layout }
 import ./losses { Loss, Lossy }
 import ./model { Model, Record }
@@ -161,6 +162,7 @@ fn Report.summary(self, rounded: Size) -> Text {
   }
 
   var sentences: List<Text> = ["Wrote and read back {records(@lines.size)}. {outcome}."]
+  for set in @plan.sets() { sentences.push(@renamed_in(set)) }
   if not @given.unused_columns.is_empty() {
     sentences.push("Columns not used: {@given.unused_columns.join(", ")}")
   }
@@ -172,6 +174,19 @@ fn Report.summary(self, rounded: Size) -> Text {
   }
 
   sentences.map(sentence => printf.replace_control_chars(sentence) + "\n").join("")
+}
+
+fn Report.renamed_in(self, set: IdSet) -> Text {
+  var is_renamed = Map<Id, Bool>()
+  for at, record in @given.records {
+    for index, field in @plan.kinds[record.kind].fields {
+      if field.set == set.name and record.cells[index].id() is some(id) {
+        is_renamed[id] = @lines[at].cells[index].id() != id
+      }
+    }
+  }
+
+  "Renamed in `{set.name}`: {is_renamed.count((_, renamed) => renamed)} of {is_renamed.size}."
 }
 
 // A group with no declared total may have one with more digits than its fields can show. Those that
@@ -228,7 +243,7 @@ fn Report.ranking(self, shown: [Lossy]) -> Text {
       start: List<Text> = if at > 0 {
         ["", "", ""]
       } else {
-        ["{rank + 1}", "{lossy.record + 1}", label(kind, record)]
+        ["{rank + 1}", "{lossy.record + 1}", label(kind, record, @lines[lossy.record])]
       }
 
       rows.push(start + loss_cells(kind, @lines[lossy.record], loss))
@@ -238,14 +253,20 @@ fn Report.ranking(self, shown: [Lossy]) -> Text {
   unicode.format_table(rows, Heading.all.map(heading => heading.alignment))
 }
 
-// A record is known by its kind, and its names and integers.
-fn label(kind: Kind, record: Record) -> Text {
+// A record is known by its kind, and its names and integers. One that was renamed is followed by
+// what was written.
+fn label(kind: Kind, record: Record, line: Line) -> Text {
   var words: List<Text> = [kind.name]
   for at, field in kind.fields {
     match (field.content, record.cells[at]) {
       (:text(_), :text(name)) if not name.is_blank() => words.push(name.trim())
       (:integer(_), :value(id)) => words.push("{id}")
       else => {}
+    }
+
+    if field.set is not none and record.cells[at].id() != line.cells[at].id() {
+      span = kind.card.spans[at]
+      words.push("({line.text[span.start..span.end].trim()})")
     }
   }
 
