@@ -72,6 +72,9 @@ pub fn read_back(
 
 // Checks the identifiers, which `read_back` leaves out, against the pairs in the map.
 pub fn trace_back(plan: Layout, given: [Record], lines: [Line], known: Map<Text, Pairs>) {
+  claim if succeeds { rules.are_traced(plan, given, lines, known) }
+  claim if succeeds { rules.is_same_network(plan, given, lines) }
+
   for at, record in given {
     for index, field in plan.kinds[record.kind].fields {
       set = field.set else continue
@@ -81,6 +84,8 @@ pub fn trace_back(plan: Layout, given: [Record], lines: [Line], known: Map<Text,
 }
 
 fn check_id(pairs: Pairs, given: Cell, found: Cell) {
+  claim succeeds == rules.leads_back(pairs, given, found)
+
   keeps_mark = match (given, found) {
     (:value(before), :value(after)) => before.sign() == after.sign()
     (:text(_), :text(_)) | (:empty, :empty) => true

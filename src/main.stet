@@ -19,7 +19,7 @@ import ./renaming
 import ./report { Report, Warning }
 import ./rules
 
-// No file is written until its bytes have passed the audit.
+// No deck is written until its bytes have passed the audit.
 claim before io.save(_, saved, _) { audit.read_back(bytes: saved) returned _ }
 claim never uses files except [files.read, io.save, Snapshot.replace_if_unchanged]
 
@@ -37,15 +37,40 @@ claim before io.save(_, saved, _) {
     }
 }
 
-// What's saved reads back as the values that were chosen for that layout and model.
+// What's saved reads back as the values that were chosen for that layout and model, and renaming
+// has changed no other field.
 claim before io.save(_, saved, _) {
   last layout_file.parse returned plan
     and last model.parse returned given
     and any audit.read_back(chosen: chosen, bytes: bytes) returned reading {
       bytes == saved
-        and fit.are_fair(plan, given.records, chosen)
+        and (any fit.fit returned fitted {
+          fit.are_fair(plan, given.records, fitted)
+            and rules.differ_only_in_ids(plan, fitted, chosen)
+        })
         and audit.are_as_chosen(reading.lines, chosen)
     }
+}
+
+// The deck is the same network, and a map that leads back from it has already been saved.
+claim before io.save(_, saved, _) {
+  last layout_file.parse returned plan
+    and last model.parse returned given
+    and any audit.read_back(bytes: bytes) returned reading {
+      bytes == saved
+        and rules.is_same_network(plan, given.records, reading.lines)
+        and (not plan.has_ids()
+          or any Snapshot.replace_if_unchanged(_, _, map, _) returned _ {
+            any map_file.parse(_, parsed) returned known {
+              parsed == map and rules.are_traced(plan, given.records, reading.lines, known)
+            }
+          })
+    }
+}
+
+// The map is only ever added to, and not until the warnings have been written.
+claim before Snapshot.replace_if_unchanged(seen, _, map, _) {
+  warn_of_all returned _ and if seen.bytes is some(earlier) { rules.keeps_rows(earlier, map) }
 }
 
 // Fits a power network model's numbers into an old program's fixed-width fields.

@@ -3,6 +3,7 @@ import csv
 import ./ids { Id, IdSet, Pairs }
 import ./number
 import ./problem { Problem }
+import ./rules
 
 const header = "set,model,deck"
 
@@ -75,6 +76,8 @@ fn reason_not_to_pair(set: IdSet, pairs: Pairs, model: Id, deck: Id) -> Text? {
 
 // Adds the rows after the map's own bytes, which stay as the analyst left them.
 pub fn extended(earlier: [u8], rows: [Row]) -> List<u8> {
+  claim rules.keeps_rows(earlier, result)
+
   if rows.is_empty() { return copy earlier }
 
   ending: csv.LineEnding = if earlier.cut('\n').0.ends_with("\r") { :crlf } else { :lf }

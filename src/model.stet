@@ -26,6 +26,20 @@ pub fn Cell.number(self) -> Number {
 
 // What the cell identifies, if its field has `ids`. A minus sign only marks a line's metered end.
 pub fn Cell.id(self) -> Id? {
+  claim match self {
+    :value(value) => if result is some(id) {
+      id is :number(size) and size.exact() == value.exact().abs() and value.exact() != 0
+    } else {
+      value.exact() == 0
+    }
+    :text(text) => if result is some(id) {
+      id is :name(name) and name == text.trim() and name != ""
+    } else {
+      text.trim() == ""
+    }
+    :empty => result is none
+  }
+
   match self {
     :value(value) if not value.is_zero() => :number(value.abs())
     :text(text) if not text.trim().is_empty() => :name(text.trim())

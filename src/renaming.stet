@@ -4,9 +4,12 @@ import ./layout { Field, Kind, Layout }
 import ./map_file { Row }
 import ./model { Cell, Record }
 import ./problem { Problem }
+import ./rules
 
 // `known` has the map's pairs for each set. Returns the rows that the map has to gain.
 pub fn rename(plan: Layout, take known: Map<Text, Pairs>, edit records: [Record]) -> List<Row> {
+  claim rules.differ_only_in_ids(plan, old records, records)
+
   var rows = List<Row>(), problems = List<Problem>()
   for set in plan.sets() {
     edit pairs = known.get(set.name) else panic("each set has its pairs")

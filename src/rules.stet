@@ -2,6 +2,7 @@
 // the audit that checks them, so that one slip can't change both.
 import ./audit { Line, Miss, Reading }
 import ./deck { LineEnding }
+import ./ids { Pairs }
 import ./layout { Chain, Field, Kind, Layout, Sum }
 import ./model { Cell, Record }
 import ./number
@@ -80,6 +81,82 @@ pub spec fn keeps_meaning(field: Field, given: Cell, found: Cell) -> Bool {
   } else {
     found == given
   }
+}
+
+// The map's pairs lead from each identifier in the deck back to the model's.
+pub spec fn are_traced(
+  plan: Layout,
+  given: [Record],
+  lines: [Line],
+  known: Map<Text, Pairs>,
+) -> Bool {
+  every at, record in given {
+    plan.kinds.get(record.kind) is some(kind) and every index, field in kind.fields {
+      if field.set is some(set) {
+        known.get(set) is some(pairs)
+          and record.cells.get(index) is some(before)
+          and lines.get(at)?.cells.get(index) is some(after)
+          and leads_back(pairs, before, after)
+      }
+    }
+  }
+}
+
+// A sign is kept, and a zero or an empty cell stays as it is.
+pub spec fn leads_back(pairs: Pairs, given: Cell, found: Cell) -> Bool {
+  keeps_mark = match (given, found) {
+    (:value(before), :value(after)) => before.exact().sign() == after.exact().sign()
+    (:text(_), :text(_)) | (:empty, :empty) => true
+    else => false
+  }
+
+  keeps_mark
+    and if found.id() is some(deck) {
+      given.id() is some(model) and pairs.model_of.get(deck) == model
+    } else {
+      given.id() is none
+    }
+}
+
+// Any two cells of one set are alike in the deck just when they're alike in the model.
+pub spec fn is_same_network(plan: Layout, given: [Record], lines: [Line]) -> Bool {
+  every a, first in given {
+    every b, second in given {
+      every i, one in first.cells {
+        every j, other in second.cells {
+          if set_of(plan, first, i) is some(set) and set_of(plan, second, j) == set {
+            lines.get(a)?.cells.get(i) is some(one_found)
+              and lines.get(b)?.cells.get(j) is some(other_found)
+              and (one.id() == other.id()) == (one_found.id() == other_found.id())
+          }
+        }
+      }
+    }
+  }
+}
+
+pub spec fn set_of(plan: Layout, record: Record, field: Int) -> Text? {
+  (try (try plan.kinds.get(record.kind)).fields.get(field)).set
+}
+
+// The records have the same cells, but for those of fields with `ids`.
+pub spec fn differ_only_in_ids(plan: Layout, before: [Record], after: [Record]) -> Bool {
+  after.size == before.size and every at, record in before {
+    after[at].kind == record.kind
+      and after[at].cells.size == record.cells.size
+      and every index, cell in record.cells {
+        set_of(plan, record, index) is not none or after[at].cells[index] == cell
+      }
+  }
+}
+
+// Each of the earlier bytes is kept, and whatever is added starts on a line of its own.
+pub spec fn keeps_rows(earlier: [u8], map: [u8]) -> Bool {
+  map.starts_with(earlier)
+    and (map.size == earlier.size
+      or earlier.ends_with("\n")
+      or map[earlier.size..].starts_with("\n")
+      or map[earlier.size..].starts_with("\r\n"))
 }
 
 // The value of a numeric field. The old program reads an empty one as zero.
