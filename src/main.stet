@@ -145,7 +145,11 @@ fn read_map(options: Options, plan: Layout) -> FoundMap {
   check_apart(file, options.layout, "layout")
   check_apart(file, options.model, "model")
   check_apart(file, options.out, "deck")
-  snapshot = file_changes.snapshot(file.path()) catch e { fail stop(:bad_input, "{e.unquoted()}") }
+  snapshot = file_changes.snapshot(file.path()) catch e {
+    // A path that goes through a file has no map to read, and no place to save one.
+    fail stop(if e.reason is :not_folder { :output_failed } else { :bad_input }, "{e.unquoted()}")
+  }
+
   known = map_file.parse(plan.sets(), snapshot.bytes else map_file.blank.bytes) catch found {
     fail stop(:bad_input, located(file, found))
   }

@@ -706,6 +706,8 @@ test "a layout with ids needs a map of its own, which is saved before the deck" 
       == failure(2, "./new is the deck, so it can't be the map")
     expect run_command("{command} --map missing/ids.csv")
       == failure(3, "missing/ids.csv: no such file or folder")
+    expect run_command("{command} --map model/ids.csv")
+      == failure(3, "model/ids.csv: it isn't a folder")
     expect read_file("deck") == "earlier" and read_file("new") is none
   })
 }
