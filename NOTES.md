@@ -1,11 +1,12 @@
 # Notes
 
 ## Open questions
-- Should the report name the columns of a kind of record that the model has none of? It always has,
-  but the ticket's winter case has no lines, and its report leaves out `to` and `x`. So they're left
-  out if the layout has `ids`, and named as before if it doesn't. One rule for both would be simpler.
-- Should `sum ... by=to` put -104233 and 104233 in one group, if `to` has `ids`? They're one bus,
-  but they were two keys before, and renaming is to change no other field. So they're still two.
+- Which should give way when `round` and an undeclared total can't both be kept? Rounding every
+  `pmax` of a plant down often takes its total over half a step off. I let the total give way, with
+  its warning, since keeping it would bring back a `pmax` that can't be reached.
+- Should a value follow a limit that has `round`, however far that is? If `p` and `pmax` are 133.92,
+  and `pmax` goes down to 133, I take `p` to 133 too, with a note and no warning. The other choice is
+  a `pmax` of 134, with a warning.
 
 ## Rules that must always hold
 1. Every record is exactly as wide as I declared, and no field spills into its neighbor.
@@ -16,7 +17,7 @@
 5. An undeclared total never refuses a model, and never costs a member more than rounding up or
    down, or 1%, whichever is more.
 6. Every number is spelled in a way that I said the old program accepts, and no such spelling is
-   closer, unless one of the rules above needs it.
+   closer, unless `round` or one of the rules above needs it.
 7. The losses that I'm shown are those of the file that was written.
 8. If these rules can't be kept, I'm told why, and my previous file is left as it was.
 9. The deck is the same network: in a set, two identifiers are never written alike, and one is never
@@ -24,6 +25,8 @@
 10. No deck is saved unless the saved map leads from each of its identifiers back to the model's,
     and no row of my map is ever changed or lost.
 11. Renaming changes no other field, and no record's width.
+12. A number with `round` is never on the wrong side of the model's value, unless I'm warned of it
+    before the deck is saved.
 
 ## Other rules
 - A value that's too large is refused without `allow-clamp`. It's too large when it needs more
@@ -58,11 +61,22 @@
   `allow-clamp`, or two fields of one `limits` line.
 - Groups don't span kinds of record. Their keys are compared as trimmed text, or by value if the
   column is a numeric field, and an empty key is a key like any other.
-- A value that changes by more than its own size gets a warning, whatever the cause.
+- In a field with `round`, these rules' "closest spelling" is the closest on the side that's asked
+  for, if the field has one there.
+- `round` gives way to rules 2 and 3 and to a declared total, and to nothing else. So a tiny value
+  only goes down to zero with `allow-zero`.
+- Limits that would cross leave as few values on the wrong side as they can, and then lose the least.
+- An undeclared total takes no value to the wrong side, whether it's a member or a member's limit.
+- A declared total is met with every value on its side if it can be, even if that distorts a member
+  with no `round`. If not, its members' `round` is set aside, and if that isn't enough, their limits'
+  is too. Last, so is that of the other declared totals that it's joined to by limits.
+- A value on the wrong side has the note `couldn't be rounded up` or `down`, whatever put it there,
+  unless it's `clamped` or `became zero`. One that `round` takes to zero has `became zero` too.
+- A value that changes by more than its own size gets a warning, whatever the cause, even `round`.
 - A warning that's sent to /dev/null counts as told. One to a closed or full standard error doesn't.
 - A blank line in the CSV is skipped, but a row of empty cells is a record.
-- CSV columns that no record uses are named in the report. If the layout has `ids`, it's only those
-  that none of its kinds of record would use. A model with no records is refused.
+- The report names the CSV columns that none of the layout's kinds of record would use, whichever
+  kinds the model has. A model with no records is refused.
 - Exponents go from -999 to 999, in the model and in spellings. NaN and infinity are refused.
 - A record has at most 32,760 columns, and a field at most 999 implied decimals.
 - The output has to be a regular file, so that it can be read back, and can't be an input.
