@@ -905,3 +905,19 @@ test "a group's key keeps its sign, as it does without ids" with scenarios {
     expect read_file("deck") == "   1  1.\n  -1  1.\n"
   })
 }
+
+test "a column is only called unused if no kind of record would use it" with scenarios {
+  plan = """
+    record bus width=8
+      integer bus 1-4
+      number kv 5-8
+    record line width=12
+      integer bus 1-4
+      integer to 5-8
+      number x 9-12
+    """
+  with_files(plan, "record,bus,kv,to,x,owner\nbus,1,345,,,A\n", () => {
+    stdout = "Wrote and read back 1 record. Every number is exact.\nColumns not used: owner\n"
+    expect run_command(command) == CommandResult { stdout }
+  })
+}

@@ -82,13 +82,8 @@ fn read_rows(plan: Layout, text: Str) -> Model {
   problem.refuse_if_any(problems)
   if records.is_empty() { refuse_header("there are no records") }
 
-  // Cases that share a map share a header too, though one may lack a kind of record (see NOTES.md).
-  if plan.has_ids() {
-    for at in 0..plan.kinds.size { used_kinds.add(at) }
-  }
-
   unused_columns = reader.names.filter(name => {
-    name != layout.kind_column and not used_kinds.any(at => plan.kinds[at].sources().has(name))
+    name != layout.kind_column and not plan.kinds.any(kind => kind.sources().has(name))
   })
 
   Model { records, unused_columns }

@@ -23,9 +23,9 @@ test "columns are found by name, and rows keep their order" {
   expect model.records[2].cells == [:text("B"), :value(exact("8")), :text("    "), :empty]
 }
 
-test "the columns of a kind with no records are unused, unless the layout has ids" {
+test "the columns of a kind with no records aren't called unused, with ids or without" {
   rows = "record,id,name,kv,owner\nend,,,,"
-  expect parsed(rows).unused_columns == ["id", "name", "kv", "owner"]
+  expect parsed(rows).unused_columns == ["owner"]
   with_ids = layout_file.parse(two_kinds.replace("2-4", "2-4 ids=bus"))
   expect parse(with_ids, rows).unused_columns == ["owner"]
 }
