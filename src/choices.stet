@@ -5,11 +5,23 @@ import ./notation { Notation }
 import ./number { Number }
 import ./spelling { Speller }
 
+// Which way a field errs when it can't spell a value.
+pub type Rounding = closest | up | down
+
+pub fn Rounding.is_broken_by(self, given: Number, written: Number) -> Bool {
+  match self {
+    :closest => false
+    :up => written.is_below(given)
+    :down => given.is_below(written)
+  }
+}
+
 // A numeric field, with what the layout allows in it.
 pub type Column {
   pub readonly notation: Notation,
   pub readonly allows_zero: Bool,   // A tiny value may be written as zero.
   pub readonly allows_clamp: Bool,  // A value that's too large may be written as the largest.
+  pub readonly rounding: Rounding,
   positive: Speller,
   negative: Speller,
 }
@@ -18,10 +30,11 @@ pub fn Column.new(
   notation: Notation,
   allows_zero: Bool = false,
   allows_clamp: Bool = false,
+  rounding: Rounding = :closest,
 ) -> Column {
   positive = Speller(notation, notation.width)
   negative = Speller(notation, notation.width - 1)
-  Column { notation, allows_zero, allows_clamp, positive, negative }
+  Column { notation, allows_zero, allows_clamp, rounding, positive, negative }
 }
 
 fn Column.speller(self, value: Number) -> read Speller {
@@ -108,4 +121,16 @@ pub fn Column.closest(self, given: Number) -> Number? {
   down = given.sub(below)
   up = above.sub(given)
   if down.is_below(up) or (down == up and given.sign() < 0) { below } else { above }
+}
+
+// Returns the closest choice on the side of `given` that the field rounds to. If there's none on
+// that side, or the field has no side, it's `closest`.
+pub fn Column.rounded(self, given: Number) -> Number? {
+  claim if result is some(written) { @keeps_sign(given, written) }
+  claim (result is none) == (@closest(given) is none)
+  claim if @rounding is :closest { result == @closest(given) }
+
+  nearest = try @closest(given)
+  if not @rounding.is_broken_by(given, nearest) { return nearest }
+  (if @rounding is :up { @at_least(given, given) } else { @at_most(given, given) }) else nearest
 }

@@ -65,3 +65,53 @@ test "no legal spelling is closer" (narrow: Narrow, allows_zero: Bool, samples: 
     expect allowed.has(written) and allowed.all(value => error.is_at_most(value.distance(given)))
   }
 }
+
+fn four_columns(rounding: Rounding, given: Str) -> Text {
+  column = Column(Notation { width: 4 }, rounding: rounding)
+  "{column.rounded(exact(given)) else return "refused"}"
+}
+
+test four_columns {
+  :down, "133.92" => "133"
+  :down, "-12.3"  => "-13"
+  :up, "-12.7"    => "-12"
+  :up, "999.2"    => "1000"
+  :up, "1.25"     => "1.25"
+  :down, "0"      => "0"
+  :up, "9999.4"   => "9999"
+  :down, "-999.4" => "-999"
+  :down, "0.0004" => "0.001"
+  :up, "-0.004"   => "-0.01"
+  :down, "10000"  => "refused"
+  :up, "-1000"    => "refused"
+}
+
+test "no legal spelling is closer on the side that's asked for" (
+  narrow: Narrow,
+  allows_zero: Bool,
+  allows_clamp: Bool,
+  samples: List<Sample>,
+) {
+  set_time_limit(120s)
+  plain = Column(narrow.notation(), allows_zero, allows_clamp)
+  up = Column(plain.notation, allows_zero, allows_clamp, :up)
+  down = Column(plain.notation, allows_zero, allows_clamp, :down)
+  values = every_value(plain.notation)
+  if values.is_empty() { return }  // A layout with such a field is refused.
+
+  for sample in samples.first_items(8) {
+    given = sample.value()
+    closest = plain.closest(given)
+    expect plain.rounded(given) == closest
+    if plain.is_too_large(given) {
+      expect up.rounded(given) == closest and down.rounded(given) == closest
+      continue
+    }
+
+    allowed =
+      values.filter(value => value.sign() == given.sign() or (allows_zero and value.is_zero()))
+    expect up.rounded(given) == (allowed.first_where(value => given.is_at_most(value)) else closest)
+    expect down.rounded(given)
+      == (allowed.last_where(value => value.is_at_most(given)) else closest)
+  }
+}

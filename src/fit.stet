@@ -22,32 +22,32 @@ pub spec fn is_fair(kind: Kind, given: [Cell], written: [Cell]) -> Bool {
   written.size == given.size and every at, cell in given { is_choice(kind, at, cell, written[at]) }
 }
 
-// A cell keeps its meaning. If no limit or sum could have moved it, it has its closest value.
+// A cell keeps its meaning. If no limit or sum could have moved it, it's only rounded.
 pub spec fn is_choice(kind: Kind, at: Size, given: Cell, written: Cell) -> Bool {
   field = kind.fields.get(at) else return written == given
   rules.keeps_meaning(field, given, written)
-    and (is_tied(kind, at) or is_closest(field, given, written))
+    and (is_tied(kind, at) or is_rounded(field, given, written))
 }
 
 pub spec fn is_tied(kind: Kind, field: Size) -> Bool {
   kind.chains.any(chain => chain.fields.has(field)) or kind.sums.any(sum => sum.fields.has(field))
 }
 
-pub spec fn is_closest(field: Field, given: Cell, written: Cell) -> Bool {
+pub spec fn is_rounded(field: Field, given: Cell, written: Cell) -> Bool {
   if field.content is :number(column) and given is :value(before) {
-    written is :value(after) and column.closest(before) == after
+    written is :value(after) and column.rounded(before) == after
   } else {
     true
   }
 }
 
 // Returns the records with a value in each numeric cell that its field can spell. Each starts
-// at its closest choice. Then the groups are settled, and last the limits make room for them.
+// as its field rounds it. Then the groups are settled, and last the limits make room for them.
 pub fn fit(plan: Layout, given: [Record]) -> List<Record> {
   claim if succeeds { are_fair(plan, given, result) }
 
   var problems = List<Problem>()
-  var written = all_closest(plan, given, edit problems)
+  var written = all_rounded(plan, given, edit problems)
   for record in given {
     check_limits(plan.kinds[record.kind], record, edit problems)
     check_clamps(plan.kinds[record.kind], record, edit problems)
@@ -80,25 +80,25 @@ pub fn fit(plan: Layout, given: [Record]) -> List<Record> {
   written
 }
 
-fn all_closest(plan: Layout, given: [Record], edit problems: List<Problem>) -> List<Record> {
+fn all_rounded(plan: Layout, given: [Record], edit problems: List<Problem>) -> List<Record> {
   claim problems.size > 0 or are_fair(plan, given, result)
 
   var written = List<Record>()
   for record in given {
-    written.push(closest(plan.kinds[record.kind], record, edit problems))
+    written.push(rounded_record(plan.kinds[record.kind], record, edit problems))
   }
 
   written
 }
 
-fn closest(kind: Kind, take record: Record, edit problems: List<Problem>) -> Record {
+fn rounded_record(kind: Kind, take record: Record, edit problems: List<Problem>) -> Record {
   claim problems.size >= old problems.size
   claim problems.size > 0 or is_fair(kind, record.cells, result.cells)
 
   for at, field in kind.fields {
     :number(column) = field.content else continue
     :value(given) = record.cells[at] else continue
-    nearest = column.closest(given) else {
+    nearest = column.rounded(given) else {
       message = "{field.name}: {given} doesn't fit in its {column.notation.width} columns"
       problems.push(Problem { line: record.line, message })
       continue
@@ -148,8 +148,8 @@ pub fn clamp_followed(kind: Kind, field: Size, given: [Cell]) -> Size? {
     :number(column) = kind.fields[other].content else continue
     if not column.allows_clamp or not column.is_too_large(value) { continue }
     clamped = column.closest(given[other].number()) else continue
-    closest = try kind.fields[field].column()?.closest(value)
-    if clamped.abs().is_below(closest.abs()) { return other }
+    rounded = try kind.fields[field].column()?.rounded(value)
+    if clamped.abs().is_below(rounded.abs()) { return other }
   }
 
   none
@@ -365,7 +365,7 @@ fn member(
   Member { column, given: given.cells[field].number(), low, high }
 }
 
-// Puts the group's members back at their closest values, where those with no sum start from.
+// Puts the group's members back at their rounded values, where those with no sum start from.
 fn give_way(plan: Layout, group: Group, given: [Record], edit written: [Record]) {
   proved require are_fair(plan, given, written)
     and groups.are_of_kind(group.records, group.kind, given)
@@ -378,7 +378,7 @@ fn give_way(plan: Layout, group: Group, given: [Record], edit written: [Record])
       plan.kinds[group.kind].fields[field].content else panic("a sum has only number fields")
     :value(before) = given[record].cells[field] else continue
     written[record].cells[field] =
-      :value(column.closest(before) else panic("a member fits its field"))
+      :value(column.rounded(before) else panic("a member fits its field"))
   }
 }
 

@@ -118,7 +118,7 @@ fn Plants.parse(self) -> (Layout, List<Record>) {
 test "no group gives way if the model's closest spellings keep every rule" (plants: Plants) {
   (plan, given) = plants.parse()
   var problems = List<Problem>()
-  rounded = all_closest(plan, given, edit problems)
+  rounded = all_rounded(plan, given, edit problems)
   expect problems.is_empty()
   misses = missed(plan, given, rounded) catch audit.Rule.limits { return }
   if misses.is_empty() { expect missed(plan, given, fit(plan, given)).is_empty() }

@@ -1,6 +1,6 @@
 // Reads a layout from its text. README.md describes the statements.
 import ./card { Card, Span }
-import ./choices { Column }
+import ./choices { Column, Rounding }
 import ./layout { Chain, Content, Field, Kind, Layout, Sum, Total }
 import ./notation { ExponentForm, Notation, Point }
 import ./number { Number }
@@ -228,7 +228,8 @@ fn parse_column(edit line: Statement, span: Span) -> Column {
     exponents: parse_exponents(edit line),
   }
 
-  column = Column(spellings, line.flag("allow-zero"), line.flag("allow-clamp"))
+  rounding = parse_rounding(edit line)
+  column = Column(spellings, line.flag("allow-zero"), line.flag("allow-clamp"), rounding)
   if column.spell(number.zero()) is none { fail line.problem("there's no room for a digit") }
   column
 }
@@ -238,6 +239,15 @@ table parse_point(word: Str) -> Point? {
   "required" => :required
   "never"    => :never_written
   else       => none
+}
+
+fn parse_rounding(edit line: Statement) -> Rounding {
+  word = line.option("round") else return :closest
+  match word {
+    "up" => :up
+    "down" => :down
+    else => fail line.problem("`round` is up or down")
+  }
 }
 
 fn parse_exponents(edit line: Statement) -> List<ExponentForm> {

@@ -47,22 +47,29 @@ test refusal {
 fn field_refusal(body: Str) -> Text { refusal("record r width=20\n{body}") }
 
 test field_refusal {
-  "real a 1-5"                => "2: there's no statement called `real`"
-  "text a"                    => "2: `text` needs its columns"
-  "text 'a 1-5"               => "2: a quote isn't closed"
-  "text record 1-5"           => "2: a field can't be called `record`"
-  "text a 5-1"                => "2: columns are written as 7 or 7-12, from 1 to 32760"
-  "text a 0-1"                => "2: columns are written as 7 or 7-12, from 1 to 32760"
-  "text a 16-21"              => "2: the field ends past the record's 20 columns"
-  "text a 5-9\ntext b 1-5"    => "2: the field overlaps the one on line 3"
-  "text a 1\ntext a 2"        => "3: there's already a field called `a`"
-  "literal 1-2 abc"           => "2: the text has to be printable ASCII that fits its columns"
-  "number a 1-5 implied=-1"   => "2: `implied` is a count of decimals, from 0 to 999"
-  "number a 1-5 implied=two"  => "2: `implied` is a count of decimals, from 0 to 999"
-  "number a 1-5 point=yes"    => "2: `point` is optional, required or never"
-  "number a 1-5 exponent=E"   => "2: `E` isn't an exponent form, such as En, D+nn or +n"
-  "number a 1-5 allow-zeros"  => "2: `number` has an unknown or repeated `allow-zeros`"
-  "number a 1 point=required" => "2: there's no room for a digit"
+  "real a 1-5"                     => "2: there's no statement called `real`"
+  "text a"                         => "2: `text` needs its columns"
+  "text 'a 1-5"                    => "2: a quote isn't closed"
+  "text record 1-5"                => "2: a field can't be called `record`"
+  "text a 5-1"                     => "2: columns are written as 7 or 7-12, from 1 to 32760"
+  "text a 0-1"                     => "2: columns are written as 7 or 7-12, from 1 to 32760"
+  "text a 16-21"                   => "2: the field ends past the record's 20 columns"
+  "text a 5-9\ntext b 1-5"         => "2: the field overlaps the one on line 3"
+  "text a 1\ntext a 2"             => "3: there's already a field called `a`"
+  "literal 1-2 abc"                => "2: the text has to be printable ASCII that fits its columns"
+  "number a 1-5 implied=-1"        => "2: `implied` is a count of decimals, from 0 to 999"
+  "number a 1-5 implied=two"       => "2: `implied` is a count of decimals, from 0 to 999"
+  "number a 1-5 point=yes"         => "2: `point` is optional, required or never"
+  "number a 1-5 exponent=E"        => "2: `E` isn't an exponent form, such as En, D+nn or +n"
+  "number a 1-5 allow-zeros"       => "2: `number` has an unknown or repeated `allow-zeros`"
+  "number a 1-5 round=nearest"     => "2: `round` is up or down"
+  "number a 1-5 round=closest"     => "2: `round` is up or down"
+  "number a 1-5 round="            => "2: `round` is up or down"
+  "number a 1 round=up round=down" => "2: `number` has an unknown or repeated `round=down`"
+  "integer a 1-5 round=up"         => "2: `integer` has an unknown or repeated `round=up`"
+  "text a 1-5 round=down"          => "2: `text` has an unknown or repeated `round=down`"
+  "literal 1-2 L round=up"         => "2: `literal` has an unknown or repeated `round=up`"
+  "number a 1 point=required"      => "2: there's no room for a digit"
 }
 
 // The rules of a record with these fields begin on line 7.

@@ -10,6 +10,10 @@ import ./rules
 // Why a value changed. A warning is a change in what the value means, and not just in its digits.
 pub table Cause    | note: Str                           | is_warning: Bool {
   rounded          | ""                                  | false
+  rounded_up       | "rounded up"                        | false
+  rounded_down     | "rounded down"                      | false
+  not_rounded_up   | "couldn't be rounded up"            | true
+  not_rounded_down | "couldn't be rounded down"          | true
   moved_for_limits | "moved to keep its limits in order" | false
   moved_for_sum    | "moved to keep its group's total"   | false
   kept_nonzero     | "raised so as not to be zero"       | true
@@ -155,12 +159,20 @@ fn cause(
     return :clamped
   }
 
+  if column.rounding.is_broken_by(given, found) {
+    return if column.rounding is :up { :not_rounded_up } else { :not_rounded_down }
+  }
+
   is_in_sum = kind.sum_of(field) is not none
   if (is_in_sum or kind.chain_of(field) is not none)
-      and column.closest(given) is some(closest)
-      and closest != found {
-    is_for_sum = is_in_sum and not would_cross(kind, field, closest, line)
+      and column.rounded(given) is some(rounded)
+      and rounded != found {
+    is_for_sum = is_in_sum and not would_cross(kind, field, rounded, line)
     return if is_for_sum { :moved_for_sum } else { :moved_for_limits }
+  }
+
+  if column.rounding is not :closest and column.closest(given) != found {
+    return if column.rounding is :up { :rounded_up } else { :rounded_down }
   }
 
   is_zero_closer = given.add(given).abs().is_below(found.abs())
