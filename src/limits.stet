@@ -4,7 +4,7 @@ import ./choices { Column }
 import ./notation
 import ./number { Number }
 
-// One value of a chain. `written` is its closest choice, unless it's settled, and can't move.
+// One value of a chain. `written` is its rounded value, unless it's settled, and can't move.
 pub data Link { column: read Column, given: Number, written: Number, is_settled: Bool }
 
 // A link may stay where it is. If it isn't settled, it may also move, as long as it keeps its sign.
@@ -44,11 +44,13 @@ spec fn in_order(values: [Number]) -> Bool {
   every i in 1..values.size { values[i - 1].exact() <= values[i].exact() }
 }
 
-// Values for the first few links, and their total error.
-type Attempt { values: List<Number>, error: Number }
+// Values for the first few links, how many are on the wrong side for their field's `round`, and
+// their total error.
+type Attempt { values: List<Number>, wrong_sides: Int, error: Number }
   claim in_order(@values)
 
-// Returns the values in order with the least total error, or none if there are none in order.
+// Returns the values in order with the fewest on the wrong side, and then the least total error.
+// It's none if there are none in order.
 pub fn arrange(links: [Link]) -> List<Number>? {
   claim if result is some(values) { values.size == links.size and in_order(values) }
   claim if result is some(values) {
@@ -56,42 +58,51 @@ pub fn arrange(links: [Link]) -> List<Number>? {
   }
 
   choices = candidates(links)
-  var attempts: List<Attempt> = [Attempt { values: [], error: number.zero() }]
+  var attempts: List<Attempt> = [Attempt { values: [], wrong_sides: 0, error: number.zero() }]
   for at, link in links {
     invariant every attempt in attempts { attempt.values.size == at }
     invariant every attempt in attempts {
       every i in 0..at { links[i].allows(attempt.values[i]) }
     }
 
-    attempts =
-      choices[at].filter_map(value => extended(attempts, value, value.distance(link.given)))
+    attempts = choices[at].filter_map(value => extended(attempts, link, value))
   }
 
   cheapest(attempts, none)?.values
 }
 
 // Adds a value to the best of the attempts that it can follow.
-fn extended(attempts: [Attempt], value: Number, error: Number) -> Attempt? {
+fn extended(attempts: [Attempt], link: Link, value: Number) -> Attempt? {
   claim if result is some(longer) {
     any attempt in attempts { longer.values == attempt.values + [value] }
   }
 
   best = try cheapest(attempts, value)
-  Attempt { values: best.values + [value], error: best.error.add(error) }
+  is_wrong = link.column.rounding.is_broken_by(link.given, value)
+  Attempt {
+    values: best.values + [value],
+    wrong_sides: best.wrong_sides + (if is_wrong { 1 } else { 0 }),
+    error: best.error.add(value.distance(link.given)),
+  }
 }
 
-// Returns the first attempt with the least error, among those that don't end above `ceiling`.
+// Returns the first of the best attempts, among those that don't end above `ceiling`.
 fn cheapest(attempts: [Attempt], ceiling: Number?) -> Attempt? {
   claim if result is some(best) { attempts.has(best) and best.stays_under(ceiling) }
 
   var best: Attempt? = none
   for attempt in attempts {
     if not attempt.stays_under(ceiling) { continue }
-    if best is some(earlier) and earlier.error.is_at_most(attempt.error) { continue }
+    if best is some(earlier) and earlier.is_as_good_as(attempt) { continue }
     best = attempt
   }
 
   best
+}
+
+fn Attempt.is_as_good_as(self, other: Attempt) -> Bool {
+  if @wrong_sides != other.wrong_sides { return @wrong_sides < other.wrong_sides }
+  @error.is_at_most(other.error)
 }
 
 fn Attempt.stays_under(self, ceiling: Number?) -> Bool {

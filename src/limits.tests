@@ -1,10 +1,11 @@
+import ./choices { Rounding }
 import ./notation { Notation }
 import ./samples { Narrow, every_value, exact }
 
 fn link(column: Column, given: Number, is_settled: Bool = false) -> Link? {
   from column
 
-  Link { column, given, written: try column.closest(given), is_settled }
+  Link { column, given, written: try column.rounded(given), is_settled }
 }
 
 // Each limit is a width and a value.
@@ -53,9 +54,33 @@ type Chain = List<Drawn> where 2 <= it.size <= 4
 
 test "no values in order have less error" (chain: Chain, start: Start, place: samples.FewPlaces) {
   set_time_limit(120s)
-  columns = chain.map(drawn => {
-    field = Notation { ..drawn.narrow.notation(), width: min(drawn.narrow.width, 3) }
-    Column(field, drawn.allows_zero, allows_clamp: true)
+  expect_best(chain, [:closest; 4], start, place)
+}
+
+test "no values in order have fewer on the wrong side, or as few and less error" (
+  chain: Chain,
+  roundings: [Rounding; 4],
+  start: Start,
+  place: samples.FewPlaces,
+) {
+  set_time_limit(120s)
+  expect_best(chain, roundings, start, place)
+}
+
+// The wrong side counts for more than any error in these fields can.
+fn cost(each: Link, value: Number) -> Number {
+  error = value.sub(each.given)
+  if (each.column.rounding, error.sign()) is (:up, -1) | (:down, 1) {
+    error.abs().add(exact("1e20"))
+  } else {
+    error.abs()
+  }
+}
+
+fn expect_best(chain: Chain, roundings: [Rounding; 4], start: Start, place: samples.FewPlaces) {
+  columns = List.filled_by(chain.size, at => {
+    field = Notation { ..chain[at].narrow.notation(), width: min(chain[at].narrow.width, 3) }
+    Column(field, chain[at].allows_zero, allows_clamp: true, rounding: roundings[at])
   })
 
   var links = List<Link>(), count = start
@@ -66,7 +91,7 @@ test "no values in order have less error" (chain: Chain, start: Start, place: sa
     links.push(link(columns[at], given, drawn.is_settled) else return)
   }
 
-  // For every value that a link can have, this is the least error of the chain up to there.
+  // For every value that a link can have, this is the least cost of the chain up to there.
   var reached: List<(Number, Number)> = [(exact("-1e99"), number.zero())]
   for each in links {
     var next = List<(Number, Number)>(), passed = 0, least: Number? = none
@@ -80,7 +105,7 @@ test "no values in order have less error" (chain: Chain, start: Start, place: sa
       }
 
       if is_allowed(each, value) and least is some(error) {
-        next.push((value, error.add(value.distance(each.given))))
+        next.push((value, error.add(cost(each, value))))
       }
     }
 
@@ -96,7 +121,7 @@ test "no values in order have less error" (chain: Chain, start: Start, place: sa
   for at, value in values {
     expect is_allowed(links[at], value) and links[at].column.spell(value) is not none
     expect at == 0 or values[at - 1].is_at_most(value)
-    total = total.add(value.distance(links[at].given))
+    total = total.add(cost(links[at], value))
   }
 
   expect reached.all(((_, error)) => total.is_at_most(error))

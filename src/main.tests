@@ -1090,3 +1090,43 @@ test "a tiny value is only rounded to zero where that's allowed, and is warned o
     "4: x: -1e-9 is written as -0.01 (rounded down)",
   ])
 }
+
+const cautious_layout = """
+  record gen width=14
+    number pmin 1-4 round=up
+    number p 5-10
+    number pmax 11-14 round=down
+    limits pmin p pmax
+  """
+
+test "a value follows a limit that's rounded toward it" with scenarios {
+  with_files(cautious_layout, "pmin,p,pmax\n40,133.92,133.92\n120.1,120.1,150", () => {
+    stdout = """
+      Wrote and read back 2 records. 4 numbers changed, in 2 records.
+
+      rank  line  record  field   model  spelled  reads as  error  relative  note
+         1     2  gen     pmin    120.1     121.       121   +0.9    0.749%  rounded up
+                          p       120.1     121.       121   +0.9    0.749%  moved to keep its limits in order
+         2     1  gen     p      133.92     133.       133  -0.92    0.687%  moved to keep its limits in order
+                          pmax   133.92     133.       133  -0.92    0.687%  rounded down
+
+      """
+    expect run_command(command) == CommandResult { stdout }
+  })
+}
+
+test "limits that are rounded past each other stay in order, and one is warned of" with scenarios {
+  rows = "pmin,p,pmax\n133.42,133.42,133.42\n133.6,133.7,133.8"
+  expect_warnings(cautious_layout, rows, "133.  133.133.\n134.  134.134.\n", [
+    "2: pmin: 133.42 is written as 133 (couldn't be rounded up)",
+    "3: pmax: 133.8 is written as 134 (couldn't be rounded down)",
+  ])
+}
+
+test "a value that follows a clamped limit to its wrong side is warned of" with scenarios {
+  plan = "record gen width=10\nnumber p 1-6 round=up\nnumber pmax 7-10 allow-clamp\nlimits p pmax"
+  expect_warnings(plan, "p,pmax\n9999.4,15000", " 9999.9999\n", [
+    "2: pmax: 15000 is written as 9999 (clamped)",
+    "2: p: 9999.4 is written as 9999 (couldn't be rounded up)",
+  ])
+}
