@@ -329,7 +329,8 @@ fn settle(
       has_fair_room(kind, cells[i].1, given[cells[i].0].cells, members[i])
     }
 
-    next = member(kind, settled_sums.get(record) else [], field, given[record], written[record])
+    settled = settled_sums.get(record) else []
+    next = member(kind, settled, field, declared is none, given[record], written[record])
     members.push(next else return false)
   }
 
@@ -351,6 +352,7 @@ fn member(
   kind: Kind,
   settled_sums: [Size],
   field: Size,
+  keeps_side: Bool,
   given: Record,
   written: Record,
 ) -> Member? {
@@ -360,9 +362,11 @@ fn member(
 
   fields: List<Size> = if kind.chain_of(field) is some(chain) { copy chain.fields } else { [field] }
   index = fields.find(field) else panic("a field is in its own chain")
-  (low, high) = try limits.room(links(kind, fields, given, written, settled_sums), index)
+  var all = links(kind, fields, given, written, settled_sums)
+  if keeps_side { limits.hold_to_sides(edit all) }
+  (low, high) = try limits.room(all, index)
   column = kind.fields[field].column() else panic("a sum has only numeric fields")
-  Member { column, given: given.cells[field].number(), low, high }
+  Member { column, given: given.cells[field].number(), low, high, keeps_side }
 }
 
 // Puts the group's members back at their rounded values, where those with no sum start from.

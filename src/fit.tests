@@ -1,4 +1,5 @@
 import ./audit
+import ./choices { Rounding }
 import ./deck
 import ./layout_file
 import ./problem { Refusal }
@@ -17,6 +18,10 @@ fn statement(name: Str, at: Int, drawn: DrawnField) -> Text {
   }
 
   text
+}
+
+fn option(rounding: Rounding) -> Text {
+  if rounding is :closest { "" } else { "round={rounding.name}" }
 }
 
 table Rules   | text: Str {
@@ -95,10 +100,10 @@ data Summed { by_plant: Bool, order: u8 }
 // Generators with a chain of three limits, most of which have a sum with no declared total.
 data Plants { widths: [Columns; 3], summed: [Summed; 3], units: Units }
 
-fn Plants.parse(self) -> (Layout, List<Record>) {
+fn Plants.parse(self, roundings: [Rounding; 3] = [:closest; 3]) -> (Layout, List<Record>) {
   var lines: List<Text> = ["record gen width=15", "limits a b c"], sums = List<(u8, Text)>()
   for at, name in ["a", "b", "c"] {
-    lines.push("number {name} {at * 5 + 1}-{at * 5 + @widths[at]}")
+    lines.push("number {name} {at * 5 + 1}-{at * 5 + @widths[at]} {option(roundings[at])}")
     sum = @summed[at]
     if sum.order % 8 == 7 { continue }
     sums.push((sum.order, "sum {name} by={if sum.by_plant { "plant" } else { "*" }}"))
@@ -116,7 +121,18 @@ fn Plants.parse(self) -> (Layout, List<Record>) {
 }
 
 test "no group gives way if the model's closest spellings keep every rule" (plants: Plants) {
-  (plan, given) = plants.parse()
+  expect_none_gives_way_needlessly(plants, [:closest; 3])
+}
+
+test "no group gives way if the model's values keep every rule once they're rounded up or down" (
+  plants: Plants,
+  roundings: [Rounding; 3],
+) {
+  expect_none_gives_way_needlessly(plants, roundings)
+}
+
+fn expect_none_gives_way_needlessly(plants: Plants, roundings: [Rounding; 3]) {
+  (plan, given) = plants.parse(roundings)
   var problems = List<Problem>()
   rounded = all_rounded(plan, given, edit problems)
   expect problems.is_empty()
@@ -191,4 +207,28 @@ test "a sum whose groups all give way is fitted as if it weren't there" (plants:
     others = fit_with_only(plan, given, sum => sum.fields != lost.fields)
     expect others.map(record => record.cells) == written.map(record => record.cells)
   }
+}
+
+// Counts each record's values that are on the wrong side.
+fn wrong_sides(roundings: [Rounding], given: [Record], written: [Record]) -> List<Int> {
+  List.filled_by(given.size, at => {
+    var count = 0
+    for field, rounding in roundings {
+      error = written[at].cells[field].number().sub(given[at].cells[field].number())
+      if (rounding, error.sign()) is (:up, -1) | (:down, 1) { count += 1 }
+    }
+
+    count
+  })
+}
+
+test "undeclared totals leave no more values on the wrong side than there would be without them" (
+  plants: Plants,
+  roundings: [Rounding; 3],
+) {
+  (plan, given) = plants.parse(roundings)
+  written = fit(plan, given)
+  expect missed(plan, given, written) succeeds
+  expect wrong_sides(roundings, given, written)
+    == wrong_sides(roundings, given, fit_with_only(plan, given, _ => false))
 }

@@ -5,7 +5,14 @@ import ./notation
 import ./number { Number }
 
 // One value of a chain. `written` is its rounded value, unless it's settled, and can't move.
-pub data Link { column: read Column, given: Number, written: Number, is_settled: Bool }
+// If it's held, `room` takes it no further than `held_at` against its field's `round`.
+pub data Link {
+  column: read Column,
+  given: Number,
+  written: Number,
+  is_settled: Bool,
+  held_at: Number? = none,
+}
 
 // A link may stay where it is. If it isn't settled, it may also move, as long as it keeps its sign.
 pub spec fn Link.allows(self, value: Number) -> Bool {
@@ -26,6 +33,41 @@ fn Link.at_most(self, bound: Number) -> Number? {
   if @written.is_at_most(bound) { @written } else { none }
 }
 
+fn Link.held_above(self, low: Number) -> Number {
+  if @column.rounding is :up and @held_at is some(held) and low.is_below(held) { held } else { low }
+}
+
+fn Link.held_below(self, high: Number) -> Number {
+  if @column.rounding is :down and @held_at is some(held) and held.is_below(high) {
+    held
+  } else {
+    high
+  }
+}
+
+// Holds each link on the side that its field rounds to. One that's on the wrong side even in the
+// best arrangement is held where it is in that, so the chain can still be put in order.
+pub fn hold_to_sides(edit links: [Link]) {
+  claim every at, link in links {
+    every value: Number { link.allows(value) == (old links)[at].allows(value) }
+  }
+
+  if links.all(link => link.column.rounding is :closest) { return }
+  best = arrange(links.map(link => link.unmoved())) else return
+  for at, edit link in links {
+    is_wrong = link.column.rounding.is_broken_by(link.given, best[at])
+    link.held_at = if is_wrong { best[at] } else { link.given }
+  }
+}
+
+// An earlier try at a sum may have left a link that isn't settled away from its rounded value.
+fn Link.unmoved(self) -> Link {
+  from self
+
+  if @is_settled { return self }
+  Link { ..self, written: @column.rounded(@given) else panic("a limit fits its field") }
+}
+
 // Returns the lowest and highest values that the link at this index can have, while the others can
 // still be put in order around it.
 pub fn room(links: [Link], index: Size) -> (Number, Number)? {
@@ -35,8 +77,8 @@ pub fn room(links: [Link], index: Size) -> (Number, Number)? {
 
   beyond_any_field = number.unit(notation.max_width + number.max_exponent)
   var low = beyond_any_field.neg(), high = beyond_any_field
-  for link in links[..index + 1] { low = try link.at_least(low) }
-  for link in reverse links[index..] { high = try link.at_most(high) }
+  for link in links[..index + 1] { low = try link.at_least(link.held_above(low)) }
+  for link in reverse links[index..] { high = try link.at_most(link.held_below(high)) }
   if high.is_below(low) { none } else { (low, high) }
 }
 

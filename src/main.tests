@@ -1130,3 +1130,47 @@ test "a value that follows a clamped limit to its wrong side is warned of" with 
     "2: p: 9999.4 is written as 9999 (couldn't be rounded up)",
   ])
 }
+
+test "an undeclared total gives way rather than round a member the wrong way" with scenarios {
+  plan = "record gen width=4\nnumber pmax 1-4 round=down\nsum pmax by=plant"
+  rows = "plant,pmax\nA,133.92\nA,120.6\nB,133.92\nB,20\nC,133.2\nC,120.2"
+  expect_warnings(plan, rows, "133.\n120.\n133.\n 20.\n133.\n120.\n", [
+    "2: pmax for plant `A`: total 254.52 is written as 253",
+    "4: pmax for plant `B`: total 153.92 is written as 153",
+  ])
+}
+
+test "another member can make up for one that's rounded down" with scenarios {
+  plan = "record r width=8\nnumber a 1-4 round=down\nnumber b 5-8\nsum a b"
+  with_files(plan, "a,b\n133.92,500", () => {
+    stdout = """
+      Wrote and read back 1 record. 2 numbers changed, in 1 record.
+      Groups that make their total exactly: 0 of 1.
+
+      rank  line  record  field   model  spelled  reads as  error  relative  note
+         1     1  r       a      133.92     133.       133  -0.92    0.687%  rounded down
+                          b         500     501.       501     +1      0.2%  moved to keep its group's total
+
+      line  rounded total   model  reads as  error
+         1  a + b          633.92       634  +0.08
+
+      """
+    expect run_command(command) == CommandResult { stdout }
+  })
+}
+
+test "an undeclared total doesn't push a limit to its wrong side" with scenarios {
+  rows = "plant,pmin,p,pmax\nA,0,133.92,133.92\nA,0,200,300\nB,0,133.92,133.92"
+  lines = "  0.  133.133.\n  0.200.92300.\n  0.  133.133.\n"
+  expect_warnings("{cautious_layout}\nsum p by=plant", rows, lines, [
+    "4: p for plant `B`: total 133.92 is written as 133",
+  ])
+}
+
+test "a member that has to be on the wrong side goes no further for its total" with scenarios {
+  plan = "record r width=8\nnumber a 1-4 round=up\nnumber b 5-8 round=up\nsum a b by=*"
+  expect_warnings(plan, "a,b\n9999.4,100.1\n100.1,100.1", "9999101.\n101.101.\n", [
+    "2: a: 9999.4 is written as 9999 (couldn't be rounded up)",
+    "2: a + b for every r: total 10299.7 is written as 10302",
+  ])
+}

@@ -4,8 +4,15 @@ import ./choices { Column }
 import ./number { Number }
 
 // A value that fits its field and isn't zero, and the room that its choices have to lie in.
-pub data Member { column: read Column, given: Number, low: Number, high: Number }
-  where not given.is_zero() and low.is_at_most(high)
+// Its closest value is the one on the side that its field rounds to, unless it needn't keep to
+// that.
+pub data Member {
+  column: read Column,
+  given: Number,
+  low: Number,
+  high: Number,
+  keeps_side: Bool = true,
+} where not given.is_zero() and low.is_at_most(high)
 
 // There's a value for each member, within its room.
 pub spec fn are_in_room(values: [Number], members: [Member]) -> Bool {
@@ -369,7 +376,8 @@ fn Member.place_at(self, value: Number) -> Int {
 fn Member.closest(self) -> Number {
   claim @can_afford(result)
 
-  @column.closest(@given) else panic("a member fits its field")
+  value = if @keeps_side { @column.rounded(@given) } else { @column.closest(@given) }
+  value else panic("a member fits its field")
 }
 
 // The choices in the member's room on either side of `wanted`, with the lower first.
