@@ -1,5 +1,5 @@
-// Decides which groups give way when their totals can't all be kept. A group is known here by its
-// index in `all`, which is in the order of the layout's sums.
+// Decides which groups give way when their totals can't all be kept, and where `round` has to. A
+// group is known here by its index in `all`, which is in the order of the layout's sums.
 import graph { UnionFind }
 import ./groups { Group }
 import ./layout { Layout }
@@ -7,6 +7,36 @@ import ./layout { Layout }
 // What came of settling some groups: those that had to go before the others, and those of them that
 // had no room even so. `effort` counts the records of each group, in each round.
 pub data Outcome { jumped: List<Size>, stuck: Set<Size>, effort: Int }
+
+// Whose `round` a group may set aside to make its total.
+pub type Leeway = nobody | members | members_and_limits
+
+// Returns each group's leeway. Only a declared total gets any, and only if it's stuck without it
+// when no undeclared total is in its way.
+pub fn leeways(
+  plan: Layout,
+  all: [Group],
+  settle: fn([Size], [Leeway]) -> Outcome,
+) -> List<Leeway> {
+  every_group: List<Size> = List.filled_by(all.size, at => at)
+  declared = every_group.filter(at => {
+    all[at].rule(plan).total is not none and plan.kinds[all[at].kind].has_rounding()
+  })
+
+  var granted = List.filled(all.size, Leeway.nobody)
+  for leeway in [Leeway.members, Leeway.members_and_limits] {
+    stuck = settle(declared, granted).stuck
+    if stuck.is_empty() { return granted }
+    for at in stuck { granted[at] = leeway }
+  }
+
+  // A group that's still stuck may be blocked by others that keep to their sides.
+  for tangle in stuck_tangles(plan, all, declared, settle(declared, granted).stuck) {
+    for at in tangle { granted[at] = :members_and_limits }
+  }
+
+  granted
+}
 
 // Many groups can all collide with one large one, which has to be settled again for each that's
 // tried. Once that has taken this much effort, the groups in doubt give way together.

@@ -1,7 +1,7 @@
 // Decides the value that each number of the model is written as.
 part proofs/fit
 
-import ./collisions { Outcome }
+import ./collisions { Leeway, Outcome }
 import ./groups { Group }
 import ./layout { Chain, Field, Kind, Layout }
 import ./limits { Link }
@@ -240,9 +240,13 @@ fn settle_all(plan: Layout, all: [Group], given: [Record], edit written: [Record
     and every group in all { groups.are_of_kind(group.records, group.kind, given) }
   claim are_fair(plan, given, written)
 
-  Set.of(
-    collisions.resolve(plan, all, chosen => take_turns(plan, all, chosen, given, edit written))
-  )
+  leeways = collisions.leeways(plan, all, (chosen, tried) => {
+    take_turns(plan, all, chosen, tried, given, edit written)
+  })
+
+  Set.of(collisions.resolve(plan, all, chosen => {
+    take_turns(plan, all, chosen, leeways, given, edit written)
+  }))
 }
 
 // Groups that only get in each other's way a few at a time are settled well within these.
@@ -259,6 +263,7 @@ fn take_turns(
   plan: Layout,
   all: [Group],
   chosen: [Size],
+  leeways: [Leeway],
   given: [Record],
   edit written: [Record],
 ) -> Outcome {
@@ -271,8 +276,8 @@ fn take_turns(
     rounds += 1
     var stuck = List<Turn>(), done = List<Turn>(), settled_sums = Map<Size, List<Size>>()
     for turn in turns {
-      group = all[turn.group]
-      if settle(plan, group, turn.was_stuck, settled_sums, given, edit written) {
+      (group, leeway) = (all[turn.group], leeways[turn.group])
+      if settle(plan, group, leeway, turn.was_stuck, settled_sums, given, edit written) {
         for record in group.records { settled_sums.get_or_insert(record, []).push(group.sum) }
         done.push(turn)
       } else {
@@ -301,6 +306,7 @@ fn take_turns(
 fn settle(
   plan: Layout,
   group: Group,
+  leeway: Leeway,
   was_stuck: Bool,
   settled_sums: Map<Size, List<Size>>,
   given: [Record],
@@ -330,7 +336,7 @@ fn settle(
     }
 
     settled = settled_sums.get(record) else []
-    next = member(kind, settled, field, declared is none, given[record], written[record])
+    next = member(kind, settled, field, leeway, given[record], written[record])
     members.push(next else return false)
   }
 
@@ -352,7 +358,7 @@ fn member(
   kind: Kind,
   settled_sums: [Size],
   field: Size,
-  keeps_side: Bool,
+  leeway: Leeway,
   given: Record,
   written: Record,
 ) -> Member? {
@@ -363,10 +369,11 @@ fn member(
   fields: List<Size> = if kind.chain_of(field) is some(chain) { copy chain.fields } else { [field] }
   index = fields.find(field) else panic("a field is in its own chain")
   var all = links(kind, fields, given, written, settled_sums)
-  if keeps_side { limits.hold_to_sides(edit all) }
+  if leeway is not :members_and_limits { limits.hold_to_sides(edit all) }
+  if leeway is :members { all[index].held_at = none }
   (low, high) = try limits.room(all, index)
   column = kind.fields[field].column() else panic("a sum has only numeric fields")
-  Member { column, given: given.cells[field].number(), low, high, keeps_side }
+  Member { column, given: given.cells[field].number(), low, high, keeps_side: leeway is :nobody }
 }
 
 // Puts the group's members back at their rounded values, where those with no sum start from.

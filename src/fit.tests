@@ -59,12 +59,16 @@ fn fit_with_only(
   fit(plan, given)
 }
 
-test "a model is written as a deck that passes the audit, or refused for a declared rule" (
+fn drawn_model(
   fields: [DrawnField; 3],
+  roundings: [Rounding; 3],
   rules: Rules,
   rows: Rows,
-) {
-  statements = List.filled_by(3, at => statement("abc"[at..at + 1], at, fields[at]))
+) -> (Layout, List<Record>) {
+  statements = List.filled_by(3, at => {
+    "{statement("abc"[at..at + 1], at, fields[at])} {option(roundings[at])}"
+  })
+
   plan = layout_file.parse("record r width=18\n{statements.join("\n")}\n{rules.text}")
   var text = "key,a,b,c"
   for row in rows {
@@ -73,8 +77,33 @@ test "a model is written as a deck that passes the audit, or refused for a decla
   }
 
   given = model.parse(plan, text).records
+  (plan, given)
+}
+
+test "a model is written as a deck that passes the audit, or refused for a declared rule" (
+  fields: [DrawnField; 3],
+  rules: Rules,
+  rows: Rows,
+) {
+  (plan, given) = drawn_model(fields, [:closest; 3], rules, rows)
   written = fit(plan, given) catch Refusal(_) {
     expect fit_with_only(plan, given, sum => sum.total is not none) fails
+    return
+  }
+
+  expect missed(plan, given, written) succeeds
+}
+
+test "rounding up or down breaks no other rule, and puts no declared total out of reach" (
+  fields: [DrawnField; 3],
+  roundings: [Rounding; 3],
+  rules: Rules,
+  rows: Rows,
+) {
+  (plan, given) = drawn_model(fields, roundings, rules, rows)
+  written = fit(plan, given) catch Refusal(_) {
+    (plain, _) = drawn_model(fields, [:closest; 3], rules, rows)
+    expect fit_with_only(plain, given, sum => sum.total is not none) fails
     return
   }
 
@@ -194,7 +223,8 @@ test "a total is only missed if it can't be kept beside the earlier sums" (plant
       }
     }
 
-    expect not take_turns(plan, all, rivals, given, edit scratch).stuck.is_empty()
+    leeways = List.filled(all.size, Leeway.nobody)
+    expect not take_turns(plan, all, rivals, leeways, given, edit scratch).stuck.is_empty()
   }
 }
 

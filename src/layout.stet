@@ -71,6 +71,10 @@ pub fn Field.column(self) -> read Column? {
   }
 }
 
+pub fn Kind.has_rounding(self) -> Bool {
+  @fields.any(field => field.content is :number(column) and column.rounding is not :closest)
+}
+
 pub fn Kind.chain_of(self, field: Size) -> read Chain? {
   @chains.first_where(chain => chain.fields.has(field))
 }

@@ -1174,3 +1174,55 @@ test "a member that has to be on the wrong side goes no further for its total" w
     "2: a + b for every r: total 10299.7 is written as 10302",
   ])
 }
+
+test "a declared total is met with every value on its side, if it can be" with scenarios {
+  plan = "record r width=8\nnumber a 1-4 round=down\nnumber b 5-8\nsum a b total=100"
+  expect_warnings(plan, "a,b\n60.09,39.91", " 60. 40.\n", [])
+
+  // The undeclared total is settled first, and makes way.
+  sums = "sum pmin by=*\nsum p by=* total=300.7"
+  fields = "record r width=9\nnumber pmin 1-4\nnumber p 5-9 round=up\nlimits pmin p"
+  rows = "pmin,p\n100.4,100.4\n100.3,200.3"
+  expect_warnings("{fields}\n{sums}", rows, "100.100.4\n101.200.3\n", [])
+}
+
+test "a declared total takes a member to its wrong side if it has to" with scenarios {
+  plan = shares_layout.replace("1-4", "1-4 round=down")
+  rows = "plant,share\nA,0.33333\nA,0.33334\nA,0.33333\nB,0.5\nB,0.5"
+  expect_warnings(plan, rows, ".333\n.334\n.333\n 0.5\n 0.5\n", [
+    "3: share: 0.33334 is written as 0.334 (couldn't be rounded down)",
+  ])
+}
+
+test "a declared total only takes a limit to its wrong side if its members aren't enough"
+    with scenarios {
+  fields = "record gen width=8\nnumber p 1-4 round=down\nnumber pmax 5-8 round=down\nlimits p pmax"
+  rows = "plant,p,pmax\nA,133.9,133.9\nA,120.1,150\nB,133.9,133.9\nB,120.1,120.1"
+  lines = "133.133.\n121.150.\n134.134.\n120.120.\n"
+  expect_warnings("{fields}\nsum p by=plant total=254", rows, lines, [
+    "3: p: 120.1 is written as 121 (couldn't be rounded down)",
+    "4: p: 133.9 is written as 134 (couldn't be rounded down)",
+    "4: pmax: 133.9 is written as 134 (couldn't be rounded down)",
+  ])
+}
+
+test "a declared total doesn't keep to its side at the cost of another" with scenarios {
+  fields = "record r width=8\nnumber p 1-4 round=up\nnumber pmax 5-8\nlimits p pmax"
+  sums = "sum p by=* total=255 within=1\nsum pmax by=plant total=133 within=1"
+  expect_warnings(
+    "{fields}\n{sums}",
+    "plant,p,pmax\nA,133.2,133.4\nB,121.4,133",
+    "133.133.\n122.133.\n",
+    ["2: p: 133.2 is written as 133 (couldn't be rounded up)"],
+  )
+}
+
+test "two declared totals both set round aside, rather than refuse the model" with scenarios {
+  fields = "record r width=9\nnumber p 1-4 round=down\nnumber pmax 5-9 round=up\nlimits p pmax"
+  sums = "sum pmax by=* total=254.3\nsum p by=* total=254 within=1"
+  rows = "p,pmax\n137.9,137.9\n116.4,116.4"
+  expect_warnings("{fields}\n{sums}", rows, "138. 138.\n116.116.3\n", [
+    "2: p: 137.9 is written as 138 (couldn't be rounded down)",
+    "3: pmax: 116.4 is written as 116.3 (couldn't be rounded up)",
+  ])
+}
