@@ -41,23 +41,27 @@ pub data Lossy { record: Size, losses: List<Loss> } where losses.size > 0
 // Losses that agree to this many digits are ranked in the deck's order.
 const ranking_digits = 12
 
-// The loss has the value that the model gave, the one that was read back, and their difference.
-pub spec fn Loss.is_true_of(self, record: Record, line: Line) -> Bool {
+// The loss has the value that the model gave, the one that was read back, and their difference. If
+// it's on the wrong side, its cause is one that's warned of.
+pub spec fn Loss.is_true_of(self, kind: Kind, record: Record, line: Line) -> Bool {
   @given.exact() == rules.amount(record.cells, @field)
     and @found.exact() == rules.amount(line.cells, @field)
     and @error.exact() == @found.exact() - @given.exact()
     and @error.exact() != 0
     and (@cause is :became_zero) == (@found.exact() == 0)
+    and (@cause.is_warning
+      or not rules.is_on_wrong_side(kind, @field, @given.exact(), @found.exact()))
 }
 
 // Each of the losses is true, and no `number` that changed is left out.
 pub spec fn are_all_of(losses: [Loss], kind: Kind, record: Record, line: Line) -> Bool {
-  (every loss in losses { loss.is_true_of(record, line) }) and every at, field in kind.fields {
-    if field.content is :number(_)
-        and rules.amount(record.cells, at) != rules.amount(line.cells, at) {
-      any loss in losses { loss.field == at }
+  (every loss in losses { loss.is_true_of(kind, record, line) })
+    and every at, field in kind.fields {
+      if field.content is :number(_)
+          and rules.amount(record.cells, at) != rules.amount(line.cells, at) {
+        any loss in losses { loss.field == at }
+      }
     }
-  }
 }
 
 // Each record is listed with all of its losses, unless it has none.
@@ -114,7 +118,7 @@ fn of_record(kind: Kind, record: Record, line: Line) -> List<Loss> {
 
   var losses = List<Loss>()
   for at, field in kind.fields {
-    invariant every loss in losses { loss.is_true_of(record, line) }
+    invariant every loss in losses { loss.is_true_of(kind, record, line) }
     invariant every i in 0..at {
       if kind.fields[i].content is :number(_)
           and rules.amount(record.cells, i) != rules.amount(line.cells, i) {
@@ -152,6 +156,7 @@ fn cause(
   line: Line,
 ) -> Cause {
   claim (result is :became_zero) == found.is_zero()
+  claim result.is_warning or not column.rounding.is_broken_by(record.cells[field].number(), found)
 
   if found.is_zero() { return :became_zero }
   given = record.cells[field].number()

@@ -52,13 +52,14 @@ pub spec fn are_enough_for(
     and lines.get(at) is some(line)
     and plan.kinds.get(record.kind) is some(kind)
     and every index, field in kind.fields {
-      if field.content is :number(_) and rules.needs_warning(record.cells, line.cells, index) {
+      if field.content is :number(_)
+          and rules.needs_warning(kind, record.cells, line.cells, index) {
         any warning in warnings {
           warning.line == record.line
             and warning.name == field.name
             and warning.change is :value(loss)
             and loss.field == index
-            and loss.is_true_of(record, line)
+            and loss.is_true_of(kind, record, line)
         }
       }
     }
@@ -127,7 +128,7 @@ fn add_warnings(edit warnings: List<Warning>, kind: Kind, record: Record, found:
 }
 
 spec fn is_told(warnings: [Warning], kind: Kind, record: Record, loss: Loss) -> Bool {
-  if loss.cause is :became_zero or loss.error.exact().abs() > loss.given.exact().abs() {
+  if loss.cause.is_warning or loss.error.exact().abs() > loss.given.exact().abs() {
     kind.fields.get(loss.field) is some(field) and any warning in warnings {
       warning.line == record.line and warning.name == field.name and warning.change == :value(loss)
     }

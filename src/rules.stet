@@ -283,8 +283,16 @@ pub spec fn step(kind: Kind, cells: [Cell], field: Int) -> Int {
   }
 }
 
-// The analyst has to be warned if a value becomes zero, or changes by more than its own size.
-pub spec fn needs_warning(given: [Cell], found: [Cell], field: Int) -> Bool {
+// The analyst has to be warned if a value becomes zero, changes by more than its own size, or is on
+// the wrong side for its field's `round`.
+pub spec fn needs_warning(kind: Kind, given: [Cell], found: [Cell], field: Int) -> Bool {
   (before, after) = (amount(given, field), amount(found, field))
-  before != after and (after == 0 or (after - before).abs() > before.abs())
+  (before != after and (after == 0 or (after - before).abs() > before.abs()))
+    or is_on_wrong_side(kind, field, before, after)
+}
+
+pub spec fn is_on_wrong_side(kind: Kind, field: Int, before: Int, after: Int) -> Bool {
+  kind.fields.get(field)?.content is some(:number(column))
+    and ((column.rounding is :up and after < before)
+      or (column.rounding is :down and after > before))
 }
