@@ -1,7 +1,7 @@
 #!/usr/bin/env python3
 # Runs the built program on what random_models.py leaves out: two kinds of record, negative, zero and
-# empty members, allow-zero, allow-clamp and refusals. It judges each warning, and takes a field's
-# steps from a list of all its spellings.
+# empty members, allow-zero, allow-clamp, round and refusals. It judges each warning, and takes a
+# field's steps from a list of all its spellings.
 import bisect, collections, functools, os, random, re, subprocess
 from fractions import Fraction
 from random_models import every_value, read, try_seeds
@@ -24,6 +24,9 @@ RULES = [
     ("abc", [("c", "key", None), ("a", "key", 5)]),
 ]
 NAMES = "abcd"
+
+# The sign of the error that each option allows.
+SIDES = {0: "", 1: " round=up", -1: " round=down"}
 
 
 def last_place(value):
@@ -49,12 +52,12 @@ def step(field, value):
     return step_from(field, power if value > 0 else -power)
 
 
-def kind_text(name, fields, may_vanish, rules):
+def kind_text(name, fields, may_vanish, rules, sides):
     lines, start = [f"record {name} width={sum(field[0] for field in fields.values())}"], 1
     for each, (width, implied, point, leading_zero, forms) in fields.items():
         options = " leading-zero" * leading_zero + " allow-zero" * (each in may_vanish) + " allow-clamp" * (each == "d")
         options += f" exponent={','.join(forms)}" if forms else ""
-        lines.append(f"number {each} {start}-{start + width - 1} implied={implied} point={point}{options}")
+        lines.append(f"number {each} {start}-{start + width - 1} implied={implied} point={point}{options}{SIDES[sides[each]]}")
         start += width
     lines.append("limits " + " ".join(rules[0]))
     for members, by, total in rules[1]:
@@ -81,8 +84,16 @@ def check_cost(field, name, chain, given, found):
         assert after == values[bisect.bisect_right(values, min([before] + [found[each] for each in upper])) - 1]
 
 
-def check(seed):
-    """Returns whether a deck was written."""
+def check_rounded(field, may_vanish, side, before, after):
+    """A value with no limits or sum gets the closest spelling on its side, or else the closest."""
+    values = every_value(field)
+    at = bisect.bisect(values, before)
+    allowed = [value for value in values[max(at - 2, 0) : at + 2] if value * before > 0 or (value == 0 and may_vanish)]
+    assert after == min(allowed, key=lambda value: ((value - before) * side < 0, abs(value - before), -abs(value)))
+
+
+def check(seed, options=(0,)):
+    """Returns whether a deck was written. Each field's side is one of the options."""
     rng = random.Random(seed)
     kinds = {
         name: ({each: rng.choice(FIELDS) for each in NAMES}, rng.sample(NAMES, rng.randrange(5)), rng.choice(RULES))
@@ -92,8 +103,9 @@ def check(seed):
     for _ in range(rng.randint(1, 8)):
         cells = sorted((random_cell(rng, -2) for _ in "abc"), key=lambda cell: Fraction(cell or 0))
         rows.append([rng.choice("pq"), rng.choice("xy"), *cells, random_cell(rng, 3)])
+    sides = {name: {each: rng.choice(options) for each in NAMES} for name in kinds}
     with open("layout", "w") as out:
-        out.write("".join(kind_text(name, *kind) for name, kind in kinds.items()))
+        out.write("".join(kind_text(name, *kind, sides[name]) for name, kind in kinds.items()))
     with open("model", "w") as out:
         out.write("\n".join(["record,key,a,b,c,d"] + [",".join(row) for row in rows]))
     with open("deck", "w") as out:
@@ -108,7 +120,7 @@ def check(seed):
 
     assert run.returncode == 0, run.stderr
     assert len(deck.splitlines()) == len(rows)
-    groups, first_lines, warnings = collections.defaultdict(list), {}, []
+    groups, first_lines, warnings, unrounded = collections.defaultdict(list), {}, [], []
     for number, ((kind, key, *cells), line) in enumerate(zip(rows, deck.splitlines()), 2):
         fields, may_vanish, (chain, sums) = kinds[kind]
         assert len(line) == sum(field[0] for field in fields.values())
@@ -118,8 +130,14 @@ def check(seed):
             assert text.isspace() == (cell == "")
             before, after = Fraction(cell or 0), read(field, text) if cell else 0
             assert before * after > 0 or (after == 0 and (before == 0 or name in may_vanish))
-            if before != 0 and (after == 0 or abs(after - before) > abs(before) or not step(field, before)):
+            side = sides[kind][name]
+            is_wrong = (after - before) * side < 0
+            if before != 0 and (after == 0 or abs(after - before) > abs(before) or not step(field, before) or is_wrong):
                 warnings.append((number, name, before, after))
+            if is_wrong and after != 0 and step(field, before):
+                unrounded.append((str(number), name, "up" if side > 0 else "down"))
+            if before != 0 and name == "d":
+                check_rounded(field, name in may_vanish, side, before, after)
             given[name], found[name] = before, after
 
         assert [found[name] for name in chain] == sorted(found[name] for name in chain)
@@ -146,6 +164,7 @@ def check(seed):
     assert [int(at) for at, *_ in told] == sorted(int(at) for at, *_ in told)
     assert len(told) == len(run.stderr.splitlines())
     assert sorted((int(at), name, Fraction(a), Fraction(b)) for at, name, a, b in told) == sorted(warnings)
+    assert sorted(re.findall(r"model:(\d+): (.): .* \(couldn't be rounded (\w+)\)", run.stderr)) == sorted(unrounded)
     return True
 
 
@@ -153,3 +172,8 @@ if __name__ == "__main__":
     # Many of the declared totals are out of reach, but a program that refused more shouldn't pass.
     written = list(try_seeds(check, 1000))
     assert sum(written) >= 0.56 * len(written), sum(written)
+
+    # The same models, with `round` on most fields. That gets none of them refused.
+    rounded = list(try_seeds(lambda seed: check(seed, list(SIDES)), 1000))
+    refused = [seed for seed, (before, after) in enumerate(zip(written, rounded)) if before and not after]
+    assert not refused, refused

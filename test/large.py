@@ -1,7 +1,7 @@
 #!/usr/bin/env python3
 # Runs the built program on a continent's worth of records, all in one group, and on the widest field
 # and the most extreme values that it accepts.
-import os, random, subprocess
+import os, random, re, subprocess
 from decimal import Decimal
 
 
@@ -12,6 +12,8 @@ def fit(layout, rows):
         out.write("\n".join(rows))
     run = subprocess.run([os.environ["PROGRAM"], "layout", "model", "-o", "deck"], capture_output=True, text=True)
     assert run.returncode == 0, run.stderr
+    with open("warnings", "w") as out:
+        out.write(run.stderr)
     return open("deck").read().splitlines()
 
 
@@ -36,6 +38,17 @@ assert len(lines) == 100_000 and all(len(line) == 80 for line in lines)
 assert all(0 < Decimal(line[5:9]) <= Decimal(line[9:15]) <= Decimal(line[15:19]) for line in lines)
 drift = sum(Decimal(line[9:15]) for line in lines) - sum(Decimal(row.split(",")[2]) for row in rows[1:])
 assert abs(drift) <= Decimal("0.005")  # The coarsest step is that of 999.99.
+
+# No pmax is out of reach and no pmin too low, unless there's no spelling between the two.
+lines = fit(layout.replace("6-9", "6-9 round=up").replace("16-19", "16-19 round=down"), rows)
+wrong_sides = []
+for number, (row, line) in enumerate(zip(rows[1:], lines, strict=True), 2):
+    (_, pmin, _, pmax, _), low, high = row.split(","), Decimal(line[5:9]), Decimal(line[15:19])
+    assert 0 < low <= Decimal(line[9:15]) <= high
+    wrong = ["pmin"] * (low < Decimal(pmin)) + ["pmax"] * (high > Decimal(pmax))
+    assert not wrong or (len(wrong) == 1 and low == high)
+    wrong_sides += [(str(number), name) for name in wrong]
+assert re.findall(r"model:(\d+): (\w+): .*couldn't be rounded", open("warnings").read()) == wrong_sides != []
 
 layout = "record r width=32760\nnumber x 1-32760 exponent=En\nsum x by=*"
 values = ["9.9e999", "1e-999", "0." + "3" * 40_000]
