@@ -66,10 +66,11 @@
 - `round` gives way to rules 2 and 3 and to a declared total, and to nothing else. So a tiny value
   only goes down to zero with `allow-zero`.
 - Limits that would cross leave as few values on the wrong side as they can, and then lose the least.
-- An undeclared total takes no value to the wrong side, whether it's a member or a member's limit.
+- An undeclared total gives way rather than put one more value on the wrong side, whether that's a
+  member or a member's limit.
 - A declared total is met with every value on its side if it can be, even if that distorts a member
-  with no `round`. If not, its members' `round` is set aside, and if that isn't enough, their limits'
-  is too. Last, so is that of the other declared totals that it's joined to by limits.
+  with no `round`. If not, its members' `round` is set aside, and it loses the least in all. If that
+  isn't enough, so is their limits', and last that of the declared totals that limits join it to.
 - A value on the wrong side has the note `couldn't be rounded up` or `down`, whatever put it there,
   unless it's `clamped` or `became zero`. One that `round` takes to zero has `became zero` too.
 - A value that changes by more than its own size gets a warning, whatever the cause, even `round`.
