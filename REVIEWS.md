@@ -76,3 +76,69 @@ README.md or NOTES.md allows each of these, but they could hurt.
   keeps every side "if it can". With `a` (`round=down`) and `b` in three columns each, and `sum a b
   by=* total=10`, the rows 0.0413,1.1608 and 7.6103,1.1876 get an `a` of 0.1, with a warning. The
   values .04, .96, 7.6 and 1.4 would do. It happened in 7 of 150,000 random models.
+
+## 2027-01-07: a second look, where the first didn't
+
+The code is as it was, so the three bugs above are still open. I read it, and tried the built
+program on:
+- 207,000 small random models with exponent forms, limits, `round` and at most one sum. The 154,000
+  that got a deck were judged by a list of every spelling, and no fault was found. Three others were
+  refused though their declared total could be met, which README.md allows.
+- 300 runs that were sent a signal at a random moment late in the run, and saves that hit a limit on
+  file size. The deck and the map were each old or new, and no new deck had an old map.
+- 7,500 runs, three to a map, with names full of quotes, commas, line breaks and odd Unicode. No
+  name was written two ways, and no map was refused.
+- Ties between members, two declared totals that share limits, 100,000 shares of all sizes, chains
+  of 48 limits, and records of 8,760 fields.
+
+Nothing panicked. I didn't try a power cut, or a disk that's really full.
+
+### Bugs
+**1. A declared total distorts a small member, where the largest could take it at the same cost.**
+
+    record r width=12           a,b
+    number a 1-8                99.98,0.01
+    number b 9-12               99.99,0.02
+    sum a b total=100
+
+`a` should be written as 99.99 and 99.98, and `b` should stay. NOTES.md says "Where it costs the
+same, the largest member of a group takes up the difference". That's what happens if both fields
+have six columns.
+
+Instead, `a` stays, and `b` is written as 0.02 and 0.01. So it's doubled and halved, with exit 0 and
+no warning, to spare `a` a change of 0.01%. With `allow-zero` on `b`, the row 100,0.01 loses its `b`
+altogether, with a warning.
+
+The model's own total needn't be off. Make the record 16 wide, and add `number c 13-16 round=down`
+to it and to the sum. The row 79.81,0.1,20.09 then gets a `b` of 0.19, where an `a` of 79.9 would do.
+
+**2. Two declared totals that share limits take three minutes, where a second would do.**
+
+    record r width=8            import random
+    number s 1-4                random.seed(1); print("plant,s,hi")
+    number hi 5-8               for plant in range(16000):
+    limits s hi                     w = [random.uniform(1, 20) for _ in range(4)]
+    sum s by=* total=16000          for x in w: print(plant, x / sum(w), x / sum(w), sep=",")
+    sum hi by=plant total=1
+
+The Python prints a model of 64,000 shares, each at its upper limit. It should take seconds: with
+the two `sum` lines swapped, the very same deck is written in 1.2 seconds. README.md's worst case is
+a minute and a half for 100,000 records.
+
+Instead, it takes 183 seconds. With 2,000, 4,000 and 8,000 plants, and the total to match, it took
+6, 16 and 58 seconds.
+
+**3. Two of NOTES.md's other rules for ties aren't kept.** Neither costs any accuracy.
+- With `number a 1-4 implied=4` and `sum a by=* total=1`, take the rows 0.4, 0.4 and 0.2001. Of equal
+  members, the first should take up the difference, as it does if the last row is 0.1999. Instead,
+  the second is written as 0.3999.
+- With `number a 1-6 implied=5 exponent=En`, 1e-12 should be `1.E-12`, since a written point is the
+  first choice. Instead, it's `1E-7`, which relies on the implied point.
+
+### For the owner to decide
+- **A declared total can raise a unit's `pmax` while other units have room, with no warning.** Take
+  `p` in six columns, `pmax` in four, `limits p pmax` and `sum p by=* total=50000`. One unit has a
+  `p` and `pmax` of 1300, and 100 have a `p` of 486.95 and a `pmax` of 900. That's within the default
+  0.01% of the total. The first unit's `p` and `pmax` are both written as 1305, so the deck has
+  capacity that doesn't exist. NOTES.md lets limits move to make room for a sum, but no rule needs
+  this one to: with `round=down` on `pmax`, it stays. Should a total leave limits alone where it can?
