@@ -41,18 +41,28 @@ fn total_error(ladders: [Ladder], values: [Number]) -> Number {
   number.sum(List.filled_by(values.size, at => values[at].distance(ladders[at].given)))
 }
 
+// Returns the ladder's lowest value, its highest and its step.
+fn Drawn.span(self) -> (Int, Int, Int) {
+  step = 10.pow(@place)
+  (@low * step, (@low + @length + 12) * step, step)
+}
+
+fn Drawn.ladder(self, given: Int) -> Ladder {
+  (low, high, _) = @span()
+  Ladder {
+    given: thousandths(given),
+    place: @place - 3,
+    low: thousandths(low),
+    high: thousandths(high),
+  }
+}
+
 test "no values with that total have less error" (group: Group, picks: [u16; 4]) {
   var ladders = List<Ladder>(), least = Map.of_pairs([(0, 0)])
   for drawn in group {
-    step = 10.pow(drawn.place)
-    (low, high) = (drawn.low * step, (drawn.low + drawn.length + 12) * step)
+    (low, high, step) = drawn.span()
     given = low + (high - low) * drawn.offset / 1000 + drawn.offset % 7
-    ladders.push(Ladder {
-      given: thousandths(given),
-      place: drawn.place - 3,
-      low: thousandths(low),
-      high: thousandths(high),
-    })
+    ladders.push(drawn.ladder(given))
 
     // For every sum that the members so far can make, this is their least error.
     var next = Map<Int, Int>()
@@ -90,5 +100,45 @@ test "no values with that total have less error" (group: Group, picks: [u16; 4])
         expect values[at].truncated(ladder.place).clamp(ladder.low, ladder.high) == values[at]
       }
     }
+  }
+}
+
+test "of the values with the least error, the smallest member gets the best, and so on up" (
+  group: Group,
+  picks: [u16; 4],
+) {
+  // Each is on a step or halfway to the next, so there are many ties.
+  givens = group.map(drawn => {
+    (low, high, step) = drawn.span()
+    (low + (high - low) * drawn.offset / 1000).round_up(step / 2)
+  })
+
+  // For every sum, this is its least error. Then come each member's error and value, from the
+  // smallest member. A value that's further from zero is the better of two that are as close.
+  order = List.filled_by(group.size, at => at).sorted_by(at => (givens[at].abs(), -at))
+  var best = Map<Int, (Int, List<(Int, Int, Int)>)>()
+  best[0] = (0, [])
+  for at in order {
+    (low, high, step) = group[at].span()
+    var next = Map<Int, (Int, List<(Int, Int, Int)>)>()
+    for sum, (total, choices) in best {
+      for value in low..=high by step {
+        error = (value - givens[at]).abs()
+        rival =
+          (total + error, choices + [(error, if givens[at] > 0 { -value } else { value }, value)])
+        if next.get(sum + value) is some(known) and known < rival { continue }
+        next[sum + value] = rival
+      }
+    }
+
+    best = next
+  }
+
+  ladders = List.filled_by(group.size, at => group[at].ladder(givens[at]))
+  for pick in picks {
+    total = best.keys()[Int(pick) % best.size]
+    values = apportion(ladders, thousandths(total)) else panic("it's one of the sums")
+    expect order.map(at => values[at])
+      == (try best.get(total)).1.map(choice => thousandths(choice.2))
   }
 }

@@ -1,3 +1,4 @@
+import ./choices { Rounding }
 import ./limits { Link }
 import ./notation { Notation }
 import ./samples { FewPlaces, Narrow, Sample, every_value, exact, forms }
@@ -252,4 +253,71 @@ test "a total is kept if there are moves that its members can afford" (edges: Ed
   (fine, limit) = (Column(Notation { width: 12 }), exact("50"))
   members.push(Member { column: fine, given: limit.add(drift), low: limit, high: limit })
   expect settle(members, none) is not none
+}
+
+// A member with a few digits, often at a power of ten, and maybe a limit that's close to it.
+data Share { narrow: Narrow, allows_zero: Bool, rounding: Rounding, size: ShareSize, limit: Steps? }
+data ShareSize { is_minus: Bool, base: Base, offset: Steps, place: SharePlace }
+
+table Base | count: Int {
+  small    | 31
+  middling | 500
+  edge     | 1000
+}
+
+type Steps = Int where -30 <= it <= 30
+type SharePlace = Int where -4 <= it <= -1
+type Shares = List<Share> where 2 <= it.size <= 5
+
+fn Share.column(self) -> Column {
+  notation = Notation {
+    ..@narrow.notation(),
+    width: @narrow.width + 2,
+    implied: @narrow.implied % 4,
+  }
+
+  Column(notation, @allows_zero, rounding: @rounding)
+}
+
+fn Share.member(self, column: Column) -> Member? {
+  from column
+
+  given = number.from_digits(@size.is_minus, "{@size.base.count + @size.offset}", @size.place)
+  var links: List<Link> = [
+    Link { column, given, written: try column.rounded(given), is_settled: false },
+  ]
+  limits.hold_to_sides(edit links)
+  (low, high) = try limits.room(links, 0)
+  steps = @limit else return Member { column, given, low, high }
+  limit = (try column.closest(given.add(number.unit(@size.place).times(steps)))).clamp(low, high)
+  if steps < 0 {
+    Member { column, given, low: limit, high }
+  } else {
+    Member { column, given, low, high: limit }
+  }
+}
+
+test "a declared total moves no member whose difference a larger one could take for no more" (
+  shares: Shares,
+  miss: Steps,
+) {
+  columns = shares.map(share => share.column())
+  var members = List<Member>()
+  for at, share in shares { members.push(share.member(columns[at]) else continue) }
+  if members.is_empty() { return }
+
+  homes = members.filter_map(each => each.column.rounded(each.given)?.clamp(each.low, each.high))
+  values = settle(members, number.sum(homes).add(number.unit(each(-3..=0)).times(miss))) else return
+  for small, moved in members {
+    if values[small] == homes[small] { continue }
+    saving = values[small].distance(moved.given).sub(homes[small].distance(moved.given))
+    for large, other in members {
+      is_larger = moved.given.abs().is_below(other.given.abs())
+        or (moved.given.abs() == other.given.abs() and large < small)
+      taken = values[large].add(values[small]).sub(homes[small])
+      if not is_larger or other.column.spell(taken) is none { continue }
+      if taken.clamp(other.low, other.high) != taken { continue }
+      expect saving.is_below(taken.distance(other.given).sub(values[large].distance(other.given)))
+    }
+  }
 }
