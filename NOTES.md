@@ -27,6 +27,8 @@
 11. Renaming changes no other field, and no record's width.
 12. A number with `round` is never on the wrong side of the model's value, unless I'm warned of it
     before the deck is saved.
+13. A declared total never moves a smaller member where a larger one could take the difference at
+    the same cost, within its limits and its `round`.
 
 ## Other rules
 - A value that's too large is refused without `allow-clamp`. It's too large when it needs more
@@ -56,7 +58,8 @@
 - A group whose undeclared total can't be kept gives way: it's fitted as if it had no `sum`. Where
   two groups collide, an undeclared total gives way to a declared one, and otherwise the later `sum`
   line does. If only some groups of one line can be kept, the earlier ones are tried first.
-- Where it costs the same, the largest member of a group takes up the difference, and then the first.
+- Where it costs the same, the largest member of a group takes up the difference, and then the first,
+  whatever their fields' widths. So of two members that are halfway, the smaller keeps its closest.
 - A field can be in one `limits` line and one `sum`. A sum can't have an integer, a field with
   `allow-clamp`, or two fields of one `limits` line.
 - Groups don't span kinds of record. Their keys are compared as trimmed text, or by value if the

@@ -7,6 +7,9 @@
 // what's owed, so the cheapest of them do. The others are only of use in tens, so they're bundled,
 // cheapest first, and compete with the coins of the next size. A member's steps never get cheaper
 // as it goes up, so the cheapest coins are always ones that it can really take.
+//
+// Of the answers with the least error, it picks the one that's best for the smallest member, then
+// for the next smallest, and so on. That leaves the difference to the largest, and then the first.
 part proofs/apportion
 
 import big { Integer }
@@ -53,10 +56,41 @@ pub fn Ladder.next_steps(self) -> Ladder {
   }
 }
 
+// Lists the members' indexes by their given values. Of two of one size, the later is the smaller.
+pub fn smallest_first(givens: [Number]) -> List<Size> {
+  sizes = givens.map(given => given.abs())
+  var order: List<Size> = List.filled_by(sizes.size, at => sizes.size - 1 - at)
+  order.sort_with((a, b) => sizes[a].is_below(sizes[b]))
+  order
+}
+
 // Some coins of one size and cost. They're the steps of the ladder at this index, or else bundles
-// of ten smaller coins. `weight` is the size of that ladder's member.
-type Coins { cost: Number, count: Integer, ladder: Size?, weight: Number }
+// of ten smaller coins.
+type Coins { cost: Number, count: Integer, ladder: Size?, stake: Stake }
   claim @count.value() >= 0
+
+// How a coin changes the error of the smallest member that it moves. `rank` is that member's place
+// in `smallest_first`.
+data Stake { rank: Size, is_minus: Bool, change: Number }
+
+// Of two values that are as close, a member prefers the one that's away from zero.
+fn Stake.is_gain(self) -> Bool {
+  if @change.is_zero() { not @is_minus } else { @change.sign() < 0 }
+}
+
+// The stake of this many such coins, together with any others.
+fn Stake.bundled(self, count: Int, others: Stake? = none) -> Stake {
+  if others is some(other) and other.rank < @rank { return other }
+  change = @change.times(count)
+  Stake {
+    ..self,
+    change: if others is some(other) and other.rank == @rank {
+      change.add(other.change)
+    } else {
+      change
+    },
+  }
+}
 
 // The coins of one size, cheapest first, and how many are owed apart from those in bundles.
 type Level { place: Int, coins: List<Coins>, owed: Integer }
@@ -129,6 +163,9 @@ fn shortfall(ladders: [Ladder], distance: Number) -> Number {
 fn steps_by_place(ladders: [Ladder]) -> Map<Int, List<Coins>> {
   claim every place, coins in result { has_no_bundle(coins) and stay_on(coins, place, ladders) }
 
+  var ranks = List.filled(ladders.size, Size(0))
+  for rank, at in smallest_first(ladders.map(ladder => ladder.given)) { ranks[at] = rank }
+
   var steps = Map<Int, List<Coins>>()
   for at, ladder in ladders {
     invariant every _, coins in steps { has_no_bundle(coins) }
@@ -138,7 +175,7 @@ fn steps_by_place(ladders: [Ladder]) -> Map<Int, List<Coins>> {
       }
     }
 
-    steps.get_or_insert(ladder.place, []).append(steps_up(ladder, at))
+    steps.get_or_insert(ladder.place, []).append(steps_up(ladder, at, ranks[at]))
   }
 
   steps
@@ -146,7 +183,7 @@ fn steps_by_place(ladders: [Ladder]) -> Map<Int, List<Coins>> {
 
 // A step toward the given value lowers the error by its whole size, and one away from it raises it
 // by as much. The step that crosses the value is in between.
-fn steps_up(ladder: Ladder, at: Size) -> List<Coins> {
+fn steps_up(ladder: Ladder, at: Size, rank: Size) -> List<Coins> {
   claim every run in result { run.ladder == at }
   claim rise(result, ladder.place, at) == headroom(ladder, ladder.place)
   claim every other: Size { other == at or rise(result, ladder.place, other) == 0 }
@@ -166,17 +203,18 @@ fn steps_up(ladder: Ladder, at: Size) -> List<Coins> {
 
     if length.is_zero() { continue }
     cost = ladder.measure.cost(change, given)
-    coins.push(Coins { cost, count: length.units(place), ladder: at, weight: given.abs() })
+    stake = Stake { rank, is_minus: given.sign() < 0, change }
+    coins.push(Coins { cost, count: length.units(place), ladder: at, stake })
   }
 
   coins
 }
 
-// Where it costs the same, the largest member is the one that's left farthest from its value, since
-// that's the smallest relative loss.
+// Where two coins cost the same, the smallest member that either of them moves has its way.
 fn is_cheaper(a: Coins, b: Coins) -> Bool {
   if a.cost != b.cost { return a.cost.is_below(b.cost) }
-  if a.cost.sign() < 0 { a.weight.is_below(b.weight) } else { b.weight.is_below(a.weight) }
+  if a.stake.rank < b.stake.rank { return a.stake.is_gain() }
+  b.stake.rank < a.stake.rank and not b.stake.is_gain()
 }
 
 // Lists the levels from the smallest coins up.
@@ -241,32 +279,42 @@ fn bundled(coins: [Coins], spent: Int) -> List<Coins>? {
   }
 
   var bundles = List<Coins>(), to_skip = spent, open_count = 0, open_cost = number.zero()
+  var open_stake: Stake? = none
   for run in coins {
     var left = copy run.count
     to_skip -= take_up_to(edit left, to_skip)
 
     // A bundle that earlier coins began is filled first.
-    if open_count > 0 {
+    if open_stake is some(begun) {
       added = take_up_to(edit left, 10 - open_count)
       open_count += added
       open_cost = open_cost.add(run.cost.times(added))
-      if open_count < 10 { continue }
-      bundles.push(bundle(open_cost, Integer.from_int(1)))
+      stake = run.stake.bundled(added, begun)
+      if open_count < 10 {
+        open_stake = stake
+        continue
+      }
+
+      bundles.push(bundle(open_cost, Integer.from_int(1), stake))
     }
 
     (tens, digit) = split_last_digit(left)
-    if not tens.is_zero() { bundles.push(bundle(run.cost.shifted(1), tens)) }
+    if not tens.is_zero() {
+      bundles.push(bundle(run.cost.shifted(1), tens, run.stake.bundled(10)))
+    }
+
     open_count = digit
     open_cost = run.cost.times(digit)
+    open_stake = if digit > 0 { run.stake.bundled(digit) } else { none }
   }
 
   if to_skip > 0 { none } else { bundles }
 }
 
-fn bundle(cost: Number, count: Integer) -> Coins {
+fn bundle(cost: Number, count: Integer, stake: Stake) -> Coins {
   proved require count.value() >= 0
 
-  Coins { cost, count, ladder: none, weight: number.zero() }
+  Coins { cost, count, ladder: none, stake }
 }
 
 fn take_up_to(edit count: Integer, most: Int) -> Int {

@@ -66,7 +66,7 @@ pub fn settle(members: [Member], declared: Number?) -> List<Number>? {
   }
 
   goal = Goal(members, declared)
-  if declared is not none { return least_error(members, goal) }
+  if declared is not none { return hand_up(members, try least_error(members, goal)) }
 
   closest(members, declared) else move_just_enough(members.map(member => member.narrowed()), goal)
 }
@@ -92,14 +92,67 @@ fn least_error(members: [Member], goal: Goal) -> List<Number>? {
   var best: List<Number>? = none
   for places in all_places {
     found = put_back(members, search(members, places, goal) else continue, goal)
-    if best is some(values) and goal.error(members, values).is_at_most(goal.error(members, found)) {
-      continue
-    }
-
+    if best is some(values) and not goal.prefers(members, found, values) { continue }
     best = found
   }
 
   best
+}
+
+fn smallest_first(members: [Member]) -> List<Size> {
+  apportion.smallest_first(members.map(member => member.given))
+}
+
+// The member at this place in `smallest_first` would lose `saving` less at its closest value.
+data Offer { rank: Size, saving: Number }
+
+fn is_better_offer(a: Offer, b: Offer) -> Bool {
+  if a.saving == b.saving { a.rank < b.rank } else { b.saving.is_below(a.saving) }
+}
+
+// Most members that move do so by one step, so even a large group seldom has this many differences.
+// Trying thousands of them on every member would take minutes.
+const most_differences = 32
+
+// A ladder has steps of one size, so the search doesn't see that 99.99 can go up to 100.1. Here a
+// member goes back to its closest value if a larger one can take its difference for no more, with
+// any spelling.
+fn hand_up(members: [Member], take values: List<Number>) -> List<Number> {
+  proved require are_in_room(values, members)
+  claim are_in_room(result, members)
+  claim result.sum(value => value.exact()) == (old values).sum(value => value.exact())
+
+  (order, homes) = (smallest_first(members), members.map(member => member.home()))
+  var has_changed = true
+  while has_changed {
+    has_changed = false
+    var offers = Map<Number, Heap<Offer>>()
+    for rank, large in order {
+      member = members[large]
+      for difference, edit waiting in offers {
+        while waiting.peek() is some(offer)
+            and member.can_take(values[large], difference, offer.saving) {
+          small = order[offer.rank]
+          if values[small].sub(homes[small]) != difference {
+            panic("an offer's member hasn't moved")
+          }
+
+          values[small] = homes[small]
+          values[large] = values[large].add(difference)
+          waiting.pop(is_better_offer)
+          has_changed = true
+        }
+      }
+
+      if values[large] == homes[large] { continue }
+      own = values[large].sub(homes[large])
+      if offers.size >= most_differences and not offers.has(own) { continue }
+      saving = member.added_error(homes[large], values[large])
+      offers.get_or_insert(own, Heap()).push(Offer { rank, saving }, is_better_offer)
+    }
+  }
+
+  values
 }
 
 // Returns each member's closest value, if those are in their rooms and already keep the total.
@@ -136,6 +189,14 @@ fn Goal.is_out_of_reach(self, members: [Member]) -> Bool {
   least = number.sum(members.map(member => member.low))
   most = number.sum(members.map(member => member.high))
   @tolerance.is_below(@total.clamp(least, most).distance(@total))
+}
+
+// Where they cost the same, the smallest member that they differ on has its way.
+fn Goal.prefers(self, members: [Member], values: [Number], others: [Number]) -> Bool {
+  (own, theirs) = (@error(members, values), @error(members, others))
+  if own != theirs { return own.is_below(theirs) }
+  at = smallest_first(members).first_where(each => values[each] != others[each]) else return false
+  members[at].added_error(others[at], values[at]).sign() < 0
 }
 
 fn Goal.error(self, members: [Member], values: [Number]) -> Number {
@@ -312,7 +373,7 @@ fn moves_worst_first(members: [Member], values: [Number]) -> List<Move> {
 
     home = member.home()
     if values[at] == home { continue }
-    added = values[at].distance(member.given).sub(home.distance(member.given))
+    added = member.added_error(home, values[at])
     moves.push(Move { member: at, home, cost: Measure.relative.cost(added, member.given) })
   }
 
@@ -388,6 +449,30 @@ fn Member.choices_around(self, wanted: Number) -> List<Number> {
   [@column.at_most(@given, start), @column.at_least(@given, start)]
     .filter_map(value => value)
     .filter(value => @low.is_at_most(value) and value.is_at_most(@high))
+}
+
+fn Member.added_error(self, before: Number, after: Number) -> Number {
+  after.distance(@given).sub(before.distance(@given))
+}
+
+// Whether the member can add the difference to its value, and add at most `cost` to its error.
+fn Member.can_take(self, value: Number, difference: Number, cost: Number) -> Bool {
+  claim if result {
+    @low.exact() <= value.exact() + difference.exact() <= @high.exact()
+  }
+
+  // These two tests only save time.
+  if value == (if difference.sign() < 0 { @low } else { @high }) { return false }
+  if not value.is_zero()
+      and difference.magnitude < value.magnitude - 1
+      and difference.last_place() < value.magnitude - 1 - @column.notation.width {
+    return false
+  }
+
+  taken = value.add(difference)
+  taken.clamp(@low, @high) == taken
+    and @column.at_most(@given, taken) == taken
+    and @added_error(value, taken).is_at_most(cost)
 }
 
 // The closest value that the member's limits allow.
