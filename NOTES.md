@@ -29,6 +29,7 @@
     before the deck is saved.
 13. A declared total never moves a smaller member where a larger one could take the difference at
     the same cost, within its limits and its `round`.
+14. A saved deck holds its records and nothing else.
 
 ## Other rules
 - A value that's too large is refused without `allow-clamp`. It's too large when it needs more
@@ -84,6 +85,8 @@
 - Exponents go from -999 to 999, in the model and in spellings. NaN and infinity are refused.
 - A record has at most 32,760 columns, and a field at most 999 implied decimals.
 - The output has to be a regular file, so that it can be read back, and can't be an input.
+- If standard error is sent to the deck or the map, and that has something in it, the refusal goes
+  to standard output instead. If that's such a file too, there's only the exit code.
 - An identifier isn't renamed to make room for its minus sign. So -1234 in four columns is refused,
   unless the map gives 1234 a shorter number.
 - In a set of names, `0` is a name like any other. Tabs and line breaks around a name count as

@@ -97,7 +97,8 @@ table Exit      | code: u8 {
   output_failed | 3
 }
 
-data Stop { exit: Exit, messages: List<Text> }
+type Stream = output | error
+data Stop { exit: Exit, messages: List<Text>, told_on: Stream = :error }
 
 fn stop(exit: Exit, message: Str) -> Stop { Stop { exit, messages: [message] } }
 
@@ -127,6 +128,38 @@ fn check_output(out: cli.File) {
   if existing is some(found) and found.kind is not :file {
     fail stop(:bad_input, "{out} isn't a regular file, so it can't be read back")
   }
+}
+
+// The deck or the map, when a standard stream has been sent to the same file.
+data Clash { name: Text, is_empty: Bool }
+
+fn clash(options: Options, stream: Path) -> Clash? {
+  // A file that's out of this user's reach can't be the deck or the map.
+  target = try (io.stat(stream) catch io.Error { reason: :denied, .. } { none })
+  if target.kind is not :file { return none }
+  is_empty = target.size == 0
+  if leads_to(options.out, target) { return Clash { name: "{options.out}", is_empty } }
+  map = try options.map
+  if leads_to(map, target) { Clash { name: "{map}", is_empty } } else { none }
+}
+
+fn leads_to(file: cli.File, target: io.Stat) -> Bool {
+  io.stat(file.path()) is some(found) and found.is_same_file(target)
+}
+
+// The report and the warnings would be read as records or rows. So would this refusal, which is why
+// it comes before any other, and isn't added to an earlier deck or map.
+fn check_streams(options: Options) {
+  (output, errors) = (clash(options, "/dev/stdout"), clash(options, "/dev/stderr")) catch e {
+    fail stop(:output_failed, "{e.unquoted()}")
+  }
+
+  found = output else errors else return
+  stream = if output is none { "standard error" } else { "standard output" }
+  refusal = stop(:bad_input, "{found.name} leads to {stream}, so it can't be saved")
+  if errors?.is_empty else true { fail refusal }
+  if output?.is_empty else true { fail Stop { ..refusal, told_on: :output } }
+  fail Stop { ..refusal, messages: [] }
 }
 
 // The map as it was found, and the pairs that it has for each of the layout's sets.
@@ -175,6 +208,7 @@ fn is_one_file(a: Path, b: Path) -> Bool {
 }
 
 fn run(options: Options) {
+  check_streams(options)
   check_output(options.out)
   plan = layout_file.parse(read_input(options.layout, options.out)) catch Problem(found) {
     fail stop(:bad_input, located(options.layout, found))
@@ -264,12 +298,15 @@ fn warn(file: cli.File, warning: Warning) {
   }
 }
 
-fn tell(message: Str) { _ = io.report(0, "narrow: {system.unquoted_line(message)}") }
+fn tell(message: Str, stream: Stream) {
+  line: LogLine = "narrow: {system.unquoted_line(message)}"
+  if stream is :error { _ = io.report(0, line) } else { Console.print(line.text()) }
+}
 
 fn main() -> u8 {
   options = cli.read<Options>("narrow") catch e { return cli.report(e) }
   run(options) catch stopped {
-    for message in stopped.messages { tell(message) }
+    for message in stopped.messages { tell(message, stopped.told_on) }
     return stopped.exit.code
   }
 
