@@ -1338,3 +1338,58 @@ test "the largest member crosses a power of ten to take up the difference" with 
   // Here it can only take some of it.
   expect_deck("{fields}\nsum a b total=100.185 within=1", "a,b\n100,0.2", "99.99.195\n")
 }
+
+test "an undeclared total doesn't take a limit to its wrong side beside a declared one"
+    with scenarios {
+  plan = """
+    record gen width=8
+    number pmin 1-4 round=up
+    number pmax 5-8 round=down
+    limits pmin pmax
+    sum pmin by=* total=100
+    sum pmax by=plant
+    """
+  with_files(plan, "plant,pmin,pmax\nA,33.46,33.46\nB,33.27,50\nB,33.27,50", () => {
+    stdout = """
+      Wrote and read back 3 records. 4 numbers changed, in 3 records.
+      Groups that make their total exactly: 2 of 3.
+
+      rank  line  record  field  model  spelled  reads as  error  relative  note
+         1     1  gen     pmin   33.46     33.4      33.4  -0.06    0.179%  couldn't be rounded up
+                          pmax   33.46     33.4      33.4  -0.06    0.179%  rounded down
+         2     2  gen     pmin   33.27     33.3      33.3  +0.03   0.0902%
+         3     3  gen     pmin   33.27     33.3      33.3  +0.03   0.0902%
+
+      line  rounded total       model  reads as  error
+         1  pmax for plant `A`  33.46      33.4  -0.06
+
+      """
+    stderr = """
+      narrow: warning: model:2: pmin: 33.46 is written as 33.4 (couldn't be rounded up)
+      narrow: warning: model:2: pmax for plant `A`: total 33.46 is written as 33.4
+
+      """
+    expect run_command(command) == CommandResult { stdout, stderr }
+    expect read_file("deck") == "33.433.4\n33.3 50.\n33.3 50.\n"
+  })
+}
+
+test "an undeclared total that comes first doesn't take a limit to its wrong side" with scenarios {
+  fields =
+    "record r width=8\nnumber pmin 1-4 round=up\nnumber pmax 5-8 round=down\nlimits pmin pmax"
+  plan = "{fields}\nsum pmax by=plant\nsum pmin by=* total=100"
+  rows = "plant,pmin,pmax\nA,33.46,33.46\nB,33.27,50\nB,33.27,50\nA,0,120"
+  expect_warnings(plan, rows, "33.433.4\n33.3 50.\n33.3 50.\n  0.120.\n", [
+    "2: pmin: 33.46 is written as 33.4 (couldn't be rounded up)",
+  ])
+}
+
+test "an undeclared total may choose which share goes to its wrong side, if one has to"
+    with scenarios {
+  fields = "record r width=8\nnumber s 1-4 round=down\nnumber hi 5-8\nlimits s hi"
+  plan = "{fields}\nsum hi by=plant\nsum s by=* total=1"
+  rows = "plant,s,hi\nA,0.33334,0.33334\nB,0.33333,1\nB,0.33333,1"
+  expect_warnings(plan, rows, ".333.333\n.334  1.\n.333  1.\n", [
+    "3: s: 0.33333 is written as 0.334 (couldn't be rounded down)",
+  ])
+}
