@@ -3,7 +3,7 @@ import ./choices { Rounding }
 import ./deck
 import ./layout_file
 import ./problem { Refusal }
-import ./samples { Narrow }
+import ./samples { Narrow, exact }
 
 data DrawnField { narrow: Narrow, allows_zero: Bool }
 
@@ -126,23 +126,35 @@ data Unit { plant: Bool, running: Running, capacity: Capacity, scale: Scale }
 type Units = List<Unit> where 2 <= it.size <= 4
 data Summed { by_plant: Bool, order: u8 }
 
+fn Unit.value(self, field: Int) -> Text { "{@running.percents[field] * @capacity}e-{@scale}" }
+
 // Generators with a chain of three limits, most of which have a sum with no declared total.
 data Plants { widths: [Columns; 3], summed: [Summed; 3], units: Units }
 
-fn Plants.parse(self, roundings: [Rounding; 3] = [:closest; 3]) -> (Layout, List<Record>) {
+// A declared total is over every unit, and is the model's own to three digits.
+fn Plants.parse(
+  self,
+  roundings: [Rounding; 3] = [:closest; 3],
+  declared: [Size] = [],
+) -> (Layout, List<Record>) {
   var lines: List<Text> = ["record gen width=15", "limits a b c"], sums = List<(u8, Text)>()
   for at, name in ["a", "b", "c"] {
     lines.push("number {name} {at * 5 + 1}-{at * 5 + @widths[at]} {option(roundings[at])}")
     sum = @summed[at]
-    if sum.order % 8 == 7 { continue }
-    sums.push((sum.order, "sum {name} by={if sum.by_plant { "plant" } else { "*" }}"))
+    if declared.has(at) {
+      total = number.sum(@units.map(unit => exact(unit.value(at))))
+      sums.push(
+        (sum.order, "sum {name} by=* total={total.nearest(total.magnitude - 3)} within=1e9")
+      )
+    } else if sum.order % 8 != 7 {
+      sums.push((sum.order, "sum {name} by={if sum.by_plant { "plant" } else { "*" }}"))
+    }
   }
 
   plan = layout_file.parse((lines + sums.sorted().map(sum => sum.1)).join("\n"))
   var text = "plant,a,b,c"
   for unit in @units {
-    values = unit.running.percents.map(percent => "{percent * unit.capacity}e-{unit.scale}")
-    text.add("\n{unit.plant},{values.join(",")}")
+    text.add("\n{unit.plant},{List.filled_by(3, at => unit.value(at)).join(",")}")
   }
 
   given = model.parse(plan, text).records
@@ -261,4 +273,18 @@ test "undeclared totals leave no more values on the wrong side than there would 
   expect missed(plan, given, written) succeeds
   expect wrong_sides(roundings, given, written)
     == wrong_sides(roundings, given, fit_with_only(plan, given, _ => false))
+}
+
+test "undeclared totals leave no more values on the wrong side than the declared ones alone" (
+  plants: Plants,
+  roundings: [Rounding; 3],
+) {
+  declared: List<Size> = each([0], [1], [2], [0, 1], [0, 2], [1, 2])
+  (plan, given) = plants.parse(each(roundings, [:up, :closest, :down]), declared)
+  alone = fit_with_only(plan, given, sum => sum.total is not none) catch Refusal(_) { return }
+  written = fit(plan, given)
+  expect missed(plan, given, written) succeeds
+
+  sides = plan.kinds[0].fields.filter_map(field => field.column()?.rounding)
+  expect wrong_sides(sides, given, written).sum() <= wrong_sides(sides, given, alone).sum()
 }
