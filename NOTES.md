@@ -30,6 +30,7 @@
 13. A declared total never moves a smaller member where a larger one could take the difference at
     the same cost, within its limits and its `round`.
 14. A saved deck holds its records and nothing else.
+15. An undeclared total never puts one more value on its wrong side.
 
 ## Other rules
 - A value that's too large is refused without `allow-clamp`. It's too large when it needs more
@@ -71,7 +72,7 @@
   only goes down to zero with `allow-zero`.
 - Limits that would cross leave as few values on the wrong side as they can, and then lose the least.
 - An undeclared total gives way rather than put one more value on the wrong side, whether that's a
-  member or a member's limit.
+  member or a member's limit. Where a declared total needs some values there, it may change which.
 - A declared total is met with every value on its side if it can be, even if that distorts a member
   with no `round`. If not, its members' `round` is set aside, and it loses the least in all. If that
   isn't enough, so is their limits', and last that of the declared totals that limits join it to.

@@ -38,17 +38,29 @@ pub fn leeways(
   granted
 }
 
+// Lists the tangles that have both a group with leeway and an undeclared total.
+pub fn mixed_tangles(plan: Layout, all: [Group], leeways: [Leeway]) -> List<List<Size>> {
+  every_group: List<Size> = List.filled_by(all.size, at => at)
+  stuck = Set.of(every_group.filter(at => leeways[at] is not :nobody))
+  stuck_tangles(plan, all, every_group, stuck)
+    .filter(tangle => tangle.any(at => all[at].rule(plan).total is none))
+}
+
 // Many groups can all collide with one large one, which has to be settled again for each that's
 // tried. Once that has taken this much effort, the groups in doubt give way together.
 const search_effort = 1_000_000
 
-// Returns the groups that are left out. One with a declared total refuses the model, and any other
-// gives way. `settle` settles just the groups that it's given, afresh. Its last call with each
-// group that's kept has all the kept groups that could be in its way.
-pub fn resolve(plan: Layout, all: [Group], settle: fn([Size]) -> Outcome) -> List<Size> {
-  every_group: List<Size> = List.filled_by(all.size, at => at)
+// Returns the groups of `among` that are left out. One with a declared total refuses the model, and
+// any other gives way. `settle` settles just the groups that it's given, afresh. Its last call with
+// each group that's kept has all the kept groups that could be in its way.
+pub fn resolve(
+  plan: Layout,
+  all: [Group],
+  among: [Size],
+  settle: fn([Size]) -> Outcome,
+) -> List<Size> {
   var left_out = List<Size>(), effort = search_effort
-  for tangle in stuck_tangles(plan, all, every_group, settle(every_group).stuck) {
+  for tangle in stuck_tangles(plan, all, among, settle(among).stuck) {
     var kept = tangle.filter(at => all[at].rule(plan).total is not none)
     refused = settle(kept).stuck
     if not refused.is_empty() {

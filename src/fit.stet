@@ -59,25 +59,43 @@ pub fn fit(plan: Layout, given: [Record]) -> List<Record> {
   problem.refuse_if_any(problems)
 
   left_out = settle_all(plan, all_groups, given, edit written)
-  var settled_sums = List.filled(given.size, List<Size>())
   for at, group in all_groups {
-    if not left_out.has(at) {
-      for record in group.records { settled_sums[record].push(group.sum) }
-    } else if group.rule(plan).total is some(declared) {
-      problems.push(unsettled(plan, group, declared.value, given))
-    } else {
-      give_way(plan, group, given, edit written)
-    }
+    declared = group.rule(plan).total else continue
+    if left_out.has(at) { problems.push(unsettled(plan, group, declared.value, given)) }
   }
 
   problem.refuse_if_any(problems)
+  problem.refuse_if_any(finish(plan, all_groups, left_out, given, edit written))
+  written
+}
+
+// The groups that were left out give way, and the limits make room for the others. Returns the
+// limits that can't be put in order.
+fn finish(
+  plan: Layout,
+  all: [Group],
+  left_out: Set<Size>,
+  given: [Record],
+  edit written: [Record],
+) -> List<Problem> {
+  proved require are_fair(plan, given, written)
+    and every group in all { groups.are_of_kind(group.records, group.kind, given) }
+  claim are_fair(plan, given, written)
+
+  var settled_sums = List.filled(given.size, List<Size>()), problems = List<Problem>()
+  for at, group in all {
+    if left_out.has(at) {
+      give_way(plan, group, given, edit written)
+    } else {
+      for record in group.records { settled_sums[record].push(group.sum) }
+    }
+  }
 
   for at, record in given {
     order_limits(plan.kinds[record.kind], settled_sums[at], record, edit written[at], edit problems)
   }
 
-  problem.refuse_if_any(problems)
-  written
+  problems
 }
 
 fn all_rounded(plan: Layout, given: [Record], edit problems: List<Problem>) -> List<Record> {
@@ -241,12 +259,99 @@ fn settle_all(plan: Layout, all: [Group], given: [Record], edit written: [Record
   claim are_fair(plan, given, written)
 
   leeways = collisions.leeways(plan, all, (chosen, tried) => {
-    take_turns(plan, all, chosen, tried, given, edit written)
+    take_turns(plan, all, chosen, Terms { leeways: tried }, given, edit written)
   })
 
-  Set.of(collisions.resolve(plan, all, chosen => {
-    take_turns(plan, all, chosen, leeways, given, edit written)
+  left_out = Set.of(collisions.resolve(plan, all, List.filled_by(all.size, at => at), chosen => {
+    take_turns(plan, all, chosen, Terms { leeways }, given, edit written)
   }))
+
+  keep_sides(plan, all, leeways, left_out, given, edit written)
+}
+
+// What the groups may do about `round`. If there's a model's worth of records in `held_as`, only
+// the values that are on the wrong side in those may be so, whatever a group's leeway.
+data Terms { leeways: [Leeway], held_as: [Record] = [] }
+
+// A declared total that sets `round` aside can't tell what that costs beside an undeclared one. So
+// where they share limits, this counts the values on the wrong side with the undeclared totals and
+// without. If they add any, that tangle is settled again, held to the sides that it has without
+// them. Returns the groups that are then left out.
+fn keep_sides(
+  plan: Layout,
+  all: [Group],
+  leeways: [Leeway],
+  left_out: Set<Size>,
+  given: [Record],
+  edit written: [Record],
+) -> Set<Size> {
+  proved require are_fair(plan, given, written)
+    and every group in all { groups.are_of_kind(group.records, group.kind, given) }
+  claim are_fair(plan, given, written)
+
+  tangles = collisions.mixed_tangles(plan, all, leeways)
+  if tangles.is_empty() { return left_out }
+
+  every_group: List<Size> = List.filled_by(all.size, at => at)
+  undeclared = Set.of(every_group.filter(at => all[at].rule(plan).total is none))
+  var alone = copy written, together = copy written
+  refused = collisions.resolve(
+    plan,
+    all,
+    every_group.filter(at => not undeclared.has(at)),
+    chosen => {
+      take_turns(plan, all, chosen, Terms { leeways }, given, edit alone)
+    },
+  )
+
+  if not refused.is_empty() { return left_out }
+  _ = finish(plan, all, undeclared, given, edit alone)
+  _ = finish(plan, all, left_out, given, edit together)
+  worse = tangles.filter(tangle => {
+    cells = Set.of(tangle.flat_map(at => all[at].cells_and_limits(plan)))
+    count_wrong_sides(plan, cells, given, alone) < count_wrong_sides(plan, cells, given, together)
+  })
+
+  again = worse.flat_map(tangle => tangle).sorted()
+  still_out = collisions.resolve(plan, all, again, chosen => {
+    if undeclared.has_any(Set.of(chosen)) {
+      return take_turns(plan, all, chosen, Terms { leeways, held_as: alone }, given, edit written)
+    }
+
+    // A search that's held could miss the values that these are known to have.
+    for at in chosen { copy_group(plan, all[at], given, alone, edit written) }
+    Outcome { jumped: [], stuck: Set(), effort: 0 }
+  })
+
+  left_out.difference(Set.of(again)).union(Set.of(still_out))
+}
+
+fn count_wrong_sides(
+  plan: Layout,
+  cells: Set<(Size, Size)>,
+  given: [Record],
+  written: [Record],
+) -> Int {
+  cells.count(((record, field)) => {
+    (before, after) = (given[record].cells[field].number(), written[record].cells[field].number())
+    plan.kinds[given[record].kind].fields[field].column()?.rounding.is_broken_by(before, after)
+      == true
+  })
+}
+
+fn copy_group(
+  plan: Layout,
+  group: Group,
+  given: [Record],
+  source: [Record],
+  edit written: [Record],
+) {
+  proved require are_fair(plan, given, written) and are_fair(plan, given, source)
+  claim are_fair(plan, given, written)
+
+  for (record, field) in group.cells(plan) {
+    written[record].cells[field] = source[record].cells[field]
+  }
 }
 
 // Groups that only get in each other's way a few at a time are settled well within these.
@@ -263,7 +368,7 @@ fn take_turns(
   plan: Layout,
   all: [Group],
   chosen: [Size],
-  leeways: [Leeway],
+  terms: Terms,
   given: [Record],
   edit written: [Record],
 ) -> Outcome {
@@ -276,8 +381,8 @@ fn take_turns(
     rounds += 1
     var stuck = List<Turn>(), done = List<Turn>(), settled_sums = Map<Size, List<Size>>()
     for turn in turns {
-      (group, leeway) = (all[turn.group], leeways[turn.group])
-      if settle(plan, group, leeway, turn.was_stuck, settled_sums, given, edit written) {
+      group = all[turn.group]
+      if settle(plan, group, turn, terms, settled_sums, given, edit written) {
         for record in group.records { settled_sums.get_or_insert(record, []).push(group.sum) }
         done.push(turn)
       } else {
@@ -306,8 +411,8 @@ fn take_turns(
 fn settle(
   plan: Layout,
   group: Group,
-  leeway: Leeway,
-  was_stuck: Bool,
+  turn: Turn,
+  terms: Terms,
   settled_sums: Map<Size, List<Size>>,
   given: [Record],
   edit written: [Record],
@@ -329,6 +434,7 @@ fn settle(
       and given[record].cells.get(field) is some(:value(_))
   }
 
+  leeway = terms.leeways[turn.group]
   var members = List<Member>()
   for at, (record, field) in cells {
     invariant members.size == at and every i in 0..at {
@@ -336,12 +442,13 @@ fn settle(
     }
 
     settled = settled_sums.get(record) else []
-    next = member(kind, settled, field, leeway, given[record], written[record])
+    held_as: read Record? = terms.held_as.get(record)
+    next = member(kind, settled, field, leeway, held_as, given[record], written[record])
     members.push(next else return false)
   }
 
   // A group that has jumped its turn takes no room from the others unless it has to.
-  unmoved = if was_stuck { sums.closest(members, declared) } else { none }
+  unmoved = if turn.was_stuck { sums.closest(members, declared) } else { none }
   values = unmoved else sums.settle(members, declared) else return false
   for at, (record, field) in cells {
     invariant are_fair(plan, given, written)
@@ -359,6 +466,7 @@ fn member(
   settled_sums: [Size],
   field: Size,
   leeway: Leeway,
+  held_as: read Record?,
   given: Record,
   written: Record,
 ) -> Member? {
@@ -369,8 +477,13 @@ fn member(
   fields: List<Size> = if kind.chain_of(field) is some(chain) { copy chain.fields } else { [field] }
   index = fields.find(field) else panic("a field is in its own chain")
   var all = links(kind, fields, given, written, settled_sums)
-  if leeway is not :members_and_limits { limits.hold_to_sides(edit all) }
-  if leeway is :members { all[index].held_at = none }
+  if held_as is some(record) {
+    limits.hold_as(edit all, fields.map(at => record.cells[at].number()))
+  } else {
+    if leeway is not :members_and_limits { limits.hold_to_sides(edit all) }
+    if leeway is :members { all[index].held_at = none }
+  }
+
   (low, high) = try limits.room(all, index)
   column = kind.fields[field].column() else panic("a sum has only numeric fields")
   Member { column, given: given.cells[field].number(), low, high, keeps_side: leeway is :nobody }

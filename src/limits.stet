@@ -53,10 +53,18 @@ pub fn hold_to_sides(edit links: [Link]) {
   }
 
   if links.all(link => link.column.rounding is :closest) { return }
-  best = arrange(links.map(link => link.unmoved())) else return
+  hold_as(edit links, arrange(links.map(link => link.unmoved())) else return)
+}
+
+// Holds each link on its side, or else at its value in this arrangement.
+pub fn hold_as(edit links: [Link], values: [Number]) {
+  claim every at, link in links {
+    every value: Number { link.allows(value) == (old links)[at].allows(value) }
+  }
+
   for at, edit link in links {
-    is_wrong = link.column.rounding.is_broken_by(link.given, best[at])
-    link.held_at = if is_wrong { best[at] } else { link.given }
+    is_wrong = link.column.rounding.is_broken_by(link.given, values[at])
+    link.held_at = if is_wrong { values[at] } else { link.given }
   }
 }
 
