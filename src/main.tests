@@ -1393,3 +1393,69 @@ test "an undeclared total may choose which share goes to its wrong side, if one 
     "3: s: 0.33333 is written as 0.334 (couldn't be rounded down)",
   ])
 }
+
+test "a member that its total takes past what its limits need is said to move for its total"
+    with scenarios {
+  plan = """
+    record gen width=14
+    number pmin 1-4
+    number p 5-10
+    number pmax 11-14
+    limits pmin p pmax
+    sum p by=* total=1000
+    """
+  with_files(plan, "pmin,p,pmax\n598.99,598.99,700\n10,400.95,500", () => {
+    stdout = """
+      Wrote and read back 2 records. 2 numbers changed, in 1 record.
+      Groups that make their total exactly: 1 of 1.
+
+      rank  line  record  field   model  spelled  reads as  error  relative  note
+         1     1  gen     p      598.99   599.05    599.05  +0.06     0.01%  moved to keep its group's total
+                          pmin   598.99     599.       599  +0.01  0.00167%
+
+      """
+    expect run_command(command) == CommandResult { stdout }
+  })
+}
+
+test "members that only follow their limits are told from one that makes up for them"
+    with scenarios {
+  plan = """
+    record gen width=14
+    number pmin 1-4
+    number p 5-10
+    number pmax 11-14 round=down
+    limits pmin p pmax
+    sum p by=* total=1000
+    """
+  with_files(
+    plan,
+    "pmin,p,pmax\n598.99,598.99,700\n10,133.67,133.67\n10,133.67,133.67\n10,133.67,133.67",
+    () => {
+      stdout = """
+        Wrote and read back 4 records. 8 numbers changed, in 4 records.
+        Groups that make their total exactly: 1 of 1.
+
+        rank  line  record  field   model  spelled  reads as  error  relative  note
+           1     2  gen     p      133.67     133.       133  -0.67    0.501%  moved to keep its limits in order
+                            pmax   133.67     133.       133  -0.67    0.501%  rounded down
+           2     3  gen     p      133.67     133.       133  -0.67    0.501%  moved to keep its limits in order
+                            pmax   133.67     133.       133  -0.67    0.501%  rounded down
+           3     4  gen     p      133.67     133.       133  -0.67    0.501%  moved to keep its limits in order
+                            pmax   133.67     133.       133  -0.67    0.501%  rounded down
+           4     1  gen     p      598.99     601.       601  +2.01    0.336%  moved to keep its group's total
+                            pmin   598.99     599.       599  +0.01  0.00167%
+
+        """
+      expect run_command(command) == CommandResult { stdout }
+    },
+  )
+}
+
+test "a member that goes just as far as its limits need is said to move for them" with scenarios {
+  fields = "record gen width=10\nnumber pmin 1-4\nnumber p 5-10\nlimits pmin p"
+  with_files("{fields}\nsum p by=* total=1000", "pmin,p\n598.99,598.99\n10,401", () => {
+    expect run_command(command).stdout.lines()[5]
+      == "                    p      598.99     599.       599  +0.01  0.00167%  moved to keep its limits in order"
+  })
+}
