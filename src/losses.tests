@@ -1,6 +1,7 @@
 import ./audit
 import ./deck
 import ./layout_file
+import ./problem { Refusal }
 
 // A generator runs at its limit, unless it has spare capacity.
 data Unit { output: Output, has_spare: Bool }
@@ -35,6 +36,54 @@ test "a value only moves for a rule that its closest spelling would harm" (
         else => expect loss.found == closest
       }
     }
+  }
+}
+
+// A unit's limits are this many thousandths from its output.
+data Limited { output: Output, below: Margin, above: Margin }
+type Margin = Int where 0 <= it <= 300
+type Fleet = List<Limited> where 1 <= it.size <= 4
+type Miss = Int where -3 <= it <= 3
+
+test "a member is said to move for its limits just when it's as near as they let it be" (
+  widths: [Columns; 3],
+  fleet: Fleet,
+  miss: Miss,
+) {
+  (up, down) = each(("", ""), ("round=up", "round=down"))
+  total = fleet.sum(unit => unit.output + 1000) / 1000 + miss
+  plan = layout_file.parse("""
+    record gen width=18
+      number pmin 1-{widths[0]} {up}
+      number p 7-{6 + widths[1]}
+      number pmax 13-{12 + widths[2]} {down}
+      limits pmin p pmax
+      sum p by=* {each("", "total={total} within=9")}
+    """)
+  rows = fleet.map(unit => {
+    [-unit.below, 0, unit.above].map(margin => "{unit.output + 1000 + margin}e-3").join(",")
+  })
+
+  given = model.parse(plan, "pmin,p,pmax\n{rows.join("\n")}").records
+  written = fit.fit(plan, given) catch Refusal(_) { return }
+  lines = audit.read_back(plan, given, written, deck.write(plan, written, :lf), :lf).lines
+  column = try plan.kinds[0].fields[1].column()
+  for lossy in rank(plan, given, lines) {
+    loss = lossy.losses.first_where(each => each.field == 1) else continue
+    closest = try column.closest(loss.given)
+    if loss.found == closest { continue }
+
+    // This is the next spelling on the way back to the closest, since none is finer than a hair.
+    hair = number.unit(-9)
+    nearer = try (if closest.is_below(loss.found) {
+      column.at_most(loss.given, loss.found.sub(hair))
+    } else {
+      column.at_least(loss.given, loss.found.add(hair))
+    })
+
+    cells = lines[lossy.record].cells
+    has_room = nearer.clamp(cells[0].number(), cells[2].number()) == nearer
+    expect loss.cause == if has_room { :moved_for_sum } else { :moved_for_limits }
   }
 }
 
