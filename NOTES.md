@@ -78,6 +78,8 @@
   isn't enough, so is their limits', and last that of the declared totals that limits join it to.
 - A value on the wrong side has the note `couldn't be rounded up` or `down`, whatever put it there,
   unless it's `clamped` or `became zero`. One that `round` takes to zero has `became zero` too.
+- A member that a total takes further than its limits need has the note `moved to keep its group's
+  total`. One that goes only as far as they need has `moved to keep its limits in order`.
 - A value that changes by more than its own size gets a warning, whatever the cause, even `round`.
 - A warning that's sent to /dev/null counts as told. One to a closed or full standard error doesn't.
 - A blank line in the CSV is skipped, but a row of empty cells is a record.

@@ -172,7 +172,7 @@ fn cause(
   if (is_in_sum or kind.chain_of(field) is not none)
       and column.rounded(given) is some(rounded)
       and rounded != found {
-    is_for_sum = is_in_sum and not would_cross(kind, field, rounded, line)
+    is_for_sum = is_in_sum and found != needed_by_limits(kind, field, column, given, rounded, line)
     return if is_for_sum { :moved_for_sum } else { :moved_for_limits }
   }
 
@@ -184,10 +184,23 @@ fn cause(
   if is_zero_closer { :kept_nonzero } else { :rounded }
 }
 
-// Whether the line's limits would be out of order if the field had this value.
-fn would_cross(kind: Kind, field: Size, value: Number, line: Line) -> Bool {
-  chain = kind.chain_of(field) else return false
+// Returns the field's rounded value, or if that would cross one of the line's limits, the nearest
+// that wouldn't.
+fn needed_by_limits(
+  kind: Kind,
+  field: Size,
+  column: Column,
+  given: Number,
+  rounded: Number,
+  line: Line,
+) -> Number? {
+  chain = kind.chain_of(field) else return rounded
   var cells = copy line.cells
-  cells[field] = :value(value)
-  fit.crossing(chain, cells) is not none
+  cells[field] = :value(rounded)
+  (lower, upper) = fit.crossing(chain, cells) else return rounded
+  if field == upper {
+    column.at_least(given, cells[lower].number())
+  } else {
+    column.at_most(given, cells[upper].number())
+  }
 }
