@@ -1459,3 +1459,13 @@ test "a member that goes just as far as its limits need is said to move for them
       == "                    p      598.99     599.       599  +0.01  0.00167%  moved to keep its limits in order"
   })
 }
+
+test "a plant can still follow a large total, after many others have had to go before it"
+    with scenarios {
+  // Only the last plant has room for the missing 0.001, and only if it's settled after the total.
+  fields = "record r width=9\nnumber s 1-4\nnumber hi 5-9\nlimits s hi"
+  plan = "{fields}\nsum s by=* total=17 within=0.01\nsum hi by=plant total=1"
+  full = List.filled_by(16, plant => "{plant},0.9,0.9\n{plant},0.1,0.1\n").join("")
+  rows = "plant,s,hi\n{full}last,0.5,0.5005\nlast,0.499,0.4995"
+  expect_deck(plan, rows, "{" 0.9  0.9\n 0.1  0.1\n".repeat(16)}.5010.501\n.4990.499\n")
+}

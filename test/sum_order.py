@@ -5,7 +5,7 @@ import os, random, resource, subprocess
 from decimal import Decimal
 
 FIELDS = "record r width=8\nnumber s 1-4\nnumber hi 5-8\nlimits s hi\n"
-MOST_SLOWDOWN = 30
+MOST_SLOWDOWN = 20
 
 
 def write_model(plants, units):
@@ -40,7 +40,20 @@ def check_deck(plants, units):
     assert all(sum(hi for _, hi in rows[at : at + units]) == 1 for at in range(0, len(rows), units))
 
 
-write_model(16_000, 4)
+def check(plants, units, plant_total):
+    write_model(plants, units)
+    sums = [f"sum s by=* total={plants}", f"sum hi by=plant {plant_total}"]
+    _, usual = run(sums[1:])
+    for order in [sums, sums[::-1]]:
+        assert run(order, MOST_SLOWDOWN * usual)[0] == 0, order
+        check_deck(plants, units)
+
+
+check(16_000, 4, "total=1")
+check(3000, 40, "")
+
+# The plants have no room for this total, and it only finds that out from one plant in each round.
+with open("model", "w") as out:
+    out.write("plant,s,hi\n" + "".join(f"{plant},0.6,0.6\n{plant},0.4,0.4\n" for plant in range(30_000)))
 _, usual = run(["sum hi by=plant total=1"])
-assert run(["sum s by=* total=16000", "sum hi by=plant total=1"], MOST_SLOWDOWN * usual)[0] == 0
-check_deck(16_000, 4)
+assert run(["sum hi by=plant total=1", "sum s by=* total=30000.001"], 5 * MOST_SLOWDOWN * usual)[0] == 1
