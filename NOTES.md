@@ -55,8 +55,9 @@
 - A group that earlier sums leave no room for is settled before them instead, and keeps its closest
   spellings if those make its total. So if a model's closest spellings keep every rule, it isn't
   refused for its sums, and no group gives way.
-- If groups are still getting stuck after eight rounds of that, and one has no declared total, those
-  of more than 32 records are settled last.
+- If groups are still getting stuck after eight rounds of that, those of more than 32 records are
+  settled after the rest, those of more than 1,024 after them, and so on. If a declared total is
+  then stuck, the rounds are tried again without that, for a few seconds' work.
 - A group whose undeclared total can't be kept gives way: it's fitted as if it had no `sum`. Where
   two groups collide, an undeclared total gives way to a declared one, and otherwise the later `sum`
   line does. If only some groups of one line can be kept, the earlier ones are tried first.

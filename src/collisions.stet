@@ -48,7 +48,7 @@ pub fn mixed_tangles(plan: Layout, all: [Group], leeways: [Leeway]) -> List<List
 
 // Many groups can all collide with one large one, which has to be settled again for each that's
 // tried. Once that has taken this much effort, the groups in doubt give way together.
-const search_effort = 1_000_000
+pub const search_effort = 1_000_000
 
 // Returns the groups of `among` that are left out. One with a declared total refuses the model, and
 // any other gives way. `settle` settles just the groups that it's given, afresh. Its last call with

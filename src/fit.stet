@@ -358,12 +358,22 @@ fn copy_group(
 const many_rounds = 8
 const many_records = 32
 
+// A group is in class 0 with up to 32 records, in class 1 with up to 32 times that, and so on.
+fn size_class(group: Group) -> Int {
+  var class = 0, most = many_records
+  while group.records.size > most {
+    class += 1
+    most *= many_records
+  }
+
+  class
+}
+
 // A group's place in the order of settling. `group` is its index.
 data Turn { group: Size, was_stuck: Bool }
 
-// Settles the chosen groups in turn. One group's values may leave no room for another's, through
-// the limits between them. So those that are stuck go first in another round, until no more get
-// stuck.
+// Settles the chosen groups in turn. A declared total that's stuck after the large groups were put
+// last may have needed small ones to follow it, so it gets as many more rounds as can be afforded.
 fn take_turns(
   plan: Layout,
   all: [Group],
@@ -376,7 +386,30 @@ fn take_turns(
     and every group in all { groups.are_of_kind(group.records, group.kind, given) }
   claim are_fair(plan, given, written)
 
-  var turns = chosen.map(group => Turn { group, was_stuck: false }), rounds = 0
+  (outcome, ran_out) = take_rounds(plan, all, chosen, terms, many_rounds, given, edit written)
+  if not ran_out or outcome.stuck.all(at => all[at].rule(plan).total is none) { return outcome }
+  patience = collisions.search_effort / chosen.sum(at => all[at].records.size)
+  if patience <= many_rounds { return outcome }
+  take_rounds(plan, all, chosen, terms, patience, given, edit written).0
+}
+
+// One group's values may leave no room for another's, through the limits between them. So those
+// that are stuck go first in another round, until no more get stuck. This also returns whether its
+// `patience` ran out, which is how many rounds it has while only declared totals get stuck.
+fn take_rounds(
+  plan: Layout,
+  all: [Group],
+  chosen: [Size],
+  terms: Terms,
+  patience: Int,
+  given: [Record],
+  edit written: [Record],
+) -> (Outcome, Bool) {
+  proved require are_fair(plan, given, written)
+    and every group in all { groups.are_of_kind(group.records, group.kind, given) }
+  claim are_fair(plan, given, written)
+
+  var turns = chosen.map(group => Turn { group, was_stuck: false }), rounds = 0, ran_out = false
   loop {
     rounds += 1
     var stuck = List<Turn>(), done = List<Turn>(), settled_sums = Map<Size, List<Size>>()
@@ -393,16 +426,21 @@ fn take_turns(
     if stuck.all(turn => turn.was_stuck) {
       jumped = turns.filter(turn => turn.was_stuck).map(turn => turn.group)
       effort = rounds * chosen.sum(at => all[at].records.size)
-      return Outcome { jumped, stuck: Set.of(stuck.map(turn => turn.group)), effort }
+      return (Outcome { jumped, stuck: Set.of(stuck.map(turn => turn.group)), effort }, ran_out)
     }
 
     turns = stuck.map(turn => Turn { ..turn, was_stuck: true }) + done
 
     // A large group takes what it needs from a few members, so it may only get a few small groups
     // stuck in each round, for thousands of rounds. It has more room than they do, so it goes last.
-    if rounds >= many_rounds and stuck.any(turn => all[turn.group].rule(plan).total is none) {
-      turns.sort_by(turn => all[turn.group].records.size > many_records)
+    if rounds < many_rounds { continue }
+    if stuck.all(turn => all[turn.group].rule(plan).total is not none) {
+      largest = chosen.map(at => size_class(all[at])).max()
+      if rounds < patience or stuck.all(turn => size_class(all[turn.group]) == largest) { continue }
+      ran_out = true
     }
+
+    turns.sort_by(turn => size_class(all[turn.group]))
   }
 }
 
