@@ -129,14 +129,12 @@ fn hand_up(members: [Member], take values: List<Number>) -> List<Number> {
     var offers = Map<Number, Heap<Offer>>()
     for rank, large in order {
       member = members[large]
-      for difference, edit waiting in offers {
-        while waiting.peek() is some(offer)
-            and member.can_take(values[large], difference, offer.saving) {
+      for amount, edit waiting in offers {
+        if member.is_hopeless(values[large], amount) { continue }
+        while waiting.peek() is some(offer) {
           small = order[offer.rank]
-          if values[small].sub(homes[small]) != difference {
-            panic("an offer's member hasn't moved")
-          }
-
+          difference = values[small].sub(homes[small])
+          if not member.can_take(values[large], difference, offer.saving) { break }
           values[small] = homes[small]
           values[large] = values[large].add(difference)
           waiting.pop(is_better_offer)
@@ -455,18 +453,19 @@ fn Member.added_error(self, before: Number, after: Number) -> Number {
   after.distance(@given).sub(before.distance(@given))
 }
 
+// The member is at the end of its room, or the difference has digits that it can't show. This only
+// saves time.
+fn Member.is_hopeless(self, value: Number, difference: Number) -> Bool {
+  if value == (if difference.sign() < 0 { @low } else { @high }) { return true }
+  not value.is_zero()
+    and difference.magnitude < value.magnitude - 1
+    and difference.last_place() < value.magnitude - 1 - @column.notation.width
+}
+
 // Whether the member can add the difference to its value, and add at most `cost` to its error.
 fn Member.can_take(self, value: Number, difference: Number, cost: Number) -> Bool {
   claim if result {
     @low.exact() <= value.exact() + difference.exact() <= @high.exact()
-  }
-
-  // These two tests only save time.
-  if value == (if difference.sign() < 0 { @low } else { @high }) { return false }
-  if not value.is_zero()
-      and difference.magnitude < value.magnitude - 1
-      and difference.last_place() < value.magnitude - 1 - @column.notation.width {
-    return false
   }
 
   taken = value.add(difference)
