@@ -125,7 +125,7 @@ test "of the values with the least error, the smallest member gets the best, and
       for value in low..=high by step {
         error = (value - givens[at]).abs()
         rival =
-          (total + error, choices + [(error, if givens[at] > 0 { -value } else { value }, value)])
+          (total + error, choices + [(error, if givens[at] < 0 { value } else { -value }, value)])
         if next.get(sum + value) is some(known) and known < rival { continue }
         next[sum + value] = rival
       }
