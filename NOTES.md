@@ -1,12 +1,9 @@
 # Notes
 
 ## Open questions
-- Which should give way when `round` and an undeclared total can't both be kept? Rounding every
-  `pmax` of a plant down often takes its total over half a step off. I let the total give way, with
-  its warning, since keeping it would bring back a `pmax` that can't be reached.
-- Should a value follow a limit that has `round`, however far that is? If `p` and `pmax` are 133.92,
-  and `pmax` goes down to 133, I take `p` to 133 too, with a note and no warning. The other choice is
-  a `pmax` of 134, with a warning.
+- Is it right to refuse a very large model rather than take minutes over it? If a total over the
+  whole fleet only fits when some plants are settled after it, and hundreds of others before it, the
+  search now stops after a few seconds' work. I could only make such a model by hand.
 
 ## Rules that must always hold
 1. Every record is exactly as wide as I declared, and no field spills into its neighbor.
@@ -74,9 +71,13 @@
 - Limits that would cross leave as few values on the wrong side as they can, and then lose the least.
 - An undeclared total gives way rather than put one more value on the wrong side, whether that's a
   member or a member's limit. Where a declared total needs some values there, it may change which.
-- A declared total is met with every value on its side if it can be, even if that distorts a member
-  with no `round`. If not, its members' `round` is set aside, and it loses the least in all. If that
-  isn't enough, so is their limits', and last that of the declared totals that limits join it to.
+- A declared total is met with every value on its side if a way is found, even if that distorts a
+  member with no `round`. If not, its members' `round` is set aside, and it loses the least in all.
+  If that isn't enough, so is their limits', and last that of the declared totals that limits join
+  it to.
+- A value follows a limit that has `round`, however far that is, with a note and no warning.
+- A declared total may put many units' rounding on one unit, and a limit may nearly double to stay
+  in order. The report shows those, and they get no warning of their own.
 - A value on the wrong side has the note `couldn't be rounded up` or `down`, whatever put it there,
   unless it's `clamped` or `became zero`. One that `round` takes to zero has `became zero` too.
 - A member that a total takes further than its limits need has the note `moved to keep its group's
