@@ -1,9 +1,7 @@
 # Notes
 
 ## Open questions
-- Is it right to refuse a very large model rather than take minutes over it? If a total over the
-  whole fleet only fits when some plants are settled after it, and hundreds of others before it, the
-  search now stops after a few seconds' work. I could only make such a model by hand.
+None.
 
 ## Rules that must always hold
 1. Every record is exactly as wide as I declared, and no field spills into its neighbor.
@@ -38,8 +36,11 @@
 - A negative value is too large for a field with no room for a sign, however tiny it is, and even
   with `allow-zero`.
 - A value halfway between two spellings goes away from zero.
-- Of the spellings of one value, the first choice has no exponent, and then a written point. Numbers
-  are aligned right, so it doesn't matter whether the old program reads blanks as zeros.
+- Of the spellings of one value, the first choice has no exponent. Then come the layout's forms in
+  its order, each with the fewest digits in its exponent, and a negative exponent last. Only then
+  does a written point come before an implied one. So with `implied=5 exponent=En` in six columns,
+  1e-12 is `1E-7`, and not `1.E-12`.
+- Numbers are aligned right, so it doesn't matter whether the old program reads blanks as zeros.
 - An empty number is written as blanks, and counts as zero in limits and sums.
 - Zero stays zero, and an empty field stays empty, even in a group.
 - Limits may be written as equal when the model's weren't. Limits that cross in the model are refused.
@@ -54,7 +55,8 @@
   refused for its sums, and no group gives way.
 - If groups are still getting stuck after eight rounds of that, those of more than 32 records are
   settled after the rest, those of more than 1,024 after them, and so on. If a declared total is
-  then stuck, the rounds are tried again without that, for a few seconds' work.
+  then stuck, the rounds are tried again without that, for a few seconds' work. After that the
+  model is refused, rather than take minutes.
 - A group whose undeclared total can't be kept gives way: it's fitted as if it had no `sum`. Where
   two groups collide, an undeclared total gives way to a declared one, and otherwise the later `sum`
   line does. If only some groups of one line can be kept, the earlier ones are tried first.
