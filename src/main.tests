@@ -1469,3 +1469,108 @@ test "a plant can still follow a large total, after many others have had to go b
   rows = "plant,s,hi\n{full}last,0.5,0.5005\nlast,0.499,0.4995"
   expect_deck(plan, rows, "{" 0.9  0.9\n 0.1  0.1\n".repeat(16)}.5010.501\n.4990.499\n")
 }
+
+test "a ranking that's cut short still has every rounded total" with scenarios {
+  plan = "record load width=8\ninteger bus 1-4\nnumber p 5-8\nsum p by=area"
+  with_files(plan, "bus,area,p\n1,N,120.44\n2,N,30.26\n3,S,7.456\n4,W,20", () => {
+    stdout = """
+      Wrote and read back 4 records. 3 numbers changed, in 3 records.
+      Groups that make their total exactly: 1 of 3.
+
+      rank  line  record  field   model  spelled  reads as  error  relative  note
+         1     1  load 1  p      120.44     120.       120  -0.44    0.365%
+
+      Not shown: 2 records with losses.
+
+      line  rounded total   model  reads as  error
+         1  p for area `N`  150.7     150.3   -0.4
+
+      """
+    expect run_command("{command} --top 1") == CommandResult { stdout }
+    expect read_file("deck") == "   1120.\n   230.3\n   37.46\n   4 20.\n"
+  })
+}
+
+test "a value that's halfway goes away from zero, and one just past the largest fits"
+    with scenarios {
+  plan = "record r width=5\nnumber x 1-5"
+  with_files(plan, "x\n1.2345\n-1.235\n99999.7", () => {
+    stdout = """
+      Wrote and read back 3 records. 3 numbers changed, in 3 records.
+
+      rank  line  record  field    model  spelled  reads as    error  relative  note
+         1     2  r       x       -1.235    -1.24     -1.24   -0.005    0.405%
+         2     1  r       x       1.2345    1.235     1.235  +0.0005   0.0405%
+         3     3  r       x      99999.7    99999     99999     -0.7   0.0007%
+
+      """
+    expect run_command(command) == CommandResult { stdout }
+    expect read_file("deck") == "1.235\n-1.24\n99999\n"
+  })
+}
+
+test "each field gets the closest of the spellings that it allows" with scenarios {
+  plan = """
+    record r width=20
+    number a 1-6 implied=5 exponent=En
+    number b 7-10 point=required leading-zero
+    number c 11-17 exponent=D+nn
+    number d 18-20 implied=2 point=never
+    """
+  with_files(plan, "a,b,c,d\n1.00004e-12,0.1234,1234567890,1.234", () => {
+    stdout = """
+      Wrote and read back 1 record. 4 numbers changed, in 1 record.
+
+      rank  line  record  field        model  spelled    reads as     error  relative  note
+         1     1  r       b           0.1234     0.12        0.12   -0.0034     2.76%
+                          c       1234567890  123D+07  1230000000  -4570000     0.37%
+                          d            1.234      123        1.23    -0.004    0.324%
+                          a      1.00004e-12     1E-7       1e-12    -4e-17    0.004%
+
+      """
+    expect run_command(command) == CommandResult { stdout }
+    expect read_file("deck") == "  1E-70.12123D+07123\n"
+  })
+}
+
+test "with allow-zero, a value only becomes zero if that's closest" with scenarios {
+  plan = "record r width=4\nnumber x 1-4 allow-zero"
+  with_files(plan, "x\n0.0006\n0.0004", () => {
+    stdout = """
+      Wrote and read back 2 records. 2 numbers changed, in 2 records.
+
+      rank  line  record  field   model  spelled  reads as    error  relative  note
+         1     2  r       x      0.0004       0.         0  -0.0004      100%  became zero
+         2     1  r       x      0.0006     .001     0.001  +0.0004     66.7%
+
+      """
+    stderr = "narrow: warning: model:3: x: 0.0004 is written as 0 (became zero)\n"
+    expect run_command(command) == CommandResult { stdout, stderr }
+    expect read_file("deck") == ".001\n  0.\n"
+  })
+}
+
+test "one record with crossed limits refuses the whole model" with scenarios {
+  plan = "record bus width=8\nnumber vmin 1-4\nnumber vmax 5-8\nlimits vmin vmax"
+  with_files(plan, "vmin,vmax\n0.95,1.05\n1.00002,1.00001", () => {
+    expect run_command(command) == refusal(["model:3: vmin (1.00002) is above vmax (1.00001)"])
+    expect read_file("deck") == "earlier"
+  })
+}
+
+test "by default, a group may be 0.01% from its declared total and no more" with scenarios {
+  plan = "record gen width=4\nnumber share 1-4\nsum share by=plant total=1"
+  with_files(plan, "plant,share\nA,0.5\nA,0.4999\nB,0.5\nB,0.4998", () => {
+    expect run_command(command)
+      == refusal(["model:4: share for plant `B` adds up to 0.9998, which isn't within 0.0001 of 1"])
+    expect read_file("deck") == "earlier"
+  })
+}
+
+test "fields that overlap are a wrong layout" with scenarios {
+  plan = "record r width=8\nnumber a 1-4\nnumber b 4-8"
+  with_files(plan, "a,b\n1,2", () => {
+    expect run_command(command) == failure(2, "layout:3: the field overlaps the one on line 2")
+    expect read_file("deck") == "earlier"
+  })
+}

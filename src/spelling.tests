@@ -18,6 +18,8 @@ test spelled {
   6, 0, "En", "1.5e-7"     => "1.5E-7"
   5, 0, "En", "1.5e-7"     => "15E-8"
   5, 2, "En", "1.5e-7"     => "15E-6"
+  6, 5, "En", "1e-12"      => "1E-7"
+  6, 0, "En", "1e-12"      => "1.E-12"
   5, 0, "En +n", "1.25e-7" => "125-9"
   5, 0, "+n", "1.2e-10"    => ".12-9"
   8, 0, "D+nn", "1.25e9"   => "1.25D+09"
