@@ -1,10 +1,12 @@
 // Decides the value that each number of the model is written as.
 part proofs/fit
 
+import ./chains
 import ./collisions { Leeway, Outcome }
 import ./groups { Group }
-import ./layout { Chain, Field, Kind, Layout }
+import ./layout { Field, Kind, Layout }
 import ./limits { Link }
+import ./mistakes
 import ./model { Cell, Record }
 import ./number { Number }
 import ./problem { Problem }
@@ -48,14 +50,8 @@ pub fn fit(plan: Layout, given: [Record]) -> List<Record> {
 
   var problems = List<Problem>()
   var written = all_rounded(plan, given, edit problems)
-  for record in given {
-    check_limits(plan.kinds[record.kind], record, edit problems)
-    check_clamps(plan.kinds[record.kind], record, edit problems)
-  }
-
   all_groups = groups.gather(given)
-  for group in all_groups { check_total(plan, group, given, edit problems) }
-
+  problems.append(mistakes.find(plan, all_groups, given))
   problem.refuse_if_any(problems)
 
   left_out = settle_all(plan, all_groups, given, edit written)
@@ -128,56 +124,6 @@ fn rounded_record(kind: Kind, take record: Record, edit problems: List<Problem>)
   record
 }
 
-// Limits that the model itself has the wrong way round are a mistake that rounding mustn't hide.
-fn check_limits(kind: Kind, given: Record, edit problems: List<Problem>) {
-  claim problems.size >= old problems.size
-
-  for chain in kind.chains {
-    (lower, upper) = crossing(chain, given.cells) else continue
-    message = "{describe(kind, given, lower)} is above {describe(kind, given, upper)}"
-    problems.push(Problem { line: given.line, message })
-  }
-}
-
-// A clamp changes the network, so it takes no other value with it unless the layout allows that.
-fn check_clamps(kind: Kind, given: Record, edit problems: List<Problem>) {
-  claim problems.size >= old problems.size
-
-  for chain in kind.chains {
-    if crossing(chain, given.cells) is not none { continue }
-    for field in chain.fields {
-      if kind.fields[field].column()?.allows_clamp == true { continue }
-      clamped = clamp_followed(kind, field, given.cells) else continue
-      message = "{describe(kind, given, field)} would have to follow {describe(kind, given, clamped)}, which is clamped"
-      problems.push(Problem { line: given.line, message })
-    }
-  }
-}
-
-// Returns a clamped limit that this field's value would have to follow, and is too large for.
-pub fn clamp_followed(kind: Kind, field: Size, given: [Cell]) -> Size? {
-  chain = try kind.chain_of(field)
-  index = chain.fields.find(field) else panic("a field is in its own chain")
-  value = given[field].number()
-
-  // A clamp goes toward zero, so it only pushes the limits on that side of it.
-  farther_out = if value.sign() > 0 { chain.fields[index + 1..] } else { chain.fields[..index] }
-  for other in farther_out {
-    :number(column) = kind.fields[other].content else continue
-    if not column.allows_clamp or not column.is_too_large(value) { continue }
-    clamped = column.closest(given[other].number()) else continue
-    rounded = try kind.fields[field].column()?.rounded(value)
-    if clamped.abs().is_below(rounded.abs()) { return other }
-  }
-
-  none
-}
-
-fn describe(kind: Kind, record: Record, field: Size) -> Text {
-  value = if record.cells[field] is :value(given) { "{given}" } else { "empty, which reads as 0" }
-  "{kind.fields[field].name} ({value})"
-}
-
 fn order_limits(
   kind: Kind,
   settled_sums: [Size],
@@ -191,9 +137,9 @@ fn order_limits(
   for chain in kind.chains {
     invariant is_fair(kind, given.cells, written.cells)
 
-    if crossing(chain, written.cells) is none { continue }
+    if chains.crossing(chain, written.cells) is none { continue }
     values = limits.arrange(links(kind, chain.fields, given, written, settled_sums)) else {
-      names = chain.fields.map(at => describe(kind, given, at)).join(", ")
+      names = chain.fields.map(at => given.describe(kind, at)).join(", ")
       problems.push(Problem { line: given.line, message: "no spellings keep {names} in order" })
       continue
     }
@@ -228,28 +174,6 @@ fn links(
     is_settled: kind.fields[at].content is :integer(_)
       or (kind.sum_of(at) is some(sum) and settled_sums.has(sum)),
   })
-}
-
-// Returns the first two neighbors in the chain that are out of order.
-pub fn crossing(chain: Chain, cells: [Cell]) -> (Size, Size)? {
-  for at in 1..chain.fields.size {
-    (lower, upper) = (chain.fields[at - 1], chain.fields[at])
-    if cells[upper].number().is_below(cells[lower].number()) { return (lower, upper) }
-  }
-
-  none
-}
-
-// A model that's far from its declared total has a mistake, which rounding mustn't hide.
-fn check_total(plan: Layout, group: Group, given: [Record], edit problems: List<Problem>) {
-  claim problems.size >= old problems.size
-
-  declared = group.rule(plan).total else return
-  total = group.total(plan, given)
-  if total.distance(declared.value).is_at_most(declared.tolerance) { return }
-  wanted = "within {declared.tolerance} of {declared.value}"
-  message = "{group.label(plan, given)} adds up to {total}, which isn't {wanted}"
-  problems.push(Problem { line: given[group.records[0]].line, message })
 }
 
 // Settles as many groups as can be, and returns the indexes of the others.

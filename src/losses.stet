@@ -1,7 +1,7 @@
 // Compares the deck, as it was read back, with the model, and ranks what each record lost.
 import ./audit { Line }
+import ./chains
 import ./choices { Column }
-import ./fit
 import ./layout { Kind, Layout }
 import ./model { Record }
 import ./number { Number }
@@ -160,7 +160,7 @@ fn cause(
 
   if found.is_zero() { return :became_zero }
   given = record.cells[field].number()
-  if column.is_too_large(given) or fit.clamp_followed(kind, field, record.cells) is not none {
+  if column.is_too_large(given) or chains.clamp_followed(kind, field, record.cells) is not none {
     return :clamped
   }
 
@@ -197,7 +197,7 @@ fn needed_by_limits(
   chain = kind.chain_of(field) else return rounded
   var cells = copy line.cells
   cells[field] = :value(rounded)
-  (lower, upper) = fit.crossing(chain, cells) else return rounded
+  (lower, upper) = chains.crossing(chain, cells) else return rounded
   if field == upper {
     column.at_least(given, cells[lower].number())
   } else {

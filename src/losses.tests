@@ -1,5 +1,6 @@
 import ./audit
 import ./deck
+import ./fit
 import ./layout_file
 import ./problem { Refusal }
 

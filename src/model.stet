@@ -15,6 +15,12 @@ pub data Record { line: Int, kind: Size, cells: List<Cell>, keys: List<List<Text
 
 pub data Model { records: List<Record>, unused_columns: List<Text> }
 
+// Names a numeric field and its value for a message, as in "vmin (0.95)".
+pub fn Record.describe(self, kind: Kind, field: Size) -> Text {
+  value = if @cells[field] is :value(given) { "{given}" } else { "empty, which reads as 0" }
+  "{kind.fields[field].name} ({value})"
+}
+
 // The old program reads an empty numeric field as zero.
 pub fn Cell.number(self) -> Number {
   match self {
