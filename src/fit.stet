@@ -3,45 +3,17 @@ part proofs/fit
 
 import ./chains
 import ./collisions { Leeway, Outcome }
+import ./fairness { are_fair, is_fair, is_tied }
 import ./groups { Group }
-import ./layout { Field, Kind, Layout }
+import ./layout { Kind, Layout }
 import ./limits { Link }
 import ./mistakes
 import ./model { Cell, Record }
 import ./number { Number }
 import ./problem { Problem }
+import ./rounding
 import ./rules
 import ./sums { Member }
-
-// Each record has a value that it may be written as in each of its cells.
-pub spec fn are_fair(plan: Layout, given: [Record], written: [Record]) -> Bool {
-  written.size == given.size and every at, record in given {
-    plan.kinds.get(record.kind) is some(kind) and is_fair(kind, record.cells, written[at].cells)
-  }
-}
-
-pub spec fn is_fair(kind: Kind, given: [Cell], written: [Cell]) -> Bool {
-  written.size == given.size and every at, cell in given { is_choice(kind, at, cell, written[at]) }
-}
-
-// A cell keeps its meaning. If no limit or sum could have moved it, it's only rounded.
-pub spec fn is_choice(kind: Kind, at: Size, given: Cell, written: Cell) -> Bool {
-  field = kind.fields.get(at) else return written == given
-  rules.keeps_meaning(field, given, written)
-    and (is_tied(kind, at) or is_rounded(field, given, written))
-}
-
-pub spec fn is_tied(kind: Kind, field: Size) -> Bool {
-  kind.chains.any(chain => chain.fields.has(field)) or kind.sums.any(sum => sum.fields.has(field))
-}
-
-pub spec fn is_rounded(field: Field, given: Cell, written: Cell) -> Bool {
-  if field.content is :number(column) and given is :value(before) {
-    written is :value(after) and column.rounded(before) == after
-  } else {
-    true
-  }
-}
 
 // Returns the records with a value in each numeric cell that its field can spell. Each starts
 // as its field rounds it. Then the groups are settled, and last the limits make room for them.
@@ -49,7 +21,7 @@ pub fn fit(plan: Layout, given: [Record]) -> List<Record> {
   claim if succeeds { are_fair(plan, given, result) }
 
   var problems = List<Problem>()
-  var written = all_rounded(plan, given, edit problems)
+  var written = rounding.all_rounded(plan, given, edit problems)
   all_groups = groups.gather(given)
   problems.append(mistakes.find(plan, all_groups, given))
   problem.refuse_if_any(problems)
@@ -92,36 +64,6 @@ fn finish(
   }
 
   problems
-}
-
-fn all_rounded(plan: Layout, given: [Record], edit problems: List<Problem>) -> List<Record> {
-  claim problems.size > 0 or are_fair(plan, given, result)
-
-  var written = List<Record>()
-  for record in given {
-    written.push(rounded_record(plan.kinds[record.kind], record, edit problems))
-  }
-
-  written
-}
-
-fn rounded_record(kind: Kind, take record: Record, edit problems: List<Problem>) -> Record {
-  claim problems.size >= old problems.size
-  claim problems.size > 0 or is_fair(kind, record.cells, result.cells)
-
-  for at, field in kind.fields {
-    :number(column) = field.content else continue
-    :value(given) = record.cells[at] else continue
-    nearest = column.rounded(given) else {
-      message = "{field.name}: {given} doesn't fit in its {column.notation.width} columns"
-      problems.push(Problem { line: record.line, message })
-      continue
-    }
-
-    record.cells[at] = :value(nearest)
-  }
-
-  record
 }
 
 fn order_limits(

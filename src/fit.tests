@@ -175,7 +175,7 @@ test "no group gives way if the model's values keep every rule once they're roun
 fn expect_none_gives_way_needlessly(plants: Plants, roundings: [Rounding; 3]) {
   (plan, given) = plants.parse(roundings)
   var problems = List<Problem>()
-  rounded = all_rounded(plan, given, edit problems)
+  rounded = rounding.all_rounded(plan, given, edit problems)
   expect problems.is_empty()
   misses = missed(plan, given, rounded) catch audit.Rule.limits { return }
   if misses.is_empty() { expect missed(plan, given, fit(plan, given)).is_empty() }

@@ -8,6 +8,7 @@ import io
 import system
 import ./audit
 import ./deck { LineEnding }
+import ./fairness
 import ./fit
 import ./ids { Pairs }
 import ./layout { Layout }
@@ -45,7 +46,7 @@ claim before io.save(_, saved, _) {
     and any audit.read_back(chosen: chosen, bytes: bytes) returned reading {
       bytes == saved
         and (any fit.fit returned fitted {
-          fit.are_fair(plan, given.records, fitted)
+          fairness.are_fair(plan, given.records, fitted)
             and rules.differ_only_in_ids(plan, fitted, chosen)
         })
         and audit.are_as_chosen(reading.lines, chosen)
