@@ -3,13 +3,11 @@
 import graph { UnionFind }
 import ./groups { Group }
 import ./layout { Layout }
+import ./leeway { Leeway }
 
 // What came of settling some groups: those that had to go before the others, and those of them that
 // had no room even so. `effort` counts the records of each group, in each round.
 pub data Outcome { jumped: List<Size>, stuck: Set<Size>, effort: Int }
-
-// Whose `round` a group may set aside to make its total.
-pub type Leeway = nobody | members | members_and_limits
 
 // Returns each group's leeway. Only a declared total gets any, and only if it's stuck without it
 // when no undeclared total is in its way.
@@ -24,10 +22,10 @@ pub fn leeways(
   })
 
   var granted = List.filled(all.size, Leeway.nobody)
-  for leeway in [Leeway.members, Leeway.members_and_limits] {
+  for wider in [Leeway.members, Leeway.members_and_limits] {
     stuck = settle(declared, granted).stuck
     if stuck.is_empty() { return granted }
-    for at in stuck { granted[at] = leeway }
+    for at in stuck { granted[at] = wider }
   }
 
   // A group that's still stuck may be blocked by others that keep to their sides.

@@ -2,10 +2,11 @@
 part proofs/fit
 
 import ./chains
-import ./collisions { Leeway, Outcome }
+import ./collisions { Outcome }
 import ./fairness { are_fair, is_fair, is_tied }
 import ./groups { Group }
 import ./layout { Kind, Layout }
+import ./leeway { Leeway, WrongSides }
 import ./limits { Link }
 import ./mistakes
 import ./model { Cell, Record }
@@ -60,7 +61,14 @@ fn finish(
   }
 
   for at, record in given {
-    order_limits(plan.kinds[record.kind], settled_sums[at], record, edit written[at], edit problems)
+    order_limits(
+      plan.kinds[record.kind],
+      at,
+      settled_sums[at],
+      record,
+      edit written[at],
+      edit problems,
+    )
   }
 
   problems
@@ -68,6 +76,7 @@ fn finish(
 
 fn order_limits(
   kind: Kind,
+  record: Size,
   settled_sums: [Size],
   given: Record,
   edit written: Record,
@@ -80,7 +89,7 @@ fn order_limits(
     invariant is_fair(kind, given.cells, written.cells)
 
     if chains.crossing(chain, written.cells) is none { continue }
-    values = limits.arrange(links(kind, chain.fields, given, written, settled_sums)) else {
+    values = limits.arrange(links(kind, record, chain.fields, given, written, settled_sums)) else {
       names = chain.fields.map(at => given.describe(kind, at)).join(", ")
       problems.push(Problem { line: given.line, message: "no spellings keep {names} in order" })
       continue
@@ -95,6 +104,7 @@ fn order_limits(
 // The values in the settled sums can no longer move, and an integer never could.
 fn links(
   kind: Kind,
+  record: Size,
   fields: [Size],
   given: Record,
   written: Record,
@@ -110,6 +120,7 @@ fn links(
   }
 
   fields.map(at => Link {
+    cell: (record, at),
     column: kind.fields[at].column() else panic("a chain has only numeric fields"),
     given: given.cells[at].number(),
     written: written.cells[at].number(),
@@ -125,19 +136,15 @@ fn settle_all(plan: Layout, all: [Group], given: [Record], edit written: [Record
   claim are_fair(plan, given, written)
 
   leeways = collisions.leeways(plan, all, (chosen, tried) => {
-    take_turns(plan, all, chosen, Terms { leeways: tried }, given, edit written)
+    take_turns(plan, all, chosen, tried, given, edit written)
   })
 
   left_out = Set.of(collisions.resolve(plan, all, List.filled_by(all.size, at => at), chosen => {
-    take_turns(plan, all, chosen, Terms { leeways }, given, edit written)
+    take_turns(plan, all, chosen, leeways, given, edit written)
   }))
 
   keep_sides(plan, all, leeways, left_out, given, edit written)
 }
-
-// What the groups may do about `round`. If there's a model's worth of records in `held_as`, only
-// the values that are on the wrong side in those may be so, whatever a group's leeway.
-data Terms { leeways: [Leeway], held_as: [Record] = [] }
 
 // A declared total that sets `round` aside can't tell what that costs beside an undeclared one. So
 // where they share limits, this counts the values on the wrong side with the undeclared totals and
@@ -165,23 +172,25 @@ fn keep_sides(
     plan,
     all,
     every_group.filter(at => not undeclared.has(at)),
-    chosen => {
-      take_turns(plan, all, chosen, Terms { leeways }, given, edit alone)
-    },
+    chosen => { take_turns(plan, all, chosen, leeways, given, edit alone) },
   )
 
   if not refused.is_empty() { return left_out }
   _ = finish(plan, all, undeclared, given, edit alone)
   _ = finish(plan, all, left_out, given, edit together)
-  worse = tangles.filter(tangle => {
-    cells = Set.of(tangle.flat_map(at => all[at].cells_and_limits(plan)))
-    count_wrong_sides(plan, cells, given, alone) < count_wrong_sides(plan, cells, given, together)
-  })
+  var held = copy leeways, again = List<Size>()
+  for tangle in tangles {
+    cells = tangle.flat_map(at => all[at].cells_and_limits(plan))
+    needed = Frozen.of(find_wrong_sides(plan, cells, given, alone))
+    if find_wrong_sides(plan, cells, given, together).size <= needed.size { continue }
+    for at in tangle { held[at] = :held(leeways[at], needed) }
+    again.extend(tangle)
+  }
 
-  again = worse.flat_map(tangle => tangle).sorted()
+  again.sort()
   still_out = collisions.resolve(plan, all, again, chosen => {
     if undeclared.has_any(Set.of(chosen)) {
-      return take_turns(plan, all, chosen, Terms { leeways, held_as: alone }, given, edit written)
+      return take_turns(plan, all, chosen, held, given, edit written)
     }
 
     // A search that's held could miss the values that these are known to have.
@@ -192,17 +201,20 @@ fn keep_sides(
   left_out.difference(Set.of(again)).union(Set.of(still_out))
 }
 
-fn count_wrong_sides(
+fn find_wrong_sides(
   plan: Layout,
-  cells: Set<(Size, Size)>,
+  cells: [(Size, Size)],
   given: [Record],
   written: [Record],
-) -> Int {
-  cells.count(((record, field)) => {
+) -> WrongSides {
+  var found: WrongSides = Map()
+  for (record, field) in cells {
+    column = plan.kinds[given[record].kind].fields[field].column() else continue
     (before, after) = (given[record].cells[field].number(), written[record].cells[field].number())
-    plan.kinds[given[record].kind].fields[field].column()?.rounding.is_broken_by(before, after)
-      == true
-  })
+    if column.rounding.is_broken_by(before, after) { found[(record, field)] = after }
+  }
+
+  found
 }
 
 fn copy_group(
@@ -244,7 +256,7 @@ fn take_turns(
   plan: Layout,
   all: [Group],
   chosen: [Size],
-  terms: Terms,
+  leeways: [Leeway],
   given: [Record],
   edit written: [Record],
 ) -> Outcome {
@@ -252,11 +264,11 @@ fn take_turns(
     and every group in all { groups.are_of_kind(group.records, group.kind, given) }
   claim are_fair(plan, given, written)
 
-  (outcome, ran_out) = take_rounds(plan, all, chosen, terms, many_rounds, given, edit written)
+  (outcome, ran_out) = take_rounds(plan, all, chosen, leeways, many_rounds, given, edit written)
   if not ran_out or outcome.stuck.all(at => all[at].rule(plan).total is none) { return outcome }
   patience = collisions.search_effort / chosen.sum(at => all[at].records.size)
   if patience <= many_rounds { return outcome }
-  take_rounds(plan, all, chosen, terms, patience, given, edit written).0
+  take_rounds(plan, all, chosen, leeways, patience, given, edit written).0
 }
 
 // One group's values may leave no room for another's, through the limits between them. So those
@@ -266,7 +278,7 @@ fn take_rounds(
   plan: Layout,
   all: [Group],
   chosen: [Size],
-  terms: Terms,
+  leeways: [Leeway],
   patience: Int,
   given: [Record],
   edit written: [Record],
@@ -281,7 +293,7 @@ fn take_rounds(
     var stuck = List<Turn>(), done = List<Turn>(), settled_sums = Map<Size, List<Size>>()
     for turn in turns {
       group = all[turn.group]
-      if settle(plan, group, turn, terms, settled_sums, given, edit written) {
+      if settle(plan, group, turn, leeways[turn.group], settled_sums, given, edit written) {
         for record in group.records { settled_sums.get_or_insert(record, []).push(group.sum) }
         done.push(turn)
       } else {
@@ -316,7 +328,7 @@ fn settle(
   plan: Layout,
   group: Group,
   turn: Turn,
-  terms: Terms,
+  granted: Leeway,
   settled_sums: Map<Size, List<Size>>,
   given: [Record],
   edit written: [Record],
@@ -338,7 +350,6 @@ fn settle(
       and given[record].cells.get(field) is some(:value(_))
   }
 
-  leeway = terms.leeways[turn.group]
   var members = List<Member>()
   for at, (record, field) in cells {
     invariant members.size == at and every i in 0..at {
@@ -346,8 +357,7 @@ fn settle(
     }
 
     settled = settled_sums.get(record) else []
-    held_as: read Record? = terms.held_as.get(record)
-    next = member(kind, settled, field, leeway, held_as, given[record], written[record])
+    next = member(kind, settled, record, field, granted, given[record], written[record])
     members.push(next else return false)
   }
 
@@ -368,29 +378,21 @@ fn settle(
 fn member(
   kind: Kind,
   settled_sums: [Size],
+  record: Size,
   field: Size,
-  leeway: Leeway,
-  held_as: read Record?,
+  granted: Leeway,
   given: Record,
   written: Record,
 ) -> Member? {
-  from kind
+  from kind, granted
   proved require is_fair(kind, given.cells, written.cells)
   claim if result is some(found) { has_fair_room(kind, field, given.cells, found) }
 
   fields: List<Size> = if kind.chain_of(field) is some(chain) { copy chain.fields } else { [field] }
   index = fields.find(field) else panic("a field is in its own chain")
-  var all = links(kind, fields, given, written, settled_sums)
-  if held_as is some(record) {
-    limits.hold_as(edit all, fields.map(at => record.cells[at].number()))
-  } else {
-    if leeway is not :members_and_limits { limits.hold_to_sides(edit all) }
-    if leeway is :members { all[index].held_at = none }
-  }
-
-  (low, high) = try limits.room(all, index)
+  (low, high) = try granted.room(links(kind, record, fields, given, written, settled_sums), index)
   column = kind.fields[field].column() else panic("a sum has only numeric fields")
-  Member { column, given: given.cells[field].number(), low, high, keeps_side: leeway is :nobody }
+  Member { column, given: given.cells[field].number(), low, high, leeway: granted }
 }
 
 // Puts the group's members back at their rounded values, where those with no sum start from.

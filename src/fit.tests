@@ -236,8 +236,7 @@ test "a total is only missed if it can't be kept beside the earlier sums" (plant
     }
 
     leeways = List.filled(all.size, Leeway.nobody)
-    expect not take_turns(plan, all, rivals, Terms { leeways }, given, edit scratch).stuck
-      .is_empty()
+    expect not take_turns(plan, all, rivals, leeways, given, edit scratch).stuck.is_empty()
   }
 }
 

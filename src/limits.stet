@@ -1,17 +1,16 @@
 // Keeps a chain of limits in order, such as a lower limit, a set point and an upper limit. Fields
 // with different spellings round differently, so the closest values of an ordered pair can cross.
 import ./choices { Column }
-import ./notation
 import ./number { Number }
 
 // One value of a chain. `written` is its rounded value, unless it's settled, and can't move.
-// If it's held, `room` takes it no further than `held_at` against its field's `round`.
+// `cell` is its record and its field.
 pub data Link {
+  cell: (Size, Size),
   column: read Column,
   given: Number,
   written: Number,
   is_settled: Bool,
-  held_at: Number? = none,
 }
 
 // A link may stay where it is. If it isn't settled, it may also move, as long as it keeps its sign.
@@ -19,75 +18,30 @@ pub spec fn Link.allows(self, value: Number) -> Bool {
   value == @written or (not @is_settled and @column.keeps_sign(@given, value))
 }
 
-fn Link.at_least(self, bound: Number) -> Number? {
+pub fn Link.at_least(self, bound: Number) -> Number? {
   claim if result is some(value) { @allows(value) }
 
   if not @is_settled { return @column.at_least(@given, bound) }
   if bound.is_at_most(@written) { @written } else { none }
 }
 
-fn Link.at_most(self, bound: Number) -> Number? {
+pub fn Link.at_most(self, bound: Number) -> Number? {
   claim if result is some(value) { @allows(value) }
 
   if not @is_settled { return @column.at_most(@given, bound) }
   if @written.is_at_most(bound) { @written } else { none }
 }
 
-fn Link.held_above(self, low: Number) -> Number {
-  if @column.rounding is :up and @held_at is some(held) and low.is_below(held) { held } else { low }
-}
-
-fn Link.held_below(self, high: Number) -> Number {
-  if @column.rounding is :down and @held_at is some(held) and held.is_below(high) {
-    held
-  } else {
-    high
-  }
-}
-
-// Holds each link on the side that its field rounds to. One that's on the wrong side even in the
-// best arrangement is held where it is in that, so the chain can still be put in order.
-pub fn hold_to_sides(edit links: [Link]) {
-  claim every at, link in links {
-    every value: Number { link.allows(value) == (old links)[at].allows(value) }
-  }
-
-  if links.all(link => link.column.rounding is :closest) { return }
-  hold_as(edit links, arrange(links.map(link => link.unmoved())) else return)
-}
-
-// Holds each link on its side, or else at its value in this arrangement.
-pub fn hold_as(edit links: [Link], values: [Number]) {
-  claim every at, link in links {
-    every value: Number { link.allows(value) == (old links)[at].allows(value) }
-  }
-
-  for at, edit link in links {
-    is_wrong = link.column.rounding.is_broken_by(link.given, values[at])
-    link.held_at = if is_wrong { values[at] } else { link.given }
-  }
+pub fn Link.is_on_wrong_side(self, value: Number) -> Bool {
+  @column.rounding.is_broken_by(@given, value)
 }
 
 // An earlier try at a sum may have left a link that isn't settled away from its rounded value.
-fn Link.unmoved(self) -> Link {
+pub fn Link.unmoved(self) -> Link {
   from self
 
   if @is_settled { return self }
   Link { ..self, written: @column.rounded(@given) else panic("a limit fits its field") }
-}
-
-// Returns the lowest and highest values that the link at this index can have, while the others can
-// still be put in order around it.
-pub fn room(links: [Link], index: Size) -> (Number, Number)? {
-  claim if result is some((low, high)) {
-    links.get(index) is some(link) and link.allows(low) and link.allows(high)
-  }
-
-  beyond_any_field = number.unit(notation.max_width + number.max_exponent)
-  var low = beyond_any_field.neg(), high = beyond_any_field
-  for link in links[..index + 1] { low = try link.at_least(link.held_above(low)) }
-  for link in reverse links[index..] { high = try link.at_most(link.held_below(high)) }
-  if high.is_below(low) { none } else { (low, high) }
 }
 
 spec fn in_order(values: [Number]) -> Bool {
@@ -128,10 +82,9 @@ fn extended(attempts: [Attempt], link: Link, value: Number) -> Attempt? {
   }
 
   best = try cheapest(attempts, value)
-  is_wrong = link.column.rounding.is_broken_by(link.given, value)
   Attempt {
     values: best.values + [value],
-    wrong_sides: best.wrong_sides + (if is_wrong { 1 } else { 0 }),
+    wrong_sides: best.wrong_sides + (if link.is_on_wrong_side(value) { 1 } else { 0 }),
     error: best.error.add(value.distance(link.given)),
   }
 }

@@ -2,10 +2,10 @@ import ./choices { Rounding }
 import ./notation { Notation }
 import ./samples { Narrow, every_value, exact }
 
-fn link(column: Column, given: Number, is_settled: Bool = false) -> Link? {
+pub fn link(column: Column, given: Number, is_settled: Bool = false) -> Link? {
   from column
 
-  Link { column, given, written: try column.rounded(given), is_settled }
+  Link { cell: (0, 0), column, given, written: try column.rounded(given), is_settled }
 }
 
 // Each limit is a width and a value.
@@ -34,16 +34,6 @@ test "there may be no arrangement" {
   units = Column(Notation { width: 1 })
   fractions = Column(Notation { width: 2, implied: 2, point: :never_written })
   expect arrange([try link(units, exact("0.1")), try link(fractions, exact("0.2"))]) is none
-}
-
-test "a link's room leaves space for the others" {
-  narrow = Column(Notation { width: 2 })
-  wide = Column(Notation { width: 5 })
-  chain = [try link(narrow, exact("1")), try link(wide, exact("2")), try link(narrow, exact("3"))]
-  expect room(chain, 1) == (exact("0.1"), exact("99"))
-  expect room([chain[1]], 0) == (exact("0.0001"), exact("99999"))
-  expect room([chain[1], try link(narrow, exact("2.6"), true)], 0) == (exact("0.0001"), exact("3"))
-  expect room([try link(narrow, exact("0")), try link(wide, exact("-1"))], 1) is none
 }
 
 // Values that are close together cross most often.

@@ -1,17 +1,16 @@
 // Finds spellings for the members of one group that keep its total.
 import ./apportion { Ladder, Measure }
 import ./choices { Column }
+import ./leeway { Leeway }
 import ./number { Number }
 
 // A value that fits its field and isn't zero, and the room that its choices have to lie in.
-// Its closest value is the one on the side that its field rounds to, unless it needn't keep to
-// that.
 pub data Member {
   column: read Column,
   given: Number,
   low: Number,
   high: Number,
-  keeps_side: Bool = true,
+  leeway: read Leeway,
 } where not given.is_zero() and low.is_at_most(high)
 
 // There's a value for each member, within its room.
@@ -435,8 +434,7 @@ fn Member.place_at(self, value: Number) -> Int {
 fn Member.closest(self) -> Number {
   claim @can_afford(result)
 
-  value = if @keeps_side { @column.rounded(@given) } else { @column.closest(@given) }
-  value else panic("a member fits its field")
+  @leeway.preferred(@column, @given) else panic("a member fits its field")
 }
 
 // The choices in the member's room on either side of `wanted`, with the lower first.

@@ -1,15 +1,22 @@
 import ./choices { Rounding }
-import ./limits { Link }
+import ./limits
 import ./notation { Notation }
 import ./samples { FewPlaces, Narrow, Sample, every_value, exact, forms }
+
+const no_leeway = Leeway.nobody
+
+fn within(column: Column, given: Number, low: Number, high: Number) -> Member {
+  from column
+
+  Member { column, given, low, high, leeway: no_leeway }
+}
 
 // A member that has no limits.
 fn member(column: Column, given: Number) -> Member? {
   from column
 
-  link = Link { column, given, written: try column.closest(given), is_settled: false }
-  (low, high) = try limits.room([link], 0)
-  Member { column, given, low, high }
+  (low, high) = try no_leeway.room([try limits.link(column, given)], 0)
+  within(column, given, low, high)
 }
 
 fn settled(width: Int, patterns: Str, values: Str, total: Str) -> Text {
@@ -44,14 +51,14 @@ test settled {
 
 test "a member stays within its room" {
   column = Column(Notation { width: 2 })
-  capped = Member { column, given: exact("10.4"), low: exact("1"), high: exact("10") }
-  free = Member { column, given: exact("20.3"), low: exact("1"), high: exact("99") }
+  capped = within(column, exact("10.4"), exact("1"), exact("10"))
+  free = within(column, exact("20.3"), exact("1"), exact("99"))
   expect settle([capped, free], none) == [exact("10"), exact("21")]
 }
 
 test "a member can cross a power of ten for its total" {
   (four, five) = (Column(Notation { width: 4 }), Column(Notation { width: 5 }))
-  held = Member { column: five, given: exact("50.5669"), low: exact("50"), high: exact("50") }
+  held = within(five, exact("50.5669"), exact("50"), exact("50"))
   members = [try member(four, exact("9.901")), try member(five, exact("99.6221")), held]
   expect "{settle(members, none) else []}" == "[9.99, 100.1, 50]"
 }
@@ -251,7 +258,7 @@ test "a total is kept if there are moves that its members can afford" (edges: Ed
 
   // A limit holds one more member just where those moves would make up for it.
   (fine, limit) = (Column(Notation { width: 12 }), exact("50"))
-  members.push(Member { column: fine, given: limit.add(drift), low: limit, high: limit })
+  members.push(within(fine, limit.add(drift), limit, limit))
   expect settle(members, none) is not none
 }
 
@@ -283,18 +290,11 @@ fn Share.member(self, column: Column) -> Member? {
   from column
 
   given = number.from_digits(@size.is_minus, "{@size.base.count + @size.offset}", @size.place)
-  var links: List<Link> = [
-    Link { column, given, written: try column.rounded(given), is_settled: false },
-  ]
-  limits.hold_to_sides(edit links)
-  (low, high) = try limits.room(links, 0)
-  steps = @limit else return Member { column, given, low, high }
-  limit = (try column.closest(given.add(number.unit(@size.place).times(steps)))).clamp(low, high)
-  if steps < 0 {
-    Member { column, given, low: limit, high }
-  } else {
-    Member { column, given, low, high: limit }
-  }
+  free = try member(column, given)
+  steps = @limit else return free
+  wanted = try column.closest(given.add(number.unit(@size.place).times(steps)))
+  limit = wanted.clamp(free.low, free.high)
+  if steps < 0 { Member { ..free, low: limit } } else { Member { ..free, high: limit } }
 }
 
 test "a declared total moves no member whose difference a larger one could take for no more" (
