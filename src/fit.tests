@@ -222,8 +222,8 @@ test "a total is only missed if it can't be kept beside the earlier sums" (plant
   all = groups.gather(given)
   written = fit(plan, given)
   misses = missed(plan, given, written)
-  var scratch = copy written
-  left_out = settle_all(plan, all, given, edit scratch)
+  var scratch = Draft(plan, given, all, written)
+  left_out = settle_all(edit scratch)
   for at, group in all {
     if not misses.has(group) { continue }
     expect left_out.has(at)
@@ -236,7 +236,7 @@ test "a total is only missed if it can't be kept beside the earlier sums" (plant
     }
 
     leeways = List.filled(all.size, Leeway.nobody)
-    expect not take_turns(plan, all, rivals, leeways, given, edit scratch).stuck.is_empty()
+    expect not take_turns(edit scratch, rivals, leeways).stuck.is_empty()
   }
 }
 
@@ -287,4 +287,21 @@ test "undeclared totals leave no more values on the wrong side than the declared
 
   sides = plan.kinds[0].fields.filter_map(field => field.column()?.rounding)
   expect wrong_sides(sides, given, written).sum() <= wrong_sides(sides, given, alone).sum()
+}
+
+test "a draft foresees the values that it will finish with on their wrong side" (
+  plants: Plants,
+  roundings: [Rounding; 3],
+) {
+  (plan, given) = plants.parse(roundings, declared: [0, 1, 2])
+  all = groups.gather(given)
+  var problems = List<Problem>()
+  var scratch = Draft(plan, given, all, rounding.all_rounded(plan, given, edit problems))
+  left_out = settle_all(edit scratch).union(Set.of([each(0..all.size)]))
+  foreseen = scratch.wrong_sides(scratch.every_group(), left_out)
+  _ = scratch.finish(left_out)
+  expect foreseen.size == wrong_sides(roundings, given, scratch.written).sum()
+  for (record, field), value in foreseen {
+    expect scratch.written[record].cells[field].number() == value
+  }
 }

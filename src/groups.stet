@@ -43,14 +43,6 @@ pub fn Group.cells(self, plan: Layout) -> List<(Size, Size)> {
   @records.flat_map(record => @rule(plan).fields.map(field => (record, field)))
 }
 
-// The group's values, and those that share a chain of limits with one.
-pub fn Group.cells_and_limits(self, plan: Layout) -> List<(Size, Size)> {
-  @cells(plan).flat_map(((record, field)) => {
-    chain = plan.kinds[@kind].chain_of(field) else return [(record, field)]
-    chain.fields.map(limit => (record, limit))
-  })
-}
-
 pub fn Group.total(self, plan: Layout, records: [Record]) -> Number {
   number.sum(@cells(plan).map(((record, field)) => records[record].cells[field].number()))
 }

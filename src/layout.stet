@@ -79,6 +79,11 @@ pub fn Kind.chain_of(self, field: Size) -> read Chain? {
   @chains.first_where(chain => chain.fields.has(field))
 }
 
+// The fields of the chain that this one is in, or else just this one.
+pub fn Kind.field_and_limits(self, field: Size) -> List<Size> {
+  if @chain_of(field) is some(chain) { copy chain.fields } else { [field] }
+}
+
 // Returns the index of the sum that the field is in.
 pub fn Kind.sum_of(self, field: Size) -> Size? { @sums.find_where(sum => sum.fields.has(field)) }
 

@@ -75,6 +75,15 @@ pub fn arrange(links: [Link]) -> List<Number>? {
   cheapest(attempts, none)?.values
 }
 
+// Returns the values that a chain ends up with, once the links that aren't settled are back at
+// their rounded values and have made room. If they can't be put in order, they stay there.
+pub fn in_the_end(links: [Link]) -> List<Number> {
+  unmoved = links.map(link => link.unmoved())
+  values = unmoved.map(link => link.written)
+  is_in_order = every at in 1..values.size { values[at - 1].is_at_most(values[at]) }
+  if is_in_order { values } else { arrange(unmoved) else values }
+}
+
 // Adds a value to the best of the attempts that it can follow.
 fn extended(attempts: [Attempt], link: Link, value: Number) -> Attempt? {
   claim if result is some(longer) {

@@ -1,5 +1,5 @@
-// What the proof of `fit` needs to follow a value that's moved for a limit or a sum.
-part of fit
+// What the proof of a Draft needs to follow a value that's moved for a limit or a sum.
+part of draft
 
 // The field could have this value, if it has one at all, and a limit or a sum needed that.
 spec fn may_become(kind: Kind, at: Int, given: [Cell], value: Number) -> Bool {
