@@ -4,10 +4,7 @@ import graph { UnionFind }
 import ./groups { Group }
 import ./layout { Layout }
 import ./leeway { Leeway }
-
-// What came of settling some groups: those that had to go before the others, and those of them that
-// had no room even so. `effort` counts the records of each group, in each round.
-pub data Outcome { jumped: List<Size>, stuck: Set<Size>, effort: Int }
+import ./turns { Outcome }
 
 // Returns each group's leeway. Only a declared total gets any, and only if it's stuck without it
 // when no undeclared total is in its way.
@@ -46,7 +43,7 @@ pub fn mixed_tangles(plan: Layout, all: [Group], leeways: [Leeway]) -> List<List
 
 // Many groups can all collide with one large one, which has to be settled again for each that's
 // tried. Once that has taken this much effort, the groups in doubt give way together.
-pub const search_effort = 1_000_000
+const search_effort = 1_000_000
 
 // Returns the groups of `among` that are left out. One with a declared total refuses the model, and
 // any other gives way. `settle` settles just the groups that it's given, afresh. Its last call with

@@ -236,7 +236,7 @@ test "a total is only missed if it can't be kept beside the earlier sums" (plant
     }
 
     leeways = List.filled(all.size, Leeway.nobody)
-    expect not take_turns(edit scratch, rivals, leeways).stuck.is_empty()
+    expect not turns.settle(edit scratch, rivals, leeways).stuck.is_empty()
   }
 }
 
