@@ -1,132 +1,91 @@
-// Decides which groups give way when their totals can't all be kept, and where `round` has to. A
-// group is known here by its index in `all`, which is in the order of the layout's sums.
-import graph { UnionFind }
-import ./groups { Group }
-import ./layout { Layout }
+// Decides which groups are left out when their totals can't all be kept. One with a declared total
+// then refuses the model, and any other gives way.
+import ./draft { Draft }
 import ./leeway { Leeway }
+import ./tangles
 import ./turns { Outcome }
-
-// Returns each group's leeway. Only a declared total gets any, and only if it's stuck without it
-// when no undeclared total is in its way.
-pub fn leeways(
-  plan: Layout,
-  all: [Group],
-  settle: fn([Size], [Leeway]) -> Outcome,
-) -> List<Leeway> {
-  every_group: List<Size> = List.filled_by(all.size, at => at)
-  declared = every_group.filter(at => {
-    all[at].rule(plan).total is not none and plan.kinds[all[at].kind].has_rounding()
-  })
-
-  var granted = List.filled(all.size, Leeway.nobody)
-  for wider in [Leeway.members, Leeway.members_and_limits] {
-    stuck = settle(declared, granted).stuck
-    if stuck.is_empty() { return granted }
-    for at in stuck { granted[at] = wider }
-  }
-
-  // A group that's still stuck may be blocked by others that keep to their sides.
-  for tangle in stuck_tangles(plan, all, declared, settle(declared, granted).stuck) {
-    for at in tangle { granted[at] = :members_and_limits }
-  }
-
-  granted
-}
-
-// Lists the tangles that have both a group with leeway and an undeclared total.
-pub fn mixed_tangles(plan: Layout, all: [Group], leeways: [Leeway]) -> List<List<Size>> {
-  every_group: List<Size> = List.filled_by(all.size, at => at)
-  stuck = Set.of(every_group.filter(at => leeways[at] is not :nobody))
-  stuck_tangles(plan, all, every_group, stuck)
-    .filter(tangle => tangle.any(at => all[at].rule(plan).total is none))
-}
 
 // Many groups can all collide with one large one, which has to be settled again for each that's
 // tried. Once that has taken this much effort, the groups in doubt give way together.
-const search_effort = 1_000_000
+pub type Budget { effort: Int }
 
-// Returns the groups of `among` that are left out. One with a declared total refuses the model, and
-// any other gives way. `settle` settles just the groups that it's given, afresh. Its last call with
-// each group that's kept has all the kept groups that could be in its way.
-pub fn resolve(
-  plan: Layout,
-  all: [Group],
-  among: [Size],
-  settle: fn([Size]) -> Outcome,
-) -> List<Size> {
-  var left_out = List<Size>(), effort = search_effort
-  for tangle in stuck_tangles(plan, all, among, settle(among).stuck) {
-    var kept = tangle.filter(at => all[at].rule(plan).total is not none)
-    refused = settle(kept).stuck
-    if not refused.is_empty() {
-      left_out.append(refused.keys())
-      continue
+pub fn Budget.new() -> Budget { Budget { effort: 1_000_000 } }
+
+// Settles as many of these groups as can be, and returns the others.
+pub fn resolve(edit draft: Draft, among: [Size], leeways: [Leeway]) -> Set<Size> {
+  var left_out = Set<Size>(), budget = Budget()
+  stuck = turns.settle(edit draft, among, leeways).stuck
+  for tangle in tangles.around(draft, among, stuck) {
+    declared = tangle.filter(at => draft.is_declared(at))
+    refused = turns.settle(edit draft, declared, leeways).stuck
+    left_out.add_all(refused)
+    if not refused.is_empty() or declared.size == tangle.size { continue }
+
+    gave_way = add_undeclared(edit draft, tangle, leeways, edit budget)
+    if declared.size + gave_way.size == tangle.size {
+      _ = turns.settle(edit draft, declared, leeways)
     }
 
-    // A group is kept if it can be settled along with those that were kept before it. The groups
-    // of one sum are tried together, and only taken apart if that fails.
-    undeclared = tangle.filter(at => all[at].rule(plan).total is none)
-    var waiting = undeclared.chunks_by(at => all[at].sum).map(batch => copy batch).reversed()
-    var is_settled = true
-    while waiting.pop() is some(batch) {
-      if batch.is_empty() { continue }
-      together = (kept + batch).sorted()
-      outcome = settle(together)
-      is_settled = outcome.stuck.is_empty()
-      if is_settled {
-        kept = together
-        continue
-      }
-
-      // Where several are in one collision, half of them are tried at a time.
-      var suspects = Set<Size>(), earlier = List<Size>(), later = List<Size>()
-      for colliding in blame(plan, all, batch, outcome) {
-        suspects.extend(colliding)
-        if colliding.size == 1 or effort <= 0 {
-          left_out.extend(colliding)
-        } else {
-          earlier.extend(colliding[..colliding.size / 2])
-          later.extend(colliding[colliding.size / 2..])
-        }
-      }
-
-      if not earlier.is_empty() { effort -= outcome.effort }
-      waiting.append([later, earlier, batch.filter(at => not suspects.has(at))])
-    }
-
-    if not is_settled { _ = settle(kept) }
+    left_out.add_all(gave_way)
   }
 
   left_out
 }
 
+// Adds as many of a tangle's undeclared totals as can be settled beside its declared ones, and
+// returns those that give way. If any is kept, the draft is left with values for all the kept
+// groups. If none is, the caller has to give the declared ones their values again.
+pub fn add_undeclared(
+  edit draft: Draft,
+  tangle: [Size],
+  leeways: [Leeway],
+  edit budget: Budget,
+) -> Set<Size> {
+  undeclared = tangle.filter(at => not draft.is_declared(at))
+  var kept = tangle.filter(at => draft.is_declared(at)), gave_way = Set<Size>(), is_settled = false
+
+  // A group is kept if it can be settled along with those that were kept before it. The groups of
+  // one sum are tried together, and only taken apart if that fails.
+  var waiting = undeclared.chunks_by(at => draft.groups[at].sum).map(batch => copy batch).reversed()
+  while waiting.pop() is some(batch) {
+    if batch.is_empty() { continue }
+    together = (kept + batch).sorted()
+    outcome = turns.settle(edit draft, together, leeways)
+    is_settled = outcome.stuck.is_empty()
+    if is_settled {
+      kept = together
+      continue
+    }
+
+    // Where several are in one collision, half of them are tried at a time.
+    var suspects = Set<Size>(), earlier = List<Size>(), later = List<Size>()
+    for colliding in blame(draft, batch, outcome) {
+      suspects.extend(colliding)
+      if colliding.size == 1 or budget.effort <= 0 {
+        gave_way.extend(colliding)
+      } else {
+        earlier.extend(colliding[..colliding.size / 2])
+        later.extend(colliding[colliding.size / 2..])
+      }
+    }
+
+    if not earlier.is_empty() { budget.effort -= outcome.effort }
+    waiting.append([later, earlier, batch.filter(at => not suspects.has(at))])
+  }
+
+  if not is_settled and gave_way.size < undeclared.size {
+    _ = turns.settle(edit draft, kept, leeways)
+  }
+
+  gave_way
+}
+
 // Lists the groups of the batch that have a part in each collision. A group that never jumped was
 // settled after those that did, so it isn't blamed unless no other can be.
-fn blame(plan: Layout, all: [Group], batch: [Size], outcome: Outcome) -> List<List<Size>> {
+fn blame(draft: Draft, batch: [Size], outcome: Outcome) -> List<List<Size>> {
   tried = Set.of(batch)
-  blamed = stuck_tangles(plan, all, outcome.jumped.sorted(), outcome.stuck)
+  blamed = tangles.around(draft, outcome.jumped.sorted(), outcome.stuck)
     .map(tangle => tangle.filter(at => tried.has(at)))
     .filter(colliding => not colliding.is_empty())
   if blamed.is_empty() { [copy batch] } else { blamed }
-}
-
-// Groups can only get in each other's way through a chain of limits in a record that they share. A
-// tangle is the groups that are joined like that. This lists those with a group that's stuck.
-fn stuck_tangles(plan: Layout, all: [Group], among: [Size], stuck: Set<Size>) -> List<List<Size>> {
-  if stuck.is_empty() { return [] }
-
-  var joined = UnionFind(), first_in_chain = Map<(Size, Size), Size>()
-  for index, at in among {
-    for (record, field) in all[at].cells(plan) {
-      chain = plan.kinds[all[at].kind].chain_of(field) else continue
-      _ = joined.union(index, first_in_chain.get_or_insert((record, chain.fields[0]), index))
-    }
-  }
-
-  var tangles = Map<Size, List<Size>>()
-  for index, root in joined.labels(among.size) {
-    tangles.get_or_insert(root, []).push(among[index])
-  }
-
-  tangles.values().filter(tangle => tangle.any(at => stuck.has(at)))
 }

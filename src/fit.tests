@@ -2,8 +2,10 @@ import ./audit
 import ./choices { Rounding }
 import ./deck
 import ./layout_file
+import ./leeway { Leeway }
 import ./problem { Refusal }
 import ./samples { Narrow, exact }
+import ./turns
 
 data DrawnField { narrow: Narrow, allows_zero: Bool }
 
