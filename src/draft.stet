@@ -90,7 +90,7 @@ pub fn Draft.settle(
   }
 
   // A group that has jumped its turn takes no room from the others unless it has to.
-  unmoved = if has_jumped { sums.closest(members, declared) } else { none }
+  unmoved = if has_jumped { sums.all_preferred(members, declared) } else { none }
   values = unmoved else sums.settle(members, declared) else return false
   for at, (record, field) in cells {
     invariant are_fair(@plan, @given, @written)

@@ -4,7 +4,11 @@ import ./choices { Column }
 import ./leeway { Leeway }
 import ./number { Number }
 
-// A value that fits its field and isn't zero, and the room that its choices have to lie in.
+// A value that fits its field and isn't zero, and the room that its choices have to lie in. Each
+// of these leads to the next:
+//   given      the model's value
+//   preferred  the closest spelling of that, or the closest on its side for `round`
+//   home       the nearest to that in its room
 pub data Member {
   column: read Column,
   given: Number,
@@ -67,7 +71,8 @@ pub fn settle(members: [Member], declared: Number?) -> List<Number>? {
   goal = Goal(members, declared)
   if declared is not none { return hand_up(members, try least_error(members, goal)) }
 
-  closest(members, declared) else move_just_enough(members.map(member => member.narrowed()), goal)
+  all_preferred(members, declared)
+    else move_just_enough(members.map(member => member.narrowed()), goal)
 }
 
 fn move_just_enough(members: [Member], goal: Goal) -> List<Number>? {
@@ -102,7 +107,7 @@ fn smallest_first(members: [Member]) -> List<Size> {
   apportion.smallest_first(members.map(member => member.given))
 }
 
-// The member at this place in `smallest_first` would lose `saving` less at its closest value.
+// The member at this place in `smallest_first` would lose `saving` less at home.
 data Offer { rank: Size, saving: Number }
 
 fn is_better_offer(a: Offer, b: Offer) -> Bool {
@@ -114,7 +119,7 @@ fn is_better_offer(a: Offer, b: Offer) -> Bool {
 const most_differences = 32
 
 // A ladder has steps of one size, so the search doesn't see that 99.99 can go up to 100.1. Here a
-// member goes back to its closest value if a larger one can take its difference for no more, with
+// member goes back home if a larger one can take its difference for no more, with
 // any spelling.
 fn hand_up(members: [Member], take values: List<Number>) -> List<Number> {
   proved require are_in_room(values, members)
@@ -152,8 +157,8 @@ fn hand_up(members: [Member], take values: List<Number>) -> List<Number> {
   values
 }
 
-// Returns each member's closest value, if those are in their rooms and already keep the total.
-pub fn closest(members: [Member], declared: Number?) -> List<Number>? {
+// Returns each member's preferred value, if those are in their rooms and already keep the total.
+pub fn all_preferred(members: [Member], declared: Number?) -> List<Number>? {
   require members.size > 0
   claim if result is some(values) {
     are_in_room(values, members) and keep_total(values, members, declared)
@@ -165,7 +170,7 @@ pub fn closest(members: [Member], declared: Number?) -> List<Number>? {
 
   var values = List<Number>()
   for member in members {
-    value = member.closest()
+    value = member.preferred()
     if value.is_below(member.low) or member.high.is_below(value) { return none }
     values.push(value)
   }
@@ -324,8 +329,8 @@ fn one_by_one(members: [Member], goal: Goal, rounds_up: Bool) -> List<Number>? {
   none
 }
 
-// A search may move more members than it has to. This returns each to its closest value if the goal
-// can spare it.
+// A search may move more members than it has to. This sends each back home if the goal can spare
+// it.
 fn put_back(members: [Member], take values: List<Number>, goal: Goal) -> List<Number> {
   proved require goal.is_met_by(values) and are_in_room(values, members)
   claim goal.is_met_by(result) and are_in_room(result, members)
@@ -431,7 +436,8 @@ fn Member.place_at(self, value: Number) -> Int {
   @column.place_at(value) else panic("a member fits its field")
 }
 
-fn Member.closest(self) -> Number {
+// The value that the member would have with no total and no limits.
+fn Member.preferred(self) -> Number {
   claim @can_afford(result)
 
   @leeway.preferred(@column, @given) else panic("a member fits its field")
@@ -472,28 +478,29 @@ fn Member.can_take(self, value: Number, difference: Number, cost: Number) -> Boo
     and @added_error(value, taken).is_at_most(cost)
 }
 
-// The closest value that the member's limits allow.
-fn Member.home(self) -> Number { @closest().clamp(@low, @high) }
+// The value that the member would have with no total. A search moves it away from here.
+fn Member.home(self) -> Number { @preferred().clamp(@low, @high) }
 
-// Where the member starts from, which is its value unless its limits rule that out.
-fn Member.start(self) -> Number {
-  start = @given.clamp(@low, @high)
-  if start.is_zero() { @given } else { start }
+// The model's value, or as near to it as the member's room allows. The steps that a search takes
+// are the ones that the field has at this size.
+fn Member.given_in_room(self) -> Number {
+  value = @given.clamp(@low, @high)
+  if value.is_zero() { @given } else { value }
 }
 
-fn Member.place(self) -> Int { @place_at(@start()) }
+fn Member.place(self) -> Int { @place_at(@given_in_room()) }
 
 // If the member is in a gap between spellings, and nearer to those below, this is their place.
 fn Member.place_of_closest(self) -> Int {
-  (start, place) = (@start(), @place())
-  if start.magnitude > place { return place }
-  closest = @column.closest(start) else panic("a member fits its field")
+  (value, place) = (@given_in_room(), @place())
+  if value.magnitude > place { return place }
+  closest = @column.closest(value) else panic("a member fits its field")
   if closest.is_zero() { place } else { min(place, @place_at(closest)) }
 }
 
 // If the member is less than a step above a power of ten, this is the place of the values below it.
 fn Member.place_below_edge(self) -> Int {
-  (start, place) = (@start(), @place())
-  is_at_edge = start.abs().truncated(place) == number.unit(start.magnitude - 1)
-  if is_at_edge { @place_at(start.shifted(-1)) } else { place }
+  (value, place) = (@given_in_room(), @place())
+  is_at_edge = value.abs().truncated(place) == number.unit(value.magnitude - 1)
+  if is_at_edge { @place_at(value.shifted(-1)) } else { place }
 }

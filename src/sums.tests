@@ -252,7 +252,8 @@ test "a total is kept if there are moves that its members can afford" (edges: Ed
     given = number.from_digits(drawn.is_minus, "{drawn.count}", -drawn.shift)
     free = try member(columns[at], given)
     moved = try columns[at].closest(given.times(10_000 + drawn.move).shifted(-4))
-    drift = drift.add((if is_affordable(free, moved) { moved } else { free.closest() }).sub(given))
+    drift =
+      drift.add((if is_affordable(free, moved) { moved } else { free.preferred() }).sub(given))
     members.push(free)
   }
 
