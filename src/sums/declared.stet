@@ -8,7 +8,26 @@ fn meet_exactly(members: [Member], goal: Goal) -> List<Number>? {
   hand_up(members, try goal.best_of(members, ladder_answers(members, goal)))
 }
 
-// The member at this place in `smallest_first` would lose `saving` less at home.
+// A ladder has steps of one size, so the search doesn't see that 99.99 can go up to 100.1. Here a
+// member goes back home if a larger one can take its difference for no more, with any spelling.
+fn hand_up(members: [Member], take values: List<Number>) -> List<Number> {
+  proved require are_in_room(values, members)
+  claim are_in_room(result, members)
+  claim result.sum(value => value.exact()) == (old values).sum(value => value.exact())
+
+  homes = members.map(member => member.home())
+  var handover = Handover { members, order: smallest_first(members), homes, values }
+  while handover.offer_each() {}
+  take handover.values
+}
+
+// A group's values while differences are handed up. `order` has the smallest member first.
+type Handover { members: [Member], order: List<Size>, homes: List<Number>, values: List<Number> }
+  claim are_in_room(@homes, @members) and are_in_room(@values, @members)
+
+spec fn Handover.total(self) -> Int { @values.sum(value => value.exact()) }
+
+// The member at this place in the order would lose `saving` less at home.
 data Offer { rank: Size, saving: Number }
 
 fn is_better_offer(a: Offer, b: Offer) -> Bool {
@@ -19,52 +38,62 @@ fn is_better_offer(a: Offer, b: Offer) -> Bool {
 // Trying thousands of them on every member would take minutes.
 const most_differences = 32
 
-// A ladder has steps of one size, so the search doesn't see that 99.99 can go up to 100.1. Here a
-// member goes back home if a larger one can take its difference for no more, with
-// any spelling.
-fn hand_up(members: [Member], take values: List<Number>) -> List<Number> {
-  proved require are_in_room(values, members)
-  claim are_in_room(result, members)
-  claim result.sum(value => value.exact()) == (old values).sum(value => value.exact())
+// Each member takes what it can of the smaller ones' differences, and then offers its own to the
+// larger ones. Returns whether any was taken.
+fn Handover.offer_each(edit self) -> Bool {
+  claim @total() == (old self).total()
 
-  (order, homes) = (smallest_first(members), members.map(member => member.home()))
-  var has_changed = true
-  while has_changed {
-    has_changed = false
-    var offers = Map<Number, Heap<Offer>>()
-    for rank, large in order {
-      member = members[large]
-      for amount, edit waiting in offers {
-        if member.is_hopeless(values[large], amount) { continue }
-        while waiting.peek() is some(offer) {
-          small = order[offer.rank]
-          difference = values[small].sub(homes[small])
-          if not member.can_take(values[large], difference, offer.saving) { break }
-          values[small] = homes[small]
-          values[large] = values[large].add(difference)
-          waiting.pop(is_better_offer)
-          has_changed = true
-        }
-      }
-
-      if values[large] == homes[large] { continue }
-      own = values[large].sub(homes[large])
-      if offers.size >= most_differences and not offers.has(own) { continue }
-      saving = member.added_error(homes[large], values[large])
-      offers.get_or_insert(own, Heap()).push(Offer { rank, saving }, is_better_offer)
+  var offers = Map<Number, Heap<Offer>>(), has_changed = false
+  for rank in 0..@order.size {
+    at = @order[rank]
+    for difference, edit waiting in offers {
+      if @members[at].is_hopeless(@values[at], difference) { continue }
+      if @take_offers(at, edit waiting) { has_changed = true }
     }
+
+    if @values[at] == @homes[at] { continue }
+    own = @values[at].sub(@homes[at])
+    if offers.size >= most_differences and not offers.has(own) { continue }
+    saving = @members[at].added_error(@homes[at], @values[at])
+    offers.get_or_insert(own, Heap()).push(Offer { rank, saving }, is_better_offer)
   }
 
-  values
+  has_changed
 }
 
-// The member is at the end of its room, or the difference has digits that it can't show. This only
-// saves time.
+// The large member takes offers of one difference, best first, until it can't. Returns whether it
+// took any.
+fn Handover.take_offers(edit self, large: Size, edit waiting: Heap<Offer>) -> Bool {
+  claim @total() == (old self).total()
+
+  var has_taken = false
+  while waiting.peek() is some(offer) {
+    small = @order[offer.rank]
+    difference = @values[small].sub(@homes[small])
+    if not @members[large].can_take(@values[large], difference, offer.saving) { break }
+    @values[small] = @homes[small]
+    @values[large] = @values[large].add(difference)
+    waiting.pop(is_better_offer)
+    has_taken = true
+  }
+
+  has_taken
+}
+
+// Whether `can_take` is sure to say no, because the member is at the end of its room, or the
+// difference has digits that it can't show. This only saves time.
 fn Member.is_hopeless(self, value: Number, difference: Number) -> Bool {
   if value == (if difference.sign() < 0 { @low } else { @high }) { return true }
-  not value.is_zero()
-    and difference.magnitude < value.magnitude - 1
-    and difference.last_place() < value.magnitude - 1 - @column.notation.width
+
+  // A difference that's two or more digits shorter than the value can cancel one of its digits at
+  // most, as in 100 - 9.9. Any longer one could leave a small number, with room for finer digits.
+  least_magnitude = value.magnitude - 1
+  if value.is_zero() or difference.magnitude >= least_magnitude { return false }
+
+  // No spelling has more digits than its field has columns, so neither the value nor a sum that
+  // fits has a digit below this place. One of the difference's would be left in the sum.
+  finest_place = least_magnitude - @column.notation.width
+  difference.last_place() < finest_place
 }
 
 // Whether the member can add the difference to its value, and add at most `cost` to its error.
