@@ -8,12 +8,12 @@
 // cheapest first, and compete with the coins of the next size. A member's steps never get cheaper
 // as it goes up, so the cheapest coins are always ones that it can really take.
 //
-// Of the answers with the least error, it picks the one that's best for the smallest member, then
-// for the next smallest, and so on. That leaves the difference to the largest, and then the first.
+// Of the answers with the least error, it picks the one that ties.stet asks for.
 part proofs/apportion
 
 import big { Integer }
 import ./number { Number }
+import ./ties { Stake }
 
 // How a member's error counts: as it is, as a fraction of its given value, or not at all.
 pub type Measure = absolute | relative | ignored
@@ -56,41 +56,10 @@ pub fn Ladder.next_steps(self) -> Ladder {
   }
 }
 
-// Lists the members' indexes by their given values. Of two of one size, the later is the smaller.
-pub fn smallest_first(givens: [Number]) -> List<Size> {
-  sizes = givens.map(given => given.abs())
-  var order: List<Size> = List.filled_by(sizes.size, at => sizes.size - 1 - at)
-  order.sort_with((a, b) => sizes[a].is_below(sizes[b]))
-  order
-}
-
 // Some coins of one size and cost. They're the steps of the ladder at this index, or else bundles
 // of ten smaller coins.
 type Coins { cost: Number, count: Integer, ladder: Size?, stake: Stake }
   claim @count.value() >= 0
-
-// How a coin changes the error of the smallest member that it moves. `rank` is that member's place
-// in `smallest_first`.
-data Stake { rank: Size, is_minus: Bool, change: Number }
-
-// Of two values that are as close, a member prefers the one that's away from zero.
-fn Stake.is_gain(self) -> Bool {
-  if @change.is_zero() { not @is_minus } else { @change.sign() < 0 }
-}
-
-// The stake of this many such coins, together with any others.
-fn Stake.bundled(self, count: Int, others: Stake? = none) -> Stake {
-  if others is some(other) and other.rank < @rank { return other }
-  change = @change.times(count)
-  Stake {
-    ..self,
-    change: if others is some(other) and other.rank == @rank {
-      change.add(other.change)
-    } else {
-      change
-    },
-  }
-}
 
 // The coins of one size, cheapest first, and how many are owed apart from those in bundles.
 type Level { place: Int, coins: List<Coins>, owed: Integer }
@@ -164,7 +133,7 @@ fn steps_by_place(ladders: [Ladder]) -> Map<Int, List<Coins>> {
   claim every place, coins in result { has_no_bundle(coins) and stay_on(coins, place, ladders) }
 
   var ranks = List.filled(ladders.size, Size(0))
-  for rank, at in smallest_first(ladders.map(ladder => ladder.given)) { ranks[at] = rank }
+  for rank, at in ties.smallest_first(ladders.map(ladder => ladder.given)) { ranks[at] = rank }
 
   var steps = Map<Int, List<Coins>>()
   for at, ladder in ladders {
@@ -210,11 +179,8 @@ fn steps_up(ladder: Ladder, at: Size, rank: Size) -> List<Coins> {
   coins
 }
 
-// Where two coins cost the same, the smallest member that either of them moves has its way.
 fn is_cheaper(a: Coins, b: Coins) -> Bool {
-  if a.cost != b.cost { return a.cost.is_below(b.cost) }
-  if a.stake.rank < b.stake.rank { return a.stake.is_gain() }
-  b.stake.rank < a.stake.rank and not b.stake.is_gain()
+  if a.cost == b.cost { a.stake.goes_before(b.stake) } else { a.cost.is_below(b.cost) }
 }
 
 // Lists the levels from the smallest coins up.

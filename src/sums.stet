@@ -1,12 +1,13 @@
 // Finds spellings for the members of one group that keep its total. A declared total and an
 // undeclared one each have a search of their own, and the two share just what's in this file, the
-// members and the ladders.
+// members and the ladders. ties.stet says who moves where it costs the same.
 part sums/declared, sums/ladders, sums/member, sums/undeclared
 
 import ./apportion { Ladder, Measure }
 import ./choices { Column }
 import ./leeway { Leeway }
 import ./number { Number }
+import ./ties
 
 // The values add up to the declared total, or else to within half of the members' coarsest step of
 // their own total.
@@ -57,10 +58,6 @@ pub fn settle(members: [Member], declared: Number?) -> List<Number>? {
   all_preferred(members, none) else move_just_enough(members.map(member => member.narrowed()), goal)
 }
 
-fn smallest_first(members: [Member]) -> List<Size> {
-  apportion.smallest_first(members.map(member => member.given))
-}
-
 // Returns each member's preferred value, if those are in their rooms and already keep the total.
 pub fn all_preferred(members: [Member], declared: Number?) -> List<Number>? {
   require members.size > 0
@@ -95,19 +92,17 @@ fn Goal.best_of(self, members: [Member], take answers: List<List<Number>>) -> Li
 
   var best: List<Number>? = none
   for found in take answers {
-    if best is some(values) and not @prefers(members, found, values) { continue }
+    if best is some(values) and not @is_better(members, found, values) { continue }
     best = found
   }
 
   best
 }
 
-// Where they cost the same, the smallest member that they differ on has its way.
-fn Goal.prefers(self, members: [Member], values: [Number], others: [Number]) -> Bool {
+fn Goal.is_better(self, members: [Member], values: [Number], others: [Number]) -> Bool {
   (own, theirs) = (@error(members, values), @error(members, others))
   if own != theirs { return own.is_below(theirs) }
-  at = smallest_first(members).first_where(each => values[each] != others[each]) else return false
-  members[at].added_error(others[at], values[at]).sign() < 0
+  ties.prefers(members.map(member => member.given), values, others)
 }
 
 fn Goal.error(self, members: [Member], values: [Number]) -> Number {
@@ -132,6 +127,10 @@ fn Goal.new(members: [Member], declared: Number?) -> Goal {
     tolerance: number.unit(coarsest_place(members) - 1).times(5),
     measure: :relative,
   }
+}
+
+fn smallest_first(members: [Member]) -> List<Size> {
+  ties.smallest_first(members.map(member => member.given))
 }
 
 fn coarsest_place(members: [Member]) -> Int {

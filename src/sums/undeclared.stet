@@ -69,8 +69,7 @@ fn least_relative_error(members: [Member], goal: Goal) -> List<Number>? {
 fn one_by_one(members: [Member], goal: Goal, rounds_up: Bool) -> List<Number>? {
   claim if result is some(values) { goal.is_met_by(values) and are_in_room(values, members) }
 
-  var order: List<Size> = List.filled_by(members.size, at => at)
-  order.sort_with((a, b) => members[b].given.abs().is_below(members[a].given.abs()))
+  order = smallest_first(members).reversed()
   var values = members.map(member => member.home()), total = number.sum(values)
   for at in order + order {
     invariant are_in_room(values, members) and total.exact() == values.sum(value => value.exact())
