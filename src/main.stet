@@ -1,6 +1,8 @@
 // narrow LAYOUT MODEL --out DECK [--map FILE]
 //
 // This is the only module that touches files. The others take text and return values.
+part destinations
+
 import cli
 import file_changes { Snapshot }
 import file_details
@@ -110,57 +112,8 @@ fn refused(file: cli.File, refusal: Refusal) -> Stop {
   Stop { exit: :model_refused, messages: messages + ["nothing was written"] }
 }
 
-fn read_input(file: cli.File, out: cli.File) -> Text {
-  text = io.read_text(file.path()) catch e { fail stop(:bad_input, "{e.unquoted()}") }
-  is_output = io.is_same_file(file.path(), out.path()) catch e {
-    fail stop(:output_failed, "{e.unquoted()}")
-  }
-
-  if is_output {
-    fail stop(:bad_input, "{file} is an input, so it can't be the output")
-  }
-
-  text
-}
-
-// Reading a pipe or a terminal back would wait forever.
-fn check_output(out: cli.File) {
-  existing = io.stat(out.path()) catch e { fail stop(:output_failed, "{e.unquoted()}") }
-  if existing is some(found) and found.kind is not :file {
-    fail stop(:bad_input, "{out} isn't a regular file, so it can't be read back")
-  }
-}
-
-// The deck or the map, when a standard stream has been sent to the same file.
-data Clash { name: Text, is_empty: Bool }
-
-fn clash(options: Options, stream: Path) -> Clash? {
-  // A file that's out of this user's reach can't be the deck or the map.
-  target = try (io.stat(stream) catch io.Error { reason: :denied, .. } { none })
-  if target.kind is not :file { return none }
-  is_empty = target.size == 0
-  if leads_to(options.out, target) { return Clash { name: "{options.out}", is_empty } }
-  map = try options.map
-  if leads_to(map, target) { Clash { name: "{map}", is_empty } } else { none }
-}
-
-fn leads_to(file: cli.File, target: io.Stat) -> Bool {
-  io.stat(file.path()) is some(found) and found.is_same_file(target)
-}
-
-// The report and the warnings would be read as records or rows. So would this refusal, which is why
-// it comes before any other, and isn't added to an earlier deck or map.
-fn check_streams(options: Options) {
-  (output, errors) = (clash(options, "/dev/stdout"), clash(options, "/dev/stderr")) catch e {
-    fail stop(:output_failed, "{e.unquoted()}")
-  }
-
-  found = output else errors else return
-  stream = if output is none { "standard error" } else { "standard output" }
-  refusal = stop(:bad_input, "{found.name} leads to {stream}, so it can't be saved")
-  if errors?.is_empty else true { fail refusal }
-  if output?.is_empty else true { fail Stop { ..refusal, told_on: :output } }
-  fail Stop { ..refusal, messages: [] }
+fn read_input(file: cli.File) -> Text {
+  io.read_text(file.path()) catch e { fail stop(:bad_input, "{e.unquoted()}") }
 }
 
 // The map as it was found, and the pairs that it has for each of the layout's sets.
@@ -175,10 +128,6 @@ fn read_map(options: Options, plan: Layout) -> FoundMap {
     return FoundMap { snapshot: Snapshot { bytes: none }, known: Map() }
   }
 
-  check_output(file)
-  check_apart(file, options.layout, "layout")
-  check_apart(file, options.model, "model")
-  check_apart(file, options.out, "deck")
   snapshot = file_changes.snapshot(file.path()) catch e {
     // A path that goes through a file has no map to read, and no place to save one.
     fail stop(if e.reason is :not_folder { :output_failed } else { :bad_input }, "{e.unquoted()}")
@@ -191,32 +140,19 @@ fn read_map(options: Options, plan: Layout) -> FoundMap {
   FoundMap { snapshot, known }
 }
 
-fn check_apart(map: cli.File, other: cli.File, role: Str, exit: Exit = :bad_input) {
-  is_same = is_one_file(map.path(), other.path()) catch e {
-    fail stop(:output_failed, "{e.unquoted()}")
-  }
-
-  if is_same {
-    fail stop(exit, "{map} is the {role}, so it can't be the map")
-  }
-}
-
-// If neither file exists yet, this compares the places where a save would put them.
-fn is_one_file(a: Path, b: Path) -> Bool {
-  if io.stat(a) is not none or io.stat(b) is not none { return io.is_same_file(a, b) }
-  (first, second) = (file_details.resolve_link(a), file_details.resolve_link(b))
-  io.is_within(first, second) and io.is_within(second, first)
-}
-
 fn run(options: Options) {
-  check_streams(options)
-  check_output(options.out)
-  plan = layout_file.parse(read_input(options.layout, options.out)) catch Problem(found) {
+  check_destinations(options, :started)
+  layout_text = read_input(options.layout)
+  check_destinations(options, :layout_read)
+  plan = layout_file.parse(layout_text) catch Problem(found) {
     fail stop(:bad_input, located(options.layout, found))
   }
 
+  check_destinations(options, :layout_parsed)
   earlier = read_map(options, plan)
-  given = model.parse(plan, read_input(options.model, options.out)) catch Refusal(refusal) {
+  model_text = read_input(options.model)
+  check_destinations(options, :model_read)
+  given = model.parse(plan, model_text) catch Refusal(refusal) {
     fail refused(options.model, refusal)
   }
 
@@ -245,13 +181,8 @@ fn run(options: Options) {
 
   // The warnings and the map come first, so that no deck is saved without them.
   warn_of_all(options.model, losses.warnings(reading.misses))
-  if options.map is some(file) {
-    save_map(file, earlier.snapshot, map)
-
-    // On a disk that ignores case, two new names are only seen to be one file once it exists.
-    check_apart(file, options.out, "deck", :output_failed)
-  }
-
+  if options.map is some(file) { save_map(file, earlier.snapshot, map) }
+  check_destinations(options, :map_saved)
   save(options.out, bytes)
   io.with_stdout(add => add(losses.text(options.top))) catch e {
     fail stop(:output_failed, "the deck was written, but the report was lost: {e.unquoted()}")

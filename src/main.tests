@@ -1574,3 +1574,25 @@ test "fields that overlap are a wrong layout" with scenarios {
     expect read_file("deck") == "earlier"
   })
 }
+
+test "of several things that are wrong with the files, the same one is always told" with scenarios {
+  with_files(load_layout, "bus,p\n1,five", () => {
+    write_file("wrong", "wrong")
+    for (arguments, message) in [
+      ("lost lost --out .", ". isn't a regular file, so it can't be read back"),
+      ("lost lost --out lost", "lost: no such file or folder"),
+      ("wrong lost --out wrong --map .", "wrong is an input, so it can't be the output"),
+      ("wrong lost --out deck --map .", "wrong:1: a layout begins with `record`"),
+      ("layout model --out model", "layout has `ids`, so it needs --map FILE"),
+      ("layout . --out deck --map .", ". isn't a regular file, so it can't be read back"),
+      ("layout layout --out deck --map layout", "layout is the layout, so it can't be the map"),
+      ("layout model --out model --map model", "model is the model, so it can't be the map"),
+      ("layout lost --out wrong --map wrong", "wrong is the deck, so it can't be the map"),
+      ("layout model --out model --map wrong", "wrong:1: the header has to be `set,model,deck`"),
+      ("layout lost --out lost --map new", "lost: no such file or folder"),
+      ("layout model --out model --map new", "model is an input, so it can't be the output"),
+    ] {
+      expect run_command(arguments) == failure(2, message)
+    }
+  })
+}
