@@ -3,6 +3,9 @@ import sim
 import server/scenarios {
   CommandResult, check_all_or_nothing, check_concurrent, read_file, run_command, write_file,
 }
+import ./end_to_end/helpers {
+  command, expect_deck, expect_stop, failure, mapped_command, refusal, with_files,
+}
 
 const lines_layout = """
   record line width=20
@@ -21,14 +24,6 @@ const lines_model = """
 
 const lines_warning =
   "warning: model:3: r: 2e-8 is written as 0.00001 (raised so as not to be zero)"
-
-const command = "layout model --out deck"
-
-// The machine starts with an earlier run's deck.
-fn with_files(plan: Str, rows: Str, scene: fn()) {
-  files: [(Str, [u8])] = [("layout", plan), ("model", rows), ("deck", "earlier")]
-  scenarios.run(main, autostart: false, files: files, scene)
-}
 
 test "each row becomes a line of the declared width" with scenarios {
   with_files(lines_layout, lines_model, () => {
@@ -50,10 +45,6 @@ test "values that don't fit are all named, and the earlier deck is kept" with sc
     expect run_command(command) == CommandResult { exit_code: 1, stderr }
     expect read_file("deck") == "earlier"
   })
-}
-
-fn failure(exit_code: u8, message: Str) -> CommandResult {
-  CommandResult { exit_code, stderr: "narrow: {message}\n" }
 }
 
 test "a wrong layout or file name is reported" with scenarios {
@@ -139,34 +130,19 @@ test "a limit gives way when the closest spellings would cross" with scenarios {
   })
 }
 
-fn refusal(messages: [Str]) -> CommandResult {
-  failure(1, "{messages.join("\nnarrow: ")}\nnarrow: nothing was written")
-}
-
 test "limits that the model has crossed are refused, even if rounding would hide it"
     with scenarios {
-  with_files(voltage_layout, "vmin,vmax\n1.00002,1.00001\n0.9,", () => {
-    expect run_command(command) == refusal([
-      "model:2: vmin (1.00002) is above vmax (1.00001)",
-      "model:3: vmin (0.9) is above vmax (empty, which reads as 0)",
-    ])
-  })
+  expect_stop(voltage_layout, "vmin,vmax\n1.00002,1.00001\n0.9,", refusal([
+    "model:2: vmin (1.00002) is above vmax (1.00001)",
+    "model:3: vmin (0.9) is above vmax (empty, which reads as 0)",
+  ]))
 }
 
 test "limits whose fields can't be in order are refused" with scenarios {
   plan = "record r width=3\nnumber low 1\nnumber high 2-3 implied=2 point=never\nlimits low high"
-  with_files(plan, "low,high\n0.1,0.2", () => {
-    expect run_command(command)
-      == refusal(["model:2: no spellings keep low (0.1), high (0.2) in order"])
-  })
-}
-
-// Expects the run to succeed and write this deck.
-fn expect_deck(plan: Str, rows: Str, lines: Str) {
-  with_files(plan, rows, () => {
-    expect run_command(command).exit_code == 0
-    expect read_file("deck") == lines
-  })
+  expect_stop(plan, "low,high\n0.1,0.2", refusal([
+    "model:2: no spellings keep low (0.1), high (0.2) in order",
+  ]))
 }
 
 const shares_layout = "record gen width=4\nnumber share 1-4\nsum share by=plant total=1"
@@ -200,23 +176,25 @@ test "a limit gives way to a sum, unless it's an integer or already summed" with
 test "shares that don't add up in the model are refused, unless the layout allows that"
     with scenarios {
   rows = "plant,share\nA,1\nB,0.5\nB,0.49"
-  with_files(shares_layout, rows, () => {
-    expect run_command(command)
-      == refusal(["model:3: share for plant `B` adds up to 0.99, which isn't within 0.0001 of 1"])
-  })
+  expect_stop(shares_layout, rows, refusal([
+    "model:3: share for plant `B` adds up to 0.99, which isn't within 0.0001 of 1",
+  ]))
 
   expect_deck("{shares_layout} within=0.01", rows, "  1.\n0.51\n0.49\n")
 }
 
 test "a total that would need a zero is refused, unless zero is allowed" with scenarios {
   rows = "a,b\n0.7,0.3"
-  with_files("record r width=2\nnumber a 1\nnumber b 2\nsum a b total=1", rows, () => {
-    expect run_command(command) == refusal([
-      "model:2: found no spellings that make a + b add up to 1, with no value turned to zero or past a limit",
-    ])
-  })
+  expect_stop("record r width=2\nnumber a 1\nnumber b 2\nsum a b total=1", rows, refusal([
+    "model:2: found no spellings that make a + b add up to 1, with no value turned to zero or past a limit",
+  ]))
 
-  expect_deck("record r width=2\nnumber a 1\nnumber b 2 allow-zero\nsum a b total=1", rows, "10\n")
+  expect_deck(
+    "record r width=2\nnumber a 1\nnumber b 2 allow-zero\nsum a b total=1",
+    rows,
+    "10\n",
+    ["2: b: 0.3 is written as 0 (became zero)"],
+  )
 }
 
 test "a tiny value that grows for its group's sake gets a warning" with scenarios {
@@ -269,7 +247,10 @@ test "the example in README.md" with scenarios {
     "L    1   2     11235-3      ",
     "-999",
   ]
-  expect_deck(try example_layout.utf8(), try example_model.utf8(), "{lines.join("\n")}\n")
+  expect_deck(try example_layout.utf8(), try example_model.utf8(), "{lines.join("\n")}\n", [
+    "4: qmax: 10000000000 is written as 9999 (clamped)",
+    "7: r: 4e-8 is written as 0.000001 (raised so as not to be zero)",
+  ])
 }
 
 test "a run never reports on a deck that another run has replaced" with scenarios {
@@ -285,12 +266,16 @@ test "a group of zeros is left alone, and an empty key is a key" with scenarios 
 
 test "when a large member makes room for tiny ones, no tiny one pays it back" with scenarios {
   plan = "record load width=4\nnumber p 1-4\nsum p by=*"
-  expect_deck(plan, "p\n12.3{"\n1e-9".repeat(60)}", "12.2\n{".001\n".repeat(60)}")
+  raised = "p: 1e-9 is written as 0.001 (raised so as not to be zero)"
+  warnings = List.filled_by(60, at => "{at + 3}: {raised}")
+  expect_deck(plan, "p\n12.3{"\n1e-9".repeat(60)}", "12.2\n{".001\n".repeat(60)}", warnings)
 }
 
 test "a total that nobody declared only has to be met to within half a step" with scenarios {
   plan = "record r width=10\nnumber a 1-5 exponent=+n\nnumber b 6-10\nsum a b"
-  expect_deck(plan, "a,b\n0.0083,2.4e-6", "825-5.0001\n")
+  expect_deck(plan, "a,b\n0.0083,2.4e-6", "825-5.0001\n", [
+    "2: b: 0.0000024 is written as 0.0001 (raised so as not to be zero)",
+  ])
 
   // This field has no spelling between .0000999 and .01.
   expect_deck("record r width=3\nnumber a 1-3 implied=7\nsum a by=*", "a\n0.0002", "999\n")
@@ -358,7 +343,9 @@ test "a small unit doesn't make up what a large one's limit takes from their tot
 
 test "the closest spellings stay if they're within half a step of the total" with scenarios {
   plan = "record load width=4\nnumber p 1-4 allow-zero\nsum p by=*"
-  expect_deck(plan, "p\n120.4\n0.0011\n1e-12", "120.\n.001\n  0.\n")
+  expect_deck(plan, "p\n120.4\n0.0011\n1e-12", "120.\n.001\n  0.\n", [
+    "4: p: 1e-12 is written as 0 (became zero)",
+  ])
 }
 
 test "a total gives way if a small member can't afford to keep it" with scenarios {
@@ -495,11 +482,9 @@ test "a group doesn't give way to one that gives way itself" with scenarios {
 
 test "two declared totals that collide are still refused" with scenarios {
   sums = "sum p by=* total=9.4632\nsum pmax by=* total=9.46 within=0.01"
-  with_files("{plant_layout}\n{sums}", "bus,p,pmax\n1,9.463177,9.463177", () => {
-    expect run_command(command) == refusal([
-      "model:2: found no spellings that make pmax for every gen add up to 9.46, with no value turned to zero or past a limit",
-    ])
-  })
+  expect_stop("{plant_layout}\n{sums}", "bus,p,pmax\n1,9.463177,9.463177", refusal([
+    "model:2: found no spellings that make pmax for every gen add up to 9.46, with no value turned to zero or past a limit",
+  ]))
 }
 
 test "of the groups that collide with a larger one, only as many give way as have to"
@@ -524,23 +509,18 @@ const clamp_layout = """
 
 test "a clamped limit doesn't take a value with it, up or down" with scenarios {
   rows = "pmin,p,pmax\n0,12000,15000\n0,500,4000\n-2000,-1000,0"
-  with_files("{clamp_layout}\nlimits pmin p pmax\n{each("", "sum p by=*")}", rows, () => {
-    expect run_command(command) == refusal([
-      "model:2: p (12000) would have to follow pmax (15000), which is clamped",
-      "model:4: p (-1000) would have to follow pmin (-2000), which is clamped",
-    ])
-    expect read_file("deck") == "earlier"
-  })
+  expect_stop("{clamp_layout}\nlimits pmin p pmax\n{each("", "sum p by=*")}", rows, refusal([
+    "model:2: p (12000) would have to follow pmax (15000), which is clamped",
+    "model:4: p (-1000) would have to follow pmin (-2000), which is clamped",
+  ]))
 }
 
 test "a clamp doesn't reach past a value that may follow it" with scenarios {
   fields = "record r width=16\nnumber a 1-6\nnumber b 7-12 allow-clamp\nnumber c 13-16 allow-clamp"
-  with_files("{fields}\nlimits a b c", "a,b,c\n11000,12000,15000\n20000,20000,15000", () => {
-    expect run_command(command) == refusal([
-      "model:2: a (11000) would have to follow c (15000), which is clamped",
-      "model:3: b (20000) is above c (15000)",
-    ])
-  })
+  expect_stop("{fields}\nlimits a b c", "a,b,c\n11000,12000,15000\n20000,20000,15000", refusal([
+    "model:2: a (11000) would have to follow c (15000), which is clamped",
+    "model:3: b (20000) is above c (15000)",
+  ]))
 }
 
 test "a value that isn't too large for a clamped field just moves for its limits" with scenarios {
@@ -556,11 +536,11 @@ test "a value that isn't too large for a clamped field just moves for its limits
 test "a large value that a clamp doesn't push is left alone" with scenarios {
   fields =
     "record r width=16\nnumber a 1-6\nnumber b 7-10 allow-clamp\nnumber c 11-16\nlimits a b c"
-  expect_deck(
-    fields,
-    "a,b,c\n-20000,15000,20000\n-20000,-15000,20000",
-    "-20000999920000.\n-20000-99920000.\n",
-  )
+  rows = "a,b,c\n-20000,15000,20000\n-20000,-15000,20000"
+  expect_deck(fields, rows, "-20000999920000.\n-20000-99920000.\n", [
+    "2: b: 15000 is written as 9999 (clamped)",
+    "3: b: -15000 is written as -999 (clamped)",
+  ])
 }
 
 test "a value with allow-clamp follows a clamped limit, and is said to be clamped" with scenarios {
@@ -584,7 +564,6 @@ test "a value with allow-clamp follows a clamped limit, and is said to be clampe
   })
 }
 
-const mapped_command = "{command} --map ids.csv"
 const load_layout = "record load width=8\ninteger bus 1-4 ids=bus\nnumber p 5-8"
 
 const network_layout = """
@@ -652,46 +631,28 @@ test "zeros and empty cells stay, and a name keeps its field's side" with scenar
   })
 }
 
-// Expects this outcome, with the map and the deck left as they were.
-fn expect_stop(plan: Str, rows: Str, map: Str, outcome: CommandResult) {
-  with_files(plan, rows, () => {
-    write_file("ids.csv", map)
-    expect run_command(mapped_command) == outcome
-    expect read_file("deck") == "earlier" and read_file("ids.csv") == map
-  })
-}
-
 test "a fraction, a sign with no room or a set that runs out is refused" with scenarios {
-  expect_stop(load_layout, "bus,p\n1.5,1", map_file.blank, refusal([
-    "model:2: bus: `1.5` isn't a whole number",
-  ]))
-  expect_stop(
-    load_layout,
-    "bus,p\n-1234,1\n-104233,1\n-7,1",
-    "{map_file.blank}bus,104233,9000",
-    refusal([
-      "model:2: bus: -1234 would be written as -1234, and its field has no room for the sign",
-      "model:3: bus: -104233 would be written as -9000, and its field has no room for the sign",
-    ]),
-  )
-  expect_stop(
-    "record area width=1\ninteger n 1 ids=regions",
-    "n\n1\n2\n3\n4\n5\n6\n7\n8\n10\n11\n",
-    map_file.blank,
-    refusal([
-      "model:11: the set `regions` has run out, as nothing is left in its 1 column for `11`",
-    ]),
-  )
+  fraction = refusal(["model:2: bus: `1.5` isn't a whole number"])
+  expect_stop(load_layout, "bus,p\n1.5,1", fraction, map_file.blank)
+
+  signs = refusal([
+    "model:2: bus: -1234 would be written as -1234, and its field has no room for the sign",
+    "model:3: bus: -104233 would be written as -9000, and its field has no room for the sign",
+  ])
+  map = "{map_file.blank}bus,104233,9000"
+  expect_stop(load_layout, "bus,p\n-1234,1\n-104233,1\n-7,1", signs, map)
+
+  run_out = refusal([
+    "model:11: the set `regions` has run out, as nothing is left in its 1 column for `11`",
+  ])
+  plan = "record area width=1\ninteger n 1 ids=regions"
+  expect_stop(plan, "n\n1\n2\n3\n4\n5\n6\n7\n8\n10\n11\n", run_out, map_file.blank)
 }
 
 test "a wrong map is reported, even before a wrong model" with scenarios {
   map = "set,model,deck\nbus,104233,12\nbus,104234,12\n"
-  expect_stop(
-    load_layout,
-    "bus,p\n104233,{each("5", "five")}",
-    map,
-    failure(2, "ids.csv:3: deck: `12` is already in `bus`"),
-  )
+  wrong_map = failure(2, "ids.csv:3: deck: `12` is already in `bus`")
+  expect_stop(load_layout, "bus,p\n104233,{each("5", "five")}", wrong_map, map)
 }
 
 test "a layout with ids needs a map of its own, which is saved before the deck" with scenarios {
@@ -1052,9 +1013,9 @@ test "a value that's too large is clamped whichever way it rounds" with scenario
 
 test "a value that's too large isn't rounded down to fit" with scenarios {
   plan = "record gen width=8\ninteger bus 1-4\nnumber pmax 5-8 round=down"
-  with_files(plan, "bus,pmax\n1,12000\n", () => {
-    expect run_command(command) == refusal(["model:2: pmax: 12000 doesn't fit in its 4 columns"])
-  })
+  expect_stop(plan, "bus,pmax\n1,12000\n", refusal([
+    "model:2: pmax: 12000 doesn't fit in its 4 columns",
+  ]))
 }
 
 test "only a number rounds, and only up or down" with scenarios {
@@ -1067,24 +1028,15 @@ test "only a number rounds, and only up or down" with scenarios {
   })
 }
 
-// Expects the run to write this deck, with just these warnings.
-fn expect_warnings(plan: Str, rows: Str, lines: Str, warnings: [Str]) {
-  with_files(plan, rows, () => {
-    run = run_command("{command} --top 0")
-    expect run.stderr == warnings.map(warning => "narrow: warning: model:{warning}\n").join("")
-    expect run.exit_code == 0 and read_file("deck") == lines
-  })
-}
-
 test "a tiny value is only rounded to zero where that's allowed, and is warned of" with scenarios {
   plan = "record r width=4\nnumber x 1-4 round=down"
   rows = "x\n0.0009\n1e-9\n-1e-9"
-  expect_warnings(plan, rows, ".001\n.001\n-.01\n", [
+  expect_deck(plan, rows, ".001\n.001\n-.01\n", [
     "2: x: 0.0009 is written as 0.001 (couldn't be rounded down)",
     "3: x: 1e-9 is written as 0.001 (couldn't be rounded down)",
     "4: x: -1e-9 is written as -0.01 (raised so as not to be zero)",
   ])
-  expect_warnings("{plan} allow-zero", rows, "  0.\n  0.\n-.01\n", [
+  expect_deck("{plan} allow-zero", rows, "  0.\n  0.\n-.01\n", [
     "2: x: 0.0009 is written as 0 (became zero)",
     "3: x: 1e-9 is written as 0 (became zero)",
     "4: x: -1e-9 is written as -0.01 (rounded down)",
@@ -1117,7 +1069,7 @@ test "a value follows a limit that's rounded toward it" with scenarios {
 
 test "limits that are rounded past each other stay in order, and one is warned of" with scenarios {
   rows = "pmin,p,pmax\n133.42,133.42,133.42\n133.6,133.7,133.8"
-  expect_warnings(cautious_layout, rows, "133.  133.133.\n134.  134.134.\n", [
+  expect_deck(cautious_layout, rows, "133.  133.133.\n134.  134.134.\n", [
     "2: pmin: 133.42 is written as 133 (couldn't be rounded up)",
     "3: pmax: 133.8 is written as 134 (couldn't be rounded down)",
   ])
@@ -1125,7 +1077,7 @@ test "limits that are rounded past each other stay in order, and one is warned o
 
 test "a value that follows a clamped limit to its wrong side is warned of" with scenarios {
   plan = "record gen width=10\nnumber p 1-6 round=up\nnumber pmax 7-10 allow-clamp\nlimits p pmax"
-  expect_warnings(plan, "p,pmax\n9999.4,15000", " 9999.9999\n", [
+  expect_deck(plan, "p,pmax\n9999.4,15000", " 9999.9999\n", [
     "2: pmax: 15000 is written as 9999 (clamped)",
     "2: p: 9999.4 is written as 9999 (couldn't be rounded up)",
   ])
@@ -1134,7 +1086,7 @@ test "a value that follows a clamped limit to its wrong side is warned of" with 
 test "an undeclared total gives way rather than round a member the wrong way" with scenarios {
   plan = "record gen width=4\nnumber pmax 1-4 round=down\nsum pmax by=plant"
   rows = "plant,pmax\nA,133.92\nA,120.6\nB,133.92\nB,20\nC,133.2\nC,120.2"
-  expect_warnings(plan, rows, "133.\n120.\n133.\n 20.\n133.\n120.\n", [
+  expect_deck(plan, rows, "133.\n120.\n133.\n 20.\n133.\n120.\n", [
     "2: pmax for plant `A`: total 254.52 is written as 253",
     "4: pmax for plant `B`: total 153.92 is written as 153",
   ])
@@ -1162,14 +1114,14 @@ test "another member can make up for one that's rounded down" with scenarios {
 test "an undeclared total doesn't push a limit to its wrong side" with scenarios {
   rows = "plant,pmin,p,pmax\nA,0,133.92,133.92\nA,0,200,300\nB,0,133.92,133.92"
   lines = "  0.  133.133.\n  0.200.92300.\n  0.  133.133.\n"
-  expect_warnings("{cautious_layout}\nsum p by=plant", rows, lines, [
+  expect_deck("{cautious_layout}\nsum p by=plant", rows, lines, [
     "4: p for plant `B`: total 133.92 is written as 133",
   ])
 }
 
 test "a member that has to be on the wrong side goes no further for its total" with scenarios {
   plan = "record r width=8\nnumber a 1-4 round=up\nnumber b 5-8 round=up\nsum a b by=*"
-  expect_warnings(plan, "a,b\n9999.4,100.1\n100.1,100.1", "9999101.\n101.101.\n", [
+  expect_deck(plan, "a,b\n9999.4,100.1\n100.1,100.1", "9999101.\n101.101.\n", [
     "2: a: 9999.4 is written as 9999 (couldn't be rounded up)",
     "2: a + b for every r: total 10299.7 is written as 10302",
   ])
@@ -1177,19 +1129,19 @@ test "a member that has to be on the wrong side goes no further for its total" w
 
 test "a declared total is met with every value on its side, if it can be" with scenarios {
   plan = "record r width=8\nnumber a 1-4 round=down\nnumber b 5-8\nsum a b total=100"
-  expect_warnings(plan, "a,b\n60.09,39.91", " 60. 40.\n", [])
+  expect_deck(plan, "a,b\n60.09,39.91", " 60. 40.\n")
 
   // The undeclared total is settled first, and makes way.
   sums = "sum pmin by=*\nsum p by=* total=300.7"
   fields = "record r width=9\nnumber pmin 1-4\nnumber p 5-9 round=up\nlimits pmin p"
   rows = "pmin,p\n100.4,100.4\n100.3,200.3"
-  expect_warnings("{fields}\n{sums}", rows, "100.100.4\n101.200.3\n", [])
+  expect_deck("{fields}\n{sums}", rows, "100.100.4\n101.200.3\n")
 }
 
 test "a declared total takes a member to its wrong side if it has to" with scenarios {
   plan = shares_layout.replace("1-4", "1-4 round=down")
   rows = "plant,share\nA,0.33333\nA,0.33334\nA,0.33333\nB,0.5\nB,0.5"
-  expect_warnings(plan, rows, ".333\n.334\n.333\n 0.5\n 0.5\n", [
+  expect_deck(plan, rows, ".333\n.334\n.333\n 0.5\n 0.5\n", [
     "3: share: 0.33334 is written as 0.334 (couldn't be rounded down)",
   ])
 }
@@ -1199,7 +1151,7 @@ test "a declared total only takes a limit to its wrong side if its members aren'
   fields = "record gen width=8\nnumber p 1-4 round=down\nnumber pmax 5-8 round=down\nlimits p pmax"
   rows = "plant,p,pmax\nA,133.9,133.9\nA,120.1,150\nB,133.9,133.9\nB,120.1,120.1"
   lines = "133.133.\n121.150.\n134.134.\n120.120.\n"
-  expect_warnings("{fields}\nsum p by=plant total=254", rows, lines, [
+  expect_deck("{fields}\nsum p by=plant total=254", rows, lines, [
     "3: p: 120.1 is written as 121 (couldn't be rounded down)",
     "4: p: 133.9 is written as 134 (couldn't be rounded down)",
     "4: pmax: 133.9 is written as 134 (couldn't be rounded down)",
@@ -1209,7 +1161,7 @@ test "a declared total only takes a limit to its wrong side if its members aren'
 test "a declared total doesn't keep to its side at the cost of another" with scenarios {
   fields = "record r width=8\nnumber p 1-4 round=up\nnumber pmax 5-8\nlimits p pmax"
   sums = "sum p by=* total=255 within=1\nsum pmax by=plant total=133 within=1"
-  expect_warnings(
+  expect_deck(
     "{fields}\n{sums}",
     "plant,p,pmax\nA,133.2,133.4\nB,121.4,133",
     "133.133.\n122.133.\n",
@@ -1221,7 +1173,7 @@ test "two declared totals both set round aside, rather than refuse the model" wi
   fields = "record r width=9\nnumber p 1-4 round=down\nnumber pmax 5-9 round=up\nlimits p pmax"
   sums = "sum pmax by=* total=254.3\nsum p by=* total=254 within=1"
   rows = "p,pmax\n137.9,137.9\n116.4,116.4"
-  expect_warnings("{fields}\n{sums}", rows, "138. 138.\n116.116.3\n", [
+  expect_deck("{fields}\n{sums}", rows, "138. 138.\n116.116.3\n", [
     "2: p: 137.9 is written as 138 (couldn't be rounded down)",
     "3: pmax: 116.4 is written as 116.3 (couldn't be rounded up)",
   ])
@@ -1379,7 +1331,7 @@ test "an undeclared total that comes first doesn't take a limit to its wrong sid
     "record r width=8\nnumber pmin 1-4 round=up\nnumber pmax 5-8 round=down\nlimits pmin pmax"
   plan = "{fields}\nsum pmax by=plant\nsum pmin by=* total=100"
   rows = "plant,pmin,pmax\nA,33.46,33.46\nB,33.27,50\nB,33.27,50\nA,0,120"
-  expect_warnings(plan, rows, "33.433.4\n33.3 50.\n33.3 50.\n  0.120.\n", [
+  expect_deck(plan, rows, "33.433.4\n33.3 50.\n33.3 50.\n  0.120.\n", [
     "2: pmin: 33.46 is written as 33.4 (couldn't be rounded up)",
   ])
 }
@@ -1389,7 +1341,7 @@ test "an undeclared total may choose which share goes to its wrong side, if one 
   fields = "record r width=8\nnumber s 1-4 round=down\nnumber hi 5-8\nlimits s hi"
   plan = "{fields}\nsum hi by=plant\nsum s by=* total=1"
   rows = "plant,s,hi\nA,0.33334,0.33334\nB,0.33333,1\nB,0.33333,1"
-  expect_warnings(plan, rows, ".333.333\n.334  1.\n.333  1.\n", [
+  expect_deck(plan, rows, ".333.333\n.334  1.\n.333  1.\n", [
     "3: s: 0.33333 is written as 0.334 (couldn't be rounded down)",
   ])
 }
@@ -1552,27 +1504,21 @@ test "with allow-zero, a value only becomes zero if that's closest" with scenari
 
 test "one record with crossed limits refuses the whole model" with scenarios {
   plan = "record bus width=8\nnumber vmin 1-4\nnumber vmax 5-8\nlimits vmin vmax"
-  with_files(plan, "vmin,vmax\n0.95,1.05\n1.00002,1.00001", () => {
-    expect run_command(command) == refusal(["model:3: vmin (1.00002) is above vmax (1.00001)"])
-    expect read_file("deck") == "earlier"
-  })
+  expect_stop(plan, "vmin,vmax\n0.95,1.05\n1.00002,1.00001", refusal([
+    "model:3: vmin (1.00002) is above vmax (1.00001)",
+  ]))
 }
 
 test "by default, a group may be 0.01% from its declared total and no more" with scenarios {
   plan = "record gen width=4\nnumber share 1-4\nsum share by=plant total=1"
-  with_files(plan, "plant,share\nA,0.5\nA,0.4999\nB,0.5\nB,0.4998", () => {
-    expect run_command(command)
-      == refusal(["model:4: share for plant `B` adds up to 0.9998, which isn't within 0.0001 of 1"])
-    expect read_file("deck") == "earlier"
-  })
+  expect_stop(plan, "plant,share\nA,0.5\nA,0.4999\nB,0.5\nB,0.4998", refusal([
+    "model:4: share for plant `B` adds up to 0.9998, which isn't within 0.0001 of 1",
+  ]))
 }
 
 test "fields that overlap are a wrong layout" with scenarios {
   plan = "record r width=8\nnumber a 1-4\nnumber b 4-8"
-  with_files(plan, "a,b\n1,2", () => {
-    expect run_command(command) == failure(2, "layout:3: the field overlaps the one on line 2")
-    expect read_file("deck") == "earlier"
-  })
+  expect_stop(plan, "a,b\n1,2", failure(2, "layout:3: the field overlaps the one on line 2"))
 }
 
 test "of several things that are wrong with the files, the same one is always told" with scenarios {
