@@ -1,111 +1,12 @@
 // These tests run the real main on a simulated machine.
 import sim
-import server/scenarios {
-  CommandResult, check_all_or_nothing, check_concurrent, read_file, run_command, write_file,
-}
+import server/scenarios { CommandResult, check_concurrent, read_file, run_command, write_file }
 import ./end_to_end/helpers {
   command, expect_deck, expect_stop, failure, mapped_command, refusal, with_files,
 }
-
-const lines_layout = """
-  record line width=20
-    literal 1 L
-    text name 2-5
-    number r 6-10 implied=5
-    number x 11-15 exponent=+n
-    number rating 16-18
-  """
-
-const lines_model = """
-  name,r,x,rating
-  AB,0.0123456,0.000012345,250
-  BC,0.00000002,-1.23456,
-  """
-
-const lines_warning =
-  "warning: model:3: r: 2e-8 is written as 0.00001 (raised so as not to be zero)"
-
-test "each row becomes a line of the declared width" with scenarios {
-  with_files(lines_layout, lines_model, () => {
-    expect run_command(command).exit_code == 0
-    expect read_file("deck") == "LAB   1235123-7250  \nLBC      1-1.23     \n"
-    expect run_command("{command} --crlf").exit_code == 0
-    expect read_file("deck") == "LAB   1235123-7250  \r\nLBC      1-1.23     \r\n"
-  })
-}
-
-test "values that don't fit are all named, and the earlier deck is kept" with scenarios {
-  with_files(lines_layout, "name,r,x,rating\nAB,0,0,1000\nBC,0,0,-100", () => {
-    stderr = """
-      narrow: model:2: rating: 1000 doesn't fit in its 3 columns
-      narrow: model:3: rating: -100 doesn't fit in its 3 columns
-      narrow: nothing was written
-
-      """
-    expect run_command(command) == CommandResult { exit_code: 1, stderr }
-    expect read_file("deck") == "earlier"
-  })
-}
-
-test "a wrong layout or file name is reported" with scenarios {
-  with_files(lines_layout, lines_model, () => {
-    expect run_command("model model -o deck")
-      == failure(2, "model:1: a layout begins with `record`")
-    expect run_command("layout lost -o deck") == failure(2, "lost: no such file or folder")
-    expect run_command("layout model -o ./model")
-      == failure(2, "model is an input, so it can't be the output")
-    expect run_command("layout model -o lost/deck")
-      == failure(3, "{lines_warning}\nnarrow: lost/deck: no such file or folder")
-    expect run_command("layout model").exit_code == 2
-    expect read_file("deck") == "earlier" and read_file("model") == lines_model
-  })
-}
-
-test "whatever fails, the deck is the old one or the new one" with scenarios {
-  with_files(lines_layout, lines_model, () => check_all_or_nothing(command))
-}
-
-test "records are ranked by their worst loss" with scenarios {
-  with_files(lines_layout, lines_model, () => {
-    stdout = """
-      Wrote and read back 2 records. 4 numbers changed, in 2 records.
-
-      rank  line  record   field        model  spelled   reads as        error  relative  note
-         1     2  line BC  r             2e-8        1    0.00001  +0.00000998    49900%  raised so as not to be zero
-                           x         -1.23456    -1.23      -1.23     +0.00456    0.369%
-         2     1  line AB  x      0.000012345    123-7  0.0000123      -4.5e-8    0.365%
-                           r        0.0123456     1235    0.01235   +0.0000044   0.0356%
-
-      """
-    expect run_command(command) == CommandResult { stdout, stderr: "narrow: {lines_warning}\n" }
-  })
-}
-
-test "a value that becomes zero or is clamped is reported, even with no ranking" with scenarios {
-  plan = "record r width=6\nnumber a 1-3 allow-zero\nnumber b 4-6 allow-clamp"
-  with_files(plan, "a,b,owner\n1e-17,1,x\n1,1e10,y\n1,1,z", () => {
-    stdout = """
-      Wrote and read back 3 records. 2 numbers changed, in 2 records.
-      Columns not used: owner
-
-      Not shown: 2 records with losses.
-
-      """
-    stderr = """
-      narrow: warning: model:2: a: 1e-17 is written as 0 (became zero)
-      narrow: warning: model:3: b: 10000000000 is written as 999 (clamped)
-
-      """
-    expect run_command("{command} --top 0") == CommandResult { stdout, stderr }
-    expect read_file("deck") == " 0. 1.\n 1.999\n 1. 1.\n"
-  })
-}
-
-test "a model that loses nothing has no ranking" with scenarios {
-  with_files(lines_layout, "name,r,x,rating\nAB,0.5,1e-9,0", () => {
-    expect run_command(command)
-      == CommandResult { stdout: "Wrote and read back 1 record. Every number is exact.\n" }
-  })
+import ./end_to_end/layouts {
+  cautious_layout, lines_layout, lines_model, load_layout, network_layout, plant_layout,
+  shares_layout, summer_model, winter_command, winter_model,
 }
 
 const voltage_layout = """
@@ -144,8 +45,6 @@ test "limits whose fields can't be in order are refused" with scenarios {
     "model:2: no spellings keep low (0.1), high (0.2) in order",
   ]))
 }
-
-const shares_layout = "record gen width=4\nnumber share 1-4\nsum share by=plant total=1"
 
 test "each plant's shares add up, wherever its records are" with scenarios {
   rows = "plant,share\nA,0.33333\nB,0.5\nA,0.33333\nB,0\n A ,0.33333\nB,0.5\nB,"
@@ -197,68 +96,6 @@ test "a total that would need a zero is refused, unless zero is allowed" with sc
   )
 }
 
-test "a tiny value that grows for its group's sake gets a warning" with scenarios {
-  plan = "record r width=8\nnumber a 1-4\nnumber b 5-8 exponent=+n\nsum a b total=1"
-  with_files(plan, "a,b\n0.9999999,1e-7", () => {
-    expect run_command(command).stderr
-      == "narrow: warning: model:2: b: 1e-7 is written as 0.001 (moved to keep its group's total)\n"
-  })
-}
-
-test "a value that changes by barely more than its own size gets a warning" with scenarios {
-  plan = "record r width=9\nnumber a 1-4\nnumber b 5-9\nsum a b total=1"
-  with_files(plan, "a,b\n0.99950000000000001,0.00049999999999999", () => {
-    expect run_command(command).stderr
-      == "narrow: warning: model:2: b: 0.00049999999999999 is written as 0.001 (moved to keep its group's total)\n"
-  })
-}
-
-test "totals that had to be rounded are listed" with scenarios {
-  plan = "record load width=2\nnumber p 1-2\nsum p by=area"
-  with_files(plan, "area,p\nN,10.4\nN,10.3\nS,20\nW,30.4", () => {
-    stdout = """
-      Wrote and read back 4 records. 3 numbers changed, in 3 records.
-      Groups that make their total exactly: 1 of 3.
-
-      rank  line  record  field  model  spelled  reads as  error  relative  note
-         1     1  load    p       10.4       11        11   +0.6     5.77%  moved to keep its group's total
-         2     2  load    p       10.3       10        10   -0.3     2.91%
-         3     4  load    p       30.4       30        30   -0.4     1.32%
-
-      line  rounded total   model  reads as  error
-         4  p for area `W`   30.4        30   -0.4
-         1  p for area `N`   20.7        21   +0.3
-
-      """
-    expect run_command(command) == CommandResult { stdout }
-  })
-}
-
-const example_layout: [u8] = embed "../example/study.layout"
-const example_model: [u8] = embed "../example/grid.csv"
-
-test "the example in README.md" with scenarios {
-  lines = [
-    "B    1ALDER   345. 0.951.05 ",
-    "B    2BIRCH   13.8   1.  1. ",
-    "G    2 40.133.4134.99993334 ",
-    "G    2 40. 120.150. 60.3333 ",
-    "G    2 40. 120.150. 60.3333 ",
-    "L    1   2     11235-3      ",
-    "-999",
-  ]
-  expect_deck(try example_layout.utf8(), try example_model.utf8(), "{lines.join("\n")}\n", [
-    "4: qmax: 10000000000 is written as 9999 (clamped)",
-    "7: r: 4e-8 is written as 0.000001 (raised so as not to be zero)",
-  ])
-}
-
-test "a run never reports on a deck that another run has replaced" with scenarios {
-  with_files(lines_layout, lines_model, () => {
-    check_concurrent(command, "{command} --crlf", busy: ["doesn't read back as it was written"])
-  })
-}
-
 test "a group of zeros is left alone, and an empty key is a key" with scenarios {
   plan = "record r width=3\ninteger bus 1\nnumber p 2-3\nsum p by=bus"
   expect_deck(plan, "bus,p\n1,0\n1,\n,10.4\n,10.4", "10.\n1  \n 11\n 10\n")
@@ -287,37 +124,12 @@ test "an earlier sum doesn't round a limit out of a later one's way" with scenar
   expect_deck("{fields}\nsum pmax by=*\nsum p by=*", rows, "1.8051.805\n   0.84.05\n")
 }
 
-test "a rounded total within a record says which record that is" with scenarios {
-  with_files("record r width=4\nnumber a 1-2\nnumber b 3-4\nsum a b", "a,b\n10,20\n10.3,20", () => {
-    expect run_command(command).stdout.lines().last_items(2) == [
-      "line  rounded total  model  reads as  error",
-      "   2  a + b           30.3        30   -0.3",
-    ]
-  })
-}
-
-test "a group's member that a limit holds back isn't said to move for its total" with scenarios {
-  fields = "record gen width=10\nnumber p 1-6\nnumber pmax 7-10\nlimits p pmax"
-  with_files("{fields}\nsum pmax by=*\nsum p by=*", "p,pmax\n50.04,50.04\n1234.5,2000", () => {
-    expect run_command(command).stdout.lines()[4]
-      == "   1     1  gen     p      50.04      50.        50  -0.04   0.0799%  moved to keep its limits in order"
-  })
-}
-
 test "a member isn't rounded coarsely just because another has to be" with scenarios {
   fields = "record gen width=7\nnumber p 1-3\nnumber pmax 4-7\nlimits p pmax"
   rows = "p,pmax\n34.049,34.049\n9.697,29.091\n2.635,2.635\n76.92,76.92"
   lines = "34. 34.\n9.729.1\n2.62.64\n77. 77.\n"
   expect_deck("{fields}\nsum pmax by=*\nsum p by=*", rows, lines)
 }
-
-const plant_layout = """
-  record gen width=14
-    integer bus 1-4
-    number p 5-10
-    number pmax 11-14
-    limits p pmax
-  """
 
 test "a small unit doesn't make up what a large one's limit takes from their total" with scenarios {
   rows = "bus,plant,p,pmax\n1,A,146.487668,146.487668\n2,A,2.556078,4.117722"
@@ -461,15 +273,6 @@ test "an undeclared total gives way to a declared one that comes later" with sce
   })
 }
 
-test "a missed total is told even with no ranking" with scenarios {
-  plan = "record r width=10\nnumber a 1-5 exponent=+n\nnumber b 6-10\nsum a b"
-  with_files(plan, "a,b\n8e-5,2.4e-6", () => {
-    expect run_command("{command} --top 0").stderr.lines().last()
-      == "narrow: warning: model:2: a + b: total 0.0000824 is written as 0.00018"
-    expect read_file("deck") == " 8.-5.0001\n"
-  })
-}
-
 test "a group doesn't give way to one that gives way itself" with scenarios {
   fields = "record r width=14\nnumber a 1-6\nnumber b 7-10\nnumber c 11-14\nlimits a b c"
   plan = "{fields}\nsum c by=*\nsum a by=*\nsum b by=*"
@@ -563,37 +366,6 @@ test "a value with allow-clamp follows a clamped limit, and is said to be clampe
     expect read_file("deck") == "   1 9999.9999\n"
   })
 }
-
-const load_layout = "record load width=8\ninteger bus 1-4 ids=bus\nnumber p 5-8"
-
-const network_layout = """
-  record bus width=16
-    integer bus 1-4 ids=bus
-    text name 5-12 ids=name
-    number kv 13-16
-  record line width=13
-    integer bus 1-4 ids=bus
-    integer to 5-9 ids=bus
-    number x 10-13
-  """
-
-const summer_model = """
-  record,bus,name,kv,to,x
-  bus,104233,SPRINGFIELD WEST,13.84,,
-  bus,2,ALDER,13.83,,
-  bus,104230,SPRINGFIELD EAST,13.82,,
-  line,2,,,-104233,0.5004
-  line,104230,,,1,0.5002
-  """
-
-const winter_model = """
-  record,bus,name,kv,to,x
-  bus,104233,SPRINGFIELD WEST,13.84,,
-  bus,3,SPRINGFI,13.83,,
-  bus,100000,ALDER,13.82,,
-  """
-
-const winter_command = "layout winter --out winter.dat --map ids.csv"
 
 test "the map keeps two cases alike, and gains a row for each new identifier" with scenarios {
   with_files(network_layout, summer_model, () => {
@@ -867,22 +639,6 @@ test "a group's key keeps its sign, as it does without ids" with scenarios {
   })
 }
 
-test "a column is only called unused if no kind of record would use it" with scenarios {
-  plan = """
-    record bus width=8
-      integer bus 1-4
-      number kv 5-8
-    record line width=12
-      integer bus 1-4
-      integer to 5-8
-      number x 9-12
-    """
-  with_files(plan, "record,bus,kv,to,x,owner\nbus,1,345,,,A\n", () => {
-    stdout = "Wrote and read back 1 record. Every number is exact.\nColumns not used: owner\n"
-    expect run_command(command) == CommandResult { stdout }
-  })
-}
-
 test "a field rounds up or down on request, with a note where that isn't the closest"
     with scenarios {
   plan = """
@@ -1042,14 +798,6 @@ test "a tiny value is only rounded to zero where that's allowed, and is warned o
     "4: x: -1e-9 is written as -0.01 (rounded down)",
   ])
 }
-
-const cautious_layout = """
-  record gen width=14
-    number pmin 1-4 round=up
-    number p 5-10
-    number pmax 11-14 round=down
-    limits pmin p pmax
-  """
 
 test "a value follows a limit that's rounded toward it" with scenarios {
   with_files(cautious_layout, "pmin,p,pmax\n40,133.92,133.92\n120.1,120.1,150", () => {
@@ -1346,72 +1094,6 @@ test "an undeclared total may choose which share goes to its wrong side, if one 
   ])
 }
 
-test "a member that its total takes past what its limits need is said to move for its total"
-    with scenarios {
-  plan = """
-    record gen width=14
-    number pmin 1-4
-    number p 5-10
-    number pmax 11-14
-    limits pmin p pmax
-    sum p by=* total=1000
-    """
-  with_files(plan, "pmin,p,pmax\n598.99,598.99,700\n10,400.95,500", () => {
-    stdout = """
-      Wrote and read back 2 records. 2 numbers changed, in 1 record.
-      Groups that make their total exactly: 1 of 1.
-
-      rank  line  record  field   model  spelled  reads as  error  relative  note
-         1     1  gen     p      598.99   599.05    599.05  +0.06     0.01%  moved to keep its group's total
-                          pmin   598.99     599.       599  +0.01  0.00167%
-
-      """
-    expect run_command(command) == CommandResult { stdout }
-  })
-}
-
-test "members that only follow their limits are told from one that makes up for them"
-    with scenarios {
-  plan = """
-    record gen width=14
-    number pmin 1-4
-    number p 5-10
-    number pmax 11-14 round=down
-    limits pmin p pmax
-    sum p by=* total=1000
-    """
-  with_files(
-    plan,
-    "pmin,p,pmax\n598.99,598.99,700\n10,133.67,133.67\n10,133.67,133.67\n10,133.67,133.67",
-    () => {
-      stdout = """
-        Wrote and read back 4 records. 8 numbers changed, in 4 records.
-        Groups that make their total exactly: 1 of 1.
-
-        rank  line  record  field   model  spelled  reads as  error  relative  note
-           1     2  gen     p      133.67     133.       133  -0.67    0.501%  moved to keep its limits in order
-                            pmax   133.67     133.       133  -0.67    0.501%  rounded down
-           2     3  gen     p      133.67     133.       133  -0.67    0.501%  moved to keep its limits in order
-                            pmax   133.67     133.       133  -0.67    0.501%  rounded down
-           3     4  gen     p      133.67     133.       133  -0.67    0.501%  moved to keep its limits in order
-                            pmax   133.67     133.       133  -0.67    0.501%  rounded down
-           4     1  gen     p      598.99     601.       601  +2.01    0.336%  moved to keep its group's total
-                            pmin   598.99     599.       599  +0.01  0.00167%
-
-        """
-      expect run_command(command) == CommandResult { stdout }
-    },
-  )
-}
-
-test "a member that goes just as far as its limits need is said to move for them" with scenarios {
-  fields = "record gen width=10\nnumber pmin 1-4\nnumber p 5-10\nlimits pmin p"
-  with_files("{fields}\nsum p by=* total=1000", "pmin,p\n598.99,598.99\n10,401", () => {
-    expect run_command(command).stdout.lines()[5]
-      == "                    p      598.99     599.       599  +0.01  0.00167%  moved to keep its limits in order"
-  })
-}
-
 test "a plant can still follow a large total, after many others have had to go before it"
     with scenarios {
   // Only the last plant has room for the missing 0.001, and only if it's settled after the total.
@@ -1420,86 +1102,6 @@ test "a plant can still follow a large total, after many others have had to go b
   full = List.filled_by(16, plant => "{plant},0.9,0.9\n{plant},0.1,0.1\n").join("")
   rows = "plant,s,hi\n{full}last,0.5,0.5005\nlast,0.499,0.4995"
   expect_deck(plan, rows, "{" 0.9  0.9\n 0.1  0.1\n".repeat(16)}.5010.501\n.4990.499\n")
-}
-
-test "a ranking that's cut short still has every rounded total" with scenarios {
-  plan = "record load width=8\ninteger bus 1-4\nnumber p 5-8\nsum p by=area"
-  with_files(plan, "bus,area,p\n1,N,120.44\n2,N,30.26\n3,S,7.456\n4,W,20", () => {
-    stdout = """
-      Wrote and read back 4 records. 3 numbers changed, in 3 records.
-      Groups that make their total exactly: 1 of 3.
-
-      rank  line  record  field   model  spelled  reads as  error  relative  note
-         1     1  load 1  p      120.44     120.       120  -0.44    0.365%
-
-      Not shown: 2 records with losses.
-
-      line  rounded total   model  reads as  error
-         1  p for area `N`  150.7     150.3   -0.4
-
-      """
-    expect run_command("{command} --top 1") == CommandResult { stdout }
-    expect read_file("deck") == "   1120.\n   230.3\n   37.46\n   4 20.\n"
-  })
-}
-
-test "a value that's halfway goes away from zero, and one just past the largest fits"
-    with scenarios {
-  plan = "record r width=5\nnumber x 1-5"
-  with_files(plan, "x\n1.2345\n-1.235\n99999.7", () => {
-    stdout = """
-      Wrote and read back 3 records. 3 numbers changed, in 3 records.
-
-      rank  line  record  field    model  spelled  reads as    error  relative  note
-         1     2  r       x       -1.235    -1.24     -1.24   -0.005    0.405%
-         2     1  r       x       1.2345    1.235     1.235  +0.0005   0.0405%
-         3     3  r       x      99999.7    99999     99999     -0.7   0.0007%
-
-      """
-    expect run_command(command) == CommandResult { stdout }
-    expect read_file("deck") == "1.235\n-1.24\n99999\n"
-  })
-}
-
-test "each field gets the closest of the spellings that it allows" with scenarios {
-  plan = """
-    record r width=20
-    number a 1-6 implied=5 exponent=En
-    number b 7-10 point=required leading-zero
-    number c 11-17 exponent=D+nn
-    number d 18-20 implied=2 point=never
-    """
-  with_files(plan, "a,b,c,d\n1.00004e-12,0.1234,1234567890,1.234", () => {
-    stdout = """
-      Wrote and read back 1 record. 4 numbers changed, in 1 record.
-
-      rank  line  record  field        model  spelled    reads as     error  relative  note
-         1     1  r       b           0.1234     0.12        0.12   -0.0034     2.76%
-                          c       1234567890  123D+07  1230000000  -4570000     0.37%
-                          d            1.234      123        1.23    -0.004    0.324%
-                          a      1.00004e-12     1E-7       1e-12    -4e-17    0.004%
-
-      """
-    expect run_command(command) == CommandResult { stdout }
-    expect read_file("deck") == "  1E-70.12123D+07123\n"
-  })
-}
-
-test "with allow-zero, a value only becomes zero if that's closest" with scenarios {
-  plan = "record r width=4\nnumber x 1-4 allow-zero"
-  with_files(plan, "x\n0.0006\n0.0004", () => {
-    stdout = """
-      Wrote and read back 2 records. 2 numbers changed, in 2 records.
-
-      rank  line  record  field   model  spelled  reads as    error  relative  note
-         1     2  r       x      0.0004       0.         0  -0.0004      100%  became zero
-         2     1  r       x      0.0006     .001     0.001  +0.0004     66.7%
-
-      """
-    stderr = "narrow: warning: model:3: x: 0.0004 is written as 0 (became zero)\n"
-    expect run_command(command) == CommandResult { stdout, stderr }
-    expect read_file("deck") == ".001\n  0.\n"
-  })
 }
 
 test "one record with crossed limits refuses the whole model" with scenarios {
@@ -1514,31 +1116,4 @@ test "by default, a group may be 0.01% from its declared total and no more" with
   expect_stop(plan, "plant,share\nA,0.5\nA,0.4999\nB,0.5\nB,0.4998", refusal([
     "model:4: share for plant `B` adds up to 0.9998, which isn't within 0.0001 of 1",
   ]))
-}
-
-test "fields that overlap are a wrong layout" with scenarios {
-  plan = "record r width=8\nnumber a 1-4\nnumber b 4-8"
-  expect_stop(plan, "a,b\n1,2", failure(2, "layout:3: the field overlaps the one on line 2"))
-}
-
-test "of several things that are wrong with the files, the same one is always told" with scenarios {
-  with_files(load_layout, "bus,p\n1,five", () => {
-    write_file("wrong", "wrong")
-    for (arguments, message) in [
-      ("lost lost --out .", ". isn't a regular file, so it can't be read back"),
-      ("lost lost --out lost", "lost: no such file or folder"),
-      ("wrong lost --out wrong --map .", "wrong is an input, so it can't be the output"),
-      ("wrong lost --out deck --map .", "wrong:1: a layout begins with `record`"),
-      ("layout model --out model", "layout has `ids`, so it needs --map FILE"),
-      ("layout . --out deck --map .", ". isn't a regular file, so it can't be read back"),
-      ("layout layout --out deck --map layout", "layout is the layout, so it can't be the map"),
-      ("layout model --out model --map model", "model is the model, so it can't be the map"),
-      ("layout lost --out wrong --map wrong", "wrong is the deck, so it can't be the map"),
-      ("layout model --out model --map wrong", "wrong:1: the header has to be `set,model,deck`"),
-      ("layout lost --out lost --map new", "lost: no such file or folder"),
-      ("layout model --out model --map new", "model is an input, so it can't be the output"),
-    ] {
-      expect run_command(arguments) == failure(2, message)
-    }
-  })
 }
