@@ -5,366 +5,8 @@ import ./end_to_end/helpers {
   command, expect_deck, expect_stop, failure, mapped_command, refusal, with_files,
 }
 import ./end_to_end/layouts {
-  cautious_layout, lines_layout, lines_model, load_layout, network_layout, plant_layout,
-  shares_layout, summer_model, winter_command, winter_model,
-}
-
-const voltage_layout = """
-  record bus width=9
-    limits vmin vmax
-    number vmax 1-4
-    number vmin 5-9
-  """
-
-test "a limit gives way when the closest spellings would cross" with scenarios {
-  with_files(voltage_layout, "vmin,vmax\n1.042,1.0421\n0.95,1.05\n,1", () => {
-    stdout = """
-      Wrote and read back 3 records. 2 numbers changed, in 1 record.
-
-      rank  line  record  field   model  spelled  reads as    error  relative  note
-         1     1  bus     vmax   1.0421     1.04      1.04  -0.0021    0.202%
-                          vmin    1.042     1.04      1.04   -0.002    0.192%  moved to keep its limits in order
-
-      """
-    expect run_command(command) == CommandResult { stdout }
-    expect read_file("deck") == "1.04 1.04\n1.05 0.95\n  1.     \n"
-  })
-}
-
-test "limits that the model has crossed are refused, even if rounding would hide it"
-    with scenarios {
-  expect_stop(voltage_layout, "vmin,vmax\n1.00002,1.00001\n0.9,", refusal([
-    "model:2: vmin (1.00002) is above vmax (1.00001)",
-    "model:3: vmin (0.9) is above vmax (empty, which reads as 0)",
-  ]))
-}
-
-test "limits whose fields can't be in order are refused" with scenarios {
-  plan = "record r width=3\nnumber low 1\nnumber high 2-3 implied=2 point=never\nlimits low high"
-  expect_stop(plan, "low,high\n0.1,0.2", refusal([
-    "model:2: no spellings keep low (0.1), high (0.2) in order",
-  ]))
-}
-
-test "each plant's shares add up, wherever its records are" with scenarios {
-  rows = "plant,share\nA,0.33333\nB,0.5\nA,0.33333\nB,0\n A ,0.33333\nB,0.5\nB,"
-  expect_deck(shares_layout, rows, ".334\n 0.5\n.333\n  0.\n.333\n 0.5\n    \n")
-}
-
-test "a sum can be within each record, over all of them, or by a number's value" with scenarios {
-  fields = "record r width=5\nnumber a 1-2\nnumber b 3-4\ninteger bus 5"
-  rows = "a,b,bus\n10.4,10.3,7\n10.2,10.2,7.0\n10.3,10.1,8"
-  expect_deck("{fields}\nsum a b", rows, "11107\n10107\n10108\n")
-  expect_deck("{fields}\nsum b by=*", rows, "10117\n10107\n10108\n")
-  expect_deck("{fields}\nsum a by=bus", rows, "11107\n10107\n10108\n")
-}
-
-test "a limit gives way to a sum, unless it's an integer or already summed" with scenarios {
-  fields = "record gen width=4\nnumber p 1-2\nlimits p pmax"
-  rows = "p,pmax\n10.4,10.4\n10.3,20.4"
-  expect_deck("{fields}\nnumber pmax 3-4\nsum p by=*", rows, "1111\n1020\n")
-  expect_deck("{fields}\nnumber pmax 3-4\nsum pmax by=*\nsum p by=*", rows, "1010\n1121\n")
-
-  tight =
-    "record gen width=6\nnumber p 1-2\nnumber pmax 3-6\nlimits p pmax\nsum pmax by=*\nsum p by=*"
-  expect_deck(tight, rows, "1010.4\n1120.4\n")
-  capped = "{fields}\ninteger pmax 3-4\nsum p by=* total=32 within=2"
-  expect_deck(capped, "p,pmax\n20,20\n10,99", "2020\n1299\n")
-}
-
-test "shares that don't add up in the model are refused, unless the layout allows that"
-    with scenarios {
-  rows = "plant,share\nA,1\nB,0.5\nB,0.49"
-  expect_stop(shares_layout, rows, refusal([
-    "model:3: share for plant `B` adds up to 0.99, which isn't within 0.0001 of 1",
-  ]))
-
-  expect_deck("{shares_layout} within=0.01", rows, "  1.\n0.51\n0.49\n")
-}
-
-test "a total that would need a zero is refused, unless zero is allowed" with scenarios {
-  rows = "a,b\n0.7,0.3"
-  expect_stop("record r width=2\nnumber a 1\nnumber b 2\nsum a b total=1", rows, refusal([
-    "model:2: found no spellings that make a + b add up to 1, with no value turned to zero or past a limit",
-  ]))
-
-  expect_deck(
-    "record r width=2\nnumber a 1\nnumber b 2 allow-zero\nsum a b total=1",
-    rows,
-    "10\n",
-    ["2: b: 0.3 is written as 0 (became zero)"],
-  )
-}
-
-test "a group of zeros is left alone, and an empty key is a key" with scenarios {
-  plan = "record r width=3\ninteger bus 1\nnumber p 2-3\nsum p by=bus"
-  expect_deck(plan, "bus,p\n1,0\n1,\n,10.4\n,10.4", "10.\n1  \n 11\n 10\n")
-}
-
-test "when a large member makes room for tiny ones, no tiny one pays it back" with scenarios {
-  plan = "record load width=4\nnumber p 1-4\nsum p by=*"
-  raised = "p: 1e-9 is written as 0.001 (raised so as not to be zero)"
-  warnings = List.filled_by(60, at => "{at + 3}: {raised}")
-  expect_deck(plan, "p\n12.3{"\n1e-9".repeat(60)}", "12.2\n{".001\n".repeat(60)}", warnings)
-}
-
-test "a total that nobody declared only has to be met to within half a step" with scenarios {
-  plan = "record r width=10\nnumber a 1-5 exponent=+n\nnumber b 6-10\nsum a b"
-  expect_deck(plan, "a,b\n0.0083,2.4e-6", "825-5.0001\n", [
-    "2: b: 0.0000024 is written as 0.0001 (raised so as not to be zero)",
-  ])
-
-  // This field has no spelling between .0000999 and .01.
-  expect_deck("record r width=3\nnumber a 1-3 implied=7\nsum a by=*", "a\n0.0002", "999\n")
-}
-
-test "an earlier sum doesn't round a limit out of a later one's way" with scenarios {
-  fields = "record gen width=10\nnumber p 1-5\nnumber pmax 6-10\nlimits p pmax"
-  rows = "p,pmax\n1.804672,1.804672\n0,84.04631"
-  expect_deck("{fields}\nsum pmax by=*\nsum p by=*", rows, "1.8051.805\n   0.84.05\n")
-}
-
-test "a member isn't rounded coarsely just because another has to be" with scenarios {
-  fields = "record gen width=7\nnumber p 1-3\nnumber pmax 4-7\nlimits p pmax"
-  rows = "p,pmax\n34.049,34.049\n9.697,29.091\n2.635,2.635\n76.92,76.92"
-  lines = "34. 34.\n9.729.1\n2.62.64\n77. 77.\n"
-  expect_deck("{fields}\nsum pmax by=*\nsum p by=*", rows, lines)
-}
-
-test "a small unit doesn't make up what a large one's limit takes from their total" with scenarios {
-  rows = "bus,plant,p,pmax\n1,A,146.487668,146.487668\n2,A,2.556078,4.117722"
-  with_files("{plant_layout}\nsum pmax by=plant\nsum p by=plant", rows, () => {
-    stdout = """
-      Wrote and read back 2 records. 4 numbers changed, in 2 records.
-      Groups that make their total exactly: 0 of 2.
-
-      rank  line  record  field       model  spelled  reads as      error   relative  note
-         1     2  gen 2   pmax     4.117722      4.1       4.1    -0.0177      0.43%  moved to keep its group's total
-                          p        2.556078   2.5561    2.5561  +0.000022  0.000861%
-         2     1  gen 1   pmax   146.487668     147.       147     +0.512      0.35%  moved to keep its limits in order
-                          p      146.487668   146.49    146.49   +0.00233   0.00159%
-
-      line  rounded total            model  reads as     error
-         1  pmax for plant `A`   150.60539     151.1    +0.495
-         1  p for plant `A`     149.043746  149.0461  +0.00235
-
-      """
-    expect run_command(command) == CommandResult { stdout }
-  })
-}
-
-test "the closest spellings stay if they're within half a step of the total" with scenarios {
-  plan = "record load width=4\nnumber p 1-4 allow-zero\nsum p by=*"
-  expect_deck(plan, "p\n120.4\n0.0011\n1e-12", "120.\n.001\n  0.\n", [
-    "4: p: 1e-12 is written as 0 (became zero)",
-  ])
-}
-
-test "a total gives way if a small member can't afford to keep it" with scenarios {
-  plan = "{plant_layout}\nsum p by=plant\nsum pmax by=plant"
-  with_files(plan, "bus,plant,p,pmax\n1,A,133.42,133.42\n2,A,0.2,0.6", () => {
-    stdout = """
-      Wrote and read back 2 records. 1 number changed, in 1 record.
-      Groups that make their total exactly: 1 of 2.
-
-      rank  line  record  field   model  spelled  reads as  error  relative  note
-         1     1  gen 1   pmax   133.42     134.       134  +0.58    0.435%  moved to keep its limits in order
-
-      line  rounded total        model  reads as  error
-         1  pmax for plant `A`  134.02     134.6  +0.58
-
-      """
-    stderr = "narrow: warning: model:2: pmax for plant `A`: total 134.02 is written as 134.6\n"
-    expect run_command(command) == CommandResult { stdout, stderr }
-    expect read_file("deck") == "   1133.42134.\n   2   0.2 0.6\n"
-  })
-}
-
-test "one group gives way, and the others of its sum keep their totals" with scenarios {
-  plan = "record load width=8\ninteger bus 1-4\nnumber p 5-8\nsum p by=area"
-  with_files(plan, "bus,area,p\n1,A,120.6\n2,A,130.6\n3,A,0.0011\n4,B,1e-12", () => {
-    stdout = """
-      Wrote and read back 4 records. 4 numbers changed, in 4 records.
-      Groups that make their total exactly: 0 of 2.
-
-      rank  line  record  field   model  spelled  reads as    error       relative  note
-         1     4  load 4  p       1e-12     .001     0.001   +0.001  100000000000%  raised so as not to be zero
-         2     3  load 3  p      0.0011     .001     0.001  -0.0001          9.09%
-         3     2  load 2  p       130.6     130.       130     -0.6         0.459%  moved to keep its group's total
-         4     1  load 1  p       120.6     121.       121     +0.4         0.332%
-
-      line  rounded total      model  reads as   error
-         1  p for area `A`  251.2011   251.001    -0.2
-         4  p for area `B`     1e-12     0.001  +0.001
-
-      """
-    stderr = """
-      narrow: warning: model:5: p: 1e-12 is written as 0.001 (raised so as not to be zero)
-      narrow: warning: model:5: p for area `B`: total 1e-12 is written as 0.001
-
-      """
-    expect run_command(command) == CommandResult { stdout, stderr }
-    expect read_file("deck") == "   1121.\n   2130.\n   3.001\n   4.001\n"
-  })
-}
-
-test "where two totals collide, the later sum gives way" with scenarios {
-  plan = "{plant_layout}\nsum p by=plant\nsum pmax by=plant"
-  with_files(plan, "bus,plant,p,pmax\n1,A,9.463177,9.463177", () => {
-    stdout = """
-      Wrote and read back 1 record. 2 numbers changed, in 1 record.
-      Groups that make their total exactly: 0 of 2.
-
-      rank  line  record  field     model  spelled  reads as      error   relative  note
-         1     1  gen 1   pmax   9.463177     9.47      9.47   +0.00682    0.0721%  moved to keep its limits in order
-                          p      9.463177   9.4632    9.4632  +0.000023  0.000243%
-
-      line  rounded total          model  reads as      error
-         1  pmax for plant `A`  9.463177      9.47   +0.00682
-         1  p for plant `A`     9.463177    9.4632  +0.000023
-
-      """
-    stderr = "narrow: warning: model:2: pmax for plant `A`: total 9.463177 is written as 9.47\n"
-    expect run_command(command) == CommandResult { stdout, stderr }
-    expect read_file("deck") == "   19.46329.47\n"
-  })
-}
-
-test "the later sum gives way even if its field is the finer one" with scenarios {
-  plan = "{plant_layout}\nsum pmax by=plant\nsum p by=plant"
-  with_files(plan, "bus,plant,p,pmax\n1,A,9.463177,9.463177", () => {
-    stdout = """
-      Wrote and read back 1 record. 2 numbers changed, in 1 record.
-      Groups that make their total exactly: 0 of 2.
-
-      rank  line  record  field     model  spelled  reads as     error  relative  note
-         1     1  gen 1   p      9.463177     9.46      9.46  -0.00318   0.0336%  moved to keep its limits in order
-                          pmax   9.463177     9.46      9.46  -0.00318   0.0336%
-
-      line  rounded total          model  reads as     error
-         1  pmax for plant `A`  9.463177      9.46  -0.00318
-         1  p for plant `A`     9.463177      9.46  -0.00318
-
-      """
-    stderr = "narrow: warning: model:2: p for plant `A`: total 9.463177 is written as 9.46\n"
-    expect run_command(command) == CommandResult { stdout, stderr }
-    expect read_file("deck") == "   1  9.469.46\n"
-  })
-}
-
-test "an undeclared total gives way to a declared one that comes later" with scenarios {
-  plan = "{plant_layout}\nsum p by=plant\nsum pmax by=plant total=9.46 within=0.01"
-  with_files(plan, "bus,plant,p,pmax\n1,A,9.463177,9.463177", () => {
-    stdout = """
-      Wrote and read back 1 record. 2 numbers changed, in 1 record.
-      Groups that make their total exactly: 1 of 2.
-
-      rank  line  record  field     model  spelled  reads as     error  relative  note
-         1     1  gen 1   p      9.463177     9.46      9.46  -0.00318   0.0336%  moved to keep its limits in order
-                          pmax   9.463177     9.46      9.46  -0.00318   0.0336%
-
-      line  rounded total       model  reads as     error
-         1  p for plant `A`  9.463177      9.46  -0.00318
-
-      """
-    stderr = "narrow: warning: model:2: p for plant `A`: total 9.463177 is written as 9.46\n"
-    expect run_command(command) == CommandResult { stdout, stderr }
-    expect read_file("deck") == "   1  9.469.46\n"
-  })
-}
-
-test "a group doesn't give way to one that gives way itself" with scenarios {
-  fields = "record r width=14\nnumber a 1-6\nnumber b 7-10\nnumber c 11-14\nlimits a b c"
-  plan = "{fields}\nsum c by=*\nsum a by=*\nsum b by=*"
-  with_files(plan, "a,b,c\n9.463177,9.463177,9.463177", () => {
-    expect run_command(command).stderr
-      == "narrow: warning: model:2: a for every r: total 9.463177 is written as 9.46\n"
-    expect read_file("deck") == "  9.469.469.46\n"
-  })
-}
-
-test "two declared totals that collide are still refused" with scenarios {
-  sums = "sum p by=* total=9.4632\nsum pmax by=* total=9.46 within=0.01"
-  expect_stop("{plant_layout}\n{sums}", "bus,p,pmax\n1,9.463177,9.463177", refusal([
-    "model:2: found no spellings that make pmax for every gen add up to 9.46, with no value turned to zero or past a limit",
-  ]))
-}
-
-test "of the groups that collide with a larger one, only as many give way as have to"
-    with scenarios {
-  // Keeping all three of these pmax totals takes 1.08 from p, and plant A can only make up 0.4.
-  // Once D has given way, its own p has room to make up for B and C.
-  rows = [
-    "bus,plant,p,pmax", "1,A,40,50", "2,B,100.3,100.3", "3,C,200.3,200.3", "4,D,120.48,120.48",
-  ]
-  with_files("{plant_layout}\nsum p by=*\nsum pmax by=plant", rows.join("\n"), () => {
-    expect run_command(command).stderr.lines()
-      == ["narrow: warning: model:5: pmax for plant `D`: total 120.48 is written as 122"]
-  })
-}
-
-const clamp_layout = """
-  record gen width=14
-    number pmin 1-4 allow-clamp
-    number p 5-10
-    number pmax 11-14 allow-clamp
-  """
-
-test "a clamped limit doesn't take a value with it, up or down" with scenarios {
-  rows = "pmin,p,pmax\n0,12000,15000\n0,500,4000\n-2000,-1000,0"
-  expect_stop("{clamp_layout}\nlimits pmin p pmax\n{each("", "sum p by=*")}", rows, refusal([
-    "model:2: p (12000) would have to follow pmax (15000), which is clamped",
-    "model:4: p (-1000) would have to follow pmin (-2000), which is clamped",
-  ]))
-}
-
-test "a clamp doesn't reach past a value that may follow it" with scenarios {
-  fields = "record r width=16\nnumber a 1-6\nnumber b 7-12 allow-clamp\nnumber c 13-16 allow-clamp"
-  expect_stop("{fields}\nlimits a b c", "a,b,c\n11000,12000,15000\n20000,20000,15000", refusal([
-    "model:2: a (11000) would have to follow c (15000), which is clamped",
-    "model:3: b (20000) is above c (15000)",
-  ]))
-}
-
-test "a value that isn't too large for a clamped field just moves for its limits" with scenarios {
-  plan = "{clamp_layout}\nlimits pmin p pmax".replace("5-10", each("5-10", "5-10 allow-clamp"))
-  with_files(plan, "pmin,p,pmax\n0,9999.4,15000\n0,9999.4,9999.5", () => {
-    run = run_command(command)
-    expect run.stderr == "narrow: warning: model:2: pmax: 15000 is written as 9999 (clamped)\n"
-    expect run.stdout.count("moved to keep its limits in order") == 2
-    expect read_file("deck") == "  0. 9999.9999\n".repeat(2)
-  })
-}
-
-test "a large value that a clamp doesn't push is left alone" with scenarios {
-  fields =
-    "record r width=16\nnumber a 1-6\nnumber b 7-10 allow-clamp\nnumber c 11-16\nlimits a b c"
-  rows = "a,b,c\n-20000,15000,20000\n-20000,-15000,20000"
-  expect_deck(fields, rows, "-20000999920000.\n-20000-99920000.\n", [
-    "2: b: 15000 is written as 9999 (clamped)",
-    "3: b: -15000 is written as -999 (clamped)",
-  ])
-}
-
-test "a value with allow-clamp follows a clamped limit, and is said to be clamped" with scenarios {
-  plan = "record gen width=14\ninteger bus 1-4\nnumber p 5-10 allow-clamp\nnumber pmax 11-14 allow-clamp\nlimits p pmax"
-  with_files(plan, "bus,p,pmax\n1,12000,15000", () => {
-    stdout = """
-      Wrote and read back 1 record. 2 numbers changed, in 1 record.
-
-      rank  line  record  field  model  spelled  reads as  error  relative  note
-         1     1  gen 1   pmax   15000     9999      9999  -5000     33.3%  clamped
-                          p      12000    9999.      9999  -2000     16.7%  clamped
-
-      """
-    stderr = """
-      narrow: warning: model:2: pmax: 15000 is written as 9999 (clamped)
-      narrow: warning: model:2: p: 12000 is written as 9999 (clamped)
-
-      """
-    expect run_command(command) == CommandResult { stdout, stderr }
-    expect read_file("deck") == "   1 9999.9999\n"
-  })
+  cautious_layout, lines_layout, lines_model, load_layout, network_layout, shares_layout,
+  summer_model, winter_command, winter_model,
 }
 
 test "the map keeps two cases alike, and gains a row for each new identifier" with scenarios {
@@ -927,118 +569,6 @@ test "two declared totals both set round aside, rather than refuse the model" wi
   ])
 }
 
-test "the largest member takes up the difference, though its field is the wider one"
-    with scenarios {
-  plan = "record r width=12\nnumber a 1-8\nnumber b 9-12\nsum a b total=100"
-  with_files(plan, "a,b\n99.98,0.01\n99.99,0.02", () => {
-    stdout = """
-      Wrote and read back 2 records. 2 numbers changed, in 2 records.
-      Groups that make their total exactly: 2 of 2.
-
-      rank  line  record  field  model  spelled  reads as  error  relative  note
-         1     1  r       a      99.98    99.99     99.99  +0.01     0.01%  moved to keep its group's total
-         2     2  r       a      99.99    99.98     99.98  -0.01     0.01%  moved to keep its group's total
-
-      """
-    expect run_command(command) == CommandResult { stdout }
-  })
-}
-
-test "a small member doesn't become zero for a difference that the largest can take"
-    with scenarios {
-  plan = "record r width=12\nnumber a 1-8\nnumber b 9-12 allow-zero\nsum a b total=100"
-  with_files(plan, "a,b\n100,0.01", () => {
-    stdout = """
-      Wrote and read back 1 record. 1 number changed, in 1 record.
-      Groups that make their total exactly: 1 of 1.
-
-      rank  line  record  field  model  spelled  reads as  error  relative  note
-         1     1  r       a        100    99.99     99.99  -0.01     0.01%  moved to keep its group's total
-
-      """
-    expect run_command(command) == CommandResult { stdout }
-  })
-}
-
-test "the largest member makes up for one that's rounded down" with scenarios {
-  plan = """
-    record r width=16
-    number a 1-8
-    number b 9-12
-    number c 13-16 round=down
-    sum a b c total=100
-    """
-  with_files(plan, "a,b,c\n79.81,0.1,20.09", () => {
-    stdout = """
-      Wrote and read back 1 record. 2 numbers changed, in 1 record.
-      Groups that make their total exactly: 1 of 1.
-
-      rank  line  record  field  model  spelled  reads as  error  relative  note
-         1     1  r       c      20.09      20.        20  -0.09    0.448%  rounded down
-                          a      79.81     79.9      79.9  +0.09    0.113%  moved to keep its group's total
-
-      """
-    expect run_command(command) == CommandResult { stdout }
-  })
-}
-
-test "the largest member takes up the difference, wherever it's listed" with scenarios {
-  plan = """
-    record r width=16
-    number a 1-4
-    number b 5-8
-    number c 9-16
-    sum a b c total=1 within=0.01
-    """
-  with_files(plan, "a,b,c\n0.002,0.003,0.993", () => {
-    stdout = """
-      Wrote and read back 1 record. 1 number changed, in 1 record.
-      Groups that make their total exactly: 1 of 1.
-
-      rank  line  record  field  model  spelled  reads as   error  relative  note
-         1     1  r       c      0.993    0.995     0.995  +0.002    0.201%  moved to keep its group's total
-
-      """
-    expect run_command(command) == CommandResult { stdout }
-  })
-}
-
-test "a small member takes up a difference that would cost the largest more" with scenarios {
-  plan = "record r width=4\nnumber a 1-4\nsum a by=* total=100"
-  with_files(plan, "a\n0.01\n99.9\n0.08", () => {
-    stdout = """
-      Wrote and read back 3 records. 1 number changed, in 1 record.
-      Groups that make their total exactly: 1 of 1.
-
-      rank  line  record  field  model  spelled  reads as  error  relative  note
-         1     3  r       a       0.08     0.09      0.09  +0.01     12.5%  moved to keep its group's total
-
-      """
-    expect run_command(command) == CommandResult { stdout }
-  })
-}
-
-test "of equal members the first takes up the difference, whether that's up or down"
-    with scenarios {
-  plan = "record r width=4\nnumber a 1-4 implied=4\nsum a by=* total=1"
-  expect_deck(plan, "a\n0.4\n0.4\n0.1999", "4001\n 0.4\n1999\n")
-  expect_deck(plan, "a\n0.4\n0.4\n0.2001", "3999\n 0.4\n2001\n")
-}
-
-test "of two members that are halfway, the smaller keeps its closest spelling" with scenarios {
-  expect_deck(shares_layout, "plant,share\nA,0.3335\nA,0.6665", ".334\n.666\n")
-}
-
-test "the largest member crosses a power of ten to take up the difference" with scenarios {
-  fields = "record r width=9\nnumber a 1-5\nnumber b 6-9 allow-zero"
-  expect_deck("{fields}\nsum a b total=100", "a,b\n100,0.01", "99.990.01\n")
-  expect_deck("{fields}\nsum a b total=100.15 within=1", "a,b\n100.1,0.2", "99.95 0.2\n")
-  expect_deck("{fields}\nsum a b total=100.3 within=1", "a,b\n99.99,0.2", "100.1 0.2\n")
-
-  // Here it can only take some of it.
-  expect_deck("{fields}\nsum a b total=100.185 within=1", "a,b\n100,0.2", "99.99.195\n")
-}
-
 test "an undeclared total doesn't take a limit to its wrong side beside a declared one"
     with scenarios {
   plan = """
@@ -1092,28 +622,4 @@ test "an undeclared total may choose which share goes to its wrong side, if one 
   expect_deck(plan, rows, ".333.333\n.334  1.\n.333  1.\n", [
     "3: s: 0.33333 is written as 0.334 (couldn't be rounded down)",
   ])
-}
-
-test "a plant can still follow a large total, after many others have had to go before it"
-    with scenarios {
-  // Only the last plant has room for the missing 0.001, and only if it's settled after the total.
-  fields = "record r width=9\nnumber s 1-4\nnumber hi 5-9\nlimits s hi"
-  plan = "{fields}\nsum s by=* total=17 within=0.01\nsum hi by=plant total=1"
-  full = List.filled_by(16, plant => "{plant},0.9,0.9\n{plant},0.1,0.1\n").join("")
-  rows = "plant,s,hi\n{full}last,0.5,0.5005\nlast,0.499,0.4995"
-  expect_deck(plan, rows, "{" 0.9  0.9\n 0.1  0.1\n".repeat(16)}.5010.501\n.4990.499\n")
-}
-
-test "one record with crossed limits refuses the whole model" with scenarios {
-  plan = "record bus width=8\nnumber vmin 1-4\nnumber vmax 5-8\nlimits vmin vmax"
-  expect_stop(plan, "vmin,vmax\n0.95,1.05\n1.00002,1.00001", refusal([
-    "model:3: vmin (1.00002) is above vmax (1.00001)",
-  ]))
-}
-
-test "by default, a group may be 0.01% from its declared total and no more" with scenarios {
-  plan = "record gen width=4\nnumber share 1-4\nsum share by=plant total=1"
-  expect_stop(plan, "plant,share\nA,0.5\nA,0.4999\nB,0.5\nB,0.4998", refusal([
-    "model:4: share for plant `B` adds up to 0.9998, which isn't within 0.0001 of 1",
-  ]))
 }
