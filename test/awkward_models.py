@@ -2,9 +2,10 @@
 # Runs the built program on what random_models.py leaves out: two kinds of record, negative, zero and
 # empty members, allow-zero, allow-clamp, round and refusals. It judges each warning, and takes a
 # field's steps from a list of all its spellings.
-import bisect, collections, functools, os, random, re, subprocess
+import bisect, collections, functools, random, re
 from fractions import Fraction
-from random_models import every_value, read, try_seeds
+import program
+from random_models import every_value, read
 
 # Each is a width, implied decimals, the point, whether it needs a leading zero, and exponent forms.
 FIELDS = [
@@ -104,24 +105,17 @@ def check(seed, options=(0,)):
         cells = sorted((random_cell(rng, -2) for _ in "abc"), key=lambda cell: Fraction(cell or 0))
         rows.append([rng.choice("pq"), rng.choice("xy"), *cells, random_cell(rng, 3)])
     sides = {name: {each: rng.choice(options) for each in NAMES} for name in kinds}
-    with open("layout", "w") as out:
-        out.write("".join(kind_text(name, *kind, sides[name]) for name, kind in kinds.items()))
-    with open("model", "w") as out:
-        out.write("\n".join(["record,key,a,b,c,d"] + [",".join(row) for row in rows]))
-    with open("deck", "w") as out:
-        out.write("earlier")
-    command = [os.environ["PROGRAM"], "layout", "model", "-o", "deck", "--top", "0"]
-    run = subprocess.run(command, capture_output=True, text=True)
-    deck = open("deck").read()
-    if run.returncode == 1:
-        assert deck == "earlier" and "no spellings" in run.stderr, run.stderr
+    layout = "".join(kind_text(name, *kind, sides[name]) for name, kind in kinds.items())
+    run = program.run(layout, "\n".join(["record,key,a,b,c,d"] + [",".join(row) for row in rows]), "--top", "0")
+    if run.code == 1:
+        assert run.deck == program.EARLIER_DECK and "no spellings" in run.stderr, run.stderr
         assert set(re.findall(r"add up to (\S+),", run.stderr)) <= {"0", "5"}, run.stderr
         return False
 
-    assert run.returncode == 0, run.stderr
-    assert len(deck.splitlines()) == len(rows)
+    assert run.code == 0, run.stderr
+    assert len(run.deck.splitlines()) == len(rows)
     groups, first_lines, warnings, unrounded = collections.defaultdict(list), {}, [], []
-    for number, ((kind, key, *cells), line) in enumerate(zip(rows, deck.splitlines()), 2):
+    for number, ((kind, key, *cells), line) in enumerate(zip(rows, run.deck.splitlines()), 2):
         fields, may_vanish, (chain, sums) = kinds[kind]
         assert len(line) == sum(field[0] for field in fields.values())
         given, found = {}, {}
@@ -170,10 +164,10 @@ def check(seed, options=(0,)):
 
 if __name__ == "__main__":
     # Many of the declared totals are out of reach, but a program that refused more shouldn't pass.
-    written = list(try_seeds(check, 1000))
+    written = list(program.try_seeds(check, 1000))
     assert sum(written) >= 0.56 * len(written), sum(written)
 
     # The same models, with `round` on most fields. That gets none of them refused.
-    rounded = list(try_seeds(lambda seed: check(seed, list(SIDES)), 1000))
+    rounded = list(program.try_seeds(lambda seed: check(seed, list(SIDES)), 1000))
     refused = [seed for seed, (before, after) in enumerate(zip(written, rounded)) if before and not after]
     assert not refused, refused

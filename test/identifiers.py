@@ -1,27 +1,22 @@
 #!/usr/bin/env python3
 # Runs the built program on series of random models that share a map, and compares the deck, the map
 # and the report with a plain version of the rules. Then it renames 100,000 buses.
-import csv, itertools, os, random, subprocess, time
-from random_models import try_seeds
+import csv, io, itertools, os, random, time
+import program
 
 
-def write_csv(name, rows):
-    with open(name, "w", newline="", encoding="utf-8") as out:
-        csv.writer(out).writerows(rows)
+def csv_text(rows):
+    text = io.StringIO()
+    csv.writer(text).writerows(rows)
+    return text.getvalue()
 
 
 def read_map():
-    if not os.path.exists("ids.csv"):
-        return []
-    return list(csv.reader(open("ids.csv", newline="", encoding="utf-8")))[1:]
+    return list(csv.reader(io.StringIO(program.read_file("ids.csv"), newline="")))[1:]
 
 
-def run(layout, rows):
-    with open("layout", "w") as out:
-        out.write(layout)
-    write_csv("model", rows)
-    command = [os.environ["PROGRAM"], "layout", "model", "-o", "deck", "--map", "ids.csv"]
-    return subprocess.run(command, capture_output=True, text=True)
+def run(widths, rows):
+    return program.run(layout_text(*widths), csv_text([("bus", "to", "name")] + rows), "--map", "ids.csv")
 
 
 def is_printable(text):
@@ -88,19 +83,18 @@ def check(seed):
     rng = random.Random(seed)
     bus_room = rng.randint(1, 3)
     widths = (bus_room, bus_room + (rng.random() < 0.8), rng.randint(1, 5))
-    write_csv("ids.csv", [["set", "model", "deck"], ["zone", "8", "x"], ["bus", "77", "2"], ["name", "AB", "A"]])
+    first_map = [["set", "model", "deck"], ["zone", "8", "x"], ["bus", "77", "2"], ["name", "AB", "A"]]
+    program.write_file("ids.csv", csv_text(first_map))
     bus = lambda: rng.randrange(10 ** rng.choice([1, 2, 3, 25]))
     name = lambda: "".join(rng.choices('AAAAAa12_ ,"\né😀', k=rng.randrange(8)))
     written = 0
     for _ in range(3):
         rows = [(bus(), bus() * rng.choice([1, -1]), name()) for _ in range(rng.randint(1, rng.choice([3, 60])))]
         earlier = read_map()
-        with open("deck", "w") as out:
-            out.write("earlier")
-        done = run(layout_text(*widths), [("bus", "to", "name")] + rows)
-        lines, added, counts = expected(rows, *widths, earlier) or (["earlier"], [], [])
-        assert done.returncode == (0 if counts else 1), done.stderr
-        assert open("deck").read().splitlines() == lines
+        done = run(widths, rows)
+        lines, added, counts = expected(rows, *widths, earlier) or ([program.EARLIER_DECK], [], [])
+        assert done.code == (0 if counts else 1), done.stderr
+        assert done.deck.splitlines() == lines
         assert read_map() == earlier + added
         assert done.stdout.splitlines()[1:] == counts
         written += bool(counts)
@@ -115,18 +109,18 @@ def check_large(names):
     # The second run finds them all in the map.
     for _ in range(2):
         start = time.monotonic()
-        done = run(layout_text(6, 7, 8), [("bus", "to", "name")] + rows)
-        assert done.returncode == 0, done.stderr
+        done = run((6, 7, 8), rows)
+        assert done.code == 0, done.stderr
         assert time.monotonic() - start < 30
         back = {(name, written): model for name, model, written in read_map()}
         assert len(back) == 2 * len(rows)
         assert rows == [
             (int(back["bus", line[:6].strip()]), -int(back["bus", line[6:13].strip()[1:]]), back["name", line[13:].strip()])
-            for line in open("deck")
+            for line in done.deck.splitlines()
         ]
 
 
-outcomes = list(try_seeds(check, 150))
+outcomes = list(program.try_seeds(check, 150))
 assert 0 in outcomes and sum(outcomes) > len(outcomes)
 
 check_large(f"SPRINGFIELD {at}" for at in range(100_000))

@@ -1,8 +1,9 @@
 #!/usr/bin/env python3
 # Runs the built program on random layouts and models, and judges the deck and the report with a
 # Fortran reader and exact fractions that share nothing with the program.
-import bisect, functools, itertools, os, random, re, subprocess
+import bisect, functools, itertools, random, re
 from fractions import Fraction
+import program
 
 FORMS = {"En": r"E([+-]?\d{1,3})", "D+n": r"D([+-]\d{1,3})", "+n": r"([+-]\d{1,3})", "Enn": r"E([+-]?\d\d)"}
 
@@ -59,14 +60,9 @@ def check(seed):
     fields = {name: random_field(rng, rng.randint(5, 8)) for name in ["low", "share", "high", "load"]}
     fields["free"] = random_field(rng, 4 if seed % 8 == 0 else 3)
     rows = random_rows(rng)
-    with open("layout", "w") as out:
-        out.write(layout_text(fields))
-    with open("model", "w") as out:
-        out.write("\n".join(",".join(row) for row in [rows[0]] + [row.values() for row in rows]))
-    run = subprocess.run([os.environ["PROGRAM"], "layout", "model", "-o", "deck"], capture_output=True, text=True)
-    assert run.returncode == 0, run.stderr
+    run = program.fit(layout_text(fields), "\n".join(",".join(row) for row in [rows[0]] + [row.values() for row in rows]))
 
-    lines = open("deck").read().splitlines()
+    lines = run.deck.splitlines()
     assert len(lines) == len(rows)
     shares, drifts, worst, changed = {}, {}, {}, 0
     for number, (row, line) in enumerate(zip(rows, lines), 1):
@@ -98,14 +94,5 @@ def check(seed):
     assert all(worst[a] >= worst[b] * (1 - Fraction(1, 10**10)) for a, b in zip(ranked, ranked[1:]))
 
 
-def try_seeds(judge, count):
-    for seed in range(int(os.environ.get("SEEDS", count))):
-        try:
-            yield judge(seed)
-        except Exception:
-            print(f"seed {seed} failed")
-            raise
-
-
 if __name__ == "__main__":
-    list(try_seeds(check, 120))
+    list(program.try_seeds(check, 120))

@@ -1,20 +1,13 @@
 #!/usr/bin/env python3
 # Runs the built program with its standard streams sent to its own files, under each name that those
 # can have. A run saves just the records and the map's rows, or else leaves both files as they were.
-import contextlib, itertools, os, subprocess
+import contextlib, itertools, os
+import program
 
 EARLIER = {"deck": "9 99.\n", "map": "set,model,deck\nbus,7,9\n", "log": "earlier\n"}
 SAVED = {"deck": "1.001\n", "map": EARLIER["map"] + "bus,104233,1\n"}
-FILES = {
-    "layout": "record r width=5\ninteger bus 1 ids=bus\nnumber x 2-5\n",
-    "model": "bus,x\n104233,1e-9\n",  # This has a warning and a report.
-    **EARLIER,
-}
-
-
-def contents(name):
-    with open(name) as file:
-        return file.read()
+LAYOUT = "record r width=5\ninteger bus 1 ids=bus\nnumber x 2-5\n"
+MODEL = "bus,x\n104233,1e-9\n"  # This has a warning and a report.
 
 
 def names(file, stdout, stderr):
@@ -27,29 +20,28 @@ def names(file, stdout, stderr):
 
 
 def check(deck, map, stdout, stderr, mode):
-    for name, text in FILES.items():
-        with open(name, "w") as out:
-            out.write(text)
+    for name, text in EARLIER.items():
+        program.write_file(name, text)
     for name in SAVED:
         with contextlib.suppress(FileNotFoundError):
             os.remove(f"alias-of-{name}")
         os.link(name, f"alias-of-{name}")
 
     with open(stdout, mode) as out, open(stderr, mode) as err:
-        before = {name: contents(name) for name in EARLIER}
-        command = [os.environ["PROGRAM"], "layout", "model", "--out", deck, "--map", map]
-        code = subprocess.run(command, stdout=out, stderr=out if stdout == stderr else err).returncode
+        before = {name: program.read_file(name) for name in EARLIER}
+        streams = {"stdout": out, "stderr": out if stdout == stderr else err}
+        code = program.run(LAYOUT, MODEL, "--map", map, out=deck, earlier=None, **streams).code
 
     if stdout == stderr == "log":
-        assert code == 0 and {"deck": contents(deck), "map": contents(map)} == SAVED
+        assert code == 0 and {"deck": program.read_file(deck), "map": program.read_file(map)} == SAVED
         return
 
     # The refusal is told once, and not in a file that has records or rows to spoil.
     assert code == 2
     free = [name for name in [stderr, stdout] if name == "log" or not before[name]]
     for name in EARLIER:
-        assert contents(name).startswith(before[name])
-        added = contents(name)[len(before[name]) :]
+        assert program.read_file(name).startswith(before[name])
+        added = program.read_file(name)[len(before[name]) :]
         if [name] == free[:1]:
             assert " leads to standard " in added and added.count("\n") == 1, added
         else:

@@ -1,31 +1,24 @@
 #!/usr/bin/env python3
 # A solver leaves values such as 1e-300 where it means zero. This runs the built program on groups
 # that have some, and compares its CPU time with that for the same groups with 1e-5 in their place.
-import os, random, resource, subprocess
+import random
+import program
 
 FIELD = "record r width=7\nnumber x 1-7 exponent=En\n"
 MOST_SLOWDOWN = 8
 
 
-def cpu_seconds(sum_line, rows, exit_code):
-    with open("layout", "w") as out:
-        out.write(FIELD + sum_line)
-    with open("model", "w") as out:
-        out.write("\n".join(["key,x"] + rows))
-    before = resource.getrusage(resource.RUSAGE_CHILDREN)
-    command = [os.environ["PROGRAM"], "layout", "model", "-o", "deck", "--top", "0"]
-    run = subprocess.run(command, capture_output=True, text=True)
-    after = resource.getrusage(resource.RUSAGE_CHILDREN)
-    assert exit_code is None or run.returncode == exit_code, run.stderr
-    return after.ru_utime + after.ru_stime - before.ru_utime - before.ru_stime
+def run(sum_line, rows):
+    return program.run(FIELD + sum_line, "\n".join(["key,x"] + rows), "--top", "0")
 
 
 def check(name, sum_line, rows, exit_code=0):
     """Each row is a key and a value. The value is a tiny one if its exponent is below -9."""
     plain = [f"{key},{count}e{place if place >= -9 else -5}" for key, count, place in rows]
-    usual = cpu_seconds(sum_line, plain, None)
-    tiny = cpu_seconds(sum_line, [f"{key},{count}e{place}" for key, count, place in rows], exit_code)
-    assert tiny <= MOST_SLOWDOWN * usual + 1, f"{name}: {tiny:.1f} s, against {usual:.1f} s"
+    usual = run(sum_line, plain).cpu_seconds
+    tiny = run(sum_line, [f"{key},{count}e{place}" for key, count, place in rows])
+    assert tiny.code == exit_code, tiny.stderr
+    assert tiny.cpu_seconds <= MOST_SLOWDOWN * usual + 1, f"{name}: {tiny.cpu_seconds:.1f} s, against {usual:.1f} s"
 
 
 rng = random.Random(1)
