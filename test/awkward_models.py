@@ -5,16 +5,15 @@
 import bisect, collections, functools, random, re
 from fractions import Fraction
 import program
-from random_models import every_value, read
+from fortran import Field, every_value, read, record_text, split_line
 
-# Each is a width, implied decimals, the point, whether it needs a leading zero, and exponent forms.
 FIELDS = [
-    (3, 0, "optional", False, ()),
-    (3, 1, "never", False, ()),
-    (4, 0, "required", True, ()),
-    (4, 2, "optional", False, ("En",)),
-    (4, 0, "optional", False, ("+n",)),
-    (4, 3, "optional", True, ("D+n", "Enn")),
+    Field(width=3, implied=0, point="optional", leading_zero=False, forms=()),
+    Field(width=3, implied=1, point="never", leading_zero=False, forms=()),
+    Field(width=4, implied=0, point="required", leading_zero=True, forms=()),
+    Field(width=4, implied=2, point="optional", leading_zero=False, forms=("En",)),
+    Field(width=4, implied=0, point="optional", leading_zero=False, forms=("+n",)),
+    Field(width=4, implied=3, point="optional", leading_zero=True, forms=("D+n", "Enn")),
 ]
 
 # Each is a chain of limits, and sums with their fields, their keys and their declared total.
@@ -53,18 +52,14 @@ def step(field, value):
     return step_from(field, power if value > 0 else -power)
 
 
-def kind_text(name, fields, may_vanish, rules, sides):
-    lines, start = [f"record {name} width={sum(field[0] for field in fields.values())}"], 1
-    for each, (width, implied, point, leading_zero, forms) in fields.items():
-        options = " leading-zero" * leading_zero + " allow-zero" * (each in may_vanish) + " allow-clamp" * (each == "d")
-        options += f" exponent={','.join(forms)}" if forms else ""
-        lines.append(f"number {each} {start}-{start + width - 1} implied={implied} point={point}{options}{SIDES[sides[each]]}")
-        start += width
-    lines.append("limits " + " ".join(rules[0]))
-    for members, by, total in rules[1]:
-        options = (f" by={by}" if by else "") + ("" if total is None else f" total={total} within=1e9")
-        lines.append(f"sum {' '.join(members)}{options}")
-    return "\n".join(lines) + "\n"
+def kind_text(kind, fields, may_vanish, rules, sides):
+    chain, sums = rules
+    lines = ["limits " + " ".join(chain)]
+    for members, by, total in sums:
+        words = (f" by={by}" if by else "") + ("" if total is None else f" total={total} within=1e9")
+        lines.append(f"sum {' '.join(members)}{words}")
+    options = lambda name: " allow-zero" * (name in may_vanish) + " allow-clamp" * (name == "d") + SIDES[sides[name]]
+    return record_text(kind, fields, lines, options)
 
 
 def random_cell(rng, largest):
@@ -117,12 +112,12 @@ def check(seed, options=(0,)):
     groups, first_lines, warnings, unrounded = collections.defaultdict(list), {}, [], []
     for number, ((kind, key, *cells), line) in enumerate(zip(rows, run.deck.splitlines()), 2):
         fields, may_vanish, (chain, sums) = kinds[kind]
-        assert len(line) == sum(field[0] for field in fields.values())
+        assert len(line) == sum(field.width for field in fields.values())
+        texts, _ = split_line(fields, line)
         given, found = {}, {}
         for (name, field), cell in zip(fields.items(), cells):
-            text, line = line[: field[0]], line[field[0] :]
-            assert text.isspace() == (cell == "")
-            before, after = Fraction(cell or 0), read(field, text) if cell else 0
+            assert texts[name].isspace() == (cell == "")
+            before, after = Fraction(cell or 0), read(field, texts[name]) if cell else 0
             assert before * after > 0 or (after == 0 and (before == 0 or name in may_vanish))
             side = sides[kind][name]
             is_wrong = (after - before) * side < 0
@@ -162,12 +157,11 @@ def check(seed, options=(0,)):
     return True
 
 
-if __name__ == "__main__":
-    # Many of the declared totals are out of reach, but a program that refused more shouldn't pass.
-    written = list(program.try_seeds(check, 1000))
-    assert sum(written) >= 0.56 * len(written), sum(written)
+# Many of the declared totals are out of reach, but a program that refused more shouldn't pass.
+written = list(program.try_seeds(check, 1000))
+assert sum(written) >= 0.56 * len(written), sum(written)
 
-    # The same models, with `round` on most fields. That gets none of them refused.
-    rounded = list(program.try_seeds(lambda seed: check(seed, list(SIDES)), 1000))
-    refused = [seed for seed, (before, after) in enumerate(zip(written, rounded)) if before and not after]
-    assert not refused, refused
+# The same models, with `round` on most fields. That gets none of them refused.
+rounded = list(program.try_seeds(lambda seed: check(seed, list(SIDES)), 1000))
+refused = [seed for seed, (before, after) in enumerate(zip(written, rounded)) if before and not after]
+assert not refused, refused
