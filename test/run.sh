@@ -85,17 +85,3 @@ if [ -c /dev/full ]; then
   expect_exit 3 sh -c '"$PROGRAM" layout model --out deck --map ids.csv 2> /dev/full'
   test ! -e ids.csv
 fi
-
-# The report doesn't end up in the deck, and no record is added to the previous one.
-printf 'record r width=4\nnumber x 1-4\n' > layout
-printf 'x\n133.92\n' > model
-expect_exit 2 sh -c '"$PROGRAM" layout model --out /dev/stdout > deck'
-expect_text err '/dev/stdout leads to standard output'
-test ! -s deck
-
-cp expected deck
-expect_exit 2 sh -c '"$PROGRAM" layout model --out /dev/stdout >> deck'
-diff expected deck
-expect_exit 2 sh -c '"$PROGRAM" layout model --out /dev/stderr 2>> deck'
-expect_text out '/dev/stderr leads to standard error'
-diff expected deck

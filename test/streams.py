@@ -6,8 +6,10 @@ import program
 
 EARLIER = {"deck": "9 99.\n", "map": "set,model,deck\nbus,7,9\n", "log": "earlier\n"}
 SAVED = {"deck": "1.001\n", "map": EARLIER["map"] + "bus,104233,1\n"}
-LAYOUT = "record r width=5\ninteger bus 1 ids=bus\nnumber x 2-5\n"
-MODEL = "bus,x\n104233,1e-9\n"  # This has a warning and a report.
+
+# Each is a layout and a model, which has a warning and a report. They give the same deck.
+WITH_MAP = ("record r width=5\ninteger bus 1 ids=bus\nnumber x 2-5\n", "bus,x\n104233,1e-9\n")
+WITHOUT_MAP = ("record r width=5\ninteger bus 1\nnumber x 2-5\n", "bus,x\n1,1e-9\n")
 
 
 def names(file, stdout, stderr):
@@ -30,29 +32,28 @@ def check(deck, map, stdout, stderr, mode):
     with open(stdout, mode) as out, open(stderr, mode) as err:
         before = {name: program.read_file(name) for name in EARLIER}
         streams = {"stdout": out, "stderr": out if stdout == stderr else err}
-        code = program.run(LAYOUT, MODEL, "--map", map, out=deck, earlier=None, **streams).code
+        inputs = (*WITH_MAP, "--map", map) if map else WITHOUT_MAP
+        code = program.run(*inputs, out=deck, earlier=None, **streams).code
 
-    if stdout == stderr == "log":
-        assert code == 0 and {"deck": program.read_file(deck), "map": program.read_file(map)} == SAVED
+    saved_as = {"deck": deck, "map": map} if map else {"deck": deck}
+    if stdout not in saved_as and stderr not in saved_as:
+        assert code == 0 and all(program.read_file(name) == SAVED[file] for file, name in saved_as.items())
         return
 
     # The refusal is told once, and not in a file that has records or rows to spoil.
     assert code == 2
-    free = [name for name in [stderr, stdout] if name == "log" or not before[name]]
+    file, stream = (stdout, "output") if stdout in saved_as else (stderr, "error")
+    refusal = f"narrow: {saved_as[file]} leads to standard {stream}, so it can't be saved\n"
+    free = [name for name in [stderr, stdout] if name not in saved_as or not before[name]]
     for name in EARLIER:
-        assert program.read_file(name).startswith(before[name])
-        added = program.read_file(name)[len(before[name]) :]
-        if [name] == free[:1]:
-            assert " leads to standard " in added and added.count("\n") == 1, added
-        else:
-            assert not added, added
+        assert program.read_file(name) == before[name] + (refusal if [name] == free[:1] else ""), name
 
 
 for name, target in [("deck", "deck"), ("map", "map"), ("stdout", "/dev/stdout"), ("stderr", "/dev/stderr")]:
     os.symlink(target, f"link-to-{name}")
 
 for stdout, stderr, mode in itertools.product(EARLIER, EARLIER, "wa"):
-    for deck, map in itertools.product(names("deck", stdout, stderr), names("map", stdout, stderr)):
+    for deck, map in itertools.product(names("deck", stdout, stderr), names("map", stdout, stderr) + [None]):
         try:
             check(deck, map, stdout, stderr, mode)
         except AssertionError:
