@@ -165,10 +165,11 @@ pub fn Draft.copy_group(edit self, group: Group, source: Draft) {
 // groups and their limits.
 pub fn Draft.wrong_sides(self, tangle: [Size], left_out: Set<Size>) -> WrongSides {
   settled = @settled_without(tangle, left_out)
-  var found: WrongSides = Map()
+  var found: WrongSides = Map(), seen = Set<(Size, Size)>()
   for (record, field) in tangle.flat_map(at => @groups[at].cells(@plan)) {
     kind = @plan.kinds[@given[record].kind]
     fields = kind.field_and_limits(field)
+    if not seen.add((record, fields[0])) { continue }
     chain = links(kind, record, fields, settled, @given[record], @written[record])
     for at, value in limits.in_the_end(chain) {
       if chain[at].is_on_wrong_side(value) { found[chain[at].cell] = value }

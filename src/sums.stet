@@ -53,9 +53,9 @@ pub fn settle(members: [Member], declared: Number?) -> List<Number>? {
     }
   }
 
-  goal = Goal(members, declared)
-  if declared is not none { return meet_exactly(members, goal) }
-  all_preferred(members, none) else move_just_enough(members.map(member => member.narrowed()), goal)
+  if declared is not none { return meet_exactly(members, Goal(members, declared)) }
+  all_preferred(members, none)
+    else move_just_enough(members.map(member => member.narrowed()), Goal(members, none))
 }
 
 // Returns each member's preferred value, if those are in their rooms and already keep the total.
