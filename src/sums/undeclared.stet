@@ -1,5 +1,5 @@
-// The search for an undeclared total, when the members' preferred values miss it by over half a
-// step. It's only worth small moves, so the members' rooms are narrowed first.
+// The search for an undeclared total, when the members can't all have their preferred values. It's
+// only worth small moves, so the members' rooms are narrowed first.
 part of sums
 
 // Keeps just the room that an undeclared total may use. If the limits leave none of that, the
