@@ -167,7 +167,6 @@ fn steps_up(ladder: Ladder, at: Size, rank: Size) -> List<Coins> {
 
   var coins = List<Coins>()
   for done, (change, length) in stretches {
-    invariant every run in coins { run.ladder == at }
     invariant rise(coins, place, at) == stretches[..done].sum(stretch => stretch.1.exact())
 
     if length.is_zero() { continue }

@@ -119,6 +119,8 @@ fn of_record(kind: Kind, record: Record, line: Line) -> List<Loss> {
   var losses = List<Loss>()
   for at, field in kind.fields {
     invariant every loss in losses { loss.is_true_of(kind, record, line) }
+
+    // No number that has changed so far is left out.
     invariant every i in 0..at {
       if kind.fields[i].content is :number(_)
           and rules.amount(record.cells, i) != rules.amount(line.cells, i) {

@@ -157,6 +157,7 @@ pub fn Number.shifted(self, places: Int) -> Number {
 
 pub fn Number.hundredth(self) -> Number {
   claim 100 * result.exact() == @exact() by {
+    // A hundredth is a tenth of a tenth.
     next_place(@last_place() - 2)
     next_place(@last_place() - 1)
   }
